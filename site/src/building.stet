@@ -1,0 +1,126 @@
+// A building, as its supervisor describes it: rooms, the spots in each that need cleaning, and
+// which of those adjoin.
+import json { Json }
+import ./surfaces { Dirt, Surface }
+
+// One thing to clean, such as the taps. `adjoins` has the ids of other spots in the same room.
+pub data Spot {
+  key id: Int,
+  name: Text,
+  surface: Surface,
+  dirt: Set<Dirt> = Set(),
+  adjoins: Set<Int> = Set(),
+}
+
+pub data Room { key id: Int, name: Text, spots: List<Spot> = [] }
+pub data Building { name: Text, rooms: List<Room> = [] }
+
+pub Spot is Json
+pub Room is Json
+pub Building is Json
+
+// A mark on either spot is enough, so a file that only has one of the two is still safe.
+pub fn are_adjoining(a: Spot, b: Spot) -> Bool { a.adjoins.has(b.id) or b.adjoins.has(a.id) }
+
+pub fn Room.neighbors(self, spot: Spot) -> List<Spot> {
+  @spots.filter(other => are_adjoining(spot, other))
+}
+
+// The spot's dirt, in the same order wherever it's shown.
+pub fn Spot.dirt_in_order(self) -> List<Dirt> {
+  claim every dirt: Dirt { result.has(dirt) == @dirt.has(dirt) }
+
+  Dirt.all.filter(dirt => @dirt.has(dirt))
+}
+
+fn unused_id(used: [Int]) -> Int {
+  claim not used.has(result)
+
+  var id = 1
+  while used.has(id) { id += 1 }
+  id
+}
+
+// Returns the new spot's id.
+pub fn Room.add_spot(edit self, name: Str, surface: Surface) -> Int {
+  claim every spot in old @spots { spot.id != result }
+
+  id = unused_id(@spots.map(spot => spot.id))
+  @spots.push(Spot { id, name, surface })
+  id
+}
+
+// The marks on its neighbors go too, or the next spot to be given its id would inherit them.
+pub fn Room.remove_spot(edit self, id: Int) {
+  claim every spot in @spots { spot.id != id and not spot.adjoins.has(id) }
+
+  @spots.retain(spot => spot.id != id)
+  for edit spot in @spots { spot.adjoins.swap_remove(id) }
+}
+
+// Makes `others` the spots that adjoin this one.
+pub fn Room.set_neighbors(edit self, id: Int, others: Set<Int>) {
+  claim @spots.map(spot => spot.id) == old @spots.map(spot => spot.id)
+  claim every spot in @spots {
+    every other in @spots {
+      if spot.id == id and other.id != id { are_adjoining(spot, other) == others.has(other.id) }
+    }
+  }
+
+  // No other pair is touched.
+  claim every i, spot in @spots {
+    every j, other in @spots {
+      if spot.id != id and other.id != id {
+        are_adjoining(spot, other) == old are_adjoining(@spots[i], @spots[j])
+      }
+    }
+  }
+
+  @spots = @spots.map(spot => {
+    var adjoins = if spot.id == id { copy others } else { copy spot.adjoins }
+    adjoins.swap_remove(id)
+    Spot { ..spot, adjoins }
+  })
+}
+
+pub fn Building.room(self, id: Int) -> edit Room? { @rooms.first_where(room => room.id == id) }
+
+pub fn Room.spot(self, id: Int) -> edit Spot? { @spots.first_where(spot => spot.id == id) }
+
+// Adds a copy of the room under a name that no other has, so that two cards can't be confused.
+// Returns its id.
+pub fn Building.add_room(edit self, model: Room) -> Int {
+  claim every room in old @rooms { room.id != result }
+
+  id = unused_id(@rooms.map(room => room.id))
+  @rooms.push(Room { ..model, id, name: @unused_name(model.name) })
+  id
+}
+
+pub fn Building.remove_room(edit self, id: Int) { @rooms.retain(room => room.id != id) }
+
+// After "Office" comes "Office 2", and after that comes "Office 3".
+fn Building.unused_name(self, wanted: Str) -> Text {
+  (before, last_word) = wanted.cut_last(' ')
+  is_numbered = last_word is some(word) and word.parse_digits(10) is not none
+  stem = if is_numbered { before } else { wanted }
+
+  var name: Text = wanted, number = 1
+  while @rooms.any(room => room.name == name) {
+    number += 1
+    name = "{stem} {number}"
+  }
+
+  name
+}
+
+// The functions here keep this true, but a file may have been written by hand.
+pub fn Building.is_well_formed(self) -> Bool {
+  are_distinct(@rooms.map(room => room.id)) and @rooms.all(room => {
+    ids = room.spots.map(spot => spot.id)
+    are_distinct(ids)
+      and room.spots.all(spot => spot.adjoins.all(id => id != spot.id and ids.has(id)))
+  })
+}
+
+fn are_distinct(ids: [Int]) -> Bool { Set.of(ids).size == ids.size }

@@ -1,0 +1,79 @@
+// A job is one kind of dirt on one spot. This file says which products may do it.
+import ./building { Building, Room, Spot }
+import ./catalog { Harm, Product }
+import ./surfaces { Dirt, Surface }
+
+// `beside` has the surfaces of the spots that adjoin this one.
+pub data Job { dirt: Dirt, surface: Surface, beside: List<Surface> }
+
+pub fn job_at(room: Room, spot: Spot, dirt: Dirt) -> Job {
+  Job { dirt, surface: spot.surface, beside: room.neighbors(spot).map(other => other.surface) }
+}
+
+pub fn jobs_in(room: Room) -> List<Job> {
+  room.spots.flat_map(spot => spot.dirt_in_order().map(dirt => job_at(room, spot, dirt)))
+}
+
+pub fn all_jobs(site: Building) -> List<Job> {
+  // No job is left out, and none is made up.
+  claim every room in site.rooms {
+    every spot in room.spots {
+      every dirt in spot.dirt { result.has(job_at(room, spot, dirt)) }
+    }
+  }
+
+  claim every job in result {
+    any room in site.rooms {
+      any spot in room.spots {
+        spot.dirt.has(job.dirt) and job == job_at(room, spot, job.dirt)
+      }
+    }
+  }
+
+  site.rooms.flat_map(jobs_in)
+}
+
+pub fn can_do(product: Product, job: Job) -> Bool {
+  product.cleans(job.dirt, job.surface)
+    and not product.harms(job.surface)
+    and not job.beside.any(surface => product.harms(surface))
+}
+
+// Why a product that would shift a job's dirt still mustn't be used for it.
+pub data Objection { harm: Harm, is_beside: Bool }
+
+pub fn objection(product: Product, job: Job) -> Objection? {
+  claim (result is not none) == (product.cleans(job.dirt, job.surface) and not can_do(product, job))
+
+  if not product.cleans(job.dirt, job.surface) { return none }
+  if product.harm_to(job.surface) is some(harm) { return Objection { harm, is_beside: false } }
+  for surface in job.beside {
+    if product.harm_to(surface) is some(harm) { return Objection { harm, is_beside: true } }
+  }
+
+  none
+}
+
+pub fn covers(kit: [Product], job: Job) -> Bool { kit.any(bottle => can_do(bottle, job)) }
+
+// The bottle in the kit that does the job for least, once it's diluted.
+pub fn bottle_for(kit: [Product], job: Job) -> Product? {
+  claim (result is not none) == covers(kit, job)
+  claim if result is some(bottle) {
+    kit.has(bottle) and can_do(bottle, job) and every other in kit {
+      if can_do(other, job) { bottle.mills_per_liter() <= other.mills_per_liter() }
+    }
+  }
+
+  kit.filter(bottle => can_do(bottle, job)).min_by(bottle => bottle.mills_per_liter())
+}
+
+pub fn uncovered(kit: [Product], jobs: [Job]) -> List<Job> {
+  jobs.filter(job => not covers(kit, job))
+}
+
+// How many jobs would be lost if this bottle were taken out of the kit.
+pub fn jobs_only_for(bottle: Product, kit: [Product], jobs: [Job]) -> Size {
+  others = kit.filter(other => other != bottle)
+  jobs.count(job => can_do(bottle, job) and not covers(others, job))
+}
