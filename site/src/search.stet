@@ -1,0 +1,161 @@
+// Finds the smallest kit, exactly, by branch and bound. Always taking the bottle that does the most
+// jobs would be simpler, but it often ends with one too many.
+import ./catalog { Product }
+
+// The products that could do some job. A kit meets the need by having any one of them.
+pub type Need = List<Product>
+
+pub spec fn meets(kit: [Product], needs: [Need]) -> Bool {
+  every need in needs {
+    any product in need { kit.has(product) }
+  }
+}
+
+// A bottle weighs more than all the costs together, so the lightest kit has the fewest bottles,
+// and cost only settles ties.
+pub const bottle_weight = 10_000_000
+
+pub fn weight(product: Product) -> Int {
+  claim bottle_weight < result <= bottle_weight + 50_000
+
+  bottle_weight + product.mills_per_liter()
+}
+
+// No kit that meets these needs weighs less than this.
+spec fn is_floor(needs: [Need], floor: Int) -> Bool {
+  every kit: List<Product> {
+    if meets(kit, needs) { kit.sum(weight) >= floor }
+  }
+}
+
+// The same, for just the kits that have this product.
+spec fn is_floor_with(product: Product, needs: [Need], floor: Int) -> Bool {
+  every kit: List<Product> {
+    if kit.has(product) and meets(kit, needs) { kit.sum(weight) >= floor }
+  }
+}
+
+// If a product is no help with some of the needs, the rest of the kit has to meet those.
+proof fn add_to_floor(product: Product, needs: [Need], others: [Need], floor: Int) {
+  require every need in others { needs.has(need) and not need.has(product) }
+  require is_floor(others, floor)
+  claim is_floor_with(product, needs, floor + weight(product))
+
+  prove every kit: List<Product> {
+    if kit.has(product) and meets(kit, needs) { kit.sum(weight) >= floor + weight(product) }
+  } by {
+    if kit.find(product) is some(at) and meets(kit, needs) {
+      prove every other in kit { other == product or kit.without(at).has(other) }
+      prove meets(kit.without(at), others)
+      sum_without(kit, at, weight)
+    }
+  }
+}
+
+// Needs that have no product in common take a bottle each.
+fn lower_bound(needs: [Need]) -> Int {
+  claim result >= 0 and is_floor(needs, result)
+
+  first = needs.first() else return 0
+  lightest = first.min_by(weight) else return 0
+  unrelated = needs[1..].filter(need => not first.any(product => need.has(product)))
+  rest = lower_bound(unrelated)
+  prove every product in first { is_floor_with(product, needs, rest + weight(product)) } by {
+    add_to_floor(product, needs, unrelated, rest)
+  }
+
+  rest + weight(lightest)
+}
+
+// The lightest kit that meets the needs, or none if they can't be met for less than the budget.
+fn lightest_under(needs: [Need], budget: Int) -> List<Product>? {
+  claim match result {
+    some(kit) => meets(kit, needs) and kit.sum(weight) < budget and is_floor(needs, kit.sum(weight))
+    none => is_floor(needs, budget)
+  }
+
+  claim if result is some(kit) {
+    every bottle in kit {
+      any need in needs { need.has(bottle) }
+    }
+  }
+
+  if lower_bound(needs) >= budget { return none }
+  first = needs.first() else return some([])
+
+  var best: List<Product>? = none, limit = budget
+  for at, product in first {
+    invariant limit <= budget
+    invariant match best {
+      some(kit) => meets(kit, needs) and kit.sum(weight) == limit and limit < budget
+      none => limit == budget
+    }
+
+    invariant if best is some(kit) {
+      every bottle in kit {
+        any need in needs { need.has(bottle) }
+      }
+    }
+
+    invariant every tried in first[..at] { is_floor_with(tried, needs, limit) }
+
+    unmet = needs.filter(need => not need.has(product))
+    if lightest_under(unmet, limit - weight(product)) is some(rest) {
+      limit = rest.sum(weight) + weight(product)
+      best = rest + [product]
+    }
+
+    proof add_to_floor(product, needs, unmet, limit - weight(product))
+  }
+
+  best
+}
+
+// Leaves out each need that's met whenever a narrower one is, and puts the narrowest first. That
+// turns hundreds of jobs into a few dozen needs, and makes the search branch as little as it can.
+fn narrowest(needs: [Need]) -> List<Need> {
+  claim every need in result { needs.has(need) }
+  claim every need in needs {
+    any narrow in result { narrow.all(product => need.has(product)) }
+  }
+
+  var kept = List<Need>()
+  for need in needs.sorted_by(need => need.size) {
+    if not kept.any(narrow => narrow.all(product => need.has(product))) { kept.push(need) }
+  }
+
+  kept
+}
+
+pub fn smallest_kit(needs: [Need]) -> List<Product> {
+  proved require every need in needs { not need.is_empty() }
+  claim meets(result, needs)
+  claim every bottle in result {
+    any need in needs { need.has(bottle) }
+  }
+
+  claim every kit: List<Product> {
+    if meets(kit, needs) { result.sum(weight) <= kit.sum(weight) }
+  }
+
+  claim every kit: List<Product> {
+    if meets(kit, needs) { result.size <= kit.size }
+  }
+
+  found = lightest_under(narrowest(needs), Product.all.sum(weight) + 1)
+    else panic("the whole catalog meets every need")
+  proof weight_bounds(Product.all)
+  proof weight_bounds(found)
+  prove found.size <= Product.all.size
+  prove every kit: List<Product> {
+    if kit.size < found.size { kit.sum(weight) < found.sum(weight) }
+  } by {
+    weight_bounds(kit)
+  }
+
+  found
+}
+
+proof fn weight_bounds(kit: [Product]) {
+  claim kit.size * bottle_weight <= kit.sum(weight) <= kit.size * (bottle_weight + 50_000)
+}
