@@ -1,0 +1,110 @@
+// What to use where. The job board and the printed cards both draw these, so the promises about
+// harm and about uncovered jobs are stated here, against the room as it was described.
+import ./building { Room, Spot }
+import ./catalog { Harm, Product, label_of }
+import ./chemistry
+import ./jobs
+import ./surfaces { Dirt, Surface }
+
+// One job on a spot. It's uncovered if there's no bottle.
+pub data Task { key dirt: Dirt, bottle: Product? }
+pub data Line { spot: Spot, tasks: List<Task> }
+
+// These two go back to the ingredients and the marks, and use none of the code that they check.
+spec fn is_harmless(bottle: Product, surface: Surface) -> Bool {
+  every agent in label_of(bottle).agents { chemistry.damage(agent, surface) is none }
+}
+
+spec fn may_use(bottle: Product, dirt: Dirt, spot: Spot, room: Room) -> Bool {
+  label_of(bottle).lifts.has(dirt)
+    and label_of(bottle).made_for.has(spot.surface.family)
+    and is_harmless(bottle, spot.surface)
+    and every other in room.spots {
+      if spot.adjoins.has(other.id) or other.adjoins.has(spot.id) {
+        is_harmless(bottle, other.surface)
+      }
+    }
+}
+
+spec fn is_well_assigned(task: Task, spot: Spot, room: Room, kit: [Product]) -> Bool {
+  match task.bottle {
+    some(bottle) => kit.has(bottle) and may_use(bottle, task.dirt, spot, room)
+    none => every bottle in kit { not may_use(bottle, task.dirt, spot, room) }
+  }
+}
+
+spec fn is_right(line: Line, room: Room, kit: [Product]) -> Bool {
+  (every dirt: Dirt {
+    line.spot.dirt.has(dirt) == line.tasks.any(task => task.dirt == dirt)
+  }) and every task in line.tasks { is_well_assigned(task, line.spot, room, kit) }
+}
+
+pub fn lines_for(room: Room, kit: [Product]) -> List<Line> {
+  claim result.map(line => line.spot) == room.spots
+  claim every line in result { is_right(line, room, kit) }
+
+  room.spots.map(spot => line_for(room, spot, kit))
+}
+
+fn line_for(room: Room, spot: Spot, kit: [Product]) -> Line {
+  claim result.spot == spot and is_right(result, room, kit)
+
+  Line { spot, tasks: spot.dirt_in_order().map(dirt => task_for(room, spot, dirt, kit)) }
+}
+
+fn task_for(room: Room, spot: Spot, dirt: Dirt, kit: [Product]) -> Task {
+  claim result.dirt == dirt and is_well_assigned(result, spot, room, kit)
+
+  job = jobs.job_at(room, spot, dirt)
+  prove every bottle in kit {
+    jobs.can_do(bottle, job) == may_use(bottle, dirt, spot, room)
+  } by {
+    rules_agree(bottle, dirt, spot, room)
+  }
+
+  Task { dirt, bottle: jobs.bottle_for(kit, job) }
+}
+
+proof fn rules_agree(bottle: Product, dirt: Dirt, spot: Spot, room: Room) {
+  claim jobs.can_do(bottle, jobs.job_at(room, spot, dirt)) == may_use(bottle, dirt, spot, room)
+
+  prove every surface: Surface { bottle.harms(surface) != is_harmless(bottle, surface) }
+}
+
+// The dirt on this spot that a bottle is for, or with none, the dirt that's uncovered.
+pub fn Line.dirt_for(self, bottle: Product?) -> List<Dirt> {
+  claim every dirt: Dirt { result.has(dirt) == @tasks.has(Task { dirt, bottle }) }
+
+  @tasks.filter(task => task.bottle == bottle).map(task => task.dirt)
+}
+
+// The bottles that these lines call for, in the kit's order.
+pub fn bottles_used(lines: [Line], kit: [Product]) -> List<Product> {
+  kit.filter(bottle => lines.any(line => line.tasks.any(task => task.bottle == bottle)))
+}
+
+pub data Warning { key bottle: Product, spots: List<(Text, Harm)> }
+
+// The whole cart is wheeled in, so this covers the bottles that the room doesn't call for, too.
+pub fn warnings_for(room: Room, kit: [Product]) -> List<Warning> {
+  kit
+    .map(bottle => Warning {
+      bottle,
+      spots: room.spots.filter_map(
+        spot => some((copy spot.name, try bottle.harm_to(spot.surface)))
+      ),
+    })
+    .filter(warning => not warning.spots.is_empty())
+}
+
+// The pairs of bottles that must never be mixed.
+pub fn clashes(kit: [Product]) -> List<(Product, Product)> {
+  var pairs = List<(Product, Product)>()
+  for at, first in kit {
+    for second in kit[at + 1..] {
+      if first.reacts_with(second) { pairs.push((first, second)) }
+    }
+  }
+
+  pairs
+}

@@ -1,0 +1,57 @@
+// Sorts the products on offer by what each would add to the cart.
+import ./catalog { Product }
+import ./jobs { Job, can_do }
+
+// `gain` counts the uncovered jobs that it could do. `barred` counts those whose dirt it would
+// shift, but where it would do damage.
+pub data Candidate { key product: Product, gain: Size, barred: Size }
+
+pub data Ranking {
+  helpful: List<Candidate>,
+  harmful: List<Candidate>,   // It's barred from every uncovered job that it would clean.
+  needless: List<Candidate>,  // It wouldn't clean anything that's still uncovered.
+}
+
+spec fn may_come_before(a: Candidate, b: Candidate) -> Bool {
+  a.gain > b.gain
+    or (a.gain == b.gain and a.product.mills_per_liter() <= b.product.mills_per_liter())
+}
+
+pub fn rank(cart: [Product], offered: [Product], work: [Job]) -> Ranking {
+  // The helpful products are just those that could do an uncovered job, and they're in order.
+  spec open = jobs.uncovered(cart, work)
+  claim every it in result.helpful {
+    offered.has(it.product) and it.gain > 0 and it == candidate(it.product, open)
+  }
+
+  claim every product in offered {
+    if not cart.has(product) and candidate(product, open).gain > 0 {
+      result.helpful.has(candidate(product, open))
+    }
+  }
+
+  claim every at in 1..result.helpful.size {
+    may_come_before(result.helpful[at - 1], result.helpful[at])
+  }
+
+  left = jobs.uncovered(cart, work)
+  candidates =
+    offered.filter(product => not cart.has(product)).map(product => candidate(product, left))
+  Ranking {
+    helpful: candidates
+      .filter(it => it.gain > 0)
+      .sorted_by(it => (-it.gain, it.product.mills_per_liter())),
+    harmful: candidates.filter(it => it.gain == 0 and it.barred > 0),
+    needless: candidates.filter(it => it.gain == 0 and it.barred == 0),
+  }
+}
+
+fn candidate(product: Product, left: [Job]) -> Candidate {
+  claim result.product == product and result.gain == left.count(job => can_do(product, job))
+
+  Candidate {
+    product,
+    gain: left.count(job => can_do(product, job)),
+    barred: left.count(job => jobs.objection(product, job) is not none),
+  }
+}

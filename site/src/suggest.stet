@@ -1,0 +1,83 @@
+// Suggests a kit, either from nothing or from the bottles that have been picked.
+import ./catalog { Product }
+import ./jobs { Job, can_do, covers }
+import ./search { Need, meets }
+
+// Whether the kit does every job that something on offer could do.
+spec fn is_complete(kit: [Product], offered: [Product], work: [Job]) -> Bool {
+  every job in work {
+    if covers(offered, job) { covers(kit, job) }
+  }
+}
+
+// Adds as few bottles as will do, and then drops any of the picks that aren't needed.
+pub fn suggest(picks: [Product], offered: [Product], work: [Job]) -> List<Product> {
+  claim every bottle in result { picks.has(bottle) or offered.has(bottle) }
+  claim is_complete(result, offered, work)
+  claim every job in work {
+    if covers(picks, job) { covers(result, job) }
+  }
+
+  // No bottle could be removed without losing a job.
+  claim every at in 0..result.size {
+    any job in work { covers(result, job) and not covers(result.without(at), job) }
+  }
+
+  // With no picks, this says that no complete kit is smaller.
+  claim every extra: List<Product> {
+    if extra.all(bottle => offered.has(bottle))
+        and is_complete(extra, offered, jobs.uncovered(picks, work)) {
+      result.size <= picks.size + extra.size
+    }
+  }
+
+  added = search.smallest_kit(needs_of(jobs.uncovered(picks, work), offered))
+  without_spares(picks + added.sorted_by(bottle => Int(bottle)), work)
+}
+
+// A job that nothing on offer can do isn't a need. It stays uncovered.
+fn needs_of(work: [Job], offered: [Product]) -> List<Need> {
+  claim every need in result {
+    not need.is_empty() and need.all(product => offered.has(product))
+  }
+
+  claim every kit: List<Product> {
+    if kit.all(bottle => offered.has(bottle)) {
+      meets(kit, result) == is_complete(kit, offered, work)
+    }
+  }
+
+  work
+    .map(job => offered.filter(product => can_do(product, job)))
+    .filter(need => not need.is_empty())
+}
+
+// Two bottles may each be spare only because of the other, so they go one at a time.
+fn without_spares(take kit: List<Product>, work: [Job]) -> List<Product> {
+  claim result.size <= kit.size and result.all(bottle => kit.has(bottle))
+  claim every job in work { covers(result, job) == covers(kit, job) }
+  claim every at in 0..result.size { not is_spare(result, at, work) }
+
+  var kept = copy kit
+  while dearest_spare(kept, work) is some(at) { kept.remove(at) }
+  kept
+}
+
+fn dearest_spare(kit: [Product], work: [Job]) -> Size? {
+  claim if result is some(at) { at < kit.size and is_spare(kit, at, work) }
+  claim if result is none {
+    every at in 0..kit.size { not is_spare(kit, at, work) }
+  }
+
+  List
+    .filled_by(kit.size, at => Size(at))
+    .filter(at => is_spare(kit, at, work))
+    .max_by(at => kit[at].mills_per_liter())
+}
+
+fn is_spare(kit: [Product], at: Size, work: [Job]) -> Bool {
+  require at < kit.size
+
+  others = kit[..at] + kit[at + 1..]
+  work.all(job => not can_do(kit[at], job) or covers(others, job))
+}

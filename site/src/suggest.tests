@@ -1,0 +1,45 @@
+import ./examples
+import ./surfaces { Dirt, Surface }
+
+const taps = Job { dirt: :limescale, surface: :chrome, beside: [] }
+const taps_by_marble = Job { ..taps, beside: [:marble] }
+const mirror = Job { dirt: :fingerprints, surface: :glass, beside: [] }
+const brass_by_marble = Job { dirt: :tarnish, surface: :brass, beside: [:marble] }
+
+test "one bottle does the taps and the mirror, until there's marble beside the taps" {
+  expect suggest([], Product.all, [taps, mirror]) == [:rinse_cycle]
+  expect suggest([], Product.all, [taps_by_marble, mirror]) == [:daybreak, :soft_tide]
+}
+
+test "a job that nothing can do safely doesn't stop the others" {
+  expect suggest([], Product.all, [brass_by_marble, mirror]) == [:daybreak]
+  expect suggest([], [], [mirror]) == []
+  expect suggest([], Product.all, []) == []
+}
+
+test "a pick is kept, unless what's added makes it needless" {
+  expect suggest([:skylark, :lemon_drop], Product.all, [taps, taps_by_marble, mirror])
+    == [:skylark, :soft_tide]
+}
+
+test "of two picks that do the same job, the cheaper one stays" {
+  expect suggest([:odd_job, :suds, :skylark, :suds], Product.all, [mirror]) == [:suds]
+}
+
+test "the example buildings are well formed, and their kits are short" {
+  for (site, size) in [(examples.hotel, 6), (examples.school, 9)] {
+    expect site.is_well_formed()
+    expect suggest([], Product.all, jobs.all_jobs(site)).size == size
+  }
+}
+
+test "every dirt on every surface, beside every other surface, is still solved" {
+  work = Dirt.all.flat_map(dirt => Surface.all.flat_map(surface => Surface.all.map(other => Job {
+    dirt,
+    surface,
+    beside: [other],
+  })))
+
+  kit = suggest([], Product.all, work)
+  expect jobs.uncovered(kit, work) == jobs.uncovered(Product.all, work)
+}
