@@ -1,0 +1,32 @@
+.hero {
+  display: grid;
+  grid-template-columns: minmax(0, 5fr) minmax(0, 6fr);
+  gap: 1.5rem 3rem;
+  align-items: center;
+  padding: 1.75rem 2.25rem;
+  border-radius: 1.25rem;
+  background: var(--wall);
+}
+
+.pitch { display: grid; gap: .8rem; justify-items: start }
+h1 { margin: 0; font-size: clamp(1.5rem, 2.6vw, 2.15rem); line-height: 1.12; font-weight: 800 }
+em { display: block; font-style: normal; color: var(--primary-text) }
+p { margin: 0; max-width: 30rem }
+
+.shelves { display: grid; gap: 1rem; container-type: inline-size }
+
+.shelf {
+  --bottle-height: 12cqw;
+  display: flex;
+  justify-content: space-between;
+  padding: 0 1cqw;
+  border-bottom: .5rem solid var(--cart-yellow);
+}
+
+.place { opacity: .3; filter: grayscale(1); transition: .3s; transform-origin: bottom; scale: .88 }
+.place:hover { opacity: .8; filter: none }
+.place.needed { opacity: 1; filter: none; scale: 1.06 }
+
+@media (max-width: 52rem) {
+  .hero { grid-template-columns: minmax(0, 1fr); padding: 1.25rem }
+}

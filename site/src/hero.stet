@@ -1,0 +1,38 @@
+// The whole catalog on a shelf, with the few bottles that this building needs picked out.
+import ./bottle { Bottle }
+import ./catalog { Product }
+import ./store
+
+pub view Hero() {
+  <section class="hero">
+    <div class="pitch">
+      <h1>
+        "{Product.all.size} bottles in the catalog. "
+        if store.smallest_kit.is_empty() {
+          <em>"How few do you need?"</em>
+        } else {
+          <em>"This building needs {store.smallest_kit.size}."</em>
+        }
+      </h1>
+      <p>
+        "List each room's surfaces, their usual dirt and what adjoins what. "
+        "Then load a cart that cleans it all, and never etches the marble beside the taps."
+      </p>
+    </div>
+    <div class="shelves">
+      for at, products in Product.all.chunks(16) key at {
+        <div class="shelf">
+          for product in products {
+            <span
+              class="place"
+              class.needed={store.smallest_kit.has(product)}
+              data-tip="{product.title}: {product.kind}"
+            >
+              <Bottle product={product}/>
+            </span>
+          }
+        </div>
+      }
+    </div>
+  </section>
+}

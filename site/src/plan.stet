@@ -1,0 +1,51 @@
+// All that's saved: the building, the cart, and the products that have been ruled out.
+import json { Json }
+import ./building { Building }
+import ./catalog { Product }
+
+// A bottle's number is its place on the cart, counting from 1.
+pub type Plan {
+  pub site: Building,
+  pub readonly cart: List<Product> = [],
+  pub readonly ruled_out: Set<Product> = Set(),
+} where site.is_well_formed()
+  claim every later in 0..@cart.size {
+    every earlier in 0..later { @cart[earlier] != @cart[later] }
+  }
+  claim every bottle in @cart { not @ruled_out.has(bottle) }
+
+pub Plan is Json
+
+pub fn Plan.new(site: Building) -> Plan { Plan { site } }
+
+pub fn Plan.offered(self) -> List<Product> {
+  claim every product: Product { result.has(product) != @ruled_out.has(product) }
+
+  Product.all.filter(product => not @ruled_out.has(product))
+}
+
+pub fn Plan.pick(edit self, product: Product) {
+  claim @cart.has(product) != @ruled_out.has(product)
+
+  if not @cart.has(product) and not @ruled_out.has(product) { @cart.push(product) }
+}
+
+pub fn Plan.put_back(edit self, bottle: Product) {
+  claim every other: Product {
+    @cart.has(other) == (other != bottle and old @cart.has(other))
+  }
+
+  if @cart.find(bottle) is some(at) { @cart.remove(at) }
+}
+
+pub fn Plan.load_cart(edit self, kit: [Product]) {
+  @cart.clear()
+  for bottle in kit { @pick(bottle) }
+}
+
+pub fn Plan.rule_out(edit self, product: Product) {
+  @put_back(product)
+  @ruled_out.add(product)
+}
+
+pub fn Plan.allow(edit self, product: Product) { @ruled_out.swap_remove(product) }
