@@ -9,6 +9,7 @@
   --outline: light-dark(#15302f, #0a1615);
   --cap: light-dark(#274b49, #5d8582);
   --cart-yellow: #f7c21b;
+  --tint: light-dark(#eef8f5, #142625);
 
   /* A wall of pale green tiles. */
   --joint: light-dark(#ffffffb0, #ffffff09);
@@ -30,6 +31,8 @@
   margin-inline: auto;
   padding: clamp(.75rem, 2vw, 1.5rem);
 }
+
+.panel { padding: clamp(.8rem, 2vw, 1.25rem); border: 1px solid var(--border); border-radius: 1rem; background: var(--card) }
 
 @media (prefers-reduced-motion: reduce) {
   * { animation: none !important; transition: none !important }

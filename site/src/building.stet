@@ -46,7 +46,7 @@ pub fn Room.add_spot(edit self, name: Str, surface: Surface) -> Int {
   claim every spot in old @spots { spot.id != result }
 
   id = unused_id(@spots.map(spot => spot.id))
-  @spots.push(Spot { id, name, surface })
+  @spots.push(Spot { id, name: unused_name(name, @spots.map(spot => spot.name)), surface })
   id
 }
 
@@ -93,20 +93,20 @@ pub fn Building.add_room(edit self, model: Room) -> Int {
   claim every room in old @rooms { room.id != result }
 
   id = unused_id(@rooms.map(room => room.id))
-  @rooms.push(Room { ..model, id, name: @unused_name(model.name) })
+  @rooms.push(Room { ..model, id, name: unused_name(model.name, @rooms.map(room => room.name)) })
   id
 }
 
 pub fn Building.remove_room(edit self, id: Int) { @rooms.retain(room => room.id != id) }
 
 // After "Office" comes "Office 2", and after that comes "Office 3".
-fn Building.unused_name(self, wanted: Str) -> Text {
+fn unused_name(wanted: Str, taken: [Text]) -> Text {
   (before, last_word) = wanted.cut_last(' ')
   is_numbered = last_word is some(word) and word.parse_digits(10) is not none
   stem = if is_numbered { before } else { wanted }
 
   var name: Text = wanted, number = 1
-  while @rooms.any(room => room.name == name) {
+  while taken.has(name) {
     number += 1
     name = "{stem} {number}"
   }

@@ -1,0 +1,73 @@
+// The first step: the list of rooms, beside the one that's being described.
+import icons { Icon }
+import extra/sortable { Sortable }
+import widgets/menus
+import ./building { Room }
+import ./examples
+import ./jobs
+import ./name_field { NameField }
+import ./room_editor { RoomEditor }
+import ./store
+import ./swatch { Swatch }
+
+var chosen_id = 0
+
+live open_room: Room? = store.site.room(@chosen_id) else store.site.rooms.first()
+
+fn add_room(model: Room) { @chosen_id = store.change(it => it.site.add_room(model)) }
+
+pub view RoomsScreen() {
+  <div class="rooms">
+    <aside aria-label="Building">
+      <NameField
+        class="building-name"
+        aria-label="Building's name"
+        name={store.site.name}
+        on.rename={store.change(it => it.site.name = copy value)}
+      />
+      <Sortable
+        items={store.site.rooms}
+        id={room => room.id}
+        name={room => room.name}
+        label="Rooms"
+        on.move={store.change(it => value.apply(edit it.site.rooms, room => room.id))}
+      >
+        view row(room) { <RoomButton room={room}/> }
+      </Sortable>
+      <AddRoomMenu/>
+    </aside>
+    if @open_room is some(room) {
+      <RoomEditor key={room.id} room={room} on.duplicate={add_room(room)}/>
+    } else {
+      <div class="empty">
+        <h2>"No rooms yet"</h2>
+        <p>"Use “Add a room” to begin. Start from a typical one, and change what's different."</p>
+      </div>
+    }
+  </div>
+}
+
+view RoomButton(room: Room) {
+  <button
+    class="plain room"
+    aria-label="Open {room.name}"
+    aria-current={if @open_room?.id == room.id { "true" }}
+    on.click={@chosen_id = room.id}
+  >
+    <strong>{room.name}</strong>
+    <small class="muted">{jobs.jobs_in(room).size.with_noun("job", "jobs")}</small>
+    <span class="samples">
+      for spot in room.spots { <Swatch surface={spot.surface}/> }
+    </span>
+  </button>
+}
+
+view AddRoomMenu() {
+  <menus.Menu>
+    view label() { <Icon name={icons.plus}/>"Add a room" }
+    <menus.MenuItem on.click={add_room(examples.empty_room)}>"An empty room"</menus.MenuItem>
+    for model in examples.rooms key model.name {
+      <menus.MenuItem on.click={add_room(model)}>{model.name}</menus.MenuItem>
+    }
+  </menus.Menu>
+}

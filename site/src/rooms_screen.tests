@@ -1,0 +1,80 @@
+import test_tabs { BrowserTab, css, open_tab, role }
+
+with test_tabs
+
+fn room_list(tab: BrowserTab) -> List<Text> { tab.texts(css("button.room")) }
+
+fn chips(tab: BrowserTab) -> List<Text> {
+  tab.texts(css(".chip")).map(text => text.replace(" ×", ""))
+}
+
+fn choose(tab: BrowserTab, field: Str, option: Str) {
+  tab.type(field, option)
+  tab.click(role(:option, option))
+  tab.press("escape")
+}
+
+fn rename(tab: BrowserTab, field: Str, name: Str) {
+  tab.type(field, name)
+  tab.press("enter")
+}
+
+test "each room is listed with its jobs" {
+  tab = open_tab("/")
+  expect room_list(tab)
+    == ["Marble bathroom 7 jobs", "Lobby 7 jobs", "Kitchen 8 jobs", "Lounge 6 jobs"]
+}
+
+test "a room is described from nothing, and is still there after a reload" {
+  tab = open_tab("/")
+  tab.click("Add a room")
+  tab.click("An empty room")
+  rename(tab, "Room's name", "  Spa ")
+  for surface in ["Chrome", "Marble"] {
+    tab.click("Add a surface")
+    tab.click(role(:menuitem, surface))
+  }
+
+  choose(tab, "Dirt on Taps", "Limescale")
+  choose(tab, "What adjoins Taps", "Vanity")
+  tab.reload()
+  tab.click("Open Spa")
+  expect room_list(tab).last() == "Spa 1 job"
+  expect chips(tab) == ["Limescale", "Vanity", "Taps"]
+}
+
+test "a name that's left blank comes back" {
+  tab = open_tab("/")
+  rename(tab, "Room's name", "  ")
+  expect tab.value("Room's name") == "Marble bathroom"
+}
+
+test "changing a material changes how many bottles are needed" {
+  tab = open_tab("/")
+  tab.type("Material of Vanity", "Porcelain")
+  expect tab.has_text(css("h1"), "This building needs 5.")
+}
+
+test "a duplicate is changed without touching the original" {
+  tab = open_tab("/")
+  tab.click("Duplicate")
+  expect tab.value("Room's name") == "Marble bathroom 2"
+  tab.click("Remove the surface Vanity")
+  expect chips(tab) == ["Fingerprints", "Limescale", "Fingerprints", "Limescale", "Germs", "Mold"]
+  expect room_list(tab).first() == "Marble bathroom 7 jobs"
+  expect room_list(tab).last() == "Marble bathroom 2 6 jobs"
+}
+
+test "with every room removed, the page says how to begin" {
+  tab = open_tab("/")
+  for _ in 0..4 { tab.click("Remove room") }
+  expect tab.is_visible("No rooms yet") and tab.has_text(css("h1"), "How few do you need?")
+}
+
+test "two tabs work on one building without losing each other's changes" {
+  (first, second) = (open_tab("/"), open_tab("/"))
+  first.type("Room's name", "Suite")
+  second.click("Remove the surface Toilet")
+  first.press("enter")
+  expect room_list(first).first() == "Suite 5 jobs" and room_list(second) == room_list(first)
+}

@@ -1,0 +1,19 @@
+li {
+  --swatch-size: 3.25rem;
+  display: grid;
+  grid-template-columns: auto 10.5rem minmax(0, 5fr) minmax(0, 4fr) auto;
+  gap: .5rem .9rem;
+  align-items: center;
+  padding-block: .7rem;
+  border-top: 1px solid var(--border);
+}
+
+.what, .picker { display: grid; grid-template-columns: minmax(0, 1fr); gap: .15rem }
+.picker { align-self: end; gap: .35rem }
+.picker :global(input) { min-width: 3rem; width: 3rem; flex: 1 }
+
+@container (max-width: 42rem) {
+  li { grid-template-columns: auto minmax(0, 1fr) auto }
+  .picker { grid-column: 1 / -1 }
+  li > button { grid-area: 1 / 3 }
+}

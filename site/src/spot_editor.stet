@@ -1,0 +1,82 @@
+// One row of a room: what a spot is made of, what gets on it, and what it adjoins.
+import icons { Icon }
+import text_search
+import widgets/combobox { MultiSelect, Option }
+import ./building { Room, Spot }
+import ./name_field { NameField }
+import ./store
+import ./surfaces { Dirt, Surface }
+import ./swatch { Swatch }
+
+pub view SpotEditor(room: Room, spot: Spot) {
+  fn set_dirt(chosen: [Option]) {
+    dirt = Set.of(chosen.filter_map(option => Dirt.from_name(option.value)))
+    store.change_spot(room.id, spot.id, it => it.dirt = copy dirt)
+  }
+
+  fn set_neighbors(chosen: [Option]) {
+    ids = Set.of(chosen.filter_map(option => option.value.to_int()))
+    id = spot.id
+    store.change_room(room.id, it => it.set_neighbors(id, ids))
+  }
+
+  <li>
+    <Swatch surface={spot.surface}/>
+    <div class="what">
+      <NameField
+        aria-label="Name of {spot.name}"
+        name={spot.name}
+        on.rename={store.change_spot(room.id, spot.id, it => it.name = copy value)}
+      />
+      <select
+        aria-label="Material of {spot.name}"
+        value={spot.surface}
+        on.change={store.change_spot(room.id, spot.id, it => it.surface = value)}
+      >
+        for surface in Surface.all { <option value={surface.name}>{surface.label}</option> }
+      </select>
+    </div>
+    <Picker
+      caption="Usual dirt"
+      label="Dirt on {spot.name}"
+      chosen={spot.dirt_in_order().map(dirt_option)}
+      options={Dirt.all.map(dirt_option)}
+      on.change={set_dirt(value)}
+    />
+    <Picker
+      caption="Adjoins"
+      label="What adjoins {spot.name}"
+      chosen={room.neighbors(spot).map(spot_option)}
+      options={room.spots.filter(other => other.id != spot.id).map(spot_option)}
+      on.change={set_neighbors(value)}
+    />
+    <button
+      class="ghost icon"
+      aria-label="Remove the surface {spot.name}"
+      on.click={store.change_room(room.id, it => it.remove_spot(spot.id))}
+    >
+      <Icon name={icons.trash_2}/>
+    </button>
+  </li>
+}
+
+fn dirt_option(dirt: Dirt) -> Option { Option { value: dirt.name, label: dirt.label } }
+
+fn spot_option(spot: Spot) -> Option { Option { value: "{spot.id}", label: spot.name } }
+
+view Picker(caption: Str, label: Str, chosen: [Option], options: [Option], on.change: List<Option>) {
+  var typed = ""
+
+  <div class="picker">
+    <small class="muted">{caption}</small>
+    <MultiSelect
+      aria-label={label}
+      placeholder="Add…"
+      no_options="There's nothing more to add."
+      chosen={chosen}
+      options={options.filter(option => text_search.contains(option.label, @typed))}
+      on.search={@typed = value}
+      on.change={on.change(value)}
+    />
+  </div>
+}
