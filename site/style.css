@@ -9,6 +9,7 @@
   --outline: light-dark(#15302f, #0a1615);
   --cap: light-dark(#274b49, #5d8582);
   --cart-yellow: #f7c21b;
+  --alarm: light-dark(#b92d27, #ff948c);
   --tint: light-dark(#eef8f5, #142625);
 
   /* A wall of pale green tiles. */
@@ -20,6 +21,8 @@
 }
 
 .brand { --bottle-height: 1.9rem; font-weight: 800 }
+
+.shell > header { padding-inline: max(clamp(.75rem, 2vw, 1.5rem), 50vw - 42.5rem) }
 
 .shell > main {
   display: grid;

@@ -1,14 +1,48 @@
+import icons { Icon }
+import site
 import widgets/tooltips
 import ./bottle { Bottle }
 import ./hero { Hero }
+import ./kit_screen { KitScreen }
 import ./rooms_screen { RoomsScreen }
 
-view Page() {
-  <div class="shell">
+// The step is in the query and not the path, so the site works from any folder of any file server.
+const config = site.Config { base: "./" }
+
+table Step | label: Str | icon: icons.Drawing {
+  rooms    | "Rooms"    | icons.door_open
+  kit      | "Kit"      | icons.spray_can
+}
+
+view Page(step: Step = :rooms) at "/" {
+  task start_at_the_top {
+    restart on step
+
+    Window.scroll_to("top")
+  }
+
+  <div class="shell" id="top">
+    <title>"{step.label} · Fewest Bottles on the Cart"</title>
     <header>
-      <a class="brand" href="/"><Bottle product={:odd_job}/>"Fewest Bottles"</a>
+      <a class="brand" href="?step=rooms"><Bottle product={:fizz}/>"Fewest Bottles"</a>
+      <nav>
+        for each in Step.all {
+          <a href="?step={each.name}" aria-current={if each == step { "page" }}>
+            <Icon name={each.icon}/>{each.label}
+          </a>
+        }
+      </nav>
+      <div class="row"></div>
     </header>
-    <main><Hero/><RoomsScreen/></main>
+    <main>
+      match step {
+        :rooms => {
+          <Hero/>
+          <RoomsScreen/>
+        }
+        :kit => <KitScreen/>
+      }
+    </main>
     <tooltips.Tooltips/>
   </div>
 }

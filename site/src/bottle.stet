@@ -57,7 +57,12 @@ pub view Bottle(product: Product, number: Int? = none) {
   shape = shape_for(product.size_ml)
   center = shape.width / 2
 
-  <svg class="bottle" viewBox="0 0 {shape.width} 100" aria-hidden="true">
+  <svg
+    class="bottle"
+    viewBox="0 0 {shape.width} 100"
+    preserveAspectRatio="xMidYMax"
+    aria-hidden="true"
+  >
     <path class="body" d={shape.body} fill={color(product)}/>
     <path class="cap" d={shape.cap}/>
     <path class="shine" d="M8.5 {shape.middle - 6}v20"/>
@@ -66,4 +71,11 @@ pub view Bottle(product: Product, number: Int? = none) {
       if number is some(shown) { "{shown}" } else { {product.title.first_bytes(1)} }
     </text>
   </svg>
+}
+
+// A dot in the bottle's color, with its number in the kit.
+pub view Number(product: Product, kit: [Product]) {
+  <span class="dot" style.background-color={color(product)}>
+    if kit.find(product) is some(at) { "{at + 1}" }
+  </span>
 }

@@ -1,4 +1,5 @@
 // The whole catalog on a shelf, with the few bottles that this building needs picked out.
+import icons { Icon }
 import ./bottle { Bottle }
 import ./catalog { Product }
 import ./store
@@ -18,6 +19,11 @@ pub view Hero() {
         "List each room's surfaces, their usual dirt and what adjoins what. "
         "Then load a cart that cleans it all, and never etches the marble beside the taps."
       </p>
+      if not store.work.is_empty() {
+        <a class="button primary" href="?step=kit">
+          "Load the cart"<Icon name={icons.arrow_right}/>
+        </a>
+      }
     </div>
     <div class="shelves">
       for at, products in Product.all.chunks(16) key at {

@@ -9,6 +9,7 @@ pub type Plan {
   pub readonly cart: List<Product> = [],
   pub readonly ruled_out: Set<Product> = Set(),
 } where site.is_well_formed()
+  // allow(slow-guard): a list that's longer than the catalog soon repeats, which ends the test.
   claim every later in 0..@cart.size {
     every earlier in 0..later { @cart[earlier] != @cart[later] }
   }

@@ -16,13 +16,17 @@ pub view RoomEditor(room: Room, on.duplicate) {
         name={room.name}
         on.rename={store.change_room(room.id, it => it.name = copy value)}
       />
-      <button class="ghost" on.click={on.duplicate()}><Icon name={icons.copy_icon}/>"Duplicate"</button>
+      <button class="ghost" on.click={on.duplicate()}>
+        <Icon name={icons.copy_icon}/>"Duplicate"
+      </button>
       <button class="ghost" on.click={store.change(it => it.site.remove_room(room.id))}>
         <Icon name={icons.trash_2}/>"Remove room"
       </button>
     </header>
     if room.spots.is_empty() {
-      <p class="empty">"Add each surface that gets cleaned here, and any that a splash could reach."</p>
+      <p class="empty">
+        "Add each surface that gets cleaned here, and any that a splash could reach."
+      </p>
     }
     <ul class="spots" tabindex="-1">
       for spot in room.spots { <SpotEditor room={room} spot={spot}/> }
@@ -39,7 +43,9 @@ view AddSurfaceMenu(room_id: Int) {
   <menus.Menu>
     view label() { <Icon name={icons.plus}/>"Add a surface" }
     for surface in Surface.all {
-      <menus.MenuItem on.click={add(surface)}><Swatch surface={surface}/>{surface.label}</menus.MenuItem>
+      <menus.MenuItem on.click={add(surface)}>
+        <Swatch surface={surface}/>{surface.label}
+      </menus.MenuItem>
     }
   </menus.Menu>
 }

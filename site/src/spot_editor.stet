@@ -64,7 +64,13 @@ fn dirt_option(dirt: Dirt) -> Option { Option { value: dirt.name, label: dirt.la
 
 fn spot_option(spot: Spot) -> Option { Option { value: "{spot.id}", label: spot.name } }
 
-view Picker(caption: Str, label: Str, chosen: [Option], options: [Option], on.change: List<Option>) {
+view Picker(
+  caption: Str,
+  label: Str,
+  chosen: [Option],
+  options: [Option],
+  on.change: List<Option>,
+) {
   var typed = ""
 
   <div class="picker">

@@ -14,6 +14,7 @@ pub live ruled_out = @saved.value.ruled_out
 pub live offered = @saved.value.offered()
 
 pub live work = jobs.all_jobs(@site)
+pub live uncovered = jobs.uncovered(@cart, @work)
 pub live impossible = jobs.uncovered(@offered, @work)
 pub live smallest_kit = suggest([], @offered, @work)
 

@@ -1,0 +1,84 @@
+// The cart, how much of the building it covers, and what each bottle is doing there.
+import icons { Icon }
+import ./bottle { Number }
+import ./cart_drawing { CartDrawing }
+import ./catalog { Product }
+import ./jobs
+import ./store
+import ./wording { bottle_count, job_count }
+
+live covered = store.work.size - store.uncovered.size
+live coverable = store.uncovered.size - store.impossible.size
+
+pub view CartPanel(children: view()) {
+  <section class="cart-panel" aria-label="Your cart">
+    <CartDrawing kit={store.cart}/>
+    <div class="summary">
+      <header>
+        <hgroup role="status">
+          <h1>
+            "{bottle_count(store.cart.size)}, {@covered} of {job_count(store.work.size)} covered"
+          </h1>
+          <p class="verdict">{verdict()}</p>
+        </hgroup>
+        <div class="row">children()</div>
+      </header>
+      <CoverageBar/>
+      <ul class="loaded" tabindex="-1">
+        for product in store.cart { <LoadedBottle product={product}/> }
+      </ul>
+    </div>
+  </section>
+}
+
+fn verdict() -> Text {
+  fewest = store.smallest_kit.size
+  progress = if @coverable > 0 {
+    "{job_count(@coverable)} to go. It can be done in {bottle_count(fewest)}."
+  } else if store.cart.size > fewest {
+    "That covers all that can be covered, but {bottle_count(fewest)} would do."
+  } else {
+    "No smaller kit covers as much."
+  }
+
+  if store.impossible.is_empty() { return progress }
+  "{progress} Nothing on offer can safely do {job_count(store.impossible.size)}."
+}
+
+// There's a stretch for each bottle, as long as the number of jobs that it's been given.
+view CoverageBar() {
+  <div class="coverage" aria-hidden="true">
+    for product in store.cart {
+      <span
+        style.flex-grow={jobs_given_to(product)}
+        style.background-color={bottle.color(product)}
+      ></span>
+    }
+    <span style.flex-grow={@coverable}></span>
+    <span class="impossible" style.flex-grow={store.impossible.size}></span>
+  </div>
+}
+
+fn jobs_given_to(product: Product) -> Size {
+  store.work.count(job => jobs.bottle_for(store.cart, job) == product)
+}
+
+view LoadedBottle(product: Product) {
+  <li>
+    <Number product={product} kit={store.cart}/>
+    <strong>{product.title}</strong>
+    <small class="muted">{job_count(jobs_given_to(product))}</small>
+    if jobs.jobs_only_for(product, store.cart, store.work) == 0 {
+      <span class="badge warning" data-tip="You could put this one back without losing a job.">
+        "Spare"
+      </span>
+    }
+    <button
+      class="ghost icon small"
+      aria-label="Put back {product.title}"
+      on.click={store.change(it => it.put_back(product))}
+    >
+      <Icon name={icons.x}/>
+    </button>
+  </li>
+}

@@ -1,0 +1,36 @@
+import json
+import test_tabs { BrowserTab, open_blank_tab }
+import ./building { Building, Room, Spot }
+import ./catalog { Product }
+import ./plan { Plan }
+import ./surfaces { Dirt, Surface }
+
+fn spot(id: Int, name: Str, surface: Surface, dirt: [Dirt], adjoins: [Int] = []) -> Spot {
+  Spot { id, name, surface, dirt: Set.of(dirt), adjoins: Set.of(adjoins) }
+}
+
+// Seven jobs, which is few enough to work out by hand. Nothing can polish the brass safely.
+pub const inn = Building {
+  name: "The Inn",
+  rooms: [
+    Room { id: 1, name: "Bathroom", spots: [
+      spot(1, "Taps", :chrome, [:limescale, :fingerprints], adjoins: [2]),
+      spot(2, "Vanity", :marble, [:soap_scum]),
+      spot(3, "Toilet", :porcelain, [:limescale, :germs]),
+    ] },
+    Room { id: 2, name: "Hall", spots: [
+      spot(1, "Plates", :brass, [:tarnish]),
+      spot(2, "Floor", :terrazzo, [:mud], adjoins: [1]),
+    ] },
+  ],
+}
+
+pub fn open_step(step: Str, cart: [Product] = [], site: Building = inn) -> BrowserTab {
+  var saved = Plan(site)
+  saved.load_cart(cart)
+  tab = open_blank_tab()
+  tab.visit("/")
+  tab.store(:local, "plan", json.encode(saved))
+  tab.visit("/?step={step}")
+  tab
+}

@@ -1,0 +1,70 @@
+import test_tabs { css }
+import ./examples
+import ./helpers { open_step }
+
+with test_tabs
+
+test "products are ranked by uncovered jobs, and then by cost once diluted" {
+  tab = open_step("kit")
+  expect tab.texts(css(".offer .title")) == [
+    "Soft Tide", "Odd Job", "Daybreak", "Night Watch", "Quarry", "Rinse Cycle", "Scale Hammer",
+    "Quick Dry", "White Flag", "Suds & Co", "Short Order", "Lemon Drop", "Fizz", "Clean Slate",
+    "Red Herring", "Elbow Grease", "Spore War",
+  ]
+  expect tab.texts(css(".offer .figures"))[..3]
+    == ["+3 jobs $1.90 a liter", "+3 jobs $5.20 a liter", "+2 jobs 3.6¢ a liter"]
+  expect tab.texts(css(".offer .barred"))[..2] == ["Unsafe for 2 jobs", "Unsafe for 1 job"]
+  expect tab.texts(css("summary")) == ["Would do damage (4)", "Nothing left for them to clean (11)"]
+}
+
+test "each pick ranks the rest again" {
+  tab = open_step("kit")
+  tab.click("Pick Soft Tide")
+  expect tab.texts(css(".offer .title"))[..5]
+    == ["Daybreak", "Night Watch", "Odd Job", "Quick Dry", "White Flag"]
+  expect tab.texts(css("h1")) == ["1 bottle, 3 of 7 jobs covered"]
+  expect tab.texts(css(".verdict"))
+    == ["3 jobs to go. It can be done in 3 bottles. Nothing on offer can safely do 1 job."]
+
+  tab.click("Pick Daybreak")
+  tab.click("Pick White Flag")
+  expect tab.texts(css("h1")) == ["3 bottles, 6 of 7 jobs covered"]
+  expect tab.has_text(css(".verdict"), "No smaller kit covers as much.")
+  expect tab.is_visible("No other bottle would cover another job.")
+}
+
+test "a bottle that others have made needless is marked as spare" {
+  tab = open_step("kit", cart: [:lemon_drop, :soft_tide, :daybreak, :white_flag])
+  expect tab.texts(css(".loaded li"))
+    == ["1 Lemon Drop 1 job Spare", "2 Soft Tide 2 jobs", "3 Daybreak 2 jobs", "4 White Flag 1 job"]
+  expect tab.has_text(css(".verdict"), "but 3 bottles would do.")
+
+  tab.click("Put back Lemon Drop")
+  expect tab.texts(css(".loaded li"))
+    == ["1 Soft Tide 3 jobs", "2 Daybreak 2 jobs", "3 White Flag 1 job"]
+}
+
+test "the cart and the bar are drawn from the kit" {
+  tab = open_step("kit", cart: [:soft_tide, :daybreak, :saddler, :beeline, :heartwood, :deep_pile])
+  expect tab.texts(css(".deck.top svg")) == ["1", "2", "3", "4", "5"]
+  expect tab.texts(css(".deck.bottom svg")) == ["6"]
+
+  widths = tab.bounding_boxes(css(".coverage span")).map(box => box.width)
+  expect widths.map(width => (7.0 * width / widths.sum()).round())
+    == [3.0, 2.0, 0.0, 0.0, 0.0, 0.0, 1.0, 1.0]
+
+  tab.click("Empty the cart")
+  expect tab.count(css(".deck svg")) == 0
+}
+
+test "a double click doesn't also pick the bottle that moves under the pointer" {
+  tab = open_step("kit")
+  tab.double_click("Pick Soft Tide")
+  expect tab.texts(css(".loaded li")) == ["1 Soft Tide 3 jobs"]
+}
+
+test "with no jobs, the page leads back to the rooms" {
+  tab = open_step("kit", site: examples.empty_building)
+  tab.click("Describe the rooms")
+  expect tab.is_visible("No rooms yet")
+}

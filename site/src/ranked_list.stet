@@ -1,0 +1,64 @@
+// The products that aren't on the cart, with the most useful first.
+import icons { Icon }
+import ./bottle { Bottle }
+import ./catalog { Product }
+import ./ranking { Candidate }
+import ./store
+import ./wording { job_count }
+
+live ranked = ranking.rank(store.cart, store.offered, store.work)
+
+pub view RankedList() {
+  <section aria-label="Products" tabindex="-1">
+    <hgroup>
+      <h2>"Pick a bottle"</h2>
+      <p>"Most uncovered jobs first, then lowest cost once diluted."</p>
+    </hgroup>
+    if @ranked.helpful.is_empty() {
+      <p class="empty">"No other bottle would cover another job."</p>
+    }
+    <ol class="helpful">
+      for candidate in @ranked.helpful { <Offer candidate={candidate}/> }
+    </ol>
+    <SetAside title="Would do damage" products={@ranked.harmful.map(it => it.product)}/>
+    <SetAside
+      title="Nothing left for them to clean"
+      products={@ranked.needless.map(it => it.product)}
+    />
+  </section>
+}
+
+view Offer(candidate: Candidate) {
+  product = candidate.product
+
+  <li class="offer">
+    <span class="picture"><Bottle product={product}/></span>
+    <div class="about">
+      <strong class="title">{product.title}</strong>
+      <small class="muted">{product.kind}</small>
+      if candidate.barred > 0 {
+        <small class="barred">
+          <Icon name={icons.ban}/>"Unsafe for {job_count(candidate.barred)}"
+        </small>
+      }
+    </div>
+    <div class="figures">
+      <strong class="gain">"+{job_count(candidate.gain)}"</strong>
+      <small class="muted cost">"{wording.liter_cost(product)} a liter"</small>
+    </div>
+    <button aria-label="Pick {product.title}" on.click={store.change(it => it.pick(product))}>
+      "Pick"
+    </button>
+  </li>
+}
+
+view SetAside(title: Str, products: [Product]) {
+  if not products.is_empty() {
+    <details>
+      <summary>"{title} ({products.size})"</summary>
+      <div class="set-aside">
+        for product in products { <span><Bottle product={product}/>{product.title}</span> }
+      </div>
+    </details>
+  }
+}
