@@ -13,15 +13,23 @@ fn spot(id: Int, name: Str, surface: Surface, dirt: [Dirt], adjoins: [Int] = [])
 pub const inn = Building {
   name: "The Inn",
   rooms: [
-    Room { id: 1, name: "Bathroom", spots: [
-      spot(1, "Taps", :chrome, [:limescale, :fingerprints], adjoins: [2]),
-      spot(2, "Vanity", :marble, [:soap_scum]),
-      spot(3, "Toilet", :porcelain, [:limescale, :germs]),
-    ] },
-    Room { id: 2, name: "Hall", spots: [
-      spot(1, "Plates", :brass, [:tarnish]),
-      spot(2, "Floor", :terrazzo, [:mud], adjoins: [1]),
-    ] },
+    Room {
+      id: 1,
+      name: "Bathroom",
+      spots: [
+        spot(1, "Taps", :chrome, [:limescale, :fingerprints], adjoins: [2]),
+        spot(2, "Vanity", :marble, [:soap_scum]),
+        spot(3, "Toilet", :porcelain, [:limescale, :germs]),
+      ],
+    },
+    Room {
+      id: 2,
+      name: "Hall",
+      spots: [
+        spot(1, "Plates", :brass, [:tarnish]),
+        spot(2, "Floor", :terrazzo, [:mud], adjoins: [1]),
+      ],
+    },
   ],
 }
 

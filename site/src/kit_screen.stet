@@ -1,9 +1,20 @@
 // The second step: loading the cart.
 import ./cart_panel { CartPanel }
+import ./catalog { Product }
+import ./job_board { JobBoard }
 import ./ranked_list { RankedList }
 import ./store
 
 pub view KitScreen() {
+  var pointed_at: Product? = none
+
+  // A row that's picked goes from under the pointer without saying that the pointer has left.
+  live preview = if @pointed_at is some(product) and not store.cart.has(product) {
+    @pointed_at
+  } else {
+    none
+  }
+
   if store.work.is_empty() {
     <div class="empty">
       <h1>"There's nothing to clean yet"</h1>
@@ -22,6 +33,9 @@ pub view KitScreen() {
         "Empty the cart"
       </button>
     </CartPanel>
-    <div class="workbench"><RankedList/></div>
+    <div class="workbench">
+      <RankedList preview={edit @pointed_at}/>
+      <JobBoard preview={@preview}/>
+    </div>
   }
 }

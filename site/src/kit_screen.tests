@@ -13,7 +13,7 @@ test "products are ranked by uncovered jobs, and then by cost once diluted" {
   ]
   expect tab.texts(css(".offer .figures"))[..3]
     == ["+3 jobs $1.90 a liter", "+3 jobs $5.20 a liter", "+2 jobs 3.6¢ a liter"]
-  expect tab.texts(css(".offer .barred"))[..2] == ["Unsafe for 2 jobs", "Unsafe for 1 job"]
+  expect tab.texts(css(".offer .barred"))[..2] == ["Unsafe for 2 more", "Unsafe for 1 more"]
   expect tab.texts(css("summary")) == ["Would do damage (4)", "Nothing left for them to clean (11)"]
 }
 

@@ -8,7 +8,8 @@ import ./wording { job_count }
 
 live ranked = ranking.rank(store.cart, store.offered, store.work)
 
-pub view RankedList() {
+// `preview` is set to the product that the pointer or the focus is on.
+pub view RankedList(edit preview: Product?) {
   <section aria-label="Products" tabindex="-1">
     <hgroup>
       <h2>"Pick a bottle"</h2>
@@ -18,7 +19,15 @@ pub view RankedList() {
       <p class="empty">"No other bottle would cover another job."</p>
     }
     <ol class="helpful">
-      for candidate in @ranked.helpful { <Offer candidate={candidate}/> }
+      for candidate in @ranked.helpful {
+        <Offer
+          candidate={candidate}
+          on.pointerenter={@preview = candidate.product}
+          on.focusin={@preview = candidate.product}
+          on.pointerleave={@preview = none}
+          on.focusout={@preview = none}
+        />
+      }
     </ol>
     <SetAside title="Would do damage" products={@ranked.harmful.map(it => it.product)}/>
     <SetAside
@@ -28,17 +37,17 @@ pub view RankedList() {
   </section>
 }
 
-view Offer(candidate: Candidate) {
+view Offer(candidate: Candidate, ...li) {
   product = candidate.product
 
-  <li class="offer">
+  <li class="offer" ...>
     <span class="picture"><Bottle product={product}/></span>
     <div class="about">
       <strong class="title">{product.title}</strong>
       <small class="muted">{product.kind}</small>
       if candidate.barred > 0 {
         <small class="barred">
-          <Icon name={icons.ban}/>"Unsafe for {job_count(candidate.barred)}"
+          <Icon name={icons.ban}/>"Unsafe for {candidate.barred} more"
         </small>
       }
     </div>

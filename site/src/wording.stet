@@ -1,6 +1,9 @@
 // How prices, doses and harms are put into words.
 import unicode
-import ./catalog { Harm, Product }
+import ./building { Room, Spot }
+import ./catalog { Product }
+import ./jobs { Objection }
+import ./surfaces { Surface }
 
 pub fn dollars(cents: Int) -> Text { "${(cents / 100).with_commas()}.{(cents % 100).zero_pad(2)}" }
 
@@ -18,9 +21,28 @@ pub fn volume(ml: Int) -> Text {
   if ml % catalog.liter_ml == 0 { "{ml / catalog.liter_ml} L" } else { "{ml} ml" }
 }
 
-// As in "mild acid etches marble".
-pub fn harm(what: Harm) -> Text {
-  unicode.lower("{what.agent.label} {what.damage.name} {what.surface.label}")
+// As in "Chrome, beside marble and glass".
+pub fn setting(room: Room, spot: Spot) -> Text {
+  nearby =
+    room.neighbors(spot).map(other => other.surface).filter(surface => surface != spot.surface)
+  beside =
+    Surface.all.filter(surface => nearby.has(surface)).map(surface => unicode.lower(surface.label))
+  if beside.is_empty() {
+    spot.surface.label
+  } else {
+    "{spot.surface.label}, beside {listing(beside)}"
+  }
+}
+
+// As in "Its mild acid etches the marble beside it."
+pub fn objection(what: Objection) -> Text {
+  (agent, surface) = (unicode.lower(what.harm.agent.label), unicode.lower(what.harm.surface.label))
+  "Its {agent} {what.harm.damage.name} the {surface}{if what.is_beside { " beside it" } else { "" }}."
+}
+
+pub fn listing(items: [Text]) -> Text {
+  if items.size < 2 { return items.join("") }
+  "{items[..items.size - 1].join(", ")} and {items[items.size - 1]}"
 }
 
 pub fn job_count(count: Int) -> Text { count.with_noun("job", "jobs") }
@@ -31,3 +53,4 @@ expect dollars(123_405) == "$1,234.05"
 expect [Product.daybreak, :scale_hammer, :soft_tide].map(liter_cost) == ["3.6¢", "70.0¢", "$1.90"]
 expect [Product.suds, :odd_job].map(dose) == ["15 ml per liter", "Ready to use"]
 expect volume(5000) == "5 L" and volume(750) == "750 ml"
+expect listing(["a"]) == "a" and listing(["a", "b", "c"]) == "a, b and c"

@@ -1,0 +1,55 @@
+import test_tabs { BrowserTab, css }
+import ./helpers { open_step }
+
+with test_tabs
+
+fn jobs_that_are(tab: BrowserTab, state: Str) -> List<Text> {
+  tab.texts(css(".task[data-state={state}]"))
+}
+
+test "every job is on the board, with its bottle's number if it has one" {
+  tab = open_step("kit", cart: [:daybreak, :lemon_drop])
+  expect tab.texts(css(".line")) == [
+    "Taps Chrome, beside marble 1 Fingerprints Limescale",
+    "Vanity Marble, beside chrome Soap scum",
+    "Toilet Porcelain 2 Limescale Germs",
+    "Plates Brass, beside terrazzo Tarnish",
+    "Floor Terrazzo, beside brass 1 Mud",
+  ]
+  expect jobs_that_are(tab, "open") == ["Limescale", "Soap scum", "Germs"]
+  expect jobs_that_are(tab, "impossible") == ["Tarnish"]
+}
+
+test "pointing at a product shows what it would cover and where it's unsafe" {
+  tab = open_step("kit")
+  tab.hover("Pick Rinse Cycle")
+  expect jobs_that_are(tab, "would_cover") == ["Limescale", "Germs"]
+  expect jobs_that_are(tab, "would_harm") == ["Fingerprints", "Limescale"]
+
+  tab.hover(css("h1"))
+  expect jobs_that_are(tab, "would_cover") == [] and jobs_that_are(tab, "would_harm") == []
+}
+
+test "a job says why each other product is barred, and a safe one can be picked there" {
+  tab = open_step("kit")
+  tab.click("Limescale on Taps in Bathroom: uncovered")
+  expect tab.texts(css(".safe li")) == ["S Soft Tide $1.90 a liter Pick"]
+  expect tab.texts(css(".unsafe li div")) == [
+    "Lemon Drop Its mild acid etches the marble beside it.",
+    "Scale Hammer Its strong acid corrodes the chrome.",
+    "Rinse Cycle Its mild acid etches the marble beside it.",
+    "Elbow Grease Its abrasive scratches the chrome.",
+    "Red Herring Its mild acid etches the marble beside it.",
+  ]
+
+  tab.click("Pick Soft Tide for this job")
+  expect not tab.is_visible(css("dialog"))
+  expect tab.is_visible("Limescale on Taps in Bathroom: Soft Tide")
+}
+
+test "a job that nothing can do says so" {
+  tab = open_step("kit")
+  tab.click("Tarnish on Plates in Hall: uncovered")
+  expect tab.has_text(css("dialog"), "Nothing in the catalog can do this safely")
+  expect tab.count(css(".safe li")) == 0 and tab.count(css(".unsafe li")) == 4
+}

@@ -1,0 +1,7 @@
+h2 { overflow-wrap: anywhere }
+h3 { margin: 1rem 0 .3rem; font-size: .95rem }
+ul { --bottle-height: 2.3rem; margin: 0; padding: 0; list-style: none }
+li { display: grid; grid-template-columns: 1.7rem 1fr auto; gap: .7rem; align-items: center; padding-block: .25rem }
+li > :first-child { justify-self: center }
+li div { display: grid; line-height: 1.25 }
+.unsafe small { color: var(--alarm) }

@@ -1,0 +1,80 @@
+// One job: the products that could do it, and why the others that would clean it mustn't.
+import widgets/dialog
+import ./bottle { Bottle }
+import ./catalog { Product }
+import ./jobs { Job }
+import ./store
+import ./surfaces { Dirt }
+import ./wording
+
+pub data Place { room_id: Int, spot_id: Int, dirt: Dirt }
+
+pub view JobDialog(place: Place, on.close) {
+  room = store.site.room(place.room_id) else return
+  spot = room.spot(place.spot_id) else return
+  job = jobs.job_at(room, spot, place.dirt)
+
+  <dialog.Dialog aria-label="Job" on.close={on.close()}>
+    <hgroup>
+      <h2>"{job.dirt.label} on {spot.name}"</h2>
+      <p>"{room.name} · {wording.setting(room, spot)}"</p>
+    </hgroup>
+    <SafeProducts job={job} on.pick={on.close()}/>
+    <UnsafeProducts job={job}/>
+    <footer><button autofocus on.click={on.close()}>"Close"</button></footer>
+  </dialog.Dialog>
+}
+
+view SafeProducts(job: Job, on.pick) {
+  safe = Product.all
+    .filter(product => jobs.can_do(product, job))
+    .sorted_by(product => product.mills_per_liter())
+
+  <h3>"Safe to use"</h3>
+  if safe.is_empty() {
+    <p class="alert warning">
+      "Nothing in the catalog can do this safely, so it stays on the uncovered list."
+    </p>
+  }
+  <ul class="safe">
+    for product in safe {
+      <li>
+        <Bottle product={product}/>
+        <div>
+          <strong>{product.title}</strong>
+          <small class="muted">"{wording.liter_cost(product)} a liter"</small>
+        </div>
+        if store.cart.has(product) {
+          <span class="badge success">"On the cart"</span>
+        } else if store.ruled_out.has(product) {
+          <span class="badge">"Ruled out"</span>
+        } else {
+          <button
+            aria-label="Pick {product.title} for this job"
+            on.click={
+              store.change(it => it.pick(product))
+              on.pick()
+            }
+          >
+            "Pick"
+          </button>
+        }
+      </li>
+    }
+  </ul>
+}
+
+view UnsafeProducts(job: Job) {
+  if Product.all.all(product => jobs.objection(product, job) is none) { return }
+
+  <h3>"Would clean it, but do damage"</h3>
+  <ul class="unsafe">
+    for product in Product.all {
+      objection = jobs.objection(product, job) else continue
+      <li>
+        <Bottle product={product}/>
+        <div><strong>{product.title}</strong><small>{wording.objection(objection)}</small></div>
+      </li>
+    }
+  </ul>
+}
