@@ -1,11 +1,14 @@
 // The second step: loading the cart.
+import icons { Icon }
 import ./cart_panel { CartPanel }
 import ./catalog { Product }
 import ./job_board { JobBoard }
 import ./ranked_list { RankedList }
 import ./store
+import ./suggestion_dialog { SuggestionDialog }
 
 pub view KitScreen() {
+  var is_suggesting = false
   var pointed_at: Product? = none
 
   // A row that's picked goes from under the pointer without saying that the pointer has left.
@@ -32,7 +35,11 @@ pub view KitScreen() {
       >
         "Empty the cart"
       </button>
+      <button class="primary" disabled={store.smallest_kit.is_empty()} on.click={@is_suggesting = true}>
+        <Icon name={icons.sparkles}/>"Suggest a kit"
+      </button>
     </CartPanel>
+    if @is_suggesting { <SuggestionDialog on.close={@is_suggesting = false}/> }
     <div class="workbench">
       <RankedList preview={edit @pointed_at}/>
       <JobBoard preview={@preview}/>

@@ -1,0 +1,66 @@
+// Offers the smallest kit, and beside it the best way to finish the one that's on the cart.
+import widgets/dialog
+import ./bottle { Number }
+import ./cart_drawing { CartDrawing }
+import ./catalog { Product }
+import ./jobs
+import ./store
+import ./suggest { suggest }
+import ./wording { bottle_count, job_count }
+
+pub view SuggestionDialog(on.close) {
+  live finished = suggest(store.cart, store.offered, store.work)
+  live has_choice = Set.of(@finished) != Set.of(store.smallest_kit)
+
+  // If the two are the same, the picks keep their places on the cart.
+  live fewest = if @has_choice { store.smallest_kit } else { @finished }
+
+  fn load(kit: [Product]) {
+    store.change(it => it.load_cart(kit))
+    on.close()
+  }
+
+  <dialog.Dialog class="suggestions" aria-label="Suggested kit" on.close={on.close()}>
+    <hgroup>
+      <h2>"Suggested kit"</h2>
+      <p>
+        "It covers {store.work.size - store.impossible.size} of {job_count(store.work.size)}, "
+        "which is all that can be done safely. Take out any bottle, and a job is lost."
+      </p>
+    </hgroup>
+    <div class="options">
+      if @has_choice {
+        <Suggestion title="Finish my cart" kit={@finished} on.load={load(copy @finished)}/>
+      }
+      <Suggestion title="Fewest possible" kit={@fewest} on.load={load(copy @fewest)}/>
+    </div>
+    <footer><button class="ghost" on.click={on.close()}>"Keep my cart as it is"</button></footer>
+  </dialog.Dialog>
+}
+
+view Suggestion(title: Str, kit: [Product], on.load) {
+  dropped = store.cart.filter(bottle => not kit.has(bottle)).map(bottle => Text(bottle.title))
+
+  <article>
+    <div class="scene"><CartDrawing kit={kit}/></div>
+    <h3>"{title}: {bottle_count(kit.size)}"</h3>
+    <ul>
+      for product in kit {
+        <li>
+          <Number product={product} kit={kit}/>
+          <strong>{product.title}</strong>
+          <small class="muted">
+            "needed for {job_count(jobs.jobs_only_for(product, kit, store.work))}"
+          </small>
+        </li>
+      }
+    </ul>
+    <p class="muted">
+      "{wording.dollars(kit.sum(bottle => bottle.cents))} for one of each."
+      if not dropped.is_empty() { " Puts back {wording.listing(dropped)}." }
+    </p>
+    <button class="primary" aria-label="Load this kit: {title}" on.click={on.load()}>
+      "Load this kit"
+    </button>
+  </article>
+}

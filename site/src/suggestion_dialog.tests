@@ -1,0 +1,46 @@
+import test_tabs { css }
+import ./helpers { open_step }
+
+with test_tabs
+
+test "an empty cart is offered the smallest kit, with the reason for each bottle" {
+  tab = open_step("kit")
+  tab.click("Suggest a kit")
+  expect tab.has_text(css("dialog"), "It covers 6 of 7 jobs")
+  expect tab.texts(css("dialog h3")) == ["Fewest possible: 3 bottles"]
+  expect tab.texts(css("dialog li")) == [
+    "1 Daybreak needed for 2 jobs",
+    "2 Soft Tide needed for 3 jobs",
+    "3 White Flag needed for 1 job",
+  ]
+  expect tab.texts(css("dialog article p")) == ["$46.00 for one of each."]
+
+  tab.click("Load this kit: Fewest possible")
+  expect tab.texts(css("h1")) == ["3 bottles, 6 of 7 jobs covered"]
+}
+
+test "finishing a cart keeps the picks that are needed, and names the ones that go" {
+  tab = open_step("kit", cart: [:lemon_drop, :night_watch, :saddler])
+  tab.click("Suggest a kit")
+  expect tab.texts(css("dialog article p")) == [
+    "$75.00 for one of each. Puts back Lemon Drop and Saddler.",
+    "$46.00 for one of each. Puts back Lemon Drop, Night Watch and Saddler.",
+  ]
+
+  tab.click("Load this kit: Finish my cart")
+  expect tab.texts(css(".loaded li"))
+    == ["1 Night Watch 1 job", "2 Daybreak 2 jobs", "3 Soft Tide 3 jobs"]
+}
+
+test "turning a suggestion down leaves the cart alone" {
+  tab = open_step("kit", cart: [:saddler])
+  tab.click("Suggest a kit")
+  tab.click("Keep my cart as it is")
+  expect tab.texts(css(".loaded li")) == ["1 Saddler 0 jobs Spare"]
+}
+
+test "picks that lead to the smallest kit keep their numbers" {
+  tab = open_step("kit", cart: [:white_flag])
+  tab.click("Suggest a kit")
+  expect tab.texts(css("dialog li strong")) == ["White Flag", "Daybreak", "Soft Tide"]
+}
