@@ -2,6 +2,7 @@ import icons { Icon }
 import site
 import widgets/tooltips
 import ./bottle { Bottle }
+import ./cards_screen { CardsScreen }
 import ./hero { Hero }
 import ./kit_screen { KitScreen }
 import ./rooms_screen { RoomsScreen }
@@ -12,6 +13,7 @@ const config = site.Config { base: "./" }
 table Step | label: Str | icon: icons.Drawing {
   rooms    | "Rooms"    | icons.door_open
   kit      | "Kit"      | icons.spray_can
+  cards | "Cards" | icons.clipboard_list
 }
 
 view Page(step: Step = :rooms) at "/" {
@@ -41,6 +43,7 @@ view Page(step: Step = :rooms) at "/" {
           <RoomsScreen/>
         }
         :kit => <KitScreen/>
+        :cards => <CardsScreen/>
       }
     </main>
     <tooltips.Tooltips/>

@@ -1,7 +1,7 @@
 // What to use where. The job board and the printed cards both draw these, so the promises about
 // harm and about uncovered jobs are stated here, against the room as it was described.
 import ./building { Room, Spot }
-import ./catalog { Harm, Product, label_of }
+import ./catalog { Product, label_of }
 import ./chemistry
 import ./jobs
 import ./surfaces { Dirt, Surface }
@@ -83,18 +83,9 @@ pub fn bottles_used(lines: [Line], kit: [Product]) -> List<Product> {
   kit.filter(bottle => lines.any(line => line.tasks.any(task => task.bottle == bottle)))
 }
 
-pub data Warning { key bottle: Product, spots: List<(Text, Harm)> }
-
-// The whole cart is wheeled in, so this covers the bottles that the room doesn't call for, too.
-pub fn warnings_for(room: Room, kit: [Product]) -> List<Warning> {
-  kit
-    .map(bottle => Warning {
-      bottle,
-      spots: room.spots.filter_map(
-        spot => some((copy spot.name, try bottle.harm_to(spot.surface)))
-      ),
-    })
-    .filter(warning => not warning.spots.is_empty())
+// The names of the spots in the room that a bottle would harm.
+pub fn off_limits(bottle: Product, room: Room) -> List<Text> {
+  room.spots.filter(spot => bottle.harms(spot.surface)).map(spot => spot.name)
 }
 
 // The pairs of bottles that must never be mixed.

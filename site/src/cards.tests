@@ -14,9 +14,7 @@ test "the descaler goes to the toilet, and the taps beside the marble are left u
 test "a bottle that the room doesn't call for isn't listed, but is warned about" {
   kit = [Product.blast_furnace, :daybreak]
   expect bottles_used(lines_for(bathroom, kit), kit) == [:daybreak]
-  harm = Harm { agent: :alkali, damage: :dulls, surface: :marble }
-  expect warnings_for(bathroom, kit)
-    == [Warning { bottle: :blast_furnace, spots: [("Vanity", harm)] }]
+  expect kit.map(bottle => off_limits(bottle, bathroom)) == [["Vanity"], []]
 }
 
 test "each pair that clashes is listed once" {

@@ -16,7 +16,10 @@ pub view RankedList(edit preview: Product?) {
       <p>"Most uncovered jobs first, then lowest cost once diluted."</p>
     </hgroup>
     if @ranked.helpful.is_empty() {
-      <p class="empty">"No other bottle would cover another job."</p>
+      <div class="empty">
+        <p>"No other bottle would cover another job."</p>
+        <a class="button primary" href="?step=cards">"See the room cards"<Icon name={icons.arrow_right}/></a>
+      </div>
     }
     <ol class="helpful">
       for candidate in @ranked.helpful {

@@ -1,0 +1,102 @@
+// The last step: the kit, whatever it leaves uncovered, and a card for each room.
+import icons { Icon }
+import ./bottle { Bottle }
+import ./cards
+import ./catalog { Product }
+import ./jobs
+import ./room_card { RoomCard }
+import ./store
+import ./wording { bottle_count, dollars, job_count }
+
+pub view CardsScreen() {
+  <header>
+    <hgroup>
+      <h1>{store.site.name}</h1>
+      <p>"What to use where. Doses are topped up with water."</p>
+    </hgroup>
+    <button class="primary" on.click={Window.print()}><Icon name={icons.printer}/>"Print"</button>
+  </header>
+  <div class="overview">
+    <KitList/>
+    <div class="cautions">
+      <UncoveredList/>
+      <Clashes/>
+    </div>
+  </div>
+  <section class="room-cards" aria-label="Room cards">
+    for room in store.site.rooms { <RoomCard room={room} kit={store.cart}/> }
+  </section>
+}
+
+view KitList() {
+  <section class="panel">
+    if store.cart.is_empty() {
+      <div class="empty">
+        <h2>"The cart is empty"</h2>
+        <p>"Pick some bottles, and these cards will say where each one goes."</p>
+        <a class="button" href="?step=kit">"Load the cart"</a>
+      </div>
+    } else {
+      <h2>
+        "The kit: {bottle_count(store.cart.size)}, "
+        "{dollars(store.cart.sum(product => product.cents))} for one of each"
+      </h2>
+      <ol class="kit">
+        for at, product in store.cart key product { <KitItem product={product} number={at + 1}/> }
+      </ol>
+    }
+  </section>
+}
+
+view KitItem(product: Product, number: Int) {
+  <li>
+    <Bottle product={product} number={number}/>
+    <div>
+      <strong>{product.title}</strong>
+      <small>
+        "{product.kind}, {wording.volume(product.size_ml)} for {dollars(product.cents)}"
+      </small>
+      <small class="muted">"{wording.dose(product)} · {wording.liter_cost(product)} a liter"</small>
+    </div>
+  </li>
+}
+
+view UncoveredList() {
+  <section class="panel" class.alarming={not store.uncovered.is_empty()}>
+    if store.work.is_empty() {
+      <h2>"No jobs are listed yet"</h2>
+    } else if store.uncovered.is_empty() {
+      <h2><Icon name={icons.circle_check}/>"Every job is covered"</h2>
+    } else {
+      <h2><Icon name={icons.triangle_alert}/>"{job_count(store.uncovered.size)} uncovered"</h2>
+    }
+    <ul class="uncovered-jobs">
+      for room in store.site.rooms {
+        for line in cards.lines_for(room, store.cart) key line.spot.id {
+          for dirt in line.dirt_for(none) {
+            <li>
+              "{room.name}: {dirt.label} on {line.spot.name}"
+              if store.impossible.has(jobs.job_at(room, line.spot, dirt)) {
+                <small class="muted">"Nothing on offer can do it safely."</small>
+              }
+            </li>
+          }
+        }
+      }
+    </ul>
+  </section>
+}
+
+view Clashes() {
+  pairs = cards.clashes(store.cart)
+
+  <section class="panel" class.alarming={not pairs.is_empty()}>
+    <h2><Icon name={icons.flask_conical_off}/>"Never mix bottles"</h2>
+    <ul class="clashes">
+      for at, (first, second) in pairs key at {
+        <li>"{first.title} and {second.title} react dangerously."</li>
+      }
+    </ul>
+    <p class="muted">"Rinse a surface before you use a second product on it."</p>
+  </section>
+}
