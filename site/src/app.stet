@@ -5,6 +5,7 @@ import ./bottle { Bottle }
 import ./cards_screen { CardsScreen }
 import ./hero { Hero }
 import ./kit_screen { KitScreen }
+import ./product_dialog { ProductDialog }
 import ./rooms_screen { RoomsScreen }
 
 // The step is in the query and not the path, so the site works from any folder of any file server.
@@ -13,7 +14,7 @@ const config = site.Config { base: "./" }
 table Step | label: Str | icon: icons.Drawing {
   rooms    | "Rooms"    | icons.door_open
   kit      | "Kit"      | icons.spray_can
-  cards | "Cards" | icons.clipboard_list
+  cards    | "Cards"    | icons.clipboard_list
 }
 
 view Page(step: Step = :rooms) at "/" {
@@ -46,6 +47,7 @@ view Page(step: Step = :rooms) at "/" {
         :cards => <CardsScreen/>
       }
     </main>
+    <ProductDialog/>
     <tooltips.Tooltips/>
   </div>
 }

@@ -23,7 +23,7 @@ p { margin: 0; max-width: 30rem }
   border-bottom: .5rem solid var(--cart-yellow);
 }
 
-.place { opacity: .3; filter: grayscale(1); transition: .3s; transform-origin: bottom; scale: .88 }
+.place { width: auto; min-height: 0; background: none; opacity: .3; filter: grayscale(1); transition: .3s; transform-origin: bottom; scale: .88 }
 .place:hover { opacity: .8; filter: none }
 .place.needed { opacity: 1; filter: none; scale: 1.06 }
 

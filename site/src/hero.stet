@@ -2,6 +2,7 @@
 import icons { Icon }
 import ./bottle { Bottle }
 import ./catalog { Product }
+import ./product_dialog
 import ./store
 
 pub view Hero() {
@@ -29,13 +30,16 @@ pub view Hero() {
       for at, products in Product.all.chunks(16) key at {
         <div class="shelf">
           for product in products {
-            <span
-              class="place"
+            <button
+              class="plain place"
               class.needed={store.smallest_kit.has(product)}
+              tabindex={if store.smallest_kit.has(product) { 0 } else { -1 }}
+              aria-label="About {product.title}"
               data-tip="{product.title}: {product.kind}"
+              on.click={product_dialog.show(product)}
             >
               <Bottle product={product}/>
-            </span>
+            </button>
           }
         </div>
       }

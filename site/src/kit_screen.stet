@@ -35,7 +35,11 @@ pub view KitScreen() {
       >
         "Empty the cart"
       </button>
-      <button class="primary" disabled={store.smallest_kit.is_empty()} on.click={@is_suggesting = true}>
+      <button
+        class="primary"
+        disabled={store.smallest_kit.is_empty()}
+        on.click={@is_suggesting = true}
+      >
         <Icon name={icons.sparkles}/>"Suggest a kit"
       </button>
     </CartPanel>

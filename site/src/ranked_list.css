@@ -16,6 +16,7 @@ section { display: grid; gap: .6rem; outline: none }
 .picture { display: flex; justify-content: center }
 .about, .figures { display: grid; justify-items: start; line-height: 1.3 }
 .figures { justify-items: end; font-variant-numeric: tabular-nums }
+.title { width: auto; font-weight: 700; text-decoration: underline dotted var(--muted-foreground) 1px; text-underline-offset: .2em }
 .gain { color: var(--primary-text); font-size: 1.05rem }
 .barred { display: flex; gap: .25rem; align-items: center; color: var(--alarm) }
 .barred :global(svg) { width: .8rem; height: .8rem }

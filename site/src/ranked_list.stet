@@ -2,6 +2,7 @@
 import icons { Icon }
 import ./bottle { Bottle }
 import ./catalog { Product }
+import ./product_dialog
 import ./ranking { Candidate }
 import ./store
 import ./wording { job_count }
@@ -37,6 +38,7 @@ pub view RankedList(edit preview: Product?) {
       title="Nothing left for them to clean"
       products={@ranked.needless.map(it => it.product)}
     />
+    <SetAside title="Ruled out" products={Product.all.filter(it => store.ruled_out.has(it))}/>
   </section>
 }
 
@@ -46,7 +48,7 @@ view Offer(candidate: Candidate, ...li) {
   <li class="offer" ...>
     <span class="picture"><Bottle product={product}/></span>
     <div class="about">
-      <strong class="title">{product.title}</strong>
+      <button class="plain title" on.click={product_dialog.show(product)}>{product.title}</button>
       <small class="muted">{product.kind}</small>
       if candidate.barred > 0 {
         <small class="barred">
@@ -69,7 +71,9 @@ view SetAside(title: Str, products: [Product]) {
     <details>
       <summary>"{title} ({products.size})"</summary>
       <div class="set-aside">
-        for product in products { <span><Bottle product={product}/>{product.title}</span> }
+        for product in products {
+          <button class="plain" on.click={product_dialog.show(product)}><Bottle product={product}/>{product.title}</button>
+        }
       </div>
     </details>
   }
