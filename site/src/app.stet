@@ -3,6 +3,7 @@ import site
 import widgets/tooltips
 import ./bottle { Bottle }
 import ./cards_screen { CardsScreen }
+import ./catalog_screen { CatalogScreen }
 import ./hero { Hero }
 import ./kit_screen { KitScreen }
 import ./product_dialog { ProductDialog }
@@ -15,6 +16,7 @@ table Step | label: Str | icon: icons.Drawing {
   rooms    | "Rooms"    | icons.door_open
   kit      | "Kit"      | icons.spray_can
   cards    | "Cards"    | icons.clipboard_list
+  catalog | "Catalog" | icons.book_open
 }
 
 view Page(step: Step = :rooms) at "/" {
@@ -45,6 +47,7 @@ view Page(step: Step = :rooms) at "/" {
         }
         :kit => <KitScreen/>
         :cards => <CardsScreen/>
+        :catalog => <CatalogScreen/>
       }
     </main>
     <ProductDialog/>

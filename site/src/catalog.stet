@@ -131,3 +131,10 @@ pub fn Product.mills_per_liter(self) -> Int {
 
   (10 * @cents * @dose_ml + @size_ml / 2) / @size_ml
 }
+
+// The products that lift this dirt and wouldn't harm this surface. With none, any will do.
+pub fn matching(dirt: Dirt?, beside: Surface?) -> List<Product> {
+  Product.all
+    .filter(product => dirt.map(wanted => label_of(product).lifts.has(wanted)) else true)
+    .filter(product => beside.map(surface => not product.harms(surface)) else true)
+}

@@ -1,0 +1,38 @@
+import test_tabs { css }
+import ./helpers { open_step }
+
+with test_tabs
+
+test "the catalog is filtered by what a product cleans and what it's safe beside" {
+  tab = open_step("catalog")
+  tab.type("Cleans", "Cleans: Limescale")
+  expect tab.texts(css(".product strong"))
+    == ["Elbow Grease", "Lemon Drop", "Red Herring", "Rinse Cycle", "Scale Hammer", "Soft Tide"]
+
+  tab.type("Safe beside", "Safe beside: Marble")
+  expect tab.texts(css("tbody tr:has(.product)"))
+    == ["S Soft Tide Acid-free descaler, 1 L Limescale, Soap scum $19.00 $1.90 3"]
+
+  tab.type("Cleans", "Cleans: Tarnish")
+  expect tab.is_visible("No product does both of those.")
+}
+
+test "sorting by the diluted cost goes by the amount, and not by how it's written" {
+  tab = open_step("catalog")
+  tab.type("Search the catalog", "descaler")
+  tab.click("Diluted, a liter")
+  expect tab.texts(css(".product strong")) == ["Lemon Drop", "Scale Hammer", "Soft Tide"]
+}
+
+test "unticking a product takes it off the cart, and ticking it offers it again" {
+  tab = open_step("catalog", cart: [:daybreak, :soft_tide])
+  tab.click("Daybreak is on offer")
+  tab.click("Kit")
+  expect tab.texts(css(".loaded strong")) == ["Soft Tide"]
+  expect tab.texts(css(".offer .title")).first() == "Night Watch"
+
+  tab.back()
+  tab.click("Daybreak is on offer")
+  tab.click("Kit")
+  expect tab.texts(css(".offer .title")).first() == "Daybreak"
+}
