@@ -22,6 +22,7 @@
 
 .brand { --bottle-height: 1.9rem; font-weight: 800 }
 
+.tools { --gap: .15rem; flex-wrap: nowrap }
 .shell > header { padding-inline: max(clamp(.75rem, 2vw, 1.5rem), 50vw - 42.5rem) }
 
 .shell > main {
@@ -36,6 +37,10 @@
 }
 
 .panel { padding: clamp(.8rem, 2vw, 1.25rem); border: 1px solid var(--border); border-radius: 1rem; background: var(--card) }
+
+@media print {
+  .tools { display: none }
+}
 
 @media (prefers-reduced-motion: reduce) {
   * { animation: none !important; transition: none !important }

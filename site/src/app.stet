@@ -8,6 +8,7 @@ import ./hero { Hero }
 import ./kit_screen { KitScreen }
 import ./product_dialog { ProductDialog }
 import ./rooms_screen { RoomsScreen }
+import ./undo_buttons { UndoButtons }
 
 // The step is in the query and not the path, so the site works from any folder of any file server.
 const config = site.Config { base: "./" }
@@ -26,7 +27,7 @@ view Page(step: Step = :rooms) at "/" {
     Window.scroll_to("top")
   }
 
-  <div class="shell" id="top">
+  <div class="shell" id="top" on.keydown={undo_buttons.press(event)}>
     <title>"{step.label} · Fewest Bottles on the Cart"</title>
     <header>
       <a class="brand" href="?step=rooms"><Bottle product={:fizz}/>"Fewest Bottles"</a>
@@ -37,7 +38,7 @@ view Page(step: Step = :rooms) at "/" {
           </a>
         }
       </nav>
-      <div class="row"></div>
+      <div class="row tools"><UndoButtons/></div>
     </header>
     <main>
       match step {

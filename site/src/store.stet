@@ -1,4 +1,5 @@
 // The page's state. The plan is saved in the browser, and everything else is worked out from it.
+import extra/undo
 import storage
 import ./building { Room, Spot }
 import ./examples
@@ -6,7 +7,13 @@ import ./jobs
 import ./plan { Plan }
 import ./suggest { suggest }
 
-live saved = storage.slot("plan", Plan(examples.hotel))
+var history = undo.History<Plan>.new(max_steps: 200)
+
+// Undoing past another tab's change would erase it, so the history starts again there.
+live saved = storage.slot("plan", Plan(examples.hotel), on.outside_change: @history.clear())
+
+pub live can_undo = @history.can_undo()
+pub live can_redo = @history.can_redo()
 
 pub live site = @saved.value.site
 pub live cart = @saved.value.cart
@@ -18,7 +25,21 @@ pub live uncovered = jobs.uncovered(@cart, @work)
 pub live impossible = jobs.uncovered(@offered, @work)
 pub live smallest_kit = suggest([], @offered, @work)
 
-pub fn change<R: Owned>(make_change: pure fn(edit Plan) -> R) -> R { @saved.change(make_change) }
+pub fn change<R: Owned>(make_change: pure fn(edit Plan) -> R) -> R {
+  (before, answer) = @saved.change(it => (copy it, make_change(edit it)))
+  if before != @saved.value { @history.record(before) }
+  answer
+}
+
+pub fn go_back() {
+  var restored = copy @saved.value
+  if @history.undo(edit restored) { @saved.set(restored) }
+}
+
+pub fn go_forward() {
+  var restored = copy @saved.value
+  if @history.redo(edit restored) { @saved.set(restored) }
+}
 
 // Another tab may have removed the room, and then there's nothing to change.
 pub fn change_room(id: Int, make_change: pure fn(edit Room)) {
