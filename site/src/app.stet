@@ -1,5 +1,7 @@
 import icons { Icon }
 import site
+import widgets/dialog
+import widgets/toasts
 import widgets/tooltips
 import ./bottle { Bottle }
 import ./cards_screen { CardsScreen }
@@ -52,6 +54,8 @@ view Page(step: Step = :rooms) at "/" {
       }
     </main>
     <ProductDialog/>
+    <dialog.ConfirmDialog/>
+    <toasts.ToastList/>
     <tooltips.Tooltips/>
   </div>
 }

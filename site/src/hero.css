@@ -13,6 +13,8 @@ h1 { margin: 0; font-size: clamp(1.5rem, 2.6vw, 2.15rem); line-height: 1.12; fon
 em { display: block; font-style: normal; color: var(--primary-text) }
 p { margin: 0; max-width: 30rem }
 
+.own { background: var(--card) }
+
 .shelves { display: grid; gap: 1rem; container-type: inline-size }
 
 .shelf {

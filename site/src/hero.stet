@@ -1,7 +1,9 @@
 // The whole catalog on a shelf, with the few bottles that this building needs picked out.
 import icons { Icon }
 import ./bottle { Bottle }
+import ./building_files
 import ./catalog { Product }
+import ./examples
 import ./product_dialog
 import ./store
 
@@ -20,11 +22,14 @@ pub view Hero() {
         "List each room's surfaces, their usual dirt and what adjoins what. "
         "Then load a cart that cleans it all, and never etches the marble beside the taps."
       </p>
-      if not store.work.is_empty() {
-        <a class="button primary" href="?step=kit">
-          "Load the cart"<Icon name={icons.arrow_right}/>
-        </a>
-      }
+      <div class="row">
+        if not store.work.is_empty() {
+          <a class="button primary" href="?step=kit">"Load the cart"<Icon name={icons.arrow_right}/></a>
+        }
+        if building_files.is_example {
+          <button class="own" on.click={building_files.start_on(examples.empty_building)}>"Start my own building"</button>
+        }
+      </div>
     </div>
     <div class="shelves">
       for at, products in Product.all.chunks(16) key at {

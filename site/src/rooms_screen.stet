@@ -3,6 +3,7 @@ import icons { Icon }
 import extra/sortable { Sortable }
 import widgets/menus
 import ./building { Room }
+import ./building_files { BuildingFiles }
 import ./examples
 import ./jobs
 import ./name_field { NameField }
@@ -35,6 +36,7 @@ pub view RoomsScreen() {
         view row(room) { <RoomButton room={room}/> }
       </Sortable>
       <AddRoomMenu/>
+      <BuildingFiles/>
     </aside>
     if @open_room is some(room) {
       <RoomEditor key={room.id} room={room} on.duplicate={add_room(room)}/>

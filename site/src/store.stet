@@ -15,6 +15,7 @@ live saved = storage.slot("plan", Plan(examples.hotel), on.outside_change: @hist
 pub live can_undo = @history.can_undo()
 pub live can_redo = @history.can_redo()
 
+pub live whole_plan = @saved.value
 pub live site = @saved.value.site
 pub live cart = @saved.value.cart
 pub live ruled_out = @saved.value.ruled_out

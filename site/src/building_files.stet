@@ -1,0 +1,75 @@
+// Starting on another building, and keeping one in a file.
+import browser
+import icons { Icon }
+import json
+import uploads
+import widgets/dialog
+import widgets/menus
+import widgets/toasts
+import ./building { Building }
+import ./examples
+import ./plan { Plan }
+import ./store
+
+pub live is_example = store.site == examples.hotel or store.site == examples.school
+
+// Undo doesn't outlast a reload, so this asks before it replaces rooms that someone has described.
+fn replace_plan(next: Plan) {
+  if not @is_example and not store.site.rooms.is_empty() {
+    is_agreed = await dialog.confirm(
+      "Replace {store.site.name}?",
+      detail: "This page holds one building at a time. To keep this one, save it to a file first.",
+      accept: "Replace it",
+      is_destructive: true,
+    )
+    if not is_agreed { return }
+  }
+
+  store.change(it => it = copy next)
+}
+
+pub action start_on(site: Building) {
+  skip if running
+
+  await replace_plan(Plan(site))
+}
+
+action open_file(file: File) {
+  queue if running
+
+  text = await Files.read_text(file)
+  opened = json.try_decode<Plan>(text else "") else {
+    toasts.show("That file isn't a building that was saved from this page.", kind: :error)
+    return
+  }
+
+  await replace_plan(opened)
+}
+
+fn save_file() {
+  Files.download(File([json.encode(store.whole_plan)], "{store.site.name}.json"))
+}
+
+pub view BuildingFiles() {
+  <div class="files">
+    <menus.Menu class="ghost small">
+      view label() { <Icon name={icons.building_2}/>"New" }
+      <menus.MenuItem on.click={start_on(examples.empty_building)}>
+        "An empty building"
+      </menus.MenuItem>
+      <menus.MenuItem on.click={start_on(examples.hotel)}>"The example hotel"</menus.MenuItem>
+      <menus.MenuItem on.click={start_on(examples.school)}>"The example school"</menus.MenuItem>
+    </menus.Menu>
+    <uploads.FileButton
+      class="ghost small"
+      accept=".json"
+      multiple={false}
+      on.files={for file in value { open_file(file) }}
+    >
+      <Icon name={icons.folder_open}/>"Open"
+    </uploads.FileButton>
+    <button class="ghost small" data-tip="Save a copy to a file" on.click={save_file()}>
+      <Icon name={icons.download}/>"Save"
+    </button>
+  </div>
+}
