@@ -19,7 +19,7 @@ table Step | label: Str | icon: icons.Drawing {
   rooms    | "Rooms"    | icons.door_open
   kit      | "Kit"      | icons.spray_can
   cards    | "Cards"    | icons.clipboard_list
-  catalog | "Catalog" | icons.book_open
+  catalog  | "Catalog"  | icons.book_open
 }
 
 view Page(step: Step = :rooms) at "/" {

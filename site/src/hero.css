@@ -17,6 +17,8 @@ p { margin: 0; max-width: 30rem }
 
 .shelves { display: grid; gap: 1rem; container-type: inline-size }
 
+.caption { margin-top: -.4rem; text-align: center; overflow-wrap: anywhere }
+
 .shelf {
   --bottle-height: 12cqw;
   display: flex;

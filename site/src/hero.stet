@@ -6,6 +6,7 @@ import ./catalog { Product }
 import ./examples
 import ./product_dialog
 import ./store
+import ./wording { job_count }
 
 pub view Hero() {
   <section class="hero">
@@ -48,6 +49,14 @@ pub view Hero() {
           }
         </div>
       }
+      if not store.work.is_empty() { <small class="caption">{caption()}</small> }
     </div>
   </section>
+}
+
+fn caption() -> Text {
+  (total, impossible) = (store.work.size, store.impossible.size)
+  if impossible == 0 { return "The bottles in color cover every job in {store.site.name}." }
+  "The bottles in color cover {total - impossible} of {job_count(total)} in {store.site.name}. "
+    + "Nothing on offer is safe for the rest."
 }

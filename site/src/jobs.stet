@@ -54,6 +54,11 @@ pub fn objection(product: Product, job: Job) -> Objection? {
   none
 }
 
+// The products that could do one of these jobs, if it weren't for what's beside it.
+pub fn barred_by_neighbors(products: [Product], jobs: [Job]) -> List<Product> {
+  products.filter(product => jobs.any(job => objection(product, job)?.is_beside == true))
+}
+
 pub fn covers(kit: [Product], job: Job) -> Bool { kit.any(bottle => can_do(bottle, job)) }
 
 // The bottle in the kit that does the job for least, once it's diluted.

@@ -1,4 +1,5 @@
 import test_tabs { BrowserTab, css, open_tab, role }
+import ./helpers
 
 with test_tabs
 
@@ -41,6 +42,28 @@ test "a room is described from nothing, and is still there after a reload" {
   tab.click("Open Spa")
   expect room_list(tab).last() == "Spa 1 job"
   expect chips(tab) == ["Limescale", "Vanity", "Taps"]
+}
+
+test "a row says what its neighbors rule out, and what nothing can remove" {
+  tab = helpers.open_step("rooms")
+  expect tab.texts(css(".notes small")) == [
+    "Kept off, to protect what adjoins it: Skylark, Lemon Drop, Rinse Cycle, Short Order, Mirror Finish and Red Herring.",
+  ]
+
+  tab.click("Open Hall")
+  expect tab.texts(css(".notes small")) == [
+    "Kept off, to protect what adjoins it: Elbow Grease, Brass Band and Mirror Finish.",
+    "Nothing on offer can safely remove the tarnish.",
+  ]
+}
+
+test "rooms are put in order with the keys, and the cards follow" {
+  tab = helpers.open_step("rooms")
+  tab.press_in(css("aside li:first-child button:not(.room)"), "space")
+  tab.press("down")
+  tab.press("space")
+  tab.click("Cards")
+  expect tab.texts(css(".room-card h3")) == ["Hall", "Bathroom"]
 }
 
 test "a name that's left blank comes back" {

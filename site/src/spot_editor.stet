@@ -1,12 +1,15 @@
 // One row of a room: what a spot is made of, what gets on it, and what it adjoins.
 import icons { Icon }
 import text_search
+import unicode
 import widgets/combobox { MultiSelect, Option }
 import ./building { Room, Spot }
+import ./jobs
 import ./name_field { NameField }
 import ./store
 import ./surfaces { Dirt, Surface }
 import ./swatch { Swatch }
+import ./wording
 
 pub view SpotEditor(room: Room, spot: Spot) {
   fn set_dirt(chosen: [Option]) {
@@ -57,7 +60,29 @@ pub view SpotEditor(room: Room, spot: Spot) {
     >
       <Icon name={icons.trash_2}/>
     </button>
+    <Notes room={room} spot={spot}/>
   </li>
+}
+
+// What follows from the row, so that the cost of a mark is seen where it's made.
+view Notes(room: Room, spot: Spot) {
+  live work = spot.dirt_in_order().map(dirt => jobs.job_at(room, spot, dirt))
+  live barred = jobs.barred_by_neighbors(store.offered, @work)
+  live impossible = jobs.uncovered(store.offered, @work).map(job => unicode.lower(job.dirt.label))
+
+  <div class="notes">
+    if not @barred.is_empty() {
+      <small class="muted">
+        <Icon name={icons.shield_check}/>
+        "Kept off, to protect what adjoins it: {wording.listing(@barred.map(product => product.title))}."
+      </small>
+    }
+    if not @impossible.is_empty() {
+      <small class="impossible">
+        <Icon name={icons.triangle_alert}/>"Nothing on offer can safely remove the {wording.listing(@impossible)}."
+      </small>
+    }
+  </div>
 }
 
 fn dirt_option(dirt: Dirt) -> Option { Option { value: dirt.name, label: dirt.label } }
