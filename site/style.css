@@ -13,7 +13,7 @@
   --tint: light-dark(#eef8f5, #142625);
 
   /* A wall of pale green tiles. */
-  --joint: light-dark(#ffffffb0, #ffffff09);
+  --joint: light-dark(#ffffff80, #ffffff09);
   --wall:
     linear-gradient(var(--joint) 2px, transparent 0) 0 -1px / 2.75rem 2.75rem,
     linear-gradient(90deg, var(--joint) 2px, transparent 0) -1px 0 / 2.75rem 2.75rem,

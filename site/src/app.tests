@@ -1,4 +1,7 @@
-import test_tabs { css, open_tab }
+import test_tabs { becomes_true, css, open_tab }
+import ./catalog { Product }
+import ./examples
+import ./helpers
 
 with test_tabs
 
@@ -13,4 +16,42 @@ test "the first screen picks the example's six bottles out of the catalog" {
   }
 
   expect tab.count(css(".place")) == 32 and tab.count(css(".place.needed")) == 6
+}
+
+test "every step fits a phone, even with the whole catalog on the cart and a long name" {
+  set_time_limit(120s)
+  var long_named = copy examples.school
+  long_named.name = "W".repeat(60)
+  long_named.rooms[0].name = "W".repeat(60)
+  long_named.rooms[0].spots[0].name = "W".repeat(60)
+  long_named.rooms[0].spots[1].name = "M".repeat(60)
+
+  tab = helpers.open_step("rooms", cart: Product.all, site: long_named)
+  tab.resize(360, 740)
+  for step in Step.all {
+    tab.click(step.label)
+    expect not tab.overflows_horizontally(css("html"))
+  }
+}
+
+test "on a phone, opening a room brings it into sight" {
+  set_time_limit(120s)
+  tab = open_tab("/")
+  tab.resize(390, 700)
+  tab.click("Open Lobby")
+  expect becomes_true(2s, () => 0.0 < tab.bounding_box("Room's name").y < 500.0)
+}
+
+test "a saved plan that can't be read gives way to the example" {
+  tab = open_tab("/")
+  tab.store(:local, "plan", "not a plan")
+  tab.visit("/?step=nonsense")
+  expect tab.value("Building's name") == "Harbor House Hotel"
+}
+
+test "clicking and typing at random breaks nothing" {
+  set_time_limit(240s)
+  for step in Step.all {
+    open_tab("/?step={step.name}", browser: step.name).run_random_steps(40)
+  }
 }

@@ -34,7 +34,7 @@ pub view CartPanel(children: view()) {
 fn verdict() -> Text {
   fewest = store.smallest_kit.size
   progress = if @coverable > 0 {
-    "{job_count(@coverable)} to go. It can be done in {bottle_count(fewest)}."
+    "{job_count(@coverable)} to go. The smallest kit has {bottle_count(fewest)} in all."
   } else if store.cart.size > fewest {
     "That covers all that can be covered, but {bottle_count(fewest)} would do."
   } else {

@@ -12,3 +12,7 @@ h1 { font-weight: 800 }
 }
 
 .product > :global(svg) { grid-row: span 2; justify-self: center }
+
+@media (max-width: 40rem) {
+  .filters > :global(*) { flex: 1 1 100% }
+}

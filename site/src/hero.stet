@@ -25,10 +25,14 @@ pub view Hero() {
       </p>
       <div class="row">
         if not store.work.is_empty() {
-          <a class="button primary" href="?step=kit">"Load the cart"<Icon name={icons.arrow_right}/></a>
+          <a class="button primary" href="?step=kit">
+            "Load the cart"<Icon name={icons.arrow_right}/>
+          </a>
         }
         if building_files.is_example {
-          <button class="own" on.click={building_files.start_on(examples.empty_building)}>"Start my own building"</button>
+          <button class="own" on.click={building_files.start_on(examples.empty_building)}>
+            "Start my own building"
+          </button>
         }
       </div>
     </div>
@@ -56,7 +60,10 @@ pub view Hero() {
 
 fn caption() -> Text {
   (total, impossible) = (store.work.size, store.impossible.size)
-  if impossible == 0 { return "The bottles in color cover every job in {store.site.name}." }
+  if impossible == 0 {
+    return "The bottles in color cover every job in {store.site.name}."
+  }
+
   "The bottles in color cover {total - impossible} of {job_count(total)} in {store.site.name}. "
     + "Nothing on offer is safe for the rest."
 }

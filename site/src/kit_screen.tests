@@ -6,6 +6,8 @@ with test_tabs
 
 test "products are ranked by uncovered jobs, and then by cost once diluted" {
   tab = open_step("kit")
+  expect tab.count(css(".offer")) == 6
+  tab.click("Show 11 more")
   expect tab.texts(css(".offer .title")) == [
     "Soft Tide", "Odd Job", "Daybreak", "Night Watch", "Quarry", "Rinse Cycle", "Scale Hammer",
     "Quick Dry", "White Flag", "Suds & Co", "Short Order", "Lemon Drop", "Fizz", "Clean Slate",
@@ -23,8 +25,9 @@ test "each pick ranks the rest again" {
   expect tab.texts(css(".offer .title"))[..5]
     == ["Daybreak", "Night Watch", "Odd Job", "Quick Dry", "White Flag"]
   expect tab.texts(css("h1")) == ["1 bottle, 3 of 7 jobs covered"]
-  expect tab.texts(css(".verdict"))
-    == ["3 jobs to go. It can be done in 3 bottles. Nothing on offer can safely do 1 job."]
+  expect tab.texts(css(".verdict")) == [
+    "3 jobs to go. The smallest kit has 3 bottles in all. Nothing on offer can safely do 1 job.",
+  ]
 
   tab.click("Pick Daybreak")
   tab.click("Pick White Flag")

@@ -5,6 +5,7 @@ with test_tabs
 
 test "a product's label says what it cleans, what it harms and what it's good for here" {
   tab = open_step("kit")
+  tab.click("Show 11 more")
   tab.click("Lemon Drop")
   expect tab.texts(css("dialog p"))
     == ["Citric descaler, 1 L for $8.00", "40 ml per liter, so 32.0¢ a liter"]

@@ -7,10 +7,15 @@ import ./ranking { Candidate }
 import ./store
 import ./wording { job_count }
 
+// A short list keeps the cart in sight while picking.
+const shown_at_first = 6
+
 live ranked = ranking.rank(store.cart, store.offered, store.work)
 
 // `preview` is set to the product that the pointer or the focus is on.
 pub view RankedList(edit preview: Product?) {
+  var shows_all = false
+
   <section aria-label="Products" tabindex="-1">
     <hgroup>
       <h2>"Pick a bottle"</h2>
@@ -19,11 +24,15 @@ pub view RankedList(edit preview: Product?) {
     if @ranked.helpful.is_empty() {
       <div class="empty">
         <p>"No other bottle would cover another job."</p>
-        <a class="button primary" href="?step=cards">"See the room cards"<Icon name={icons.arrow_right}/></a>
+        <a class="button primary" href="?step=cards">
+          "See the room cards"<Icon name={icons.arrow_right}/>
+        </a>
       </div>
     }
     <ol class="helpful">
-      for candidate in @ranked.helpful {
+      for at, candidate in @ranked.helpful
+          if @shows_all or at < shown_at_first
+          key candidate.product {
         <Offer
           candidate={candidate}
           on.pointerenter={@preview = candidate.product}
@@ -33,6 +42,11 @@ pub view RankedList(edit preview: Product?) {
         />
       }
     </ol>
+    if @ranked.helpful.size > shown_at_first {
+      <button class="ghost" on.click={@shows_all = not @shows_all}>
+        if @shows_all { "Show fewer" } else { "Show {@ranked.helpful.size - shown_at_first} more" }
+      </button>
+    }
     <SetAside title="Would do damage" products={@ranked.harmful.map(it => it.product)}/>
     <SetAside
       title="Nothing left for them to clean"
@@ -72,7 +86,9 @@ view SetAside(title: Str, products: [Product]) {
       <summary>"{title} ({products.size})"</summary>
       <div class="set-aside">
         for product in products {
-          <button class="plain" on.click={product_dialog.show(product)}><Bottle product={product}/>{product.title}</button>
+          <button class="plain" on.click={product_dialog.show(product)}>
+            <Bottle product={product}/>{product.title}
+          </button>
         }
       </div>
     </details>

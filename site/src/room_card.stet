@@ -22,7 +22,9 @@ pub view RoomCard(room: Room, kit: [Product]) {
         }
       </div>
     </header>
-    if @lines.is_empty() { <p class="line muted">"No surfaces are listed for this room."</p> }
+    if @lines.is_empty() {
+      <p class="line muted">"No surfaces are listed for this room."</p>
+    }
     for line in @lines key line.spot.id { <Instructions room={room} line={line} kit={kit}/> }
     <Warnings room={room} kit={kit} used={@used}/>
   </article>

@@ -9,7 +9,7 @@ import ./swatch { Swatch }
 
 pub view RoomEditor(room: Room, on.duplicate) {
   <section class="panel" aria-label="Room">
-    <header>
+    <header id="room-heading">
       <NameField
         class="room-name"
         aria-label="Room's name"

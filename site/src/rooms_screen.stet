@@ -15,7 +15,13 @@ var chosen_id = 0
 
 live open_room: Room? = store.site.room(@chosen_id) else store.site.rooms.first()
 
-fn add_room(model: Room) { @chosen_id = store.change(it => it.site.add_room(model)) }
+// On a phone, or far down a long list, the room that's opened would be out of sight.
+fn open(id: Int) {
+  @chosen_id = id
+  Window.scroll_into_view("room-heading")
+}
+
+fn add_room(model: Room) { open(store.change(it => it.site.add_room(model))) }
 
 pub view RoomsScreen() {
   <div class="rooms">
@@ -54,7 +60,7 @@ view RoomButton(room: Room) {
     class="plain room"
     aria-label="Open {room.name}"
     aria-current={if @open_room?.id == room.id { "true" }}
-    on.click={@chosen_id = room.id}
+    on.click={open(room.id)}
   >
     <strong>{room.name}</strong>
     <small class="muted">{jobs.jobs_in(room).size.with_noun("job", "jobs")}</small>

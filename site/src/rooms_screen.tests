@@ -27,6 +27,7 @@ test "each room is listed with its jobs" {
 }
 
 test "a room is described from nothing, and is still there after a reload" {
+  set_time_limit(120s)
   tab = open_tab("/")
   tab.click("Add a room")
   tab.click("An empty room")

@@ -79,7 +79,8 @@ view Notes(room: Room, spot: Spot) {
     }
     if not @impossible.is_empty() {
       <small class="impossible">
-        <Icon name={icons.triangle_alert}/>"Nothing on offer can safely remove the {wording.listing(@impossible)}."
+        <Icon name={icons.triangle_alert}/>
+        "Nothing on offer can safely remove the {wording.listing(@impossible)}."
       </small>
     }
   </div>

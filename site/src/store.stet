@@ -1,6 +1,6 @@
 // The page's state. The plan is saved in the browser, and everything else is worked out from it.
-import extra/undo
 import storage
+import extra/undo
 import ./building { Room, Spot }
 import ./examples
 import ./jobs

@@ -36,7 +36,7 @@ test "undo can't erase what another tab has done" {
   (first, second) = (open_tab("/?step=kit"), open_tab("/?step=kit"))
   first.click("Pick Quarry")
   expect first.is_enabled("Undo")
-  second.click("Pick Deep Pile")
+  second.click("Pick Night Watch")
   expect first.is_disabled("Undo")
-  expect first.texts(css(".loaded strong")) == ["Quarry", "Deep Pile"]
+  expect first.texts(css(".loaded strong")) == ["Quarry", "Night Watch"]
 }
