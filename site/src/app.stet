@@ -1,4 +1,5 @@
 import icons { Icon }
+import router
 import site
 import widgets/dialog
 import widgets/toasts
@@ -22,20 +23,22 @@ table Step | label: Str | icon: icons.Drawing {
   catalog  | "Catalog"  | icons.book_open
 }
 
-view Page(step: Step = :rooms) at "/" {
+live step = Step.from_name(router.query("step") else "") else :rooms
+
+view Page() {
   task start_at_the_top {
-    restart on step
+    restart on @step
 
     Window.scroll_to("top")
   }
 
   <div class="shell" id="top" on.keydown={undo_buttons.press(event)}>
-    <title>"{step.label} · Fewest Bottles on the Cart"</title>
+    <title>"{@step.label} · Fewest Bottles on the Cart"</title>
     <header>
       <a class="brand" href="?step=rooms"><Bottle product={:fizz}/>"Fewest Bottles"</a>
       <nav>
         for each in Step.all {
-          <a href="?step={each.name}" aria-current={if each == step { "page" }}>
+          <a href="?step={each.name}" aria-current={if each == @step { "page" }}>
             <Icon name={each.icon}/>{each.label}
           </a>
         }
@@ -43,7 +46,7 @@ view Page(step: Step = :rooms) at "/" {
       <div class="row tools"><UndoButtons/></div>
     </header>
     <main>
-      match step {
+      match @step {
         :rooms => {
           <Hero/>
           <RoomsScreen/>
