@@ -74,6 +74,9 @@ pub fn bottle_for(kit: [Product], job: Job) -> Product? {
 }
 
 pub fn uncovered(kit: [Product], jobs: [Job]) -> List<Job> {
+  claim every job: Job { result.has(job) == (jobs.has(job) and not covers(kit, job)) }
+  claim result.size + jobs.count(job => covers(kit, job)) == jobs.size
+
   jobs.filter(job => not covers(kit, job))
 }
 

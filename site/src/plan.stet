@@ -40,6 +40,10 @@ pub fn Plan.put_back(edit self, bottle: Product) {
 }
 
 pub fn Plan.load_cart(edit self, kit: [Product]) {
+  claim every product: Product {
+    @cart.has(product) == (kit.has(product) and not @ruled_out.has(product))
+  }
+
   @cart.clear()
   for bottle in kit { @pick(bottle) }
 }
