@@ -53,3 +53,12 @@ test "a job that nothing can do says so" {
   expect tab.has_text(css("dialog"), "Nothing in the catalog can do this safely")
   expect tab.count(css(".safe li")) == 0 and tab.count(css(".unsafe li")) == 4
 }
+
+test "a bottle that was picked by the keys isn't still previewed once that's undone" {
+  tab = open_step("kit")
+  tab.focus("Pick Daybreak")
+  expect jobs_that_are(tab, "would_cover") == ["Fingerprints", "Mud"]
+  tab.press("enter")
+  tab.press("ctrl+z")
+  expect jobs_that_are(tab, "would_cover") == [] and jobs_that_are(tab, "covered") == []
+}

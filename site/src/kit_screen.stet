@@ -12,10 +12,10 @@ pub view KitScreen() {
   var pointed_at: Product? = none
 
   // A row that's picked goes from under the pointer without saying that the pointer has left.
-  live preview = if @pointed_at is some(product) and not store.cart.has(product) {
-    @pointed_at
-  } else {
-    none
+  task end_preview {
+    restart on store.cart
+
+    @pointed_at = none
   }
 
   if store.work.is_empty() {
@@ -46,7 +46,7 @@ pub view KitScreen() {
     if @is_suggesting { <SuggestionDialog on.close={@is_suggesting = false}/> }
     <div class="workbench">
       <RankedList preview={edit @pointed_at}/>
-      <JobBoard preview={@preview}/>
+      <JobBoard preview={@pointed_at}/>
     </div>
   }
 }
