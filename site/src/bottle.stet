@@ -15,7 +15,7 @@ pub table color(product: Product) -> Literal {
   :soft_tide     => "#45d0d0"
   :quarry        => "#d9b38c"
   :old_master    => "#bfb8a5"
-  :white_flag    => "#dfe8f0"
+  :white_flag    => "#aecbef"
   :night_watch   => "#a394f7"
   :fizz          => "#8fd9ff"
   :quick_dry     => "#c9b8ff"

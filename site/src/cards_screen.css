@@ -25,10 +25,6 @@ ul small { display: block }
 .cautions p { margin: .4rem 0 0 }
 .room-cards { display: grid; grid-template-columns: repeat(auto-fill, minmax(min(27rem, 100%), 1fr)); gap: 1rem }
 
-@media screen {
-  .uncovered-jobs { max-height: 11rem; overflow-y: auto }
-}
-
 @media screen and (max-width: 52rem) {
   .overview { grid-template-columns: minmax(0, 1fr) }
 }

@@ -42,13 +42,13 @@ pub view CatalogScreen() {
 
   live entries = catalog.matching(@dirt, @surface).map(entry_for)
   live columns = [
-    column("title", "Product", width: 270, cell_class: "card-top", also_shows: ["kind"]),
+    column("title", "Product", width: 230, cell_class: "card-top", also_shows: ["kind"]),
     column("cleans", "Cleans", sortable: false, cell_class: "wrap"),
-    column("agents", "Harsh ingredients", width: 160),
-    column("cents", "Price", width: 90, searchable: false),
-    column("mills", "Diluted, a liter", width: 145, searchable: false),
-    column("safe_jobs", "Jobs here", width: 115, searchable: false),
-    column("offered", "On offer", width: 100, has_data: false),
+    column("agents", "Harsh ingredients", width: 135),
+    column("cents", "Price", width: 72, searchable: false),
+    column("mills", "Diluted, a liter", width: 125, searchable: false),
+    column("safe_jobs", "Jobs here", width: 98, searchable: false),
+    column("offered", "On offer", width: 80, has_data: false),
   ]
   live table = data_table.table(
     @entries,

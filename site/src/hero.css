@@ -27,9 +27,9 @@ p { margin: 0; max-width: 30rem }
   border-bottom: .5rem solid var(--cart-yellow);
 }
 
-.place { width: auto; min-height: 0; background: none; opacity: .3; filter: grayscale(1); transition: .3s; transform-origin: bottom; scale: .88 }
-.place:hover { opacity: .8; filter: none }
-.place.needed { opacity: 1; filter: none; scale: 1.06 }
+.place { width: auto; min-height: 0; background: none; transition: .3s; transform-origin: bottom; scale: .88 }
+.place.needed { scale: 1.06 }
+.narrowed .place:not(.needed, :hover) { opacity: .3; filter: grayscale(1) }
 
 @media (max-width: 52rem) {
   .hero { grid-template-columns: minmax(0, 1fr); padding: 1.25rem }

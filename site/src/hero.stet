@@ -36,7 +36,7 @@ pub view Hero() {
         }
       </div>
     </div>
-    <div class="shelves">
+    <div class="shelves" class.narrowed={not store.work.is_empty()}>
       for at, products in Product.all.chunks(16) key at {
         <div class="shelf">
           for product in products {
