@@ -9,6 +9,7 @@ h1 { font-weight: 800 }
   justify-content: start;
   line-height: 1.25;
   text-align: start;
+  white-space: nowrap;
 }
 
 .product > :global(svg) { grid-row: span 2; justify-self: center }

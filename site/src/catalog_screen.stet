@@ -39,23 +39,25 @@ fn entry_for(product: Product) -> Entry {
 pub view CatalogScreen() {
   var dirt: Dirt? = none
   var surface: Surface? = none
+  var query = data_table.Query { page_size: Product.all.size }
 
   live entries = catalog.matching(@dirt, @surface).map(entry_for)
   live columns = [
-    column("title", "Product", width: 230, cell_class: "card-top", also_shows: ["kind"]),
+    column("title", "Product", cell_class: "card-top", also_shows: ["kind"]),
     column("cleans", "Cleans", sortable: false, cell_class: "wrap"),
-    column("agents", "Harsh ingredients", width: 135),
-    column("cents", "Price", width: 72, searchable: false),
-    column("mills", "Diluted, a liter", width: 125, searchable: false),
-    column("safe_jobs", "Jobs here", width: 98, searchable: false),
-    column("offered", "On offer", width: 80, has_data: false),
+    column("agents", "Harsh ingredients"),
+    column("cents", "Price", searchable: false),
+    column("mills", "Diluted, a liter", searchable: false),
+    column("safe_jobs", "Jobs here", searchable: false),
+    column("offered", "On offer", has_data: false),
   ]
   live table = data_table.table(
     @entries,
     entry => entry.product.name,
     @columns,
+    @query,
     default_sort: "title",
-    is_paged: false,
+    on.query: @query = value,
   )
 
   <hgroup>

@@ -5,6 +5,7 @@ with test_tabs
 
 test "the catalog is filtered by what a product cleans and what it's safe beside" {
   tab = open_step("catalog")
+  expect tab.count(css(".product")) == 32
   tab.type("Cleans", "Cleans: Limescale")
   expect tab.texts(css(".product strong"))
     == ["Elbow Grease", "Lemon Drop", "Red Herring", "Rinse Cycle", "Scale Hammer", "Soft Tide"]

@@ -18,6 +18,10 @@ aside { display: grid; grid-template-columns: minmax(0, 1fr); gap: .6rem }
 .samples { grid-column: 1 / -1; display: flex; flex-wrap: wrap; gap: .2rem }
 aside :global(li:has([aria-current])) { border-color: var(--primary); background: var(--tint) }
 
+.starters { display: grid; grid-template-columns: repeat(auto-fill, minmax(12rem, 1fr)); gap: .75rem; margin-top: 1rem }
+.starter { --swatch-size: 1.8rem; display: grid; gap: .5rem; padding: .9rem; border: 1px solid var(--border); border-radius: .8rem; text-align: start }
+.starter:hover { border-color: var(--primary); background: var(--tint) }
+
 @media (max-width: 52rem) {
   .rooms { grid-template-columns: minmax(0, 1fr) }
 }

@@ -32,27 +32,55 @@ pub view RoomsScreen() {
         name={store.site.name}
         on.rename={store.change(it => it.site.name = copy value)}
       />
-      <Sortable
-        items={store.site.rooms}
-        id={room => room.id}
-        name={room => room.name}
-        label="Rooms"
-        on.move={store.change(it => value.apply(edit it.site.rooms, room => room.id))}
-      >
-        view row(room) { <RoomButton room={room}/> }
-      </Sortable>
+      if not store.site.rooms.is_empty() { <RoomList/> }
       <AddRoomMenu/>
       <BuildingFiles/>
     </aside>
     if @open_room is some(room) {
       <RoomEditor key={room.id} room={room} on.duplicate={add_room(room)}/>
     } else {
-      <div class="empty">
-        <h2>"No rooms yet"</h2>
-        <p>"Use “Add a room” to begin. Start from a typical one, and change what's different."</p>
-      </div>
+      <FirstRoom/>
     }
   </div>
+}
+
+view FirstRoom() {
+  <section class="panel">
+    <hgroup>
+      <h2>"No rooms yet"</h2>
+      <p>"Start from a typical one and change what's different, or add an empty one."</p>
+    </hgroup>
+    <div class="starters">
+      for model in examples.rooms key model.name {
+        <button
+          class="plain starter"
+          aria-label="Start with {model.name}"
+          on.click={add_room(model)}
+        >
+          <strong>{model.name}</strong>
+          <Samples room={model}/>
+        </button>
+      }
+    </div>
+  </section>
+}
+
+view Samples(room: Room) {
+  <span class="samples">
+    for spot in room.spots { <Swatch surface={spot.surface}/> }
+  </span>
+}
+
+view RoomList() {
+  <Sortable
+    items={store.site.rooms}
+    id={room => room.id}
+    name={room => room.name}
+    label="Rooms"
+    on.move={store.change(it => value.apply(edit it.site.rooms, room => room.id))}
+  >
+    view row(room) { <RoomButton room={room}/> }
+  </Sortable>
 }
 
 view RoomButton(room: Room) {
@@ -64,9 +92,7 @@ view RoomButton(room: Room) {
   >
     <strong>{room.name}</strong>
     <small class="muted">{jobs.jobs_in(room).size.with_noun("job", "jobs")}</small>
-    <span class="samples">
-      for spot in room.spots { <Swatch surface={spot.surface}/> }
-    </span>
+    <Samples room={room}/>
   </button>
 }
 

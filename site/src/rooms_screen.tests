@@ -93,6 +93,9 @@ test "with every room removed, the page says how to begin" {
   tab = open_tab("/")
   for _ in 0..4 { tab.click("Remove room") }
   expect tab.is_visible("No rooms yet") and tab.has_text(css("h1"), "How few do you need?")
+
+  tab.click("Start with Gym")
+  expect room_list(tab) == ["Gym 6 jobs"]
 }
 
 test "two tabs work on one building without losing each other's changes" {
