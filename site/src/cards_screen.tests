@@ -65,3 +65,9 @@ test "it only says that every job is covered when there are some, and they are" 
   expect tab.is_visible("No surfaces are listed for this room.")
   expect open_step("cards", site: examples.empty_building).is_visible("No jobs are listed yet")
 }
+
+test "a card only warns against mixing the bottles that it calls for" {
+  tab = open_step("cards", cart: [:white_flag, :skylark])
+  expect tab.texts(css(".clashes li")) == ["White Flag and Skylark react dangerously."]
+  expect tab.texts(css(".warnings li")).all(warning => not warning.starts_with("Never mix"))
+}

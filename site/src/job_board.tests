@@ -62,3 +62,14 @@ test "a bottle that was picked by the keys isn't still previewed once that's und
   tab.press("ctrl+z")
   expect jobs_that_are(tab, "would_cover") == [] and jobs_that_are(tab, "covered") == []
 }
+
+test "a job's safe products are listed cheapest first, once diluted" {
+  tab = open_step("kit", cart: [:quarry])
+  tab.click("Mud on Floor in Hall: Quarry")
+  expect tab.texts(css(".safe li")) == [
+    "D Daybreak 3.6¢ a liter Pick",
+    "Q Quarry 30.0¢ a liter On the cart",
+    "C Clean Slate $1.30 a liter Pick",
+    "O Odd Job $5.20 a liter Pick",
+  ]
+}
