@@ -45,9 +45,9 @@ pub view CatalogScreen() {
   live columns = [
     column("title", "Product", cell_class: "card-top", also_shows: ["kind"]),
     column("cleans", "Cleans", sortable: false, cell_class: "wrap"),
-    column("agents", "Harsh ingredients"),
+    column("agents", "Contains"),
     column("cents", "Price", searchable: false),
-    column("mills", "Diluted, a liter", searchable: false),
+    column("mills", "Per liter", searchable: false),
     column("safe_jobs", "Jobs here", searchable: false),
     column("offered", "On offer", has_data: false),
   ]

@@ -21,7 +21,7 @@ test "the catalog is filtered by what a product cleans and what it's safe beside
 test "sorting by the diluted cost goes by the amount, and not by how it's written" {
   tab = open_step("catalog")
   tab.type("Search the catalog", "descaler")
-  tab.click("Diluted, a liter")
+  tab.click("Per liter")
   expect tab.texts(css(".product strong")) == ["Lemon Drop", "Scale Hammer", "Soft Tide"]
 }
 

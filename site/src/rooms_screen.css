@@ -19,7 +19,7 @@ aside { display: grid; grid-template-columns: minmax(0, 1fr); gap: .6rem }
 aside :global(li:has([aria-current])) { border-color: var(--primary); background: var(--tint) }
 
 .starters { display: grid; grid-template-columns: repeat(auto-fill, minmax(12rem, 1fr)); gap: .75rem; margin-top: 1rem }
-.starter { --swatch-size: 1.8rem; display: grid; gap: .5rem; padding: .9rem; border: 1px solid var(--border); border-radius: .8rem; text-align: start }
+.starter { --swatch-size: 1.8rem; display: grid; justify-content: start; gap: .5rem; padding: .9rem; border: 1px solid var(--border); border-radius: .8rem; text-align: start }
 .starter:hover { border-color: var(--primary); background: var(--tint) }
 
 @media (max-width: 52rem) {
