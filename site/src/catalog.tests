@@ -45,3 +45,29 @@ test "every product is of some use" {
     )
   }
 }
+
+fn containing(agent: Agent) -> List<Product> {
+  Product.all.filter(product => label_of(product).agents.has(agent))
+}
+
+// An ingredient that fell off a label would make its bottle look safe, and no proof would mind.
+test containing {
+  :mild_acid   => [:lemon_drop, :rinse_cycle, :red_herring]
+  :strong_acid => [:scale_hammer]
+  :alkali      => [:long_haul, :spore_war, :short_order, :blast_furnace]
+  :bleach      => [:white_flag, :spore_war]
+  :peroxide    => [:fizz]
+  :ammonia     => [:skylark]
+  :alcohol     => [:odd_job, :quick_dry, :spot_check]
+  :solvent     => [:blast_furnace, :orange_peel]
+  :abrasive    => [:elbow_grease, :brass_band]
+  :oil         => [:brass_band, :mirror_finish, :beeline]
+}
+
+// So a new product can't pass for harmless because its ingredients were forgotten.
+test "only these have no harsh ingredient" {
+  expect Product.all.filter(product => label_of(product).agents.is_empty()) == [
+    :daybreak, :suds, :pixel_mist, :soft_tide, :quarry, :old_master, :night_watch, :slow_soak,
+    :cold_snap, :heartwood, :deep_pile, :saddler, :clean_slate,
+  ]
+}

@@ -60,6 +60,51 @@ pub table damage(agent: Agent, surface: Surface) -> Damage? {
   _                          | _                                        => none
 }
 
+// The same facts a second time, by surface, and listing what's safe. In `damage` the first row that
+// matches wins and the last one allows anything, so a row that's moved or left out could make a
+// harmful agent look safe. Here, nothing is safe until it's named.
+table withstands(surface: Surface) -> List<Agent> {
+  :chrome     => [:mild_acid, :alkali, :bleach, :peroxide, :ammonia, :alcohol, :solvent, :oil]
+  :steel      => [:mild_acid, :alkali, :peroxide, :ammonia, :alcohol, :solvent, :abrasive, :oil]
+  :brass      => [:alcohol, :solvent, :abrasive, :oil]
+  :aluminum   => [:mild_acid, :peroxide, :alcohol, :solvent, :oil]
+  :glass      => [:mild_acid, :strong_acid, :alkali, :bleach, :peroxide, :ammonia, :alcohol, :solvent, :oil]
+  :screen     => [:mild_acid, :peroxide, :oil]
+  :porcelain  => [:mild_acid, :strong_acid, :alkali, :bleach, :peroxide, :ammonia, :alcohol, :solvent, :abrasive, :oil]
+  :tile       => [:mild_acid, :strong_acid, :alkali, :bleach, :peroxide, :ammonia, :alcohol, :solvent, :abrasive, :oil]
+  :grout      => [:mild_acid, :alkali, :bleach, :peroxide, :ammonia, :alcohol, :solvent, :abrasive]
+  :marble     => [:peroxide, :alcohol, :solvent]
+  :granite    => [:mild_acid, :alkali, :peroxide, :ammonia, :alcohol, :solvent, :oil]
+  :terrazzo   => [:peroxide, :alcohol, :solvent]
+  :wood       => [:mild_acid, :oil]
+  :laminate   => [:mild_acid, :alkali, :bleach, :peroxide, :ammonia, :alcohol, :solvent, :oil]
+  :acrylic    => [:mild_acid, :alkali, :bleach, :peroxide, :oil]
+  :vinyl      => [:mild_acid, :strong_acid, :alkali, :bleach, :peroxide, :ammonia, :alcohol, :oil]
+  :linoleum   => [:mild_acid, :peroxide, :alcohol, :oil]
+  :rubber     => [:mild_acid, :alkali, :peroxide, :ammonia, :alcohol, :abrasive]
+  :paint      => [:mild_acid, :bleach, :peroxide, :ammonia, :alcohol, :oil]
+  :carpet     => [:mild_acid, :alcohol, :solvent]
+  :upholstery => [:mild_acid, :alkali, :peroxide, :ammonia, :alcohol, :solvent]
+  :leather    => [:mild_acid, :oil]
+}
+
+claim every agent: Agent {
+  every surface: Surface {
+    (damage(agent, surface) is none) == withstands(surface).has(agent)
+  }
+}
+
+// What a milder agent harms, so does its stronger kin.
+claim every (mild, strong) in [
+  (Agent.mild_acid, Agent.strong_acid),
+  (:peroxide, :bleach),
+  (:alcohol, :solvent),
+] {
+  every surface: Surface {
+    if damage(mild, surface) is not none { damage(strong, surface) is not none }
+  }
+}
+
 // No acid is ever thought safe on stone that's made of lime, nor bleach on cloth.
 claim every acid in [Agent.mild_acid, :strong_acid] {
   damage(acid, :marble) is not none and damage(acid, :terrazzo) is not none
@@ -83,3 +128,6 @@ pub table reacts(first: Agent, second: Agent) -> Bool {
 claim every first: Agent {
   every second: Agent { reacts(first, second) == reacts(second, first) }
 }
+
+// Bleach gives off chlorine with an acid, and chloramine with ammonia.
+claim every agent in [Agent.mild_acid, :strong_acid, :ammonia] { reacts(:bleach, agent) }
