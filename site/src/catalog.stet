@@ -115,9 +115,18 @@ pub fn Product.harm_to(self, surface: Surface) -> Harm? {
   none
 }
 
-pub fn Product.harms(self, surface: Surface) -> Bool { @harm_to(surface) is not none }
+pub fn Product.harms(self, surface: Surface) -> Bool {
+  claim result
+    == any agent in label_of(self).agents { chemistry.damage(agent, surface) is not none }
+
+  @harm_to(surface) is not none
+}
 
 pub fn Product.reacts_with(self, other: Product) -> Bool {
+  claim result == any ours in label_of(self).agents {
+    any agent in label_of(other).agents { chemistry.reacts(ours, agent) }
+  }
+
   theirs = label_of(other).agents
   label_of(self).agents.any(ours => theirs.any(agent => chemistry.reacts(ours, agent)))
 }
@@ -134,7 +143,22 @@ pub fn Product.mills_per_liter(self) -> Int {
 
 // The products that lift this dirt and wouldn't harm this surface. With none, any will do.
 pub fn matching(dirt: Dirt?, beside: Surface?) -> List<Product> {
-  Product.all
+  claim every product: Product { result.has(product) == is_match(product, dirt, beside) }
+
+  narrowed(Product.all, dirt, beside)
+}
+
+fn narrowed(products: [Product], dirt: Dirt?, beside: Surface?) -> List<Product> {
+  claim every product: Product {
+    result.has(product) == (products.has(product) and is_match(product, dirt, beside))
+  }
+
+  products
     .filter(product => dirt.map(wanted => label_of(product).lifts.has(wanted)) else true)
     .filter(product => beside.map(surface => not product.harms(surface)) else true)
+}
+
+spec fn is_match(product: Product, dirt: Dirt?, beside: Surface?) -> Bool {
+  (if dirt is some(wanted) { label_of(product).lifts.has(wanted) })
+    and (if beside is some(surface) { not product.harms(surface) })
 }

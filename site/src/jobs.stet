@@ -45,6 +45,17 @@ pub data Objection { harm: Harm, is_beside: Bool }
 pub fn objection(product: Product, job: Job) -> Objection? {
   claim (result is not none) == (product.cleans(job.dirt, job.surface) and not can_do(product, job))
 
+  // The reason is true, and only blames a neighbor if the spot itself would come to no harm.
+  claim if result is some(reason) {
+    product.harm_to(reason.harm.surface) == reason.harm
+      and reason.is_beside == not product.harms(job.surface)
+      and if reason.is_beside {
+        job.beside.has(reason.harm.surface)
+      } else {
+        reason.harm.surface == job.surface
+      }
+  }
+
   if not product.cleans(job.dirt, job.surface) { return none }
   if product.harm_to(job.surface) is some(harm) { return Objection { harm, is_beside: false } }
   for surface in job.beside {
@@ -56,6 +67,13 @@ pub fn objection(product: Product, job: Job) -> Objection? {
 
 // The products that could do one of these jobs, if it weren't for what's beside it.
 pub fn barred_by_neighbors(products: [Product], jobs: [Job]) -> List<Product> {
+  claim every product: Product {
+    result.has(product)
+      == (products.has(product) and any job in jobs {
+        not can_do(product, job) and can_do(product, Job { ..job, beside: [] })
+      })
+  }
+
   products.filter(product => jobs.any(job => objection(product, job)?.is_beside == true))
 }
 
