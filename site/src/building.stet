@@ -29,6 +29,7 @@ pub fn Room.neighbors(self, spot: Spot) -> List<Spot> {
 // The spot's dirt, in the same order wherever it's shown.
 pub fn Spot.dirt_in_order(self) -> List<Dirt> {
   claim every dirt: Dirt { result.has(dirt) == @dirt.has(dirt) }
+  claim result.all_distinct(dirt => dirt)
 
   Dirt.all.filter(dirt => @dirt.has(dirt))
 }

@@ -28,7 +28,13 @@ spec fn may_use(bottle: Product, dirt: Dirt, spot: Spot, room: Room) -> Bool {
 
 spec fn is_well_assigned(task: Task, spot: Spot, room: Room, kit: [Product]) -> Bool {
   match task.bottle {
-    some(bottle) => kit.has(bottle) and may_use(bottle, task.dirt, spot, room)
+    some(bottle) => kit.has(bottle)
+      and may_use(bottle, task.dirt, spot, room)
+      and every other in kit {
+        if may_use(other, task.dirt, spot, room) {
+          bottle.mills_per_liter() <= other.mills_per_liter()
+        }
+      }
     none => every bottle in kit { not may_use(bottle, task.dirt, spot, room) }
   }
 }
@@ -36,7 +42,9 @@ spec fn is_well_assigned(task: Task, spot: Spot, room: Room, kit: [Product]) -> 
 spec fn is_right(line: Line, room: Room, kit: [Product]) -> Bool {
   (every dirt: Dirt {
     line.spot.dirt.has(dirt) == line.tasks.any(task => task.dirt == dirt)
-  }) and every task in line.tasks { is_well_assigned(task, line.spot, room, kit) }
+  })
+    and line.tasks.all_distinct(task => task.dirt)
+    and every task in line.tasks { is_well_assigned(task, line.spot, room, kit) }
 }
 
 pub fn lines_for(room: Room, kit: [Product]) -> List<Line> {
@@ -74,13 +82,57 @@ proof fn rules_agree(bottle: Product, dirt: Dirt, spot: Spot, room: Room) {
 // The dirt on this spot that a bottle is for, or with none, the dirt that's uncovered.
 pub fn Line.dirt_for(self, bottle: Product?) -> List<Dirt> {
   claim every dirt: Dirt { result.has(dirt) == @tasks.has(Task { dirt, bottle }) }
+  claim result.size == @tasks.count(task => task.bottle == bottle)
 
   @tasks.filter(task => task.bottle == bottle).map(task => task.dirt)
 }
 
 // The bottles that these lines call for, in the kit's order.
 pub fn bottles_used(lines: [Line], kit: [Product]) -> List<Product> {
+  claim every bottle: Product {
+    result.has(bottle)
+      == (kit.has(bottle) and any line in lines {
+        any task in line.tasks { task.bottle == bottle }
+      })
+  }
+
+  claim every bottle in result { result.count_of(bottle) <= kit.count_of(bottle) }
+
   kit.filter(bottle => lines.any(line => line.tasks.any(task => task.bottle == bottle)))
+}
+
+// A card draws each line as a row for every bottle in `bottles_used`, with its `dirt_for`, and then
+// a row of uncovered dirt. This is the brief's promise about those rows.
+pub proof fn card_is_safe_and_complete(room: Room, kit: [Product], at: Size, dirt: Dirt) {
+  require at < room.spots.size
+
+  spec spot = room.spots[at]
+  spec line = lines_for(room, kit)[at]
+  spec rows = bottles_used([line], kit)
+
+  // No row sends a bottle where it would do harm, or makes up a job.
+  claim every bottle in rows {
+    if line.dirt_for(bottle).has(dirt) { spot.dirt.has(dirt) and may_use(bottle, dirt, spot, room) }
+  }
+
+  // A job is in a bottle's row or the uncovered one, and never in two.
+  claim spot.dirt.has(dirt)
+    == (line.dirt_for(none).has(dirt) or any bottle in rows { line.dirt_for(bottle).has(dirt) })
+  claim every first: Product? {
+    every second: Product? {
+      if line.dirt_for(first).has(dirt) and line.dirt_for(second).has(dirt) { first == second }
+    }
+  }
+
+  // It's only uncovered if nothing on the cart may be used for it.
+  claim line.dirt_for(none).has(dirt)
+    == (spot.dirt.has(dirt) and every bottle in kit { not may_use(bottle, dirt, spot, room) })
+
+  prove line.spot == spot and is_right(line, room, kit)
+  if line.tasks.first_where(task => task.dirt == dirt) is some(task) {
+    prove line.dirt_for(task.bottle).has(dirt)
+    if task.bottle is some(bottle) { prove rows.has(bottle) }
+  }
 }
 
 // The names of the spots in the room that a bottle would harm.
