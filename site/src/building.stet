@@ -29,9 +29,12 @@ pub fn Room.neighbors(self, spot: Spot) -> List<Spot> {
 // The spot's dirt, in the same order wherever it's shown.
 pub fn Spot.dirt_in_order(self) -> List<Dirt> {
   claim every dirt: Dirt { result.has(dirt) == @dirt.has(dirt) }
-  claim result.all_distinct(dirt => dirt)
+  claim result.all_distinct(dirt => dirt) and result.size == @dirt.size
 
-  Dirt.all.filter(dirt => @dirt.has(dirt))
+  in_order = Dirt.all.filter(dirt => @dirt.has(dirt))
+  proof pigeonhole(in_order, dirt => dirt, @dirt.keys())
+  proof pigeonhole(@dirt.keys(), dirt => dirt, in_order)
+  in_order
 }
 
 fn unused_id(used: [Int]) -> Int {

@@ -10,8 +10,26 @@ pub fn job_at(room: Room, spot: Spot, dirt: Dirt) -> Job {
   Job { dirt, surface: spot.surface, beside: room.neighbors(spot).map(other => other.surface) }
 }
 
+spec fn is_job_on(room: Room, spot: Spot, job: Job) -> Bool {
+  spot.dirt.has(job.dirt) and job == job_at(room, spot, job.dirt)
+}
+
+pub fn jobs_on(room: Room, spot: Spot) -> List<Job> {
+  claim result.size == spot.dirt.size
+  claim every job: Job { result.count_of(job) == Int(is_job_on(room, spot, job)) }
+
+  spot.dirt_in_order().map(dirt => job_at(room, spot, dirt))
+}
+
+spec fn times_in(room: Room, job: Job) -> Int {
+  room.spots.count(spot => is_job_on(room, spot, job))
+}
+
 pub fn jobs_in(room: Room) -> List<Job> {
-  room.spots.flat_map(spot => spot.dirt_in_order().map(dirt => job_at(room, spot, dirt)))
+  claim result.size == room.spots.sum(spot => spot.dirt.size)
+  claim every job: Job { result.count_of(job) == times_in(room, job) }
+
+  room.spots.flat_map(spot => jobs_on(room, spot))
 }
 
 pub fn all_jobs(site: Building) -> List<Job> {
@@ -28,6 +46,12 @@ pub fn all_jobs(site: Building) -> List<Job> {
         spot.dirt.has(job.dirt) and job == job_at(room, spot, job.dirt)
       }
     }
+  }
+
+  // Equal jobs on two spots, or in two copies of a room, each count.
+  claim result.size == site.rooms.sum(room => room.spots.sum(spot => spot.dirt.size))
+  claim every job: Job {
+    result.count_of(job) == site.rooms.sum(room => times_in(room, job))
   }
 
   site.rooms.flat_map(jobs_in)
@@ -94,12 +118,21 @@ pub fn bottle_for(kit: [Product], job: Job) -> Product? {
 pub fn uncovered(kit: [Product], jobs: [Job]) -> List<Job> {
   claim every job: Job { result.has(job) == (jobs.has(job) and not covers(kit, job)) }
   claim result.size + jobs.count(job => covers(kit, job)) == jobs.size
+  claim every job in result { result.count_of(job) == jobs.count_of(job) }
 
   jobs.filter(job => not covers(kit, job))
 }
 
 // How many jobs would be lost if this bottle were taken out of the kit.
 pub fn jobs_only_for(bottle: Product, kit: [Product], jobs: [Job]) -> Size {
+  claim if kit.has(bottle) {
+    result == jobs.count(
+      job => covers(kit, job) and every other in kit {
+        if can_do(other, job) { other == bottle }
+      }
+    )
+  }
+
   others = kit.filter(other => other != bottle)
   jobs.count(job => can_do(bottle, job) and not covers(others, job))
 }

@@ -44,3 +44,11 @@ test "a spot with no dirt has no jobs, and is still protected" {
     Job { dirt: :germs, surface: :chrome, beside: [:marble] },
   ]
 }
+
+test "equal jobs count separately, on two spots and in two copies of a room" {
+  spot = Spot { id: 1, name: "Taps", surface: :chrome, dirt: Set.of([Dirt.limescale]) }
+  room = Room { id: 1, name: "Washroom", spots: [spot, Spot { ..spot, id: 2 }] }
+  work = all_jobs(Building { name: "Annex", rooms: [room, Room { ..room, id: 2 }] })
+  expect work == [taps, taps, taps, taps] and uncovered([:daybreak], work) == work
+  expect jobs_only_for(:soft_tide, [:daybreak, :soft_tide], work) == 4
+}

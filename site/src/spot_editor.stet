@@ -66,7 +66,7 @@ pub view SpotEditor(room: Room, spot: Spot) {
 
 // What follows from the row, so that the cost of a mark is seen where it's made.
 view Notes(room: Room, spot: Spot) {
-  live work = spot.dirt_in_order().map(dirt => jobs.job_at(room, spot, dirt))
+  live work = jobs.jobs_on(room, spot)
   live barred = jobs.barred_by_neighbors(store.offered, @work)
   live impossible = jobs.uncovered(store.offered, @work).map(job => unicode.lower(job.dirt.label))
 
