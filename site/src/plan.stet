@@ -21,6 +21,7 @@ pub fn Plan.new(site: Building) -> Plan { Plan { site } }
 
 pub fn Plan.offered(self) -> List<Product> {
   claim every product: Product { result.has(product) != @ruled_out.has(product) }
+  claim result.all_distinct(product => product)
 
   Product.all.filter(product => not @ruled_out.has(product))
 }

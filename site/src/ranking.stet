@@ -17,6 +17,10 @@ spec fn may_come_before(a: Candidate, b: Candidate) -> Bool {
     or (a.gain == b.gain and a.product.mills_per_liter() <= b.product.mills_per_liter())
 }
 
+spec fn times_listed(product: Product, candidates: [Candidate]) -> Int {
+  candidates.count(it => it.product == product)
+}
+
 pub fn rank(cart: [Product], offered: [Product], work: [Job]) -> Ranking {
   // The helpful products are just those that could do an uncovered job, and they're in order.
   spec open = jobs.uncovered(cart, work)
@@ -34,9 +38,42 @@ pub fn rank(cart: [Product], offered: [Product], work: [Job]) -> Ranking {
     may_come_before(result.helpful[at - 1], result.helpful[at])
   }
 
+  // The others are set aside for the right reason.
+  claim every it in result.harmful {
+    it.gain == 0 and it.barred > 0 and it == candidate(it.product, open)
+  }
+
+  claim every it in result.needless {
+    it.gain == 0 and it.barred == 0 and it == candidate(it.product, open)
+  }
+
+  // Whatever is offered once, and isn't on the cart, is listed once. Nothing else is listed.
+  claim every product: Product {
+    times_listed(product, result.helpful)
+        + times_listed(product, result.harmful)
+        + times_listed(product, result.needless)
+      == if cart.has(product) { 0 } else { offered.count_of(product) }
+  }
+
   left = jobs.uncovered(cart, work)
   candidates =
     offered.filter(product => not cart.has(product)).map(product => candidate(product, left))
+  prove every product: Product {
+    times_listed(product, candidates)
+      == if cart.has(product) { 0 } else { offered.count_of(product) }
+  }
+
+  grouped(candidates)
+}
+
+fn grouped(candidates: [Candidate]) -> Ranking {
+  claim every product: Product {
+    times_listed(product, result.helpful)
+        + times_listed(product, result.harmful)
+        + times_listed(product, result.needless)
+      == times_listed(product, candidates)
+  }
+
   Ranking {
     helpful: candidates
       .filter(it => it.gain > 0)
@@ -48,6 +85,8 @@ pub fn rank(cart: [Product], offered: [Product], work: [Job]) -> Ranking {
 
 fn candidate(product: Product, left: [Job]) -> Candidate {
   claim result.product == product and result.gain == left.count(job => can_do(product, job))
+  claim result.barred
+    == left.count(job => product.cleans(job.dirt, job.surface) and not can_do(product, job))
 
   Candidate {
     product,
