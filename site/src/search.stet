@@ -11,6 +11,14 @@ pub spec fn meets(kit: [Product], needs: [Need]) -> Bool {
   }
 }
 
+spec fn cost(kit: [Product]) -> Int { kit.sum(bottle => bottle.mills_per_liter()) }
+
+// Fewer bottles is better, and then a lower cost once diluted. This doesn't go through `weight`,
+// which is only how the search keeps score.
+pub spec fn is_as_good(kit: [Product], other: [Product]) -> Bool {
+  kit.size < other.size or (kit.size == other.size and cost(kit) <= cost(other))
+}
+
 // A bottle weighs more than all the costs together, so the lightest kit has the fewest bottles,
 // and cost only settles ties.
 pub const bottle_weight = 10_000_000
@@ -138,16 +146,24 @@ pub fn smallest_kit(needs: [Need]) -> List<Product> {
     if meets(kit, needs) { result.size <= kit.size }
   }
 
+  claim every kit: List<Product> {
+    if meets(kit, needs) { is_as_good(result, kit) }
+  }
+
   found = lightest_under(narrowest(needs), Product.all.sum(weight) + 1)
     else panic("the whole catalog meets every need")
 
   // The kit is no bigger than the catalog, so its costs add up to less than one bottle's weight.
   proof weight_bounds(found)
   prove found.size <= Product.all.size
+  prove every kit: List<Product> { kit.sum(weight) == kit.size * bottle_weight + cost(kit) } by {
+    weight_bounds(kit)
+  }
 
   found
 }
 
 proof fn weight_bounds(kit: [Product]) {
   claim kit.size * bottle_weight <= kit.sum(weight) <= kit.size * (bottle_weight + 50_000)
+  claim kit.sum(weight) == kit.size * bottle_weight + cost(kit)
 }

@@ -1,13 +1,18 @@
 // Suggests a kit, either from nothing or from the bottles that have been picked.
 import ./catalog { Product }
 import ./jobs { Job, can_do, covers }
-import ./search { Need, meets }
+import ./search { Need, is_as_good, meets }
 
 // Whether the kit does every job that something on offer could do.
 spec fn is_complete(kit: [Product], offered: [Product], work: [Job]) -> Bool {
   every job in work {
     if covers(offered, job) { covers(kit, job) }
   }
+}
+
+// The bottles in the kit that she hasn't picked.
+spec fn additions(kit: [Product], picks: [Product]) -> [Product] {
+  kit.filter(bottle => not picks.has(bottle))
 }
 
 // Adds as few bottles as will do, and then drops any of the picks that aren't needed.
@@ -31,8 +36,36 @@ pub fn suggest(picks: [Product], offered: [Product], work: [Job]) -> List<Produc
     }
   }
 
-  added = search.smallest_kit(needs_of(jobs.uncovered(picks, work), offered))
-  without_spares(picks + added.sorted_by(bottle => Int(bottle)), work)
+  // It builds on the picks: no way to finish them adds fewer bottles, or as many for less. With no
+  // picks, this says that it's the cheapest of the smallest kits.
+  claim every extra: List<Product> {
+    if extra.all(bottle => offered.has(bottle))
+        and is_complete(extra, offered, jobs.uncovered(picks, work)) {
+      is_as_good(additions(result, picks), extra)
+    }
+  }
+
+  added = fewest_for(jobs.uncovered(picks, work), offered)
+  proof only_added_are_new(picks, added)
+  without_spares(picks + added, work)
+}
+
+// The best kit for these jobs alone, in the catalog's order.
+fn fewest_for(work: [Job], offered: [Product]) -> List<Product> {
+  claim result.all(bottle => offered.has(bottle)) and is_complete(result, offered, work)
+  claim every kit: List<Product> {
+    if kit.all(bottle => offered.has(bottle)) and is_complete(kit, offered, work) {
+      is_as_good(result, kit)
+    }
+  }
+
+  search.smallest_kit(needs_of(work, offered)).sorted_by(bottle => Int(bottle))
+}
+
+proof fn only_added_are_new(picks: [Product], added: [Product]) {
+  claim is_as_good(additions(picks + added, picks), added)
+
+  prove additions(picks + added, picks) == additions(added, picks)
 }
 
 // A job that nothing on offer can do isn't a need. It stays uncovered.
@@ -57,6 +90,7 @@ fn without_spares(take kit: List<Product>, work: [Job]) -> List<Product> {
   claim result.size <= kit.size and result.all(bottle => kit.has(bottle))
   claim every job in work { covers(result, job) == covers(kit, job) }
   claim every at in 0..result.size { not is_spare(result, at, work) }
+  claim every picks: List<Product> { is_as_good(additions(result, picks), additions(kit, picks)) }
 
   var kept = copy kit
   while dearest_spare(kept, work) is some(at) { kept.remove(at) }

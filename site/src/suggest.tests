@@ -22,6 +22,10 @@ test "a pick is kept, unless what's added makes it needless" {
     == [:skylark, :soft_tide]
 }
 
+test "picks that do every job are left as they are, though one bottle would do" {
+  expect suggest([:soft_tide, :odd_job], Product.all, [taps, mirror]) == [:soft_tide, :odd_job]
+}
+
 test "of two picks that do the same job, the cheaper one stays" {
   expect suggest([:odd_job, :suds, :skylark, :suds], Product.all, [mirror]) == [:suds]
 }
