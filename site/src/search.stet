@@ -58,6 +58,7 @@ proof fn add_to_floor(product: Product, needs: [Need], others: [Need], floor: In
 
 // Needs that have no product in common take a bottle each.
 fn lower_bound(needs: [Need]) -> Int {
+  proved require every need in needs { not need.is_empty() }
   claim result >= 0 and is_floor(needs, result)
 
   first = needs.first() else return 0
@@ -68,11 +69,15 @@ fn lower_bound(needs: [Need]) -> Int {
     add_to_floor(product, needs, unrelated, rest)
   }
 
+  // The whole catalog meets every need, so this can't overflow.
+  prove meets(Product.all, unrelated) and rest <= Product.all.sum(weight)
+  proof weight_bounds(Product.all)
   rest + weight(lightest)
 }
 
 // The lightest kit that meets the needs, or none if they can't be met for less than the budget.
 fn lightest_under(needs: [Need], budget: Int) -> List<Product>? {
+  proved require every need in needs { not need.is_empty() }
   claim match result {
     some(kit) => meets(kit, needs) and kit.sum(weight) < budget and is_floor(needs, kit.sum(weight))
     none => is_floor(needs, budget)
@@ -105,6 +110,7 @@ fn lightest_under(needs: [Need], budget: Int) -> List<Product>? {
 
     unmet = needs.filter(need => not need.has(product))
     if lightest_under(unmet, limit - weight(product)) is some(rest) {
+      proof partial_sums_fit(rest)
       limit = rest.sum(weight) + weight(product)
       best = rest + [product]
     }
@@ -150,6 +156,7 @@ pub fn smallest_kit(needs: [Need]) -> List<Product> {
     if meets(kit, needs) { is_as_good(result, kit) }
   }
 
+  proof partial_sums_fit(Product.all)
   found = lightest_under(narrowest(needs), Product.all.sum(weight) + 1)
     else panic("the whole catalog meets every need")
 
@@ -166,4 +173,8 @@ pub fn smallest_kit(needs: [Need]) -> List<Product> {
 proof fn weight_bounds(kit: [Product]) {
   claim kit.size * bottle_weight <= kit.sum(weight) <= kit.size * (bottle_weight + 50_000)
   claim kit.sum(weight) == kit.size * bottle_weight + cost(kit)
+}
+
+proof fn partial_sums_fit(kit: [Product]) {
+  claim every size in 0..=kit.size { 0 <= kit[..size].sum(weight) <= kit.sum(weight) }
 }

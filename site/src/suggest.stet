@@ -45,6 +45,10 @@ pub fn suggest(picks: [Product], offered: [Product], work: [Job]) -> List<Produc
     }
   }
 
+  // There's always an answer.
+  claim terminates
+  claim never panics except ["deep recursion"]
+
   added = fewest_for(jobs.uncovered(picks, work), offered)
   proof only_added_are_new(picks, added)
   without_spares(picks + added, work)
