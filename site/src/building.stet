@@ -45,9 +45,24 @@ fn unused_id(used: [Int]) -> Int {
   id
 }
 
+// Whether it's the same spot, apart from its marks.
+spec fn is_same_spot(now: Spot, was: Spot) -> Bool {
+  now.id == was.id and now.name == was.name and now.surface == was.surface and now.dirt == was.dirt
+}
+
 // Returns the new spot's id.
 pub fn Room.add_spot(edit self, name: Str, surface: Surface) -> Int {
   claim every spot in old @spots { spot.id != result }
+  claim @id == old @id and @name == old @name
+  claim @spots.size == old @spots.size + 1 and identical(@spots[..old @spots.size], old @spots)
+  claim @spots.last() is some(added)
+    and added.id == result
+    and added.surface == surface
+    and added.dirt.is_empty()
+    and added.adjoins.is_empty()
+  claim if has_sound_ids(old self) {
+    has_sound_ids(self) and every spot in @spots { not spot.adjoins.has(result) }
+  }
 
   id = unused_id(@spots.map(spot => spot.id))
   @spots.push(Spot { id, name: unused_name(name, @spots.map(spot => spot.name)), surface })
@@ -57,6 +72,16 @@ pub fn Room.add_spot(edit self, name: Str, surface: Surface) -> Int {
 // The marks on its neighbors go too, or the next spot to be given its id would inherit them.
 pub fn Room.remove_spot(edit self, id: Int) {
   claim every spot in @spots { spot.id != id and not spot.adjoins.has(id) }
+  claim if has_sound_ids(old self) { has_sound_ids(self) }
+  claim @id == old @id and @name == old @name
+
+  // Every other spot stays, and so does every mark between them.
+  spec others = old @spots.filter(spot => spot.id != id)
+  claim @spots.size == others.size and every at, spot in @spots {
+    is_same_spot(spot, others[at]) and every mark: Int {
+      if mark != id { spot.adjoins.has(mark) == others[at].adjoins.has(mark) }
+    }
+  }
 
   @spots.retain(spot => spot.id != id)
   for edit spot in @spots { spot.adjoins.swap_remove(id) }
@@ -64,11 +89,17 @@ pub fn Room.remove_spot(edit self, id: Int) {
 
 // Makes `others` the spots that adjoin this one.
 pub fn Room.set_neighbors(edit self, id: Int, others: Set<Int>) {
+  claim @id == old @id and @name == old @name
   claim @spots.map(spot => spot.id) == old @spots.map(spot => spot.id)
+  claim every at, spot in @spots { is_same_spot(spot, old @spots[at]) }
   claim every spot in @spots {
     every other in @spots {
       if spot.id == id and other.id != id { are_adjoining(spot, other) == others.has(other.id) }
     }
+  }
+
+  claim if has_sound_ids(old self) and others.all(mark => old @spots.any(spot => spot.id == mark)) {
+    has_sound_ids(self)
   }
 
   // No other pair is touched.
@@ -95,16 +126,30 @@ pub fn Room.spot(self, id: Int) -> edit Spot? { @spots.first_where(spot => spot.
 // Returns its id.
 pub fn Building.add_room(edit self, model: Room) -> Int {
   claim every room in old @rooms { room.id != result }
+  claim @name == old @name
+  claim @rooms.size == old @rooms.size + 1 and identical(@rooms[..old @rooms.size], old @rooms)
+
+  // The copy has all of the model's spots and marks.
+  claim @rooms.last() is some(added)
+    and added.id == result
+    and identical(added.spots, model.spots)
+    and every room in old @rooms { room.name != added.name }
 
   id = unused_id(@rooms.map(room => room.id))
   @rooms.push(Room { ..model, id, name: unused_name(model.name, @rooms.map(room => room.name)) })
   id
 }
 
-pub fn Building.remove_room(edit self, id: Int) { @rooms.retain(room => room.id != id) }
+pub fn Building.remove_room(edit self, id: Int) {
+  claim @name == old @name and identical(@rooms, old @rooms.filter(room => room.id != id))
+
+  @rooms.retain(room => room.id != id)
+}
 
 // After "Office" comes "Office 2", and after that comes "Office 3".
 fn unused_name(wanted: Str, taken: [Text]) -> Text {
+  claim not taken.has(result)
+
   (before, last_word) = wanted.cut_last(' ')
   is_numbered = last_word is some(word) and word.parse_digits(10) is not none
   stem = if is_numbered { before } else { wanted }
@@ -118,8 +163,20 @@ fn unused_name(wanted: Str, taken: [Text]) -> Text {
   name
 }
 
+// A mark names a spot by its id, so it must lead to exactly one other spot.
+spec fn has_sound_ids(room: Room) -> Bool {
+  room.spots.all_distinct(spot => spot.id) and every spot in room.spots {
+    every mark in spot.adjoins {
+      mark != spot.id and any other in room.spots { other.id == mark }
+    }
+  }
+}
+
 // The functions here keep this true, but a file may have been written by hand.
 pub fn Building.is_well_formed(self) -> Bool {
+  claim result
+    == (@rooms.all_distinct(room => room.id) and every room in @rooms { has_sound_ids(room) })
+
   are_distinct(@rooms.map(room => room.id)) and @rooms.all(room => {
     ids = room.spots.map(spot => spot.id)
     are_distinct(ids)
@@ -127,4 +184,8 @@ pub fn Building.is_well_formed(self) -> Bool {
   })
 }
 
-fn are_distinct(ids: [Int]) -> Bool { Set.of(ids).size == ids.size }
+fn are_distinct(ids: [Int]) -> Bool {
+  claim result == ids.all_distinct(id => id)
+
+  Set.of(ids).size == ids.size
+}

@@ -46,3 +46,11 @@ test "repeated ids and marks that lead nowhere aren't well formed" {
     expect not Building { name: "", rooms: [room] }.is_well_formed()
   }
 }
+
+test "rooms and spots are found by id, and not by position" {
+  var room = washroom()
+  room.remove_spot(1)
+  site = Building { name: "Annex", rooms: [Room { id: 7, name: "Attic" }, room] }
+  expect [1, 7, 2].map(id => site.room(id)?.id) == [some(1), some(7), none]
+  expect [1, 2, 3].map(id => room.spot(id)?.surface) == [none, some(:marble), some(:glass)]
+}

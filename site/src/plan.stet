@@ -29,6 +29,10 @@ pub fn Plan.offered(self) -> List<Product> {
 pub fn Plan.pick(edit self, product: Product) {
   claim @cart.has(product) != @ruled_out.has(product)
 
+  // The other bottles keep their places, and so their numbers.
+  claim @cart == old @cart or @cart == old @cart + [product]
+  claim identical(@site, old @site) and identical(@ruled_out, old @ruled_out)
+
   if not @cart.has(product) and not @ruled_out.has(product) { @cart.push(product) }
 }
 
@@ -36,6 +40,9 @@ pub fn Plan.put_back(edit self, bottle: Product) {
   claim every other: Product {
     @cart.has(other) == (other != bottle and old @cart.has(other))
   }
+
+  claim @cart == old @cart.filter(other => other != bottle)
+  claim identical(@site, old @site) and identical(@ruled_out, old @ruled_out)
 
   if @cart.find(bottle) is some(at) { @cart.remove(at) }
 }
@@ -45,13 +52,34 @@ pub fn Plan.load_cart(edit self, kit: [Product]) {
     @cart.has(product) == (kit.has(product) and not @ruled_out.has(product))
   }
 
+  // So a suggestion's bottles have the same numbers on the cart as they had in the dialog.
+  claim if kit.all_distinct(bottle => bottle) and kit.all(bottle => not @ruled_out.has(bottle)) {
+    @cart == kit
+  }
+
+  claim identical(@site, old @site) and identical(@ruled_out, old @ruled_out)
+
   @cart.clear()
   for bottle in kit { @pick(bottle) }
 }
 
 pub fn Plan.rule_out(edit self, product: Product) {
+  claim every other: Product {
+    @ruled_out.has(other) == (other == product or old @ruled_out.has(other))
+  }
+
+  claim @cart == old @cart.filter(other => other != product) and identical(@site, old @site)
+
   @put_back(product)
   @ruled_out.add(product)
 }
 
-pub fn Plan.allow(edit self, product: Product) { @ruled_out.swap_remove(product) }
+pub fn Plan.allow(edit self, product: Product) {
+  claim every other: Product {
+    @ruled_out.has(other) == (other != product and old @ruled_out.has(other))
+  }
+
+  claim @cart == old @cart and identical(@site, old @site)
+
+  @ruled_out.swap_remove(product)
+}
