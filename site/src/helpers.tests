@@ -33,9 +33,15 @@ pub const inn = Building {
   ],
 }
 
-pub fn open_step(step: Str, cart: [Product] = [], site: Building = inn) -> BrowserTab {
+pub fn open_step(
+  step: Str,
+  cart: [Product] = [],
+  site: Building = inn,
+  ruled_out: [Product] = [],
+) -> BrowserTab {
   var saved = Plan(site)
   saved.load_cart(cart)
+  for product in ruled_out { saved.rule_out(product) }
   tab = open_blank_tab()
   tab.visit("/")
   tab.store(:local, "plan", json.encode(saved))

@@ -1,0 +1,203 @@
+// No claim says what a view draws, so these read the screens back for random buildings.
+import random
+import test_tabs { BrowserTab, css }
+import ./catalog { Product }
+import ./helpers
+import ./model { Model, ModelJob, ModelRoom }
+
+with test_tabs
+
+// Each takes about half a second in each test. Raise it for a longer search.
+const buildings = 24
+
+fn open_model(step: Str, plan: Model) -> BrowserTab {
+  helpers.open_step(step, cart: plan.cart, site: plan.building(), ruled_out: plan.ruled_out)
+}
+
+fn jobs(count: Int) -> Text { count.with_noun("job", "jobs") }
+
+fn left_by(kit: [Product], plan: Model) -> List<ModelJob> {
+  plan.jobs().filter(job => job.bottle(kit) is none)
+}
+
+fn dirt_given_to(bottle: Product?, work: [ModelJob], cart: [Product]) -> Text {
+  work.filter(job => job.bottle(cart) == bottle).map(job => job.dirt.label).join(", ")
+}
+
+fn rows_for(work: [ModelJob], cart: [Product]) -> List<Text> {
+  if work.is_empty() { return ["Nothing to clean"] }
+
+  var rows = List<Text>()
+  for at, bottle in cart {
+    dirt = dirt_given_to(bottle, work, cart)
+    dose = if bottle.dose_ml == 1000 { "ready to use" } else { "{bottle.dose_ml} ml per liter" }
+    if not dirt.is_empty() { rows.push("{at + 1} {dirt} {bottle.title}, {dose}") }
+  }
+
+  uncovered = dirt_given_to(none, work, cart)
+  if not uncovered.is_empty() {
+    rows.push("{uncovered} Uncovered: use nothing from the cart")
+  }
+
+  rows
+}
+
+fn warnings_for(room: ModelRoom, cart: [Product]) -> List<Text> {
+  var warnings = List<Text>()
+  for at, bottle in cart {
+    var names = room.spots.filter(spot => model.harms(bottle, spot.surface)).map(spot => spot.name)
+    last = names.pop() else continue
+    others = if names.is_empty() { "" } else { "{names.join(", ")} and " }
+    warnings.push("{at + 1} Keep {bottle.title} off {others}{last}.")
+  }
+
+  used = cart.filter(
+    bottle => room.spots.any(spot => room.jobs_on(spot).any(job => job.bottle(cart) == bottle))
+  )
+  warnings + model.bad_pairs(used)
+    .map(((a, b)) => "Never mix {a.title} with {b.title}. Rinse between them.")
+}
+
+fn check_cards(tab: BrowserTab, plan: Model) {
+  expect tab.texts(css(".room-card h3")) == plan.rooms.map(room => room.name)
+  for at, room in plan.rooms {
+    card = ".room-card:nth-of-type({at + 1})"
+    expect tab.texts(css("{card} .spot strong")) == room.spots.map(spot => spot.name)
+    for place, spot in room.spots {
+      expect tab.texts(css("{card} .line:nth-of-type({place + 1}) li"))
+        == rows_for(room.jobs_on(spot), plan.cart)
+    }
+
+    expect tab.texts(css("{card} .warnings li")) == warnings_for(room, plan.cart)
+  }
+
+  left = left_by(plan.cart, plan)
+  expect tab.texts(css(".uncovered-jobs li")) == left.map(job => {
+    why = if job.bottle(plan.offered()) is none {
+      " Nothing on offer can do it safely."
+    } else {
+      ""
+    }
+
+    "{job.room}: {job.dirt.label} on {job.spot}{why}"
+  })
+
+  expect left.is_empty() or tab.is_visible("{jobs(left.size)} uncovered")
+  expect tab.texts(css(".clashes li"))
+    == model.bad_pairs(plan.cart).map(((a, b)) => "{a.title} and {b.title} react dangerously.")
+}
+
+test "the cards agree with the model" {
+  set_time_limit(120s)
+  var rng = random.new(each(0..buildings))
+  plan = model.random_model(edit rng)
+  check_cards(open_model("cards", plan), plan)
+}
+
+fn only_for(bottle: Product, kit: [Product], plan: Model) -> Int {
+  left_by(kit.filter(other => other != bottle), plan).size - left_by(kit, plan).size
+}
+
+fn check_cart_and_board(tab: BrowserTab, plan: Model) {
+  work = plan.jobs()
+  covered = work.size - left_by(plan.cart, plan).size
+  expect tab.texts(css("h1"))
+    == ["{plan.cart.size.with_noun("bottle", "bottles")}, {covered} of {jobs(work.size)} covered"]
+
+  var loaded = List<Text>()
+  for at, bottle in plan.cart {
+    given = work.count(job => job.bottle(plan.cart) == bottle)
+    spare = if only_for(bottle, plan.cart, plan) == 0 { " Spare" } else { "" }
+    loaded.push("{at + 1} {bottle.title} {jobs(given)}{spare}")
+  }
+
+  expect tab.texts(css(".loaded li")) == loaded
+  expect tab.texts(css(".task")) == work.map(job => match job.bottle(plan.cart) {
+    some(bottle) => "{(plan.cart.find(bottle) else panic("not on the cart")) + 1} {job.dirt.label}"
+    none => Text(job.dirt.label)
+  })
+
+  expect tab.texts(css(".task[data-state=impossible]"))
+    == left_by(plan.offered(), plan).map(job => Text(job.dirt.label))
+}
+
+// Returns the helpful products, in order.
+fn check_ranking(tab: BrowserTab, plan: Model) -> List<Product> {
+  left = left_by(plan.cart, plan)
+  helpful = plan.offered()
+    .filter(product => left.any(job => job.allows(product)))
+    .sorted_by(product => (-left.count(job => job.allows(product)), model.cost(product)))
+  if helpful.size > 6 { tab.click("Show {helpful.size - 6} more") }
+  expect tab.texts(css(".offer .title")) == helpful.map(product => Text(product.title))
+  expect tab.texts(css(".offer .gain"))
+    == helpful.map(product => "+{jobs(left.count(job => job.allows(product)))}")
+  expect tab.texts(css(".offer .barred"))
+    == helpful
+      .map(product => left.count(job => job.is_shifted_by(product) and not job.allows(product)))
+      .filter(count => count > 0)
+      .map(count => "Unsafe for {count} more")
+  if helpful.size > 6 { tab.click("Show fewer") }
+
+  others = plan.offered().filter(product => not plan.cart.has(product) and not helpful.has(product))
+  harmful = others.count(product => left.any(job => job.is_shifted_by(product)))
+  groups = [
+    ("Would do damage", harmful),
+    ("Nothing left for them to clean", others.size - harmful),
+    ("Ruled out", plan.ruled_out.size),
+  ]
+  expect tab.texts(css("summary"))
+    == groups.filter(((_, count)) => count > 0).map(((title, count)) => "{title} ({count})")
+  helpful
+}
+
+test "the cart, the board and the ranking agree with the model, before and after a pick" {
+  set_time_limit(120s)
+  var rng = random.new(each(0..buildings))
+  var plan = model.random_model(edit rng)
+  tab = open_model("kit", plan)
+  check_cart_and_board(tab, plan)
+  best = check_ranking(tab, plan).first() else return
+
+  tab.click("Pick {best.title}")
+  plan.cart.push(best)
+  check_cart_and_board(tab, plan)
+  _ = check_ranking(tab, plan)
+}
+
+test "each kit in the dialog does all that can be done, needs every bottle, and is the one loaded" {
+  set_time_limit(120s)
+  var rng = random.new(each(0..buildings))
+  var plan = model.random_model(edit rng)
+  impossible = left_by(plan.offered(), plan)
+  tab = open_model("kit", plan)
+  tab.click("Suggest a kit")
+  var kits = List<List<Product>>()
+  for at in 1..=tab.count(css("dialog article")) {
+    option = "dialog article:nth-of-type({at})"
+    kit = tab.texts(css("{option} li strong")).map(
+      title => plan.offered().first_where(product => product.title == title)
+        else panic("{title} isn't on offer")
+    )
+    expect left_by(kit, plan) == impossible
+    expect kit.all(bottle => only_for(bottle, kit, plan) > 0)
+    expect tab.texts(css("{option} li small"))
+      == kit.map(bottle => "needed for {jobs(only_for(bottle, kit, plan))}")
+    kits.push(kit)
+  }
+
+  // "Finish my cart" comes first, if it's there, and "Fewest possible" comes last.
+  (finished, fewest) = (kits[0], kits[kits.size - 1])
+  expect fewest.size <= finished.size
+  expect finished.count(bottle => not plan.cart.has(bottle))
+    <= fewest.count(bottle => not plan.cart.has(bottle))
+  expect not model.can_be_done_with(
+    fewest.size - 1,
+    plan.jobs().filter(job => not impossible.has(job)),
+    plan.offered(),
+  )
+
+  chosen = rng.below(kits.size)
+  tab.click(css("dialog article:nth-of-type({chosen + 1}) button"))
+  plan.cart = kits[chosen]
+  check_cart_and_board(tab, plan)
+}
