@@ -1,5 +1,5 @@
 import json
-import test_tabs { BrowserTab, open_blank_tab }
+import test_tabs { BrowserTab, css, open_blank_tab, role }
 import ./building { Building, Room, Spot }
 import ./catalog { Product }
 import ./plan { Plan }
@@ -47,4 +47,19 @@ pub fn open_step(
   tab.store(:local, "plan", json.encode(saved))
   tab.visit("/?step={step}")
   tab
+}
+
+pub fn chips(tab: BrowserTab) -> List<Text> {
+  tab.texts(css(".chip")).map(text => text.replace(" ×", ""))
+}
+
+pub fn choose(tab: BrowserTab, field: Str, option: Str) {
+  tab.type(field, option)
+  tab.click(role(:option, option))
+  tab.press("escape")
+}
+
+pub fn rename(tab: BrowserTab, field: Str, name: Str) {
+  tab.type(field, name)
+  tab.press("enter")
 }

@@ -1,24 +1,9 @@
 import test_tabs { BrowserTab, css, open_tab, role }
-import ./helpers
+import ./helpers { chips, choose, rename }
 
 with test_tabs
 
 fn room_list(tab: BrowserTab) -> List<Text> { tab.texts(css("button.room")) }
-
-fn chips(tab: BrowserTab) -> List<Text> {
-  tab.texts(css(".chip")).map(text => text.replace(" ×", ""))
-}
-
-fn choose(tab: BrowserTab, field: Str, option: Str) {
-  tab.type(field, option)
-  tab.click(role(:option, option))
-  tab.press("escape")
-}
-
-fn rename(tab: BrowserTab, field: Str, name: Str) {
-  tab.type(field, name)
-  tab.press("enter")
-}
 
 test "each room is listed with its jobs" {
   tab = open_tab("/")

@@ -1,9 +1,10 @@
 // No claim says what a view draws, so these read the screens back for random buildings.
-import random
-import test_tabs { BrowserTab, css }
+import random { Rng }
+import test_tabs { BrowserTab, css, role }
 import ./catalog { Product }
 import ./helpers
-import ./model { Model, ModelJob, ModelRoom }
+import ./model { Model, ModelJob, ModelRoom, ModelSpot }
+import ./surfaces { Dirt, Surface }
 
 with test_tabs
 
@@ -200,4 +201,86 @@ test "each kit in the dialog does all that can be done, needs every bottle, and 
   tab.click(css("dialog article:nth-of-type({chosen + 1}) button"))
   plan.cart = kits[chosen]
   check_cart_and_board(tab, plan)
+}
+
+// `row` and `chip` count from 0.
+fn remove_chip(tab: BrowserTab, row: Int, picker: Str, chip: Int) {
+  tab.click(
+    css(
+      ".spots > li:nth-of-type({row + 1}) .picker:has([aria-label^='{picker}']) .chip:nth-of-type({chip + 1}) [role=button]"
+    )
+  )
+}
+
+fn toggle_dirt(tab: BrowserTab, edit room: ModelRoom, row: Int, edit rng: Rng) {
+  edit spot = room.spots[row]
+  shown = Dirt.all.filter(dirt => spot.dirt.has(dirt))
+  if not shown.is_empty() and rng.chance(0.5) {
+    chip = rng.below(shown.size)
+    remove_chip(tab, row, "Dirt on", chip)
+    spot.dirt.retain(dirt => dirt != shown[chip])
+  } else if rng.choice(Dirt.all.filter(dirt => not shown.has(dirt))) is some(dirt) {
+    helpers.choose(tab, "Dirt on {spot.name}", dirt.label)
+    spot.dirt.push(dirt)
+  }
+}
+
+fn toggle_mark(tab: BrowserTab, edit room: ModelRoom, row: Int, edit rng: Rng) {
+  name = copy room.spots[row].name
+  others = room.spots.map(spot => spot.name).filter(other => other != name)
+  other = rng.choice(others) else return
+  if others.filter(each => room.touches(name, each)).find(other) is some(chip) {
+    remove_chip(tab, row, "What adjoins", chip)
+    room.touching.retain(pair => pair != (name, other) and pair != (other, name))
+  } else {
+    helpers.choose(tab, "What adjoins {name}", other)
+    room.touching.push((name, other))
+  }
+}
+
+fn edit_at_random(tab: BrowserTab, edit room: ModelRoom, new_name: Str, edit rng: Rng) {
+  surface = Surface.all[rng.below(Surface.all.size)]
+  if room.spots.size < 2 or rng.chance(0.2) {
+    tab.click("Add a surface")
+    tab.click(role(:menuitem, surface.label))
+    helpers.rename(tab, "Name of {surface.usual_name}", new_name)
+    room.spots.push(ModelSpot { name: new_name, surface, dirt: [] })
+    return
+  }
+
+  row = rng.below(room.spots.size)
+  name = copy room.spots[row].name
+  match rng.below(6) {
+    0 => {
+      tab.click("Remove the surface {name}")
+      room.spots.remove(row)
+      room.touching.retain(((a, b)) => a != name and b != name)
+    }
+    1 => {
+      tab.type("Material of {name}", surface.label)
+      room.spots[row].surface = surface
+    }
+    2 => toggle_dirt(tab, edit room, row, edit rng)
+    else => toggle_mark(tab, edit room, row, edit rng)
+  }
+}
+
+// A mark that an edit lost would put a harmful bottle on a card, with every proof still true.
+test "after a room is edited and reloaded, its marks and the cards agree with the model" {
+  set_time_limit(120s)
+  var rng = random.new(each(0..buildings / 2))
+  var plan = model.random_model(edit rng)
+  tab = open_model("rooms", plan)
+  edit room = plan.rooms[0]
+  for step in 0..10 {
+    edit_at_random(tab, edit room, "Added {step}", edit rng)
+    expect helpers.chips(tab) == room.spots.flat_map(
+      spot => Dirt.all.filter(dirt => spot.dirt.has(dirt)).map(dirt => Text(dirt.label))
+        + room.spots.map(other => other.name).filter(other => room.touches(spot.name, other))
+    )
+  }
+
+  tab.reload()
+  tab.click("Cards")
+  check_cards(tab, plan)
 }
