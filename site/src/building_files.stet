@@ -43,7 +43,19 @@ action open_file(file: File) {
     return
   }
 
-  await replace_plan(opened)
+  @from_file = opened
+}
+
+var from_file: Plan? = none
+
+// `open_file` can't ask for itself. A question that comes from the file field's handler is declined
+// at once, with a notice that the page has changed.
+task load_from_file {
+  run while @from_file is not none
+  restart on @from_file
+
+  if @from_file is some(opened) { await replace_plan(copy opened) }
+  @from_file = none
 }
 
 fn save_file() {

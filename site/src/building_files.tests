@@ -47,3 +47,68 @@ test "a file that isn't a plan changes nothing" {
   expect tab.is_visible("That file isn't a building that was saved from this page.")
   expect tab.value("Building's name") == "The Inn"
 }
+
+test "opening a file asks first, and then replaces the cart and what's ruled out too" {
+  tab = open_step("rooms", cart: [:quarry], ruled_out: [:suds])
+  text = `{"site": {"name": "Annex"}, "cart": ["suds"], "ruled_out": ["fizz"]}`
+  tab.add_file("annex.json", "application/json", text.bytes)
+  before = tab.stored(:local, "plan")
+  tab.type(css(file_field), "annex.json")
+  expect tab.is_visible("Replace The Inn?")
+  tab.click("Cancel")
+  expect tab.stored(:local, "plan") == before
+
+  tab.type(css(file_field), "annex.json")
+  tab.press("escape")
+  expect tab.stored(:local, "plan") == before
+
+  tab.type(css(file_field), "annex.json")
+  tab.click("Replace it")
+  tab.click("Cards")
+  expect tab.texts(css("h1")) == ["Annex"] and tab.texts(css(".kit strong")) == ["Suds & Co"]
+  tab.click("Catalog")
+  expect tab.is_checked("Quarry is on offer") and not tab.is_checked("Fizz is on offer")
+}
+
+test "an example that's been changed counts as someone's own" {
+  tab = open_tab("/")
+  tab.click("Remove the surface Toilet")
+  expect not tab.is_visible("Start my own building")
+  tab.click("New")
+  tab.click("An empty building")
+  expect tab.is_visible("Replace Harbor House Hotel?")
+}
+
+test "a saved file keeps the marks, and what's ruled out" {
+  home = open_step("rooms", cart: [:fizz, :quarry], ruled_out: [:soft_tide])
+  home.click("Save")
+  saved = json.try_decode<Plan>(home.downloads()[0].body.utf8() else "") else panic("unreadable")
+  expect saved.site == helpers.inn and saved.cart == [:fizz, :quarry]
+  expect saved.ruled_out.keys() == [:soft_tide]
+}
+
+// To load one without its mark would send acid to the taps.
+test "a file is refused whole if a mark leads nowhere or to two spots, or if it isn't text" {
+  taps = `{"id": 1, "name": "Taps", "surface": "chrome", "adjoins": [2]}`
+  vanity = `{"id": 2, "name": "Vanity", "surface": "marble"}`
+  for at, (bytes, is_sound) in [
+    (file_with([taps, vanity]), true),
+    (file_with([taps]), false),
+    (file_with([taps, vanity, vanity]), false),
+    (file_with([taps, vanity]) + [0xff], false),
+  ] {
+    tab = open_tab("/", browser: "browser {at}")
+    tab.add_file("annex.json", "application/json", bytes)
+    tab.type(css(file_field), "annex.json")
+    expect tab.value("Building's name") == if is_sound { "Annex" } else { "Harbor House Hotel" }
+    expect tab.is_visible("That file isn't a building that was saved from this page.") != is_sound
+  }
+}
+
+fn file_with(spots: [Str]) -> List<u8> {
+  concat([
+    `{"site": {"name": "Annex", "rooms": [{"id": 1, "name": "A", "spots": [`,
+    spots.join(", "),
+    "]}]}}",
+  ])
+}

@@ -73,3 +73,21 @@ test "a job's safe products are listed cheapest first, once diluted" {
     "O Odd Job $5.20 a liter Pick",
   ]
 }
+
+test "a safe product that's ruled out is listed, but can't be picked" {
+  tab = open_step("kit", ruled_out: [:soft_tide])
+  tab.click("Limescale on Taps in Bathroom: uncovered")
+  expect tab.texts(css(".safe li")) == ["S Soft Tide $1.90 a liter Ruled out"]
+}
+
+test "an open job follows another tab's changes, and goes when its surface does" {
+  first = open_step("kit")
+  first.click("Limescale on Toilet in Bathroom: uncovered")
+  expect first.count(css(".safe li")) == 6
+
+  second = test_tabs.open_tab("/")
+  helpers.choose(second, "What adjoins Toilet", "Vanity")
+  expect first.texts(css(".safe strong")) == ["Soft Tide"]
+  second.click("Remove the surface Toilet")
+  expect not first.is_visible(css("dialog"))
+}

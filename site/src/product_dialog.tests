@@ -39,3 +39,12 @@ test "a product that's ruled out leaves the cart, the ranking and the suggestion
   tab.click("Close")
   expect tab.texts(css(".offer .title")).first() == "Soft Tide"
 }
+
+test "a bottle is put back from its label, and stays on offer" {
+  tab = open_step("rooms", cart: [:soft_tide, :daybreak])
+  tab.click("About Soft Tide")
+  tab.click("Put it back")
+  tab.click("Kit")
+  expect tab.texts(css(".loaded strong")) == ["Daybreak"]
+  expect tab.texts(css(".offer .title")).first() == "Soft Tide"
+}

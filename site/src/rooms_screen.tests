@@ -90,3 +90,24 @@ test "two tabs work on one building without losing each other's changes" {
   first.press("enter")
   expect room_list(first).first() == "Suite 5 jobs" and room_list(second) == room_list(first)
 }
+
+test "a row's notes leave out the products that are ruled out" {
+  tab = helpers.open_step("rooms", ruled_out: [:soft_tide, :skylark, :lemon_drop, :rinse_cycle])
+  expect tab.texts(css(".notes small")) == [
+    "Kept off, to protect what adjoins it: Short Order, Mirror Finish and Red Herring.",
+    "Nothing on offer can safely remove the limescale.",
+  ]
+}
+
+test "editing or removing the second room leaves the first alone" {
+  set_time_limit(120s)
+  tab = helpers.open_step("rooms")
+  tab.click("Open Hall")
+  choose(tab, "Dirt on Floor", "Dust")
+  tab.type("Material of Floor", "Vinyl")
+  expect room_list(tab) == ["Bathroom 5 jobs", "Hall 3 jobs"]
+  tab.click("Remove room")
+  tab.click("Cards")
+  expect tab.texts(css(".line .spot"))
+    == ["Taps Chrome, beside marble", "Vanity Marble, beside chrome", "Toilet Porcelain"]
+}

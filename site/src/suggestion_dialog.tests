@@ -44,3 +44,11 @@ test "picks that lead to the smallest kit keep their numbers" {
   tab.click("Suggest a kit")
   expect tab.texts(css("dialog li strong")) == ["White Flag", "Daybreak", "Soft Tide"]
 }
+
+test "with every product ruled out, there's nothing to suggest and every job is uncovered" {
+  tab = open_step("kit", ruled_out: Product.all)
+  expect tab.is_disabled("Suggest a kit")
+  expect tab.has_text(css(".verdict"), "Nothing on offer can safely do 7 jobs.")
+  tab.click("Cards")
+  expect tab.count(css(".uncovered-jobs li small")) == 7
+}
