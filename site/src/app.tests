@@ -18,6 +18,16 @@ test "the first screen picks the example's six bottles out of the catalog" {
   expect tab.count(css(".place")) == 32 and tab.count(css(".place.needed")) == 6
 }
 
+test "the shelf picks out the smallest kit of what's on offer, whatever is on the cart" {
+  tab = helpers.open_step("rooms", cart: [:saddler], ruled_out: [:soft_tide])
+  expect tab.count(css(".place.needed")) == 2
+  for title in ["Odd Job", "Rinse Cycle"] {
+    expect tab.count(css(".needed[aria-label='About {title}']")) == 1
+  }
+
+  expect tab.has_text(css(".caption"), "cover 5 of 7 jobs")
+}
+
 test "every step fits a phone, even with the whole catalog on the cart and a long name" {
   set_time_limit(120s)
   var long_named = copy examples.school

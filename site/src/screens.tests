@@ -203,6 +203,28 @@ test "each kit in the dialog does all that can be done, needs every bottle, and 
   check_cart_and_board(tab, plan)
 }
 
+test "a job's dialog calls a product safe, or says that it does damage, as the model does" {
+  set_time_limit(120s)
+  var rng = random.new(each(0..buildings / 2))
+  plan = model.random_model(edit rng)
+  tab = open_model("kit", plan)
+  for job in plan.jobs().sorted_by(job => -job.at_risk.size)[..3] {
+    tab.click(
+      "{job.dirt.label} on {job.spot} in {job.room}: {job.bottle(plan.cart)?.title else "uncovered"}"
+    )
+    expect tab.texts(css(".safe strong"))
+      == Product.all
+        .filter(product => job.allows(product))
+        .sorted_by(model.cost)
+        .map(product => Text(product.title))
+    expect tab.texts(css(".unsafe strong"))
+      == Product.all
+        .filter(product => job.is_shifted_by(product) and not job.allows(product))
+        .map(product => Text(product.title))
+    tab.click("Close")
+  }
+}
+
 // `row` and `chip` count from 0.
 fn remove_chip(tab: BrowserTab, row: Int, picker: Str, chip: Int) {
   tab.click(
@@ -250,7 +272,7 @@ fn edit_at_random(tab: BrowserTab, edit room: ModelRoom, new_name: Str, edit rng
 
   row = rng.below(room.spots.size)
   name = copy room.spots[row].name
-  match rng.below(6) {
+  match rng.below(7) {
     0 => {
       tab.click("Remove the surface {name}")
       room.spots.remove(row)
@@ -260,7 +282,15 @@ fn edit_at_random(tab: BrowserTab, edit room: ModelRoom, new_name: Str, edit rng
       tab.type("Material of {name}", surface.label)
       room.spots[row].surface = surface
     }
-    2 => toggle_dirt(tab, edit room, row, edit rng)
+    2 => {
+      helpers.rename(tab, "Name of {name}", new_name)
+      room.spots[row].name = new_name
+      for edit pair in room.touching {
+        if pair.0 == name { pair.0 = new_name }
+        if pair.1 == name { pair.1 = new_name }
+      }
+    }
+    3 => toggle_dirt(tab, edit room, row, edit rng)
     else => toggle_mark(tab, edit room, row, edit rng)
   }
 }
@@ -273,7 +303,7 @@ test "after a room is edited and reloaded, its marks and the cards agree with th
   tab = open_model("rooms", plan)
   edit room = plan.rooms[0]
   for step in 0..10 {
-    edit_at_random(tab, edit room, "Added {step}", edit rng)
+    edit_at_random(tab, edit room, "Step {step}", edit rng)
     expect helpers.chips(tab) == room.spots.flat_map(
       spot => Dirt.all.filter(dirt => spot.dirt.has(dirt)).map(dirt => Text(dirt.label))
         + room.spots.map(other => other.name).filter(other => room.touches(spot.name, other))
