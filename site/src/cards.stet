@@ -174,8 +174,6 @@ pub fn clashes(kit: [Product]) -> List<(Product, Product)> {
 
   var pairs = List<(Product, Product)>()
   for at, first in kit {
-    invariant every done in 0..at { has_clashes_of(done, kit, pairs) }
-
     for later in at + 1..kit.size {
       invariant every done in 0..at { has_clashes_of(done, kit, pairs) }
       invariant has_clashes_of(at, kit[..later], pairs)

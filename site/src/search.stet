@@ -71,7 +71,6 @@ fn lower_bound(needs: [Need]) -> Int {
 
   // The whole catalog meets every need, so this can't overflow.
   prove meets(Product.all, unrelated) and rest <= Product.all.sum(weight)
-  proof weight_bounds(Product.all)
   rest + weight(lightest)
 }
 
@@ -156,7 +155,6 @@ pub fn smallest_kit(needs: [Need]) -> List<Product> {
     if meets(kit, needs) { is_as_good(result, kit) }
   }
 
-  proof partial_sums_fit(Product.all)
   found = lightest_under(narrowest(needs), Product.all.sum(weight) + 1)
     else panic("the whole catalog meets every need")
 

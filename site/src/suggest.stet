@@ -68,8 +68,6 @@ fn fewest_for(work: [Job], offered: [Product]) -> List<Product> {
 
 proof fn only_added_are_new(picks: [Product], added: [Product]) {
   claim is_as_good(additions(picks + added, picks), added)
-
-  prove additions(picks + added, picks) == additions(added, picks)
 }
 
 // A job that nothing on offer can do isn't a need. It stays uncovered.
