@@ -17,22 +17,33 @@ The **Catalog** filters products by what they clean and what they're safe beside
 
 These hold for every building and every cart, in the functions that the page draws from.
 
-- **A product is never assigned to a job where it would harm that surface, or one marked as adjoining** (`cards.stet`). "Harm" means what the table in `chemistry.stet` says of the ingredients on the product's label. Those two tables are taken as given.
-- **Every job is either covered or uncovered** (`cards.stet`, `jobs.stet`). Each kind of dirt on each surface is on its room's card, and it has no bottle only if nothing on the cart can do it safely.
-- **A suggested kit has no bottle that could be removed without losing a job** (`suggest.stet`). It also covers every job that any product on offer could.
-- **No smaller kit covers as much as the one called "Fewest possible"** (`suggest.stet`, `search.stet`). "Finish my cart" may be larger, since it builds on your picks.
-- A job gets the cheapest safe bottle on the cart, by cost once diluted (`jobs.stet`). That cost is right to the nearest tenth of a cent a liter (`catalog.stet`).
-- The ranking has just the products on offer that could do an uncovered job, with the right counts, in the order above (`ranking.stet`).
-- No bottle is on the cart twice, or while it's ruled out (`plan.stet`).
+- **A product is never assigned to a job where it would harm that surface, or one marked as adjoining** (`cards.stet`). That's proved of the very lists that a card's rows are drawn from.
+- **Every job is either covered or uncovered** (`cards.stet`, `jobs.stet`). Each kind of dirt on each surface is in just one row of its room's card, and it has no bottle only if nothing on the cart can do it safely. It counts once in the totals, even if another room has the same job.
+- **A suggested kit has no bottle that could be removed without losing a job** (`suggest.stet`). It also covers every job that any product on offer could, and the "needed for" counts and "Spare" marks come from a count that's proved right (`jobs.stet`).
+- **Of the kits on offer that cover as much, none is smaller than "Fewest possible"**, or as small and cheaper (`suggest.stet`, `search.stet`). "Finish my cart" may be larger, since it builds on your picks. No other way to finish them adds fewer bottles, or as many for less.
+- The search for a kit always ends with one, unless it runs out of stack or memory (`suggest.stet`).
+- A job gets the cheapest safe bottle on the cart, by cost once diluted (`cards.stet`). That cost is right to the nearest tenth of a cent a liter (`catalog.stet`).
+- The list of surfaces to keep a bottle off has just those in the room that it would harm, and the list of bottles never to mix has just the pairs whose ingredients react (`cards.stet`). The reason given for barring a product is a true one (`jobs.stet`), and the catalog's two filters let just the right products through (`catalog.stet`).
+- Each product that's on offer and not on the cart is in the ranking once, as helpful, harmful or needless, with the right counts. The helpful ones are in the order above (`ranking.stet`).
+- Adding or removing a surface or a room, or changing what a surface adjoins, leaves the other surfaces alone, and the marks between them. A copy of a room has all of its marks, and a new surface has none (`building.stet`).
+- No bottle is on the cart twice, or while it's ruled out. Picking, putting back or ruling out one bottle leaves the rest in order, and the rooms as they were (`plan.stet`).
 
-The proofs are about calls that return. None says that the search ends, or how quickly.
+### Where the proofs stop
+
+- **At the tables.** "Harm" means what the `damage` table in `chemistry.stet` says of the ingredients on a product's label. It's proved to agree, on what's safe, with a second table that lists that by surface, so a slip in one is caught. The second was copied out from the first, and neither is checked against real chemistry. Tests pin each label's ingredients, which of those react, and each surface's family. Prices, doses, and what a product cleans are taken as given.
+- **At the views.** No claim says what a view draws, or that it passes a rule the right cart and rooms.
+- **At time.** Nothing says how quickly the search ends. The other proofs are about calls that return.
+
+## What's checked as it runs
+
+Rooms and surfaces have distinct ids, and every mark leads to another surface in its room. That's checked whenever a plan is loaded or its rooms are changed, and the check is proved to mean just that. A plan that's loaded is also checked against the cart's rules. A file that fails is refused whole, and a saved plan that fails gives way to the example.
 
 ## What's only tested
 
-- All that the page draws and all that its controls do. Page tests read back the ranking, the counts, the board, the prices and the cards, and compare them with a small building that was worked out by hand.
-- That the cheapest of the smallest kits is the one suggested. The search is also compared with trying every kit of eight products.
-- The "Spare" marks, the "needed for" counts, and the warnings about what to keep off a surface and what never to mix.
-- Saving, undo, files, two tabs at once, and fitting a phone. That rooms and surfaces have distinct ids is checked as a plan is loaded or changed.
+- All that the page draws. `screens.tests` reads back the cards, the warnings, the uncovered list, the board, the ranking, the suggestions and a job's dialog for up to 24 random buildings, and compares them with a plain model in `model.tests`. Other page tests use a small building that was worked out by hand, and check the prices too.
+- All that its controls do, which includes changing a name, a material or the dirt. One test makes random edits on the page, and compares the marks and the cards with the model.
+- Which pick goes when either of two would do, and the order of a suggested kit.
+- Saving, undo, files, asking before your rooms are replaced, two tabs at once, and fitting a phone.
 
 Printing was only looked at, in Chromium's print layout. With 60 rooms and about 1,900 jobs, a click took up to a second when timed by hand.
 
@@ -42,6 +53,7 @@ Printing was only looked at, in Chromium's print layout. With 60 rooms and about
 - A product has one dilution. Of two kits of the same size, the cheaper is the one whose costs per diluted liter add up to less, whatever its bottles cost to buy.
 - A job that nothing on offer can do safely stays on the uncovered list, and the rest are still solved.
 - A kit may have two products that react, such as bleach and an acid. The cards warn of each such pair.
+- A new room or surface is given a name of its own, but you may rename two to be alike. Their jobs stay apart, though their cards may be hard to tell apart.
 - Changing the rooms never changes the cart, but its jobs are assigned again at once.
 - The browser keeps one building, with its cart and what's ruled out. "New" and "Open" replace all three, and ask first if the rooms are your own. Undo lasts until a reload, or a change in another tab.
 
