@@ -111,3 +111,32 @@ test "editing or removing the second room leaves the first alone" {
   expect tab.texts(css(".line .spot"))
     == ["Taps Chrome, beside marble", "Vanity Marble, beside chrome", "Toilet Porcelain"]
 }
+
+test "a surface can't take the name of another in its room, or its card would contradict itself" {
+  tab = helpers.open_step("rooms", cart: [:lemon_drop])
+  rename(tab, "Name of Toilet", "Vanity")
+  tab.click("Cards")
+  expect tab.texts(css(".line:has(.dot) .spot strong")) == ["Toilet"]
+  expect tab.texts(css(".warnings li")).first() == "1 Keep Lemon Drop off Vanity."
+  expect tab.is_visible("Another surface in this room is already called “Vanity”.")
+}
+
+test "a room can't take the name of another, but can change how its own is written" {
+  tab = helpers.open_step("rooms")
+  rename(tab, "Room's name", "hall")
+  expect tab.value("Room's name") == "Bathroom" and tab.is_disabled("Undo")
+  expect tab.is_visible("Another room is already called “hall”.")
+
+  rename(tab, "Room's name", "BATHROOM")
+  expect room_list(tab) == ["BATHROOM 5 jobs", "Hall 2 jobs"]
+}
+
+test "names that were saved alike are numbered, and the rest are kept" {
+  var site = copy helpers.inn
+  for edit room in site.rooms { room.name = "Room 101" }
+  site.rooms[0].spots[1].name = "taps"
+  site.rooms[0].spots[2].name = "Taps (2)"
+  tab = helpers.open_step("cards", site: site)
+  expect tab.texts(css(".room-card h3")) == ["Room 101", "Room 101 (2)"]
+  expect tab.texts(css(".spot strong")) == ["Taps", "taps (3)", "Taps (2)", "Plates", "Floor"]
+}
