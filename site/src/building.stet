@@ -1,6 +1,7 @@
 // A building, as its supervisor describes it: rooms, the spots in each that need cleaning, and
 // which of those adjoin.
 import json { Json }
+import ./names { as_read }
 import ./surfaces { Dirt, Surface }
 
 // One thing to clean, such as the taps. `adjoins` has the ids of other spots in the same room.
@@ -50,6 +51,20 @@ spec fn is_same_spot(now: Spot, was: Spot) -> Bool {
   now.id == was.id and now.name == was.name and now.surface == was.surface and now.dirt == was.dirt
 }
 
+fn Room.has_distinct_names(self) -> Bool {
+  claim result == @spots.all_distinct(spot => as_read(spot.name))
+
+  names.are_distinct(@spots.map(spot => spot.name))
+}
+
+// No card could be taken for another room's, nor a row for another surface's.
+pub fn Building.has_distinct_names(self) -> Bool {
+  claim result
+    == (@rooms.all_distinct(room => as_read(room.name)) and every room in @rooms { room.has_distinct_names() })
+
+  names.are_distinct(@rooms.map(room => room.name)) and @rooms.all(room => room.has_distinct_names())
+}
+
 // Returns the new spot's id.
 pub fn Room.add_spot(edit self, name: Str, surface: Surface) -> Int {
   claim every spot in old @spots { spot.id != result }
@@ -63,6 +78,8 @@ pub fn Room.add_spot(edit self, name: Str, surface: Surface) -> Int {
   claim if has_sound_ids(old self) {
     has_sound_ids(self) and every spot in @spots { not spot.adjoins.has(result) }
   }
+
+  claim if old @has_distinct_names() { @has_distinct_names() }
 
   id = unused_id(@spots.map(spot => spot.id))
   @spots.push(Spot { id, name: unused_name(name, @spots.map(spot => spot.name)), surface })
@@ -134,6 +151,7 @@ pub fn Building.add_room(edit self, model: Room) -> Int {
     and added.id == result
     and identical(added.spots, model.spots)
     and every room in old @rooms { room.name != added.name }
+  claim if old @has_distinct_names() and model.has_distinct_names() { @has_distinct_names() }
 
   id = unused_id(@rooms.map(room => room.id))
   @rooms.push(Room { ..model, id, name: unused_name(model.name, @rooms.map(room => room.name)) })

@@ -314,3 +314,50 @@ test "after a room is edited and reloaded, its marks and the cards agree with th
   tab.click("Cards")
   check_cards(tab, plan)
 }
+
+// Some are what a new room or surface would be called, apart from their capitals or their spacing.
+const similar_names: List<Text> = ["Taps", "taps", "TAPS  2", "Gym", "gym", "Gym  2", "Hall"]
+
+fn loosely(name: Str) -> Text { name.lower_ascii().replace(" ", "") }
+
+fn are_all_different(names: [Text]) -> Bool { Set.of(names.map(loosely)).size == names.size }
+
+test "however rooms and surfaces come by their names, no two on the cards read alike" {
+  set_time_limit(120s)
+  var rng = random.new(each(0..buildings / 2))
+  var plan = model.random_model(edit rng)
+  var site = plan.building()
+  for edit room in site.rooms {
+    if rng.chance(0.5) { room.name = similar_names[rng.below(similar_names.size)] }
+    for edit spot in room.spots {
+      if rng.chance(0.5) { spot.name = similar_names[rng.below(similar_names.size)] }
+    }
+  }
+
+  tab = helpers.open_step("rooms", site: site)
+  for _ in 0..8 {
+    name = similar_names[rng.below(similar_names.size)]
+    match rng.below(6) {
+      0 => tab.click("Duplicate")
+      1 => {
+        tab.click("Add a room")
+        tab.click(role(:menuitem, "Gym"))
+      }
+      2 => {
+        tab.click("Add a surface")
+        tab.click(role(:menuitem, "Chrome"))
+      }
+      3 => helpers.rename(tab, "Room's name", name)
+      else =>
+        helpers.rename(tab, css(".spots > li:nth-of-type({rng.between(1, 2)}) .name-field"), name)
+    }
+  }
+
+  tab.click("Cards")
+  rooms = tab.texts(css(".room-card h3"))
+  expect rooms.size >= site.rooms.size and are_all_different(rooms)
+  for at in 1..=rooms.size {
+    spots = tab.texts(css(".room-card:nth-of-type({at}) .spot strong"))
+    expect spots.size >= 2 and are_all_different(spots)
+  }
+}
