@@ -26,6 +26,7 @@ These hold for every building and every cart, in the functions that the page dra
 - The list of surfaces to keep a bottle off has just those in the room that it would harm, and the list of bottles never to mix has just the pairs whose ingredients react (`cards.stet`). The reason given for barring a product is a true one (`jobs.stet`), and the catalog's two filters let just the right products through (`catalog.stet`).
 - Each product that's on offer and not on the cart is in the ranking once, as helpful, harmful or needless, with the right counts. The helpful ones are in the order above (`ranking.stet`).
 - Adding or removing a surface or a room, or changing what a surface adjoins, leaves the other surfaces alone, and the marks between them. A copy of a room has all of its marks, and a new surface has none (`building.stet`).
+- Adding or renaming a room or a surface never makes two names read alike, and a plan that's loaded has no such pair. A rename is refused just when another has that name, and changes nothing else (`names.stet`, `building.stet`, `plan.stet`). That the page has no other way to name things is only tested.
 - No bottle is on the cart twice, or while it's ruled out. Picking, putting back or ruling out one bottle leaves the rest in order, and the rooms as they were (`plan.stet`).
 
 ### Where the proofs stop
@@ -53,12 +54,12 @@ Printing was only looked at, in Chromium's print layout. With 60 rooms and about
 - A product has one dilution. Of two kits of the same size, the cheaper is the one whose costs per diluted liter add up to less, whatever its bottles cost to buy.
 - A job that nothing on offer can do safely stays on the uncovered list, and the rest are still solved.
 - A kit may have two products that react, such as bleach and an acid. The cards warn of each such pair.
-- A new room or surface is given a name of its own, but you may rename two to be alike. Their jobs stay apart, though their cards may be hard to tell apart.
+- No two rooms, or two surfaces in a room, have names that differ only in capitals or spacing, since a card knows them by name. A new one is numbered, a name that's taken is refused, and a repeat in a file or a saved plan becomes "Floor (2)".
 - Changing the rooms never changes the cart, but its jobs are assigned again at once.
 - The browser keeps one building, with its cart and what's ruled out. "New" and "Open" replace all three, and ask first if the rooms are your own. Undo lasts until a reload, or a change in another tab.
 
 ## The code
 
-It's all in site/src. The rules have no vars or views: `surfaces`, `chemistry`, `catalog`, `building`, `jobs`, `ranking`, `search`, `suggest`, `cards` and `plan`. `store` has the state, `app` has the frame, and each `*_screen` is one step.
+It's all in site/src. The rules have no vars or views: `surfaces`, `chemistry`, `catalog`, `names`, `building`, `jobs`, `ranking`, `search`, `suggest`, `cards` and `plan`. `store` has the state, `app` has the frame, and each `*_screen` is one step.
 
 The page uses Stet's look, data table, sortable list, undo, uploads, icons, dialogs, menus, toasts, tooltips, shortcuts and MultiSelect. It leaves out three parts. The steps are links and not `widgets/tabs`, so that Back works. The columns aren't `extra/panes`, since they stack on a phone and have nothing to resize. The job board and the cards aren't data tables, since each row is a surface with a varying number of jobs, and there's nothing to sort.

@@ -60,9 +60,11 @@ fn Room.has_distinct_names(self) -> Bool {
 // No card could be taken for another room's, nor a row for another surface's.
 pub fn Building.has_distinct_names(self) -> Bool {
   claim result
-    == (@rooms.all_distinct(room => as_read(room.name)) and every room in @rooms { room.has_distinct_names() })
+    == (@rooms.all_distinct(room => as_read(room.name))
+      and every room in @rooms { room.has_distinct_names() })
 
-  names.are_distinct(@rooms.map(room => room.name)) and @rooms.all(room => room.has_distinct_names())
+  names.are_distinct(@rooms.map(room => room.name))
+    and @rooms.all(room => room.has_distinct_names())
 }
 
 // Returns the new spot's id.
@@ -82,7 +84,7 @@ pub fn Room.add_spot(edit self, name: Str, surface: Surface) -> Int {
   claim if old @has_distinct_names() { @has_distinct_names() }
 
   id = unused_id(@spots.map(spot => spot.id))
-  @spots.push(Spot { id, name: unused_name(name, @spots.map(spot => spot.name)), surface })
+  @spots.push(Spot { id, name: names.unused(name, @spots.map(spot => spot.name)), surface })
   id
 }
 
@@ -154,7 +156,7 @@ pub fn Building.add_room(edit self, model: Room) -> Int {
   claim if old @has_distinct_names() and model.has_distinct_names() { @has_distinct_names() }
 
   id = unused_id(@rooms.map(room => room.id))
-  @rooms.push(Room { ..model, id, name: unused_name(model.name, @rooms.map(room => room.name)) })
+  @rooms.push(Room { ..model, id, name: names.unused(model.name, @rooms.map(room => room.name)) })
   id
 }
 
@@ -164,21 +166,80 @@ pub fn Building.remove_room(edit self, id: Int) {
   @rooms.retain(room => room.id != id)
 }
 
-// After "Office" comes "Office 2", and after that comes "Office 3".
-fn unused_name(wanted: Str, taken: [Text]) -> Text {
-  claim not taken.has(result)
+// Returns false, and changes nothing, if another room's name reads the same.
+pub fn Building.rename_room(edit self, id: Int, name: Str) -> Bool {
+  claim result == every room in old @rooms { room.id == id or as_read(room.name) != as_read(name) }
+  claim @name == old @name
+    and identical(@rooms, old @rooms.map(room => if result and room.id == id {
+      Room { ..room, name }
+    } else {
+      room
+    }))
 
-  (before, last_word) = wanted.cut_last(' ')
-  is_numbered = last_word is some(word) and word.parse_digits(10) is not none
-  stem = if is_numbered { before } else { wanted }
+  claim if old @is_well_formed() and old @has_distinct_names() { @has_distinct_names() }
 
-  var name: Text = wanted, number = 1
-  while taken.has(name) {
-    number += 1
-    name = "{stem} {number}"
+  if names.is_taken(name, @rooms.filter(room => room.id != id).map(room => room.name)) {
+    return false
   }
 
-  name
+  for edit room in @rooms {
+    if room.id == id { room.name = name }
+  }
+
+  true
+}
+
+// Returns false, and changes nothing, if another spot's name reads the same.
+pub fn Room.rename_spot(edit self, id: Int, name: Str) -> Bool {
+  claim result == every spot in old @spots { spot.id == id or as_read(spot.name) != as_read(name) }
+  claim @id == old @id
+    and @name == old @name
+    and identical(@spots, old @spots.map(spot => if result and spot.id == id {
+      Spot { ..spot, name }
+    } else {
+      spot
+    }))
+
+  claim if has_sound_ids(old self) and old @has_distinct_names() { @has_distinct_names() }
+
+  if names.is_taken(name, @spots.filter(spot => spot.id != id).map(spot => spot.name)) {
+    return false
+  }
+
+  for edit spot in @spots {
+    if spot.id == id { spot.name = name }
+  }
+
+  true
+}
+
+// For a building that comes from a file or from the browser's storage, where names may repeat.
+pub fn Building.number_repeats(edit self) {
+  claim @has_distinct_names()
+  claim if old @has_distinct_names() { identical(self, old self) }
+  claim @name == old @name and @rooms.size == old @rooms.size and every at, room in @rooms {
+    room.id == old @rooms[at].id and differ_only_in_names(room.spots, old @rooms[at].spots)
+  }
+
+  told = names.told_apart(@rooms.map(room => room.name))
+  for at, edit room in @rooms {
+    room.name = told[at]
+    room.number_repeats()
+  }
+}
+
+fn Room.number_repeats(edit self) {
+  claim @has_distinct_names()
+  claim if old @has_distinct_names() { identical(self, old self) }
+  claim @id == old @id and @name == old @name and differ_only_in_names(@spots, old @spots)
+
+  told = names.told_apart(@spots.map(spot => spot.name))
+  for at, edit spot in @spots { spot.name = told[at] }
+}
+
+spec fn differ_only_in_names(now: [Spot], was: [Spot]) -> Bool {
+  now.size == was.size
+    and every at, spot in now { identical(spot, Spot { ..was[at], name: spot.name }) }
 }
 
 // A mark names a spot by its id, so it must lead to exactly one other spot.

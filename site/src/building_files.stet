@@ -8,7 +8,7 @@ import widgets/menus
 import widgets/toasts
 import ./building { Building }
 import ./examples
-import ./plan { Plan }
+import ./plan { Plan, read_plan }
 import ./store
 
 pub live is_example = store.site == examples.hotel or store.site == examples.school
@@ -38,7 +38,7 @@ action open_file(file: File) {
   queue if running
 
   text = await Files.read_text(file)
-  opened = json.try_decode<Plan>(text else "") else {
+  opened = read_plan(text else "") else {
     toasts.show("That file isn't a building that was saved from this page.", kind: :error)
     return
   }

@@ -112,3 +112,15 @@ fn file_with(spots: [Str]) -> List<u8> {
     "]}]}}",
   ])
 }
+
+test "a file's repeated names are numbered, and its marks stay where they were" {
+  tab = open_tab("/")
+  tab.add_file("annex.json", "application/json", file_with([
+    `{"id": 1, "name": "Floor", "surface": "tile", "adjoins": [2]}`,
+    `{"id": 2, "name": "Floor", "surface": "marble"}`,
+  ]))
+  tab.type(css(file_field), "annex.json")
+  tab.click("Cards")
+  expect tab.texts(css(".spot"))
+    == ["Floor Glazed tile, beside marble", "Floor (2) Marble, beside glazed tile"]
+}

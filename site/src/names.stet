@@ -10,5 +10,61 @@ pub fn are_distinct(names: [Text]) -> Bool {
   Set.of(names.map(name => as_read(name))).size == names.size
 }
 
+pub fn is_taken(name: Str, names: [Text]) -> Bool {
+  claim result == any other in names { as_read(other) == as_read(name) }
+
+  wanted = as_read(name)
+  names.any(other => as_read(other) == wanted)
+}
+
+// After "Office" comes "Office 2", and after that comes "Office 3".
+pub fn unused(wanted: Str, taken: [Text]) -> Text {
+  claim not is_taken(result, taken)
+
+  (before, last_word) = wanted.cut_last(' ')
+  is_numbered = last_word is some(word) and word.parse_digits(10) is not none
+  stem = if is_numbered { before } else { wanted }
+
+  keys = Set.of(taken.map(other => as_read(other)))
+  var name: Text = wanted, number = 1
+  while keys.has(as_read(name)) {
+    number += 1
+    name = "{stem} {number}"
+  }
+
+  name
+}
+
+// A second "Room 101" becomes "Room 101 (2)", since "Room 102" would be some other room.
+pub fn told_apart(names: [Text]) -> List<Text> {
+  claim result.size == names.size and are_distinct(result)
+  claim every at, name in names { is_taken(name, names[..at]) or result[at] == name }
+  claim if are_distinct(names) { result == names }
+
+  keys = names.map(name => as_read(name))
+  var told = List<Text>(), taken = Set.of(keys)
+  for at, name in names {
+    invariant told.size == at and told.all_distinct(own => as_read(own))
+    invariant keys.all(key => taken.has(key)) and told.all(own => taken.has(as_read(own)))
+    invariant every done, own in told {
+      if keys[..done].has(keys[done]) { not keys.has(as_read(own)) } else { own == names[done] }
+    }
+
+    own = if keys[..at].has(keys[at]) { numbered(name, taken) } else { copy name }
+    taken.add(as_read(own))
+    told.push(own)
+  }
+
+  told
+}
+
+fn numbered(name: Str, taken: Set<Text>) -> Text {
+  claim not taken.has(as_read(result))
+
+  var number = 2
+  while taken.has(as_read("{name} ({number})")) { number += 1 }
+  "{name} ({number})"
+}
+
 expect as_read(" Café  FLOOR") == as_read("cafe\u{301} floor")
 expect as_read("Room 1 2") != as_read("Room 12")

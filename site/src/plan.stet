@@ -19,6 +19,19 @@ pub Plan is Json
 
 pub fn Plan.new(site: Building) -> Plan { Plan { site } }
 
+// Reads a plan that was saved, in the browser or in a file.
+pub fn read_plan(text: Str) -> Plan? {
+  claim if result is some(plan) { plan.site.has_distinct_names() }
+  claim match json.try_decode<Plan>(text) {
+    some(saved) => result is some(plan) and if saved.site.has_distinct_names() { plan == saved }
+    none => result is none
+  }
+
+  var plan = try json.try_decode<Plan>(text)
+  plan.site.number_repeats()
+  plan
+}
+
 pub fn Plan.offered(self) -> List<Product> {
   claim every product: Product { result.has(product) != @ruled_out.has(product) }
   claim result.all_distinct(product => product)

@@ -1,5 +1,6 @@
 import icons { Icon }
 import widgets/menus
+import widgets/toasts
 import ./building { Room }
 import ./name_field { NameField }
 import ./spot_editor { SpotEditor }
@@ -8,13 +9,19 @@ import ./surfaces { Surface }
 import ./swatch { Swatch }
 
 pub view RoomEditor(room: Room, on.duplicate) {
+  fn rename(name: Str) {
+    if not store.rename_room(room.id, name) {
+      toasts.show("Another room is already called “{name}”.", kind: :error)
+    }
+  }
+
   <section class="panel" aria-label="Room">
     <header id="room-heading">
       <NameField
         class="room-name"
         aria-label="Room's name"
         name={room.name}
-        on.rename={store.change_room(room.id, it => it.name = copy value)}
+        on.rename={rename(value)}
       />
       <button class="ghost" on.click={on.duplicate()}>
         <Icon name={icons.copy_icon}/>"Duplicate"

@@ -3,6 +3,7 @@ import icons { Icon }
 import text_search
 import unicode
 import widgets/combobox { MultiSelect, Option }
+import widgets/toasts
 import ./building { Room, Spot }
 import ./jobs
 import ./name_field { NameField }
@@ -12,6 +13,12 @@ import ./swatch { Swatch }
 import ./wording
 
 pub view SpotEditor(room: Room, spot: Spot) {
+  fn rename(name: Str) {
+    if not store.rename_spot(room.id, spot.id, name) {
+      toasts.show("Another surface in this room is already called “{name}”.", kind: :error)
+    }
+  }
+
   fn set_dirt(chosen: [Option]) {
     dirt = Set.of(chosen.filter_map(option => Dirt.from_name(option.value)))
     store.change_spot(room.id, spot.id, it => it.dirt = copy dirt)
@@ -26,11 +33,7 @@ pub view SpotEditor(room: Room, spot: Spot) {
   <li>
     <Swatch surface={spot.surface}/>
     <div class="what">
-      <NameField
-        aria-label="Name of {spot.name}"
-        name={spot.name}
-        on.rename={store.change_spot(room.id, spot.id, it => it.name = copy value)}
-      />
+      <NameField aria-label="Name of {spot.name}" name={spot.name} on.rename={rename(value)}/>
       <select
         aria-label="Material of {spot.name}"
         value={spot.surface}

@@ -4,13 +4,18 @@ import extra/undo
 import ./building { Room, Spot }
 import ./examples
 import ./jobs
-import ./plan { Plan }
+import ./plan { Plan, read_plan }
 import ./suggest { suggest }
 
 var history = undo.History<Plan>.new(max_steps: 200)
 
 // Undoing past another tab's change would erase it, so the history starts again there.
-live saved = storage.slot("plan", Plan(examples.hotel), on.outside_change: @history.clear())
+live saved = storage.slot(
+  "plan",
+  Plan(examples.hotel),
+  from_text: read_plan,
+  on.outside_change: @history.clear(),
+)
 
 pub live can_undo = @history.can_undo()
 pub live can_redo = @history.can_redo()
@@ -48,6 +53,17 @@ pub fn go_forward() {
 // Another tab may have removed the room, and then there's nothing to change.
 pub fn change_room(id: Int, make_change: pure fn(edit Room)) {
   change(it => if edit it.site.room(id) is some(room) { make_change(edit room) })
+}
+
+// These two return false if the name is taken.
+pub fn rename_room(id: Int, name: Str) -> Bool { change(it => it.site.rename_room(id, name)) }
+
+pub fn rename_spot(room_id: Int, id: Int, name: Str) -> Bool {
+  change(it => if edit it.site.room(room_id) is some(room) {
+    room.rename_spot(id, name)
+  } else {
+    true
+  })
 }
 
 pub fn change_spot(room_id: Int, id: Int, make_change: pure fn(edit Spot)) {
