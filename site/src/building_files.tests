@@ -124,3 +124,17 @@ test "a file's repeated names are numbered, and its marks stay where they were" 
   expect tab.texts(css(".spot"))
     == ["Floor Glazed tile, beside marble", "Floor (2) Marble, beside glazed tile"]
 }
+
+test "a file is refused if any part of it would be skipped" {
+  vanity = `{"id": 2, "name": "Vanity", "surface": "marble"}`
+  taps = each(
+    `{"id": 1, "name": "Taps", "surface": "chrome", "adjoin": [2]}`,
+    `{"id": 1, "name": "Taps", "surface": "chrome", "dirts": ["limescale"]}`,
+    `{"id": 1, "name": "Taps", "surface": "chrome", "adjoins": [2], "adjoins": []}`,
+  )
+  tab = open_tab("/")
+  tab.add_file("annex.json", "application/json", file_with([taps, vanity]))
+  tab.type(css(file_field), "annex.json")
+  expect tab.value("Building's name") == "Harbor House Hotel"
+  expect tab.is_visible("That file isn't a building that was saved from this page.")
+}
