@@ -8,7 +8,7 @@ import widgets/menus
 import widgets/toasts
 import ./building { Building }
 import ./examples
-import ./plan { Plan, read_plan }
+import ./plan { Plan, read_plan_file }
 import ./store
 
 pub live is_example = store.site == examples.hotel or store.site == examples.school
@@ -38,7 +38,7 @@ action open_file(file: File) {
   queue if running
 
   text = await Files.read_text(file)
-  opened = read_plan(text else "") else {
+  opened = read_plan_file(text else "") else {
     toasts.show("That file isn't a building that was saved from this page.", kind: :error)
     return
   }

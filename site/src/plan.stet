@@ -32,6 +32,12 @@ pub fn read_plan(text: Str) -> Plan? {
   plan
 }
 
+// A file may have been edited by hand, and to skip a misspelled field could lose a mark or a job.
+pub fn read_plan_file(text: Str) -> Plan? {
+  _ = json.decode_strict<Plan>(text) catch _ { return none }
+  read_plan(text)
+}
+
 pub fn Plan.offered(self) -> List<Product> {
   claim every product: Product { result.has(product) != @ruled_out.has(product) }
   claim result.all_distinct(product => product)

@@ -29,3 +29,15 @@ test "a saved plan that breaks the rules isn't loaded" {
     expect json.try_decode<Plan>(text) is none
   }
 }
+
+test "whatever can be saved to a file opens again" (
+  cart: List<Product>,
+  ruled_out: List<Product>,
+  name: Text,
+) {
+  var plan = Plan(examples.school)
+  plan.load_cart(cart)
+  for product in ruled_out { plan.rule_out(product) }
+  _ = plan.site.rename_room(1, name)
+  expect read_plan_file(json.encode(plan)) == plan
+}
