@@ -138,3 +138,15 @@ test "a file is refused if any part of it would be skipped" {
   expect tab.value("Building's name") == "Harbor House Hotel"
   expect tab.is_visible("That file isn't a building that was saved from this page.")
 }
+
+test "products that were ruled out beside the example aren't forgotten without a question" {
+  tab = open_tab("/?step=catalog")
+  tab.click("Daybreak is on offer")
+  tab.click("Rooms")
+  tab.click("Start my own building")
+  expect tab.is_visible("Replace Harbor House Hotel?")
+  expect tab.has_text(css("dialog"), "cart and the products that you've ruled out")
+  tab.click("Cancel")
+  tab.click("Catalog")
+  expect not tab.is_checked("Daybreak is on offer")
+}
