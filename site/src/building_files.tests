@@ -150,3 +150,35 @@ test "products that were ruled out beside the example aren't forgotten without a
   tab.click("Catalog")
   expect not tab.is_checked("Daybreak is on offer")
 }
+
+type Work = nothing | name | room | cart | ruled_out
+
+test "whatever replaces the plan asks first, just when some part of it is someone's own" {
+  set_time_limit(120s)
+  var plan = Plan(each(examples.hotel, examples.school, examples.empty_building))
+  work = Work.all[each(0..Work.all.size)]
+  match work {
+    :nothing => {}
+    :name => plan.site.name = "Annex"
+    :room => _ = plan.site.add_room(examples.empty_room)
+    :cart => plan.pick(:fizz)
+    :ruled_out => plan.rule_out(:fizz)
+  }
+
+  tab = open_step("rooms", cart: plan.cart, site: plan.site, ruled_out: plan.ruled_out.keys())
+  if each(true, false) {
+    tab.click("New")
+    tab.click("An empty building")
+  } else {
+    tab.add_file("new.json", "application/json", `{"site": {"name": "New building"}}`.bytes)
+    tab.type(css(file_field), "new.json")
+  }
+
+  expect tab.is_visible("Replace it") == (work != :nothing)
+  if work != :nothing {
+    expect helpers.stored_plan(tab) == plan
+    tab.click("Replace it")
+  }
+
+  expect helpers.stored_plan(tab) == Plan(examples.empty_building)
+}

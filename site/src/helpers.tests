@@ -49,6 +49,10 @@ pub fn open_step(
   tab
 }
 
+pub fn stored_plan(tab: BrowserTab) -> Plan? {
+  json.try_decode<Plan>(try tab.stored(:local, "plan"))
+}
+
 pub fn chips(tab: BrowserTab) -> List<Text> {
   tab.texts(css(".chip")).map(text => text.replace(" ×", ""))
 }
