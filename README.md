@@ -44,7 +44,7 @@ Rooms and surfaces have distinct ids, and every mark leads to another surface in
 - All that the page draws. `screens.tests` reads back the cards, the warnings, the uncovered list, the board, the ranking, the suggestions and a job's dialog for up to 24 random buildings, and compares them with a plain model in `model.tests`. Other page tests use a small building that was worked out by hand, and check the prices too.
 - All that its controls do, which includes changing a name, a material or the dirt. One test makes random edits on the page, and compares the marks and the cards with the model.
 - Which pick goes when either of two would do, and the order of a suggested kit.
-- Saving, undo, files, asking before your rooms are replaced, two tabs at once, and fitting a phone.
+- Saving, undo, files, asking before your work is replaced, two tabs at once, and fitting a phone.
 
 Printing was only looked at, in Chromium's print layout. With 60 rooms and about 1,900 jobs, a click took up to a second when timed by hand.
 
@@ -56,7 +56,7 @@ Printing was only looked at, in Chromium's print layout. With 60 rooms and about
 - A kit may have two products that react, such as bleach and an acid. The cards warn of each such pair.
 - No two rooms, or two surfaces in a room, have names that differ only in capitals or spacing, since a card knows them by name. A new one is numbered, a name that's taken is refused, and a repeat in a file or a saved plan becomes "Floor (2)".
 - Changing the rooms never changes the cart, but its jobs are assigned again at once.
-- The browser keeps one building, with its cart and what's ruled out. "New" and "Open" replace all three, and ask first if the rooms are your own. Undo lasts until a reload, or a change in another tab.
+- The browser keeps one building, with its cart and what's ruled out. "New" and "Open" replace all three, and ask first if you've changed any of them. Undo lasts until a reload, or a change in another tab.
 
 ## The code
 

@@ -13,12 +13,17 @@ import ./store
 
 pub live is_example = store.site == examples.hotel or store.site == examples.school
 
-// Undo doesn't outlast a reload, so this asks before it replaces rooms that someone has described.
+live is_untouched = [examples.hotel, examples.school, examples.empty_building].any(
+  site => store.whole_plan == Plan(site)
+)
+
+// Undo doesn't outlast a reload, so this asks before it replaces anything that's someone's own.
 fn replace_plan(next: Plan) {
-  if not @is_example and not store.site.rooms.is_empty() {
+  if not @is_untouched {
     is_agreed = await dialog.confirm(
       "Replace {store.site.name}?",
-      detail: "This page holds one building at a time. To keep this one, save it to a file first.",
+      detail: "This page holds one building at a time, with its cart and the products that you've ruled out. "
+        + "To keep these, save them to a file first.",
       accept: "Replace it",
       is_destructive: true,
     )
