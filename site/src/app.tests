@@ -1,7 +1,9 @@
+import json
 import test_tabs { becomes_true, css, open_tab }
 import ./catalog { Product }
 import ./examples
 import ./helpers
+import ./plan { Plan }
 
 with test_tabs
 
@@ -57,6 +59,14 @@ test "a saved plan that can't be read gives way to the example" {
   tab.store(:local, "plan", "not a plan")
   tab.visit("/?step=nonsense")
   expect tab.value("Building's name") == "Harbor House Hotel"
+}
+
+// A test can't kill the browser. What's in :unsent is copied to disk after each write.
+test "a change is saved where a crash can't undo it" {
+  tab = open_tab("/")
+  tab.click("Remove room")
+  saved = json.try_decode<Plan>(tab.stored(:unsent, "plan") else "")
+  expect saved?.site.rooms == examples.hotel.rooms[1..]
 }
 
 test "clicking and typing at random breaks nothing" {
