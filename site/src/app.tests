@@ -56,7 +56,7 @@ test "on a phone, opening a room brings it into sight" {
 
 test "a saved plan that can't be read gives way to the example" {
   tab = open_tab("/")
-  tab.store(:local, "plan", "not a plan")
+  tab.store(:unsent, "plan", "not a plan")
   tab.visit("/?step=nonsense")
   expect tab.value("Building's name") == "Harbor House Hotel"
 }
@@ -67,6 +67,16 @@ test "a change is saved where a crash can't undo it" {
   tab.click("Remove room")
   saved = json.try_decode<Plan>(tab.stored(:unsent, "plan") else "")
   expect saved?.site.rooms == examples.hotel.rooms[1..]
+}
+
+test "a plan that an earlier version saved is carried on from" {
+  tab = open_tab("/")
+  tab.store(:local, "plan", json.encode(Plan(helpers.inn)))
+  tab.reload()
+  tab.click("Remove room")
+  tab.reload()
+  expect tab.value("Building's name") == "The Inn"
+  expect tab.texts(css("button.room")) == ["Hall 2 jobs"]
 }
 
 test "clicking and typing at random breaks nothing" {

@@ -52,15 +52,15 @@ test "opening a file asks first, and then replaces the cart and what's ruled out
   tab = open_step("rooms", cart: [:quarry], ruled_out: [:suds])
   text = `{"site": {"name": "Annex"}, "cart": ["suds"], "ruled_out": ["fizz"]}`
   tab.add_file("annex.json", "application/json", text.bytes)
-  before = tab.stored(:local, "plan")
+  before = tab.stored(:unsent, "plan")
   tab.type(css(file_field), "annex.json")
   expect tab.is_visible("Replace The Inn?")
   tab.click("Cancel")
-  expect tab.stored(:local, "plan") == before
+  expect tab.stored(:unsent, "plan") == before
 
   tab.type(css(file_field), "annex.json")
   tab.press("escape")
-  expect tab.stored(:local, "plan") == before
+  expect tab.stored(:unsent, "plan") == before
 
   tab.type(css(file_field), "annex.json")
   tab.click("Replace it")

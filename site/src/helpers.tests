@@ -44,13 +44,13 @@ pub fn open_step(
   for product in ruled_out { saved.rule_out(product) }
   tab = open_blank_tab()
   tab.visit("/")
-  tab.store(:local, "plan", json.encode(saved))
+  tab.store(:unsent, "plan", json.encode(saved))
   tab.visit("/?step={step}")
   tab
 }
 
 pub fn stored_plan(tab: BrowserTab) -> Plan? {
-  json.try_decode<Plan>(try tab.stored(:local, "plan"))
+  json.try_decode<Plan>(try tab.stored(:unsent, "plan"))
 }
 
 pub fn chips(tab: BrowserTab) -> List<Text> {

@@ -9,11 +9,15 @@ import ./suggest { suggest }
 
 var history = undo.History<Plan>.new(max_steps: 200)
 
+// Earlier versions saved the plan here. It's read until there's one in `saved`, and never written.
+live saved_earlier = storage.slot("plan", Plan(examples.hotel), from_text: read_plan)
+
 // Undoing past another tab's change would erase it, so the history starts again there.
 live saved = storage.slot(
   "plan",
-  Plan(examples.hotel),
+  @saved_earlier.value,
   from_text: read_plan,
+  area: :unsent,  // Anywhere else, a crash can undo a minute of changes.
   on.outside_change: @history.clear(),
 )
 
