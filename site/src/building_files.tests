@@ -182,3 +182,26 @@ test "whatever replaces the plan asks first, just when some part of it is someon
 
   expect helpers.stored_plan(tab) == Plan(examples.empty_building)
 }
+
+test "if the saved plan can't be read, every step says so, and it can be downloaded" {
+  set_time_limit(120s)
+  text = each(
+    `{"site": {"name": "Annex"}, "cart": ["withdrawn_product"]}`,
+    `{"site": {"name": "Annex"}, "cart": ["fizz", "fizz"]}`,
+    `{"site": {"name": "Ann`,
+  )
+  tab = open_tab("/")
+  expect tab.count(css(".unreadable")) == 0
+  tab.store(each(test_tabs.TabStorageArea.unsent, :local), "plan", text)
+  tab.reload()
+  for step in ["Kit", "Cards", "Catalog", "Rooms"] {
+    tab.click(step)
+    expect tab.count(css(".unreadable"), showing: "saved in this browser can't be read") == 1
+  }
+
+  tab.click("Download it")
+  expect tab.downloads().map(file => file.body.utf8_lossy()) == [text]
+  tab.click("Remove room")
+  tab.reload()
+  expect tab.count(css(".unreadable")) == 0
+}
