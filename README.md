@@ -37,7 +37,7 @@ These hold for every building and every cart, in the functions that the page dra
 
 ## What's checked as it runs
 
-Rooms and surfaces have distinct ids, and every mark leads to another surface in its room. That's checked whenever a plan is loaded or its rooms are changed, and the check is proved to mean just that. A plan that's loaded is also checked against the cart's rules. A file that fails, or has a field that the page doesn't know, is refused whole, and a saved plan that fails gives way to the example.
+Rooms and surfaces have distinct ids, and every mark leads to another surface in its room. That's checked whenever a plan is loaded or its rooms are changed, and the check is proved to mean just that. A plan that's loaded is also checked against the cart's rules. A file that fails, or has a field that the page doesn't know, is refused whole, and a saved plan that fails gives way to the example, with a notice that offers it as a download until the next change.
 
 ## What's only tested
 

@@ -5,6 +5,7 @@ import widgets/dialog
 import widgets/toasts
 import widgets/tooltips
 import ./bottle { Bottle }
+import ./building_files { UnreadableNotice }
 import ./cards_screen { CardsScreen }
 import ./catalog_screen { CatalogScreen }
 import ./hero { Hero }
@@ -46,6 +47,7 @@ view Page() {
       <div class="row tools"><UndoButtons/></div>
     </header>
     <main>
+      <UnreadableNotice/>
       match @step {
         :rooms => {
           <Hero/>

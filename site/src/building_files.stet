@@ -67,6 +67,23 @@ fn save_file() {
   Files.download(File([json.encode(store.whole_plan)], "{store.site.name}.json"))
 }
 
+pub view UnreadableNotice() {
+  fn download() {
+    text = store.saved_text() else return
+    Files.download(File([text], "Unreadable building.json"))
+  }
+
+  if store.is_unreadable {
+    <div class="alert warning unreadable" role="alert">
+      <p>
+        "The building that was last saved in this browser can't be read, so it isn't the one shown. "
+        "To keep a copy, download it before you change anything."
+      </p>
+      <button on.click={download()}>"Download it"</button>
+    </div>
+  }
+}
+
 pub view BuildingFiles() {
   <div class="files">
     <menus.Menu class="ghost small">

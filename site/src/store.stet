@@ -7,19 +7,26 @@ import ./jobs
 import ./plan { Plan, read_plan }
 import ./suggest { suggest }
 
+const key = "plan"
+
 var history = undo.History<Plan>.new(max_steps: 200)
 
 // Earlier versions saved the plan here. It's read until there's one in `saved`, and never written.
-live saved_earlier = storage.slot("plan", Plan(examples.hotel), from_text: read_plan)
+live saved_earlier = storage.slot(key, Plan(examples.hotel), from_text: read_plan)
 
 // Undoing past another tab's change would erase it, so the history starts again there.
 live saved = storage.slot(
-  "plan",
+  key,
   @saved_earlier.value,
   from_text: read_plan,
   area: :unsent,  // Anywhere else, a crash can undo a minute of changes.
   on.outside_change: @history.clear(),
 )
+
+pub live is_unreadable = @saved.is_unreadable or (@saved.found is none and @saved_earlier.is_unreadable)
+
+// What's in the browser's storage, whether or not it can be read.
+pub fn saved_text() -> Text? { Storage.get(:unsent, key) else Storage.get(:local, key) }
 
 pub live can_undo = @history.can_undo()
 pub live can_redo = @history.can_redo()
