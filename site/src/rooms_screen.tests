@@ -140,3 +140,33 @@ test "names that were saved alike are numbered, and the rest are kept" {
   expect tab.texts(css(".room-card h3")) == ["Room 101", "Room 101 (2)"]
   expect tab.texts(css(".spot strong")) == ["Taps", "taps (3)", "Taps (2)", "Plates", "Floor"]
 }
+
+test "a name that's still being typed isn't lost without a question" {
+  set_time_limit(120s)
+  field = each("Building's name", "Room's name", "Name of Taps")
+  tab = helpers.open_step("kit")
+  tab.click("Rooms")
+  tab.type(field, "West wing")
+  tab.back()
+  expect tab.browser_messages() == ["Leave without keeping the name that you're typing?"]
+  expect tab.value(field) == "West wing"
+
+  tab.reload()
+  expect tab.browser_messages()[1..] == ["Leave site?"]
+}
+
+test "there's no question once a name has been kept or refused" {
+  set_time_limit(120s)
+  tab = helpers.open_step("rooms")
+  tab.type("Room's name", "Suite")
+  tab.click("Cards")
+  expect tab.texts(css(".room-card h3")) == ["Suite", "Hall"]
+
+  tab.back()
+  for name in ["Hall", " ", "Suite"] {
+    rename(tab, "Room's name", name)
+    tab.reload()
+  }
+
+  expect tab.browser_messages() == []
+}
