@@ -91,3 +91,13 @@ test "an open job follows another tab's changes, and goes when its surface does"
   second.click("Remove the surface Toilet")
   expect not first.is_visible(css("dialog"))
 }
+
+test "a job's dialog doesn't come back for a new surface that's given the same id" {
+  first = open_step("kit")
+  first.click("Limescale on Toilet in Bathroom: uncovered")
+  second = test_tabs.open_tab("/")
+  second.click("Remove the surface Toilet")
+  second.click("Add a surface")
+  second.click(test_tabs.role(:menuitem, "Marble"))
+  expect first.texts(css("dialog h2")) == []
+}
