@@ -1,5 +1,7 @@
+import json
 import test_tabs { BrowserTab, css }
 import ./helpers { open_step }
+import ./plan { Plan }
 
 with test_tabs
 
@@ -100,4 +102,27 @@ test "a job's dialog doesn't come back for a new surface that's given the same i
   second.click("Add a surface")
   second.click(test_tabs.role(:menuitem, "Marble"))
   expect first.texts(css("dialog h2")) == []
+}
+
+type Removed = dirt | surface | room | every_room | another_job
+
+test "a job's dialog is open until its job leaves the board, and then stays shut" {
+  set_time_limit(120s)
+  tab = open_step("kit")
+  tab.click("Limescale on Toilet in Bathroom: uncovered")
+
+  var site = copy helpers.inn
+  removed = Removed.all[each(0..Removed.all.size)]
+  match removed {
+    :dirt => site.rooms[0].spots[2].dirt.swap_remove(:limescale)
+    :surface => site.rooms[0].remove_spot(3)
+    :room => site.remove_room(1)
+    :every_room => site.rooms.clear()
+    :another_job => site.rooms[0].spots[2].dirt.swap_remove(:germs)
+  }
+
+  for saved in [site, helpers.inn] {
+    tab.store(:unsent, "plan", json.encode(Plan(saved)))
+    expect tab.count(css("dialog h2", text: "Limescale on Toilet")) == Int(removed == :another_job)
+  }
 }
