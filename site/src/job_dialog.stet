@@ -10,6 +10,15 @@ import ./wording
 pub data Place { room_id: Int, spot_id: Int, dirt: Dirt }
 
 pub view JobDialog(place: Place, on.close) {
+  live is_listed = store.site.room(place.room_id)?.spot(place.spot_id)?.dirt.has(place.dirt) == true
+
+  // Another tab may remove the job, and then give its ids to something else.
+  task close_when_gone {
+    run while not @is_listed
+
+    on.close()
+  }
+
   room = store.site.room(place.room_id) else return
   spot = room.spot(place.spot_id) else return
   job = jobs.job_at(room, spot, place.dirt)

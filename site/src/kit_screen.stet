@@ -18,6 +18,12 @@ pub view KitScreen() {
     @pointed_at = none
   }
 
+  task end_suggesting {
+    run while store.work.is_empty()
+
+    @is_suggesting = false
+  }
+
   if store.work.is_empty() {
     <div class="empty">
       <h1>"There's nothing to clean yet"</h1>

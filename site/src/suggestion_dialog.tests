@@ -52,3 +52,14 @@ test "with every product ruled out, there's nothing to suggest and every job is 
   tab.click("Cards")
   expect tab.count(css(".uncovered-jobs li small")) == 7
 }
+
+test "if another tab removes every job, the suggestions don't come back by themselves" {
+  first = open_step("kit")
+  first.click("Suggest a kit")
+  expect first.count(css("dialog h2")) == 1
+
+  second = test_tabs.open_tab("/")
+  for _ in 0..2 { second.click("Remove room") }
+  second.click("Start with Gym")
+  expect first.count(css("dialog h2")) == 0
+}
