@@ -37,3 +37,13 @@ test "unticking a product takes it off the cart, and ticking it offers it again"
   tab.click("Kit")
   expect tab.texts(css(".offer .title")).first() == "Daybreak"
 }
+
+test "Clear filters brings back the whole catalog" {
+  tab = open_step("catalog")
+  tab.type("Cleans", "Cleans: Limescale")
+  tab.type("Safe beside", "Safe beside: Marble")
+  tab.type("Search the catalog", "lemon")
+  tab.click("Clear filters")
+  expect tab.count(css(".product")) == 32
+  expect tab.value("Cleans") == "" and tab.value("Safe beside") == ""
+}
