@@ -37,10 +37,11 @@ fn entry_for(product: Product) -> Entry {
 }
 
 pub view CatalogScreen() {
-  var dirt: Dirt? = none
-  var surface: Surface? = none
   var query = data_table.Query { page_size: Product.all.size }
 
+  // The filters are kept in the query, so that the table's "Clear filters" reaches them.
+  live dirt = Dirt.from_name(@query.filter_value("dirt"))
+  live surface = Surface.from_name(@query.filter_value("surface"))
   live entries = catalog.matching(@dirt, @surface).map(entry_for)
   live columns = [
     column("title", "Product", cell_class: "card-top", also_shows: ["kind"]),
@@ -57,6 +58,7 @@ pub view CatalogScreen() {
     @columns,
     @query,
     default_sort: "title",
+    own_filters: ["dirt", "surface"],
     on.query: @query = value,
   )
 
@@ -68,18 +70,26 @@ pub view CatalogScreen() {
   </hgroup>
   <div class="row filters">
     <data_table.Search table={@table} label="Search the catalog"/>
-    <select aria-label="Cleans" value={edit @dirt}>
+    <select
+      aria-label="Cleans"
+      value={@query.filter_value("dirt")}
+      on.change={@query = @query.with_filter_value("dirt", value)}
+    >
       <option value="">"For any dirt"</option>
       for each in Dirt.all { <option value={each.name}>"Cleans: {each.label}"</option> }
     </select>
-    <select aria-label="Safe beside" value={edit @surface}>
+    <select
+      aria-label="Safe beside"
+      value={@query.filter_value("surface")}
+      on.change={@query = @query.with_filter_value("surface", value)}
+    >
       <option value="">"Beside any surface"</option>
       for each in Surface.all {
         <option value={each.name}>"Safe beside: {each.label}"</option>
       }
     </select>
   </div>
-  <data_table.Table table={@table} label="Products" empty="No product does both of those.">
+  <data_table.Table table={@table} label="Products">
     view cell(entry, field) {
       match field {
         "title" => <Title product={entry.product}/>

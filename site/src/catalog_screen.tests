@@ -15,7 +15,8 @@ test "the catalog is filtered by what a product cleans and what it's safe beside
     == ["S Soft Tide Acid-free descaler, 1 L Limescale, Soap scum $19.00 $1.90 3"]
 
   tab.type("Cleans", "Cleans: Tarnish")
-  expect tab.is_visible("No product does both of those.")
+  expect tab.count(css(".product")) == 0 and tab.is_visible("No results")
+  expect tab.is_visible("Clear filters")
 }
 
 test "sorting by the diluted cost goes by the amount, and not by how it's written" {
