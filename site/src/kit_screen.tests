@@ -71,3 +71,11 @@ test "with no jobs, the page leads back to the rooms" {
   tab.click("Describe the rooms")
   expect tab.is_visible("No rooms yet")
 }
+
+test "the keyboard can find out what Spare means" {
+  tab = open_step("kit", cart: [:saddler])
+  tab.press_in("Put back Saddler", "shift+tab")
+  test_tabs.wait(2s)
+  expect tab.texts(test_tabs.role(:tooltip))
+    == ["You could put this one back without losing a job."]
+}
