@@ -79,6 +79,18 @@ test "a plan that an earlier version saved is carried on from" {
   expect tab.texts(css("button.room")) == ["Hall 2 jobs"]
 }
 
+// The shelf's gray bottles are left out, since the catalog says the same of them.
+test "on every step, whatever has a tooltip can be reached by Tab" {
+  set_time_limit(120s)
+  tab = helpers.open_step("rooms", cart: [:saddler, :soft_tide], ruled_out: [:suds])
+  for step in Step.all {
+    tab.click(step.label)
+    expect tab.count(css("[data-tip]")) > 0
+    expect tab.texts(css("[data-tip]:not(button, a, [tabindex='0'])")) == []
+    expect tab.count(css("[data-tip][tabindex='-1']:not(.place)")) == 0
+  }
+}
+
 test "clicking and typing at random breaks nothing" {
   set_time_limit(240s)
   for step in Step.all {
