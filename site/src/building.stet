@@ -24,6 +24,12 @@ pub Building is Json
 pub fn are_adjoining(a: Spot, b: Spot) -> Bool { a.adjoins.has(b.id) or b.adjoins.has(a.id) }
 
 pub fn Room.neighbors(self, spot: Spot) -> List<Spot> {
+  // The editor writes this list back, so a neighbor that was left out would lose its mark.
+  claim every other: Spot {
+    result.has(other)
+      == (@spots.has(other) and (spot.adjoins.has(other.id) or other.adjoins.has(spot.id)))
+  }
+
   @spots.filter(other => are_adjoining(spot, other))
 }
 
@@ -141,6 +147,19 @@ pub fn Building.room(self, id: Int) -> edit Room? { @rooms.first_where(room => r
 
 pub fn Room.spot(self, id: Int) -> edit Spot? { @spots.first_where(spot => spot.id == id) }
 
+// An edit finds its room and its spot by these two, so it can't land on another, or be dropped.
+pub proof fn found_by_id(site: Building, room: Room, id: Int) {
+  claim match site.room(id) {
+    some(found) => found.id == id and site.rooms.has(found)
+    none => every other in site.rooms { other.id != id }
+  }
+
+  claim match room.spot(id) {
+    some(found) => found.id == id and room.spots.has(found)
+    none => every other in room.spots { other.id != id }
+  }
+}
+
 // Adds a copy of the room under a name that no other has, so that two cards can't be confused.
 // Returns its id.
 pub fn Building.add_room(edit self, model: Room) -> Int {
@@ -217,9 +236,7 @@ pub fn Room.rename_spot(edit self, id: Int, name: Str) -> Bool {
 pub fn Building.number_repeats(edit self) {
   claim @has_distinct_names()
   claim if old @has_distinct_names() { identical(self, old self) }
-  claim @name == old @name and @rooms.size == old @rooms.size and every at, room in @rooms {
-    room.id == old @rooms[at].id and differ_only_in_names(room.spots, old @rooms[at].spots)
-  }
+  claim is_renaming_of(self, old self)
 
   told = names.told_apart(@rooms.map(room => room.name))
   for at, edit room in @rooms {
@@ -235,6 +252,13 @@ fn Room.number_repeats(edit self) {
 
   told = names.told_apart(@spots.map(spot => spot.name))
   for at, edit spot in @spots { spot.name = told[at] }
+}
+
+// Whether all that differs is what the rooms and the spots are called.
+pub spec fn is_renaming_of(now: Building, was: Building) -> Bool {
+  now.name == was.name and now.rooms.size == was.rooms.size and every at, room in now.rooms {
+    room.id == was.rooms[at].id and differ_only_in_names(room.spots, was.rooms[at].spots)
+  }
 }
 
 spec fn differ_only_in_names(now: [Spot], was: [Spot]) -> Bool {

@@ -69,7 +69,11 @@ view LoadedBottle(product: Product) {
     <strong>{product.title}</strong>
     <small class="muted">{job_count(jobs_given_to(product))}</small>
     if jobs.jobs_only_for(product, store.cart, store.work) == 0 {
-      <span class="badge warning" tabindex="0" data-tip="You could put this one back without losing a job.">
+      <span
+        class="badge warning"
+        tabindex="0"
+        data-tip="You could put this one back without losing a job."
+      >
         "Spare"
       </span>
     }

@@ -23,7 +23,11 @@ pub fn Plan.new(site: Building) -> Plan { Plan { site } }
 pub fn read_plan(text: Str) -> Plan? {
   claim if result is some(plan) { plan.site.has_distinct_names() }
   claim match json.try_decode<Plan>(text) {
-    some(saved) => result is some(plan) and if saved.site.has_distinct_names() { plan == saved }
+    some(saved) => result is some(plan)
+      and plan.cart == saved.cart
+      and plan.ruled_out == saved.ruled_out
+      and building.is_renaming_of(plan.site, saved.site)
+      and if saved.site.has_distinct_names() { plan == saved }
     none => result is none
   }
 
@@ -34,6 +38,8 @@ pub fn read_plan(text: Str) -> Plan? {
 
 // A file may have been edited by hand, and to skip a misspelled field could lose a mark or a job.
 pub fn read_plan_file(text: Str) -> Plan? {
+  claim result is none or result == read_plan(text)
+
   _ = json.decode_strict<Plan>(text) catch _ { return none }
   read_plan(text)
 }

@@ -23,7 +23,8 @@ live saved = storage.slot(
   on.outside_change: @history.clear(),
 )
 
-pub live is_unreadable = @saved.is_unreadable or (@saved.found is none and @saved_earlier.is_unreadable)
+pub live is_unreadable =
+  @saved.is_unreadable or (@saved.found is none and @saved_earlier.is_unreadable)
 
 // What's in the browser's storage, whether or not it can be read.
 pub fn saved_text() -> Text? { Storage.get(:unsent, key) else Storage.get(:local, key) }
