@@ -13,6 +13,16 @@ The **Catalog** filters products by what they clean and what they're safe beside
     stet test           # runs the tests, some of them in Chromium
     stet release        # writes the site to site/dist, which works from any folder
 
+## Questions for the owner
+
+The brief doesn't settle these. The first three could lead to harm with every claim true, so answer them before the cards are used.
+
+1. **Should a suggestion avoid bottles that react?** Today it goes by size and cost alone. For a basin with limescale and drink stains it suggests an acid and a bleach, though a detergent would do in place of the bleach, for 4.5¢ a liter more. Only the cards warn of the pair. It could prefer a kit with no such pair, and would then not always be the cheapest.
+2. **Should "Keep … off" name the neighbors too?** Today a card says to keep acid off the marble vanity, but not off the taps beside it, though it never assigns acid to them. Naming both would be safer, and longer.
+3. **Can surfaces in two rooms adjoin,** as floors do at a doorway? Today they can't. To protect one, add it to the other room too, with no dirt.
+4. **Should what's ruled out carry over to a new building?** Today "New" clears it, after asking.
+5. **Should a copy of "Room 101" be "Room 102"?** Today it's "Room 2".
+
 ## What's proved
 
 These hold for every building and every cart, in the functions that the page draws from.
@@ -26,7 +36,7 @@ These hold for every building and every cart, in the functions that the page dra
 - The list of surfaces to keep a bottle off has just those in the room that it would harm, and the list of bottles never to mix has just the pairs whose ingredients react (`cards.stet`). The reason given for barring a product is a true one (`jobs.stet`), and the catalog's two filters let just the right products through (`catalog.stet`).
 - Each product that's on offer and not on the cart is in the ranking once, as helpful, harmful or needless, with the right counts. The helpful ones are in the order above (`ranking.stet`).
 - Adding or removing a surface or a room, or changing what a surface adjoins, leaves the other surfaces alone, and the marks between them. A copy of a room has all of its marks, and a new surface has none (`building.stet`).
-- Adding or renaming a room or a surface never makes two names read alike, and a plan that's loaded has no such pair. A rename is refused just when another has that name, and changes nothing else (`names.stet`, `building.stet`, `plan.stet`). That the page has no other way to name things is only tested.
+- Adding or renaming a room or a surface never makes two names read alike, and a plan that's loaded has no such pair. A rename is refused just when another has that name, and changes nothing else (`names.stet`, `building.stet`, `plan.stet`). What reads alike is only tested, and so is that the page has no other way to name things.
 - No bottle is on the cart twice, or while it's ruled out. Picking, putting back or ruling out one bottle leaves the rest in order, and the rooms as they were (`plan.stet`).
 
 ### Where the proofs stop
@@ -42,11 +52,15 @@ Rooms and surfaces have distinct ids, and every mark leads to another surface in
 ## What's only tested
 
 - All that the page draws. `screens.tests` reads back the cards, the warnings, the uncovered list, the board, the ranking, the suggestions and a job's dialog for up to 24 random buildings, and compares them with a plain model in `model.tests`. Other page tests use a small building that was worked out by hand, and check the prices too.
-- All that its controls do, which includes changing a name, a material or the dirt. One test makes random edits on the page, and compares the marks and the cards with the model.
+- All that its controls do, which includes changing a material or the dirt. One test makes random edits on the page, and compares the marks and the cards with the model.
 - Which pick goes when either of two would do, and the order of a suggested kit.
-- Saving, undo, files, asking before your work is replaced, two tabs at once, and fitting a phone.
+- Saving, undo, files, asking before your work is replaced or a name that's being typed is left, two tabs at once, and fitting a phone.
 
-Printing was only looked at, in Chromium's print layout. With 60 rooms and about 1,900 jobs, a click took up to a second when timed by hand.
+These were only tried by hand, in Chromium:
+
+- Printing to a PDF, with a card that runs over three sheets.
+- Killing the browser, which lost no changes. A test only checks where they're saved.
+- Speed. With 600 rooms and 4,200 jobs, a click took under a second, and the Kit step took three to open. The hardest building that a search for slow cases found was solved in under a fifth of a second.
 
 ## Where the brief was silent
 
