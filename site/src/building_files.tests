@@ -205,3 +205,18 @@ test "if the saved plan can't be read, every step says so, and it can be downloa
   tab.reload()
   expect tab.count(css(".unreadable")) == 0
 }
+
+test "a file's blank names are filled in, so a card says what to keep a bottle off" {
+  text = `{"cart": ["lemon_drop"], "site": {"name": "", "rooms": [{"id": 1, "name": " ", "spots": [`
+    + `{"id": 1, "name": "", "surface": "marble", "dirt": ["soap_scum"], "adjoins": [2]}, `
+    + `{"id": 2, "name": "Vanity", "surface": "marble", "dirt": ["dust"]}]}]}}`
+  tab = open_tab("/")
+  tab.add_file("annex.json", "application/json", text.bytes)
+  tab.type(css(file_field), "annex.json")
+  expect tab.value("Building's name") == "New building" and tab.value("Room's name") == "New room"
+  expect helpers.chips(tab) == ["Soap scum", "Vanity", "Dust", "Vanity (2)"]
+
+  tab.click("Cards")
+  expect tab.texts(css(".spot strong")) == ["Vanity (2)", "Vanity"]
+  expect tab.texts(css(".warnings li")) == ["1 Keep Lemon Drop off Vanity (2) and Vanity."]
+}
