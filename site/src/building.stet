@@ -73,6 +73,14 @@ pub fn Building.has_distinct_names(self) -> Bool {
     and @rooms.all(room => room.has_distinct_names())
 }
 
+// Whatever a card mentions, it has something to call it by.
+pub fn Building.is_all_named(self) -> Bool {
+  not @name.is_blank()
+    and @rooms.all(room => not room.name.is_blank() and room.is_all_named())
+}
+
+fn Room.is_all_named(self) -> Bool { @spots.all(spot => not spot.name.is_blank()) }
+
 // Returns the new spot's id.
 pub fn Room.add_spot(edit self, name: Str, surface: Surface) -> Int {
   claim every spot in old @spots { spot.id != result }

@@ -22,6 +22,7 @@ pub fn Plan.new(site: Building) -> Plan { Plan { site } }
 // Reads a plan that was saved, in the browser or in a file.
 pub fn read_plan(text: Str) -> Plan? {
   claim if result is some(plan) { plan.site.has_distinct_names() }
+  claim if result is some(plan) { plan.site.is_all_named() }
   claim match json.try_decode<Plan>(text) {
     some(saved) => result is some(plan)
       and plan.cart == saved.cart

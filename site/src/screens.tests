@@ -361,3 +361,35 @@ test "however rooms and surfaces come by their names, no two on the cards read a
     expect spots.size >= 2 and are_all_different(spots)
   }
 }
+
+const blank_names: List<Text> = ["", " ", " \t ", "\u{a0}", "\u{3000}", "\u{200b}"]
+
+test "whatever blanks are saved or typed, everything on the cards has a name of its own" {
+  set_time_limit(120s)
+  var rng = random.new(each(0..buildings / 2))
+  var site = model.random_model(edit rng).building()
+  choices = blank_names + ["New room", "vanity", "Floor", "Floor (2)"]
+  site.name = choices[rng.below(choices.size)]
+  for edit room in site.rooms {
+    room.name = choices[rng.below(choices.size)]
+    for edit spot in room.spots {
+      spot.name = choices[rng.below(choices.size)]
+      spot.surface = [Surface.marble, :terrazzo, :vinyl][rng.below(3)]
+    }
+  }
+
+  tab = helpers.open_step("rooms", site: site)
+  for field in [".building-name", ".room-name", ".spots > li:first-child .name-field"] {
+    helpers.rename(tab, css(field), blank_names[rng.below(blank_names.size)])
+  }
+
+  tab.click("Cards")
+  var lists = [tab.texts(css("h1")), tab.texts(css(".room-card h3"))] + List<List<Text>>()
+  for at in 1..=site.rooms.size {
+    lists.push(tab.texts(css(".room-card:nth-of-type({at}) .spot strong")))
+  }
+
+  expect lists.map(names => names.size)
+    == [1, site.rooms.size] + site.rooms.map(room => room.spots.size)
+  expect lists.all(names => are_all_different(names) and not names.any(name => name.is_blank()))
+}

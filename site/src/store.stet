@@ -43,8 +43,9 @@ pub live uncovered = jobs.uncovered(@cart, @work)
 pub live impossible = jobs.uncovered(@offered, @work)
 pub live smallest_kit = suggest([], @offered, @work)
 
-// This isn't one of Plan's own rules, since a plan that was saved without it still has to be read.
+// These aren't among Plan's own rules, since a plan that was saved without them has to be read.
 tested claim @site.has_distinct_names()
+tested claim @site.is_all_named()
 
 pub fn change<R: Owned>(make_change: pure fn(edit Plan) -> R) -> R {
   (before, answer) = @saved.change(it => (copy it, make_change(edit it)))
