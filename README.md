@@ -36,7 +36,7 @@ These hold for every building and every cart, in the functions that the page dra
 - The list of surfaces to keep a bottle off has just those in the room that it would harm, and the list of bottles never to mix has just the pairs whose ingredients react (`cards.stet`). The reason given for barring a product is a true one (`jobs.stet`), and the catalog's two filters let just the right products through (`catalog.stet`).
 - Each product that's on offer and not on the cart is in the ranking once, as helpful, harmful or needless, with the right counts. The helpful ones are in the order above (`ranking.stet`).
 - Adding or removing a surface or a room, or changing what a surface adjoins, leaves the other surfaces alone, and the marks between them. A copy of a room has all of its marks, and a new surface has none (`building.stet`).
-- Adding or renaming a room or a surface never makes two names read alike, and a plan that's loaded has no such pair. A rename is refused just when another has that name, and changes nothing else (`names.stet`, `building.stet`, `plan.stet`). What reads alike is only tested, and so is that the page has no other way to name things.
+- Adding or renaming a room or a surface never makes two names read alike, and a plan that's loaded has no such pair and no blank name. A rename is refused just when another has that name, and changes nothing else (`names.stet`, `building.stet`, `plan.stet`). What reads alike is only tested. So is the name that a blank room or surface gets, that the page refuses a blank one, and that it has no other way to name things.
 - No bottle is on the cart twice, or while it's ruled out. Picking, putting back or ruling out one bottle leaves the rest in order, and the rooms as they were (`plan.stet`).
 
 ### Where the proofs stop
@@ -69,6 +69,7 @@ These were only tried by hand, in Chromium:
 - A job that nothing on offer can do safely stays on the uncovered list, and the rest are still solved.
 - A kit may have two products that react, such as bleach and an acid. The cards warn of each such pair.
 - No two rooms, or two surfaces in a room, have names that differ only in capitals or spacing, since a card knows them by name. A new one is numbered, a name that's taken is refused, and a repeat in a file or a saved plan becomes "Floor (2)".
+- A name in a file or a saved plan that's empty or only spaces becomes "New building", "New room", or what a new surface of that material is called. If that's taken, the one that was blank is numbered, as in "Vanity (2)". A name that's left blank on the page comes back.
 - Changing the rooms never changes the cart, but its jobs are assigned again at once.
 - The browser keeps one building, with its cart and what's ruled out. "New" and "Open" replace all three, and ask first if you've changed any of them. Undo lasts until a reload, or a change in another tab.
 

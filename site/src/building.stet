@@ -4,6 +4,9 @@ import json { Json }
 import ./names { as_read }
 import ./surfaces { Dirt, Surface }
 
+pub const new_building_name = "New building"
+pub const new_room_name = "New room"
+
 // One thing to clean, such as the taps. `adjoins` has the ids of other spots in the same room.
 pub data Spot {
   key id: Int,
@@ -75,8 +78,11 @@ pub fn Building.has_distinct_names(self) -> Bool {
 
 // Whatever a card mentions, it has something to call it by.
 pub fn Building.is_all_named(self) -> Bool {
-  not @name.is_blank()
-    and @rooms.all(room => not room.name.is_blank() and room.is_all_named())
+  claim result
+    == (not @name.is_blank()
+      and every room in @rooms { not room.name.is_blank() and room.is_all_named() })
+
+  not @name.is_blank() and @rooms.all(room => not room.name.is_blank() and room.is_all_named())
 }
 
 fn Room.is_all_named(self) -> Bool { @spots.all(spot => not spot.name.is_blank()) }
@@ -240,33 +246,41 @@ pub fn Room.rename_spot(edit self, id: Int, name: Str) -> Bool {
   true
 }
 
-// For a building that comes from a file or from the browser's storage, where names may repeat.
-pub fn Building.number_repeats(edit self) {
+// For a building that comes from a file or from the browser's storage, where names may be blank or
+// may repeat.
+pub fn Building.mend_names(edit self) {
   claim @has_distinct_names()
-  claim if old @has_distinct_names() { identical(self, old self) }
+  claim @is_all_named()
+  claim if old @has_distinct_names() and old @is_all_named() { identical(self, old self) }
   claim is_renaming_of(self, old self)
 
-  told = names.told_apart(@rooms.map(room => room.name))
+  if @name.is_blank() { @name = new_building_name }
+  told = names.mended(@rooms.map(room => room.name), @rooms.map(_ => Text(new_room_name)))
   for at, edit room in @rooms {
     room.name = told[at]
-    room.number_repeats()
+    room.mend_names()
   }
 }
 
-fn Room.number_repeats(edit self) {
+fn Room.mend_names(edit self) {
   claim @has_distinct_names()
-  claim if old @has_distinct_names() { identical(self, old self) }
+  claim @is_all_named()
+  claim if old @has_distinct_names() and old @is_all_named() { identical(self, old self) }
   claim @id == old @id and @name == old @name and differ_only_in_names(@spots, old @spots)
 
-  told = names.told_apart(@spots.map(spot => spot.name))
+  told =
+    names.mended(@spots.map(spot => spot.name), @spots.map(spot => Text(spot.surface.usual_name)))
   for at, edit spot in @spots { spot.name = told[at] }
 }
 
-// Whether all that differs is what the rooms and the spots are called.
+// Whether all that differs is what the rooms and the spots are called, and the building too if its
+// name was blank.
 pub spec fn is_renaming_of(now: Building, was: Building) -> Bool {
-  now.name == was.name and now.rooms.size == was.rooms.size and every at, room in now.rooms {
-    room.id == was.rooms[at].id and differ_only_in_names(room.spots, was.rooms[at].spots)
-  }
+  now.name == (if was.name.is_blank() { new_building_name } else { was.name })
+    and now.rooms.size == was.rooms.size
+    and every at, room in now.rooms {
+      room.id == was.rooms[at].id and differ_only_in_names(room.spots, was.rooms[at].spots)
+    }
 }
 
 spec fn differ_only_in_names(now: [Spot], was: [Spot]) -> Bool {

@@ -27,7 +27,7 @@ fn room(name: Str, sketches: [Sketch]) -> Room {
   Room { id: 0, name, spots }
 }
 
-pub const empty_room = room("New room", [])
+pub const empty_room = room(building.new_room_name, [])
 
 const marble_bathroom = room("Marble bathroom", [
   spot("Taps", :chrome, [:limescale, :fingerprints], beside: ["Vanity"]),
@@ -106,4 +106,4 @@ fn building_of(name: Str, models: [Room]) -> Building {
 
 pub const hotel = building_of("Harbor House Hotel", [marble_bathroom, lobby, kitchen, lounge])
 pub const school = building_of("Elm Street School", [classroom, gym, washroom, kitchen, office])
-pub const empty_building = building_of("New building", [])
+pub const empty_building = building_of(building.new_building_name, [])

@@ -14,8 +14,7 @@ pub view NameField(name: Str, on.rename: Text, ...input) {
 
   fn keep_draft() {
     typed = @draft.take() else return
-    trimmed = unicode.trim(typed)
-    if not trimmed.is_empty() { on.rename(trimmed) }
+    if not typed.is_blank() { on.rename(unicode.trim(typed)) }
   }
 
   <input

@@ -1,4 +1,4 @@
-// A card knows a room or a surface only by its name, so no two may read alike.
+// A card knows a room or a surface only by its name, so each needs one, and no two may read alike.
 import unicode
 
 // Two names read alike if they differ only in their capitals or their spacing.
@@ -35,10 +35,47 @@ pub fn unused(wanted: Str, taken: [Text]) -> Text {
   name
 }
 
+// Numbers the repeats, and then gives each blank its usual name. The blanks come last so that they
+// never take a name from something that had one.
+pub fn mended(names: [Text], usual: [Text]) -> List<Text> {
+  require usual.size == names.size and usual.all(name => not name.is_blank())
+  claim result.size == names.size and are_distinct(result)
+  claim every name in result { not name.is_blank() }
+  claim every at, name in names {
+    name.is_blank() or is_taken(name, names[..at]) or result[at] == name
+  }
+
+  claim if are_distinct(names) and names.all(name => not name.is_blank()) { result == names }
+
+  var told = told_apart(names)
+  if not names.any(name => name.is_blank()) { return told }
+
+  var taken = Set.of(told.map(name => as_read(name)))
+  for at, name in names {
+    invariant told.size == names.size and told.all_distinct(own => as_read(own))
+    invariant told.all(own => taken.has(as_read(own)))
+    invariant every place, own in told {
+      not own.is_blank() or (place >= at and names[place].is_blank())
+    }
+
+    if not name.is_blank() { continue }
+    told[at] = if taken.has(as_read(usual[at])) {
+      numbered(usual[at], taken)
+    } else {
+      copy usual[at]
+    }
+
+    taken.add(as_read(told[at]))
+  }
+
+  told
+}
+
 // A second "Room 101" becomes "Room 101 (2)", since "Room 102" would be some other room.
-pub fn told_apart(names: [Text]) -> List<Text> {
+fn told_apart(names: [Text]) -> List<Text> {
   claim result.size == names.size and are_distinct(result)
   claim every at, name in names { is_taken(name, names[..at]) or result[at] == name }
+  claim every at, name in names { name.is_blank() or not result[at].is_blank() }
   claim if are_distinct(names) { result == names }
 
   keys = names.map(name => as_read(name))
@@ -59,7 +96,7 @@ pub fn told_apart(names: [Text]) -> List<Text> {
 }
 
 fn numbered(name: Str, taken: Set<Text>) -> Text {
-  claim not taken.has(as_read(result))
+  claim not taken.has(as_read(result)) and not result.is_blank()
 
   var number = 2
   while taken.has(as_read("{name} ({number})")) { number += 1 }

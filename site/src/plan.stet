@@ -28,12 +28,12 @@ pub fn read_plan(text: Str) -> Plan? {
       and plan.cart == saved.cart
       and plan.ruled_out == saved.ruled_out
       and building.is_renaming_of(plan.site, saved.site)
-      and if saved.site.has_distinct_names() { plan == saved }
+      and if saved.site.has_distinct_names() and saved.site.is_all_named() { plan == saved }
     none => result is none
   }
 
   var plan = try json.try_decode<Plan>(text)
-  plan.site.number_repeats()
+  plan.site.mend_names()
   plan
 }
 
