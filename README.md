@@ -13,15 +13,17 @@ The **Catalog** filters products by what they clean and what they're safe beside
     stet test           # runs the tests, some of them in Chromium
     stet release        # writes the site to site/dist, which works from any folder
 
-## Questions for the owner
+## The owner's rules
 
-The brief doesn't settle these. The first three could lead to harm with every claim true, so answer them before the cards are used.
-
-1. **Should a suggestion avoid bottles that react?** Today it goes by size and cost alone. For a basin with limescale and drink stains it suggests an acid and a bleach, though a detergent would do in place of the bleach, for 4.5¢ a liter more. Only the cards warn of the pair. It could prefer a kit with no such pair, and would then not always be the cheapest.
-2. **Should "Keep … off" name the neighbors too?** Today a card says to keep acid off the marble vanity, but not off the taps beside it, though it never assigns acid to them. Naming both would be safer, and longer.
-3. **Can surfaces in two rooms adjoin,** as floors do at a doorway? Today they can't. To protect one, add it to the other room too, with no dirt.
-4. **Should what's ruled out carry over to a new building?** Today "New" clears it, after asking.
-5. **Should a copy of "Room 101" be "Room 102"?** Today it's "Room 2".
+- **Suggestions avoid bottles that react,** but never at the price of a job. One pair counts the same as several. You can still pick any bottle, and pairs play no part in the ranking or in which bottle a job gets.
+  - "Fewest possible" is as small as can be. Among the smallest kits, one with no reacting pair wins, and then the cheaper.
+  - If every smallest kit has a pair, "Nothing that reacts" is offered too: the smallest kit with none that covers as much, and then the cheapest. If there's no such kit, the dialog says so.
+  - "Finish my cart" adds as few bottles as can be. Among those ways, one whose added bottles react neither with each other nor with anything now on the cart wins, and then the cheaper. Spare picks are then put back. If it has the same bottles as another offer, only that one is shown, with your picks in their places.
+  - Each offer names its reacting pairs, and the Kit step names the cart's. If your cart is complete and has none, while every smaller kit has one, the Kit step says that, and not that fewer would do.
+- **"Keep … off" names the neighbors.** After the surfaces that a bottle would harm come the others that adjoin any of those, each once and in the room's order, with dirt or without.
+- **Surfaces in two rooms can't adjoin,** as floors do at a doorway. To protect one, add it to the other room too, with no dirt, and mark what it adjoins there.
+- **What's ruled out belongs to one building.** "New" clears it, after asking.
+- **A copy of a room counts on from its number.** If the name ends in a word of one to nine digits, the copy takes the next higher number that's free, padded to the same width, so "Suite 009" gives "Suite 010". Any other is numbered from 2, as in "Office 2".
 
 ## What's proved
 
