@@ -17,22 +17,36 @@ pub fn is_taken(name: Str, names: [Text]) -> Bool {
   names.any(other => as_read(other) == wanted)
 }
 
-// After "Office" comes "Office 2", and after that comes "Office 3".
+// After "Office" come "Office 2" and "Office 3", and after "Suite 009" comes "Suite 010".
 pub fn unused(wanted: Str, taken: [Text]) -> Text {
   claim not is_taken(result, taken)
 
-  (before, last_word) = wanted.cut_last(' ')
-  is_numbered = last_word is some(word) and word.parse_digits(10) is not none
-  stem = if is_numbered { before } else { wanted }
-
+  series = series_of(wanted)
   keys = Set.of(taken.map(other => as_read(other)))
-  var name: Text = wanted, number = 1
+  var name: Text = wanted, number = series.number
   while keys.has(as_read(name)) {
     number += 1
-    name = "{stem} {number}"
+    name = "{series.prefix}{number.zero_pad(series.width)}"
   }
 
   name
+}
+
+// The copies of a name have this prefix, and count on from this number.
+data Series { prefix: Text, number: Int = 1, width: Int = 1 }
+
+const most_digits_counted_on = 9
+
+fn series_of(name: Str) -> Series {
+  (prefix, word) = unicode.split_suffix_where(unicode.trim(name), letter => not letter.is_space())
+  if word.size <= most_digits_counted_on and word.parse_digits(10) is some(number) {
+    return Series { prefix, number, width: word.size }
+  }
+
+  // A longer number is replaced, and the count starts again.
+  (before, last_word) = name.cut_last(' ')
+  is_numbered = last_word is some(digits) and digits.parse_digits(10) is not none
+  Series { prefix: "{if is_numbered { before } else { name }} " }
 }
 
 // Numbers the repeats, and then gives each blank its usual name. The blanks come last so that they

@@ -74,6 +74,22 @@ test "a duplicate is changed without touching the original" {
   expect room_list(tab).last() == "Marble bathroom 2 6 jobs"
 }
 
+test "a duplicate counts on from its room's number" {
+  var site = copy examples.empty_building
+  for name in ["Room 101", "Room 102", "Suite 009", "Office"] {
+    _ = site.add_room(Room { id: 0, name })
+  }
+
+  tab = helpers.open_step("rooms", site: site)
+  for (name, copied) in [
+    ("Room 101", "Room 103"), ("Suite 009", "Suite 010"), ("Office", "Office 2"),
+  ] {
+    tab.click("Open {name}")
+    tab.click("Duplicate")
+    expect tab.value("Room's name") == copied
+  }
+}
+
 test "with every room removed, the page says how to begin" {
   tab = open_tab("/")
   for _ in 0..4 { tab.click("Remove room") }
