@@ -1,6 +1,6 @@
 // What to use where. The job board and the printed cards both draw these, so the promises about
 // harm and about uncovered jobs are stated here, against the room as it was described.
-import ./building { Room, Spot }
+import ./building { Room, Spot, are_adjoining }
 import ./catalog { Product, label_of }
 import ./chemistry
 import ./jobs
@@ -149,6 +149,36 @@ pub fn off_limits(bottle: Product, room: Room) -> List<Text> {
   claim result.size == room.spots.count(spot => not is_harmless(bottle, spot.surface))
 
   room.spots.filter(spot => bottle.harms(spot.surface)).map(spot => spot.name)
+}
+
+// Whether the bottle would do this spot no harm, but would harm one that adjoins it.
+spec fn is_too_close(bottle: Product, spot: Spot, room: Room) -> Bool {
+  is_harmless(bottle, spot.surface) and any other in room.spots {
+    (spot.adjoins.has(other.id) or other.adjoins.has(spot.id))
+      and not is_harmless(bottle, other.surface)
+  }
+}
+
+// The names of the other spots to keep it off, since they adjoin one that it would harm.
+pub fn too_close(bottle: Product, room: Room) -> List<Text> {
+  claim result == room.spots.filter(spot => is_too_close(bottle, spot, room)).map(spot => spot.name)
+
+  harmed = room.spots.filter(spot => bottle.harms(spot.surface))
+  room.spots
+    .filter(
+      spot => not bottle.harms(spot.surface) and harmed.any(other => are_adjoining(spot, other))
+    )
+    .map(spot => spot.name)
+}
+
+// A card never sends a bottle to a spot and also says to keep it off. And wherever the bottle
+// is barred from dirt that it would shift, the card says to keep it off.
+pub proof fn warnings_agree_with_rows(bottle: Product, dirt: Dirt, room: Room, at: Size) {
+  require at < room.spots.size and room.spots.all_distinct(spot => spot.name)
+
+  spec spot = room.spots[at]
+  spec is_named = off_limits(bottle, room).has(spot.name) or too_close(bottle, room).has(spot.name)
+  claim may_use(bottle, dirt, spot, room) == (bottle.cleans(dirt, spot.surface) and not is_named)
 }
 
 // This goes back to the ingredients, and looks at them both ways round.

@@ -17,6 +17,23 @@ test "a bottle that the room doesn't call for isn't listed, but is warned about"
   expect kit.map(bottle => off_limits(bottle, bathroom)) == [["Vanity"], []]
 }
 
+test "a neighbor is named once, even with no dirt, and its own neighbors aren't" {
+  room = Room {
+    id: 1,
+    name: "Spa",
+    spots: [
+      Spot { id: 1, name: "Mirror", surface: :glass },
+      Spot { id: 2, name: "Vanity", surface: :marble, adjoins: Set.of([4, 3, 1]) },
+      Spot { id: 3, name: "Floor", surface: :terrazzo },
+      Spot { id: 4, name: "Taps", surface: :chrome, adjoins: Set.of([3]) },
+      Spot { id: 5, name: "Basin", surface: :porcelain, adjoins: Set.of([4]) },
+    ],
+  }
+
+  expect off_limits(:lemon_drop, room) == ["Vanity", "Floor"]
+  expect too_close(:lemon_drop, room) == ["Mirror", "Taps"]
+}
+
 test "each pair that clashes is listed once" {
   expect clashes([:lemon_drop, :daybreak, :white_flag, :skylark])
     == [(:lemon_drop, :white_flag), (:white_flag, :skylark)]

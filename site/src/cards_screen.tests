@@ -16,8 +16,8 @@ test "each card says what to use where, and what to keep away" {
     "Floor Terrazzo, beside brass 3 Mud Odd Job, ready to use",
   ]
   expect tab.texts(css(".warnings li")) == [
-    "2 Keep Lemon Drop off Vanity.",
-    "4 Keep White Flag off Vanity.",
+    "2 Keep Lemon Drop off Vanity, and off what adjoins: Taps.",
+    "4 Keep White Flag off Vanity, and off what adjoins: Taps.",
     "Never mix Lemon Drop with White Flag. Rinse between them.",
     "Never mix Odd Job with White Flag. Rinse between them.",
     "2 Keep Lemon Drop off Plates and Floor.",
@@ -70,4 +70,19 @@ test "a card only warns against mixing the bottles that it calls for" {
   tab = open_step("cards", cart: [:white_flag, :skylark])
   expect tab.texts(css(".clashes li")) == ["White Flag and Skylark react dangerously."]
   expect tab.texts(css(".warnings li")).all(warning => not warning.starts_with("Never mix"))
+}
+
+test "the hotel's cards keep bleach off what it would harm, and off what adjoins that" {
+  tab = open_step("kit", site: examples.hotel)
+  tab.click("Suggest a kit")
+  expect tab.texts(css("dialog li strong"))
+    == ["Soft Tide", "Quarry", "White Flag", "Night Watch", "Slow Soak", "Deep Pile"]
+
+  tab.click("Load this kit: Fewest possible")
+  tab.click("Cards")
+  expect tab.texts(css(".warnings li"))[..3] == [
+    "3 Keep White Flag off Vanity, and off what adjoins: Taps and Mirror.",
+    "3 Keep White Flag off Floor, Kick plates and Front desk, and off what adjoins: Front doors.",
+    "3 Keep White Flag off Worktops, Range, Hood and Sink.",
+  ]
 }

@@ -68,9 +68,14 @@ view Warnings(room: Room, kit: [Product], used: [Product]) {
     for product in kit {
       spots = cards.off_limits(product, room)
       if spots.is_empty() { continue }
+      neighbors = cards.too_close(product, room)
       <li>
         <Number product={product} kit={kit}/>
-        <span>"Keep " <strong>{product.title}</strong> " off {wording.listing(spots)}."</span>
+        <span>
+          "Keep " <strong>{product.title}</strong> " off {wording.listing(spots)}"
+          if not neighbors.is_empty() { ", and off what adjoins: {wording.listing(neighbors)}" }
+          "."
+        </span>
       </li>
     }
     for at, (first, second) in cards.clashes(used) key at {

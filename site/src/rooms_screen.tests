@@ -133,7 +133,8 @@ test "a surface can't take the name of another in its room, or its card would co
   rename(tab, "Name of Toilet", "Vanity")
   tab.click("Cards")
   expect tab.texts(css(".line:has(.dot) .spot strong")) == ["Toilet"]
-  expect tab.texts(css(".warnings li")).first() == "1 Keep Lemon Drop off Vanity."
+  expect tab.texts(css(".warnings li")).first()
+    == "1 Keep Lemon Drop off Vanity, and off what adjoins: Taps."
   expect tab.is_visible("Another surface in this room is already called “Vanity”.")
 }
 

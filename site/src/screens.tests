@@ -43,13 +43,22 @@ fn rows_for(work: [ModelJob], cart: [Product]) -> List<Text> {
   rows
 }
 
+fn listed(spots: [ModelSpot]) -> Text {
+  var names = spots.map(spot => spot.name)
+  last = names.pop() else panic("nothing to list")
+  if names.is_empty() { last } else { "{names.join(", ")} and {last}" }
+}
+
 fn warnings_for(room: ModelRoom, cart: [Product]) -> List<Text> {
   var warnings = List<Text>()
   for at, bottle in cart {
-    var names = room.spots.filter(spot => model.harms(bottle, spot.surface)).map(spot => spot.name)
-    last = names.pop() else continue
-    others = if names.is_empty() { "" } else { "{names.join(", ")} and " }
-    warnings.push("{at + 1} Keep {bottle.title} off {others}{last}.")
+    harmed = room.spots.filter(spot => model.harms(bottle, spot.surface))
+    if harmed.is_empty() { continue }
+    others = room.spots.filter(
+      spot => not harmed.has(spot) and harmed.any(other => room.touches(spot.name, other.name))
+    )
+    more = if others.is_empty() { "" } else { ", and off what adjoins: {listed(others)}" }
+    warnings.push("{at + 1} Keep {bottle.title} off {listed(harmed)}{more}.")
   }
 
   used = cart.filter(
