@@ -33,8 +33,3 @@ test "a neighbor is named once, even with no dirt, and its own neighbors aren't"
   expect off_limits(:lemon_drop, room) == ["Vanity", "Floor"]
   expect too_close(:lemon_drop, room) == ["Mirror", "Taps"]
 }
-
-test "each pair that clashes is listed once" {
-  expect clashes([:lemon_drop, :daybreak, :white_flag, :skylark])
-    == [(:lemon_drop, :white_flag), (:white_flag, :skylark)]
-}

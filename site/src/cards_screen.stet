@@ -4,6 +4,7 @@ import ./bottle { Bottle }
 import ./cards
 import ./catalog { Product }
 import ./jobs
+import ./mixing
 import ./room_card { RoomCard }
 import ./store
 import ./wording { bottle_count, dollars, job_count }
@@ -88,14 +89,12 @@ view UncoveredList() {
 }
 
 view Clashes() {
-  pairs = cards.clashes(store.cart)
+  pairs = mixing.clashes(store.cart)
 
   <section class="panel" class.alarming={not pairs.is_empty()}>
     <h2><Icon name={icons.flask_conical_off}/>"Never mix bottles"</h2>
     <ul class="clashes">
-      for at, (first, second) in pairs key at {
-        <li>"{first.title} and {second.title} react dangerously."</li>
-      }
+      for at, (first, second) in pairs key at { <li>{wording.reaction(first, second)}</li> }
     </ul>
     <p class="muted">"Rinse a surface before you use a second product on it."</p>
   </section>

@@ -4,6 +4,7 @@ import ./bottle { Number }
 import ./cart_drawing { CartDrawing }
 import ./catalog { Product }
 import ./jobs
+import ./reactions { Reactions }
 import ./store
 import ./wording { bottle_count, job_count }
 
@@ -27,6 +28,7 @@ pub view CartPanel(children: view()) {
       <ul class="loaded" tabindex="-1">
         for product in store.cart { <LoadedBottle product={product}/> }
       </ul>
+      <Reactions kit={store.cart}/>
     </div>
   </section>
 }

@@ -33,6 +33,15 @@ pub const inn = Building {
   ],
 }
 
+pub const basin = building_with(spot(1, "Basin", :porcelain, [:limescale, :drinks]))
+
+// Only a peroxide lifts its mold, and only an acid its rust.
+pub const chair = building_with(spot(1, "Chair", :upholstery, [:mold, :rust]))
+
+fn building_with(only: Spot) -> Building {
+  Building { name: "Annex", rooms: [Room { id: 1, name: "Hall", spots: [only] }] }
+}
+
 pub fn open_step(
   step: Str,
   cart: [Product] = [],

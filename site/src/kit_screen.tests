@@ -79,3 +79,12 @@ test "the keyboard can find out what Spare means" {
   expect tab.texts(test_tabs.role(:tooltip))
     == ["You could put this one back without losing a job."]
 }
+
+test "a pair that reacts is named for as long as both are on the cart" {
+  tab = open_step("kit", cart: [:white_flag], site: helpers.basin)
+  expect tab.texts(css(".reaction")) == []
+  tab.click("Pick Lemon Drop")
+  expect tab.texts(css(".reaction")) == ["White Flag and Lemon Drop react dangerously."]
+  tab.click("Put back White Flag")
+  expect tab.texts(css(".reaction")) == []
+}

@@ -5,6 +5,7 @@ import ./bottle { Bottle, Number }
 import ./building { Room }
 import ./cards { Line }
 import ./catalog { Product }
+import ./mixing
 import ./surfaces { Dirt }
 import ./swatch { Swatch }
 import ./wording
@@ -78,7 +79,7 @@ view Warnings(room: Room, kit: [Product], used: [Product]) {
         </span>
       </li>
     }
-    for at, (first, second) in cards.clashes(used) key at {
+    for at, (first, second) in mixing.clashes(used) key at {
       <li>
         <Icon name={icons.flask_conical_off}/>
         "Never mix {first.title} with {second.title}. Rinse between them."

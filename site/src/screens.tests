@@ -68,6 +68,10 @@ fn warnings_for(room: ModelRoom, cart: [Product]) -> List<Text> {
     .map(((a, b)) => "Never mix {a.title} with {b.title}. Rinse between them.")
 }
 
+fn reactions_in(kit: [Product]) -> List<Text> {
+  model.bad_pairs(kit).map(((a, b)) => "{a.title} and {b.title} react dangerously.")
+}
+
 fn check_cards(tab: BrowserTab, plan: Model) {
   expect tab.texts(css(".room-card h3")) == plan.rooms.map(room => room.name)
   for at, room in plan.rooms {
@@ -93,8 +97,7 @@ fn check_cards(tab: BrowserTab, plan: Model) {
   })
 
   expect left.is_empty() or tab.is_visible("{jobs(left.size)} uncovered")
-  expect tab.texts(css(".clashes li"))
-    == model.bad_pairs(plan.cart).map(((a, b)) => "{a.title} and {b.title} react dangerously.")
+  expect tab.texts(css(".clashes li")) == reactions_in(plan.cart)
 }
 
 test "the cards agree with the model" {
@@ -122,6 +125,7 @@ fn check_cart_and_board(tab: BrowserTab, plan: Model) {
   }
 
   expect tab.texts(css(".loaded li")) == loaded
+  expect tab.texts(css(".cart-panel .reaction")) == reactions_in(plan.cart)
   expect tab.texts(css(".task")) == work.map(job => match job.bottle(plan.cart) {
     some(bottle) => "{(plan.cart.find(bottle) else panic("not on the cart")) + 1} {job.dirt.label}"
     none => Text(job.dirt.label)
@@ -192,6 +196,7 @@ test "each kit in the dialog does all that can be done, needs every bottle, and 
     expect kit.all(bottle => only_for(bottle, kit, plan) > 0)
     expect tab.texts(css("{option} li small"))
       == kit.map(bottle => "needed for {jobs(only_for(bottle, kit, plan))}")
+    expect tab.texts(css("{option} .reaction")) == reactions_in(kit)
     kits.push(kit)
   }
 

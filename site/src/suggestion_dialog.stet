@@ -4,6 +4,7 @@ import ./bottle { Number }
 import ./cart_drawing { CartDrawing }
 import ./catalog { Product }
 import ./jobs
+import ./reactions { Reactions }
 import ./store
 import ./suggest { suggest }
 import ./wording { bottle_count, job_count }
@@ -55,6 +56,7 @@ view Suggestion(title: Str, kit: [Product], on.load) {
         </li>
       }
     </ul>
+    <Reactions kit={kit}/>
     <p class="muted">
       "{wording.dollars(kit.sum(bottle => bottle.cents))} for one of each."
       if not dropped.is_empty() { " Puts back {wording.listing(dropped)}." }

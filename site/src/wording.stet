@@ -40,6 +40,10 @@ pub fn objection(what: Objection) -> Text {
   "Its {agent} {what.harm.damage.name} the {surface}{if what.is_beside { " beside it" } else { "" }}."
 }
 
+pub fn reaction(first: Product, second: Product) -> Text {
+  "{first.title} and {second.title} react dangerously."
+}
+
 pub fn listing(items: [Text]) -> Text {
   if items.size < 2 { return items.join("") }
   "{items[..items.size - 1].join(", ")} and {items[items.size - 1]}"

@@ -1,0 +1,43 @@
+// Which bottles in a kit react with each other.
+import ./catalog { Product, label_of }
+import ./chemistry
+
+// This goes back to the ingredients, and looks at them both ways round.
+spec fn is_dangerous_mix(first: Product, second: Product) -> Bool {
+  any ours in label_of(first).agents {
+    any theirs in label_of(second).agents {
+      chemistry.reacts(ours, theirs) or chemistry.reacts(theirs, ours)
+    }
+  }
+}
+
+// The pairs of bottles that must never be mixed.
+pub fn clashes(kit: [Product]) -> List<(Product, Product)> {
+  claim every later in 0..kit.size {
+    every earlier in 0..later {
+      if is_dangerous_mix(kit[earlier], kit[later]) { result.has((kit[earlier], kit[later])) }
+    }
+  }
+
+  claim every (first, second) in result {
+    kit.has(first) and kit.has(second) and is_dangerous_mix(first, second)
+  }
+
+  var pairs = List<(Product, Product)>()
+  for at, first in kit {
+    for later in at + 1..kit.size {
+      invariant every done in 0..at { has_clashes_of(done, kit, pairs) }
+      invariant has_clashes_of(at, kit[..later], pairs)
+
+      if first.reacts_with(kit[later]) { pairs.push((first, kit[later])) }
+    }
+  }
+
+  pairs
+}
+
+spec fn has_clashes_of(at: Int, kit: [Product], pairs: [(Product, Product)]) -> Bool {
+  every later in 0..kit.size {
+    if 0 <= at < later and kit[at].reacts_with(kit[later]) { pairs.has((kit[at], kit[later])) }
+  }
+}
