@@ -11,8 +11,29 @@ spec fn is_dangerous_mix(first: Product, second: Product) -> Bool {
   }
 }
 
+claim every product: Product { not is_dangerous_mix(product, product) }
+
+pub spec fn is_safe_beside(kit: [Product], others: [Product]) -> Bool {
+  every bottle in kit {
+    every other in others { not is_dangerous_mix(bottle, other) }
+  }
+}
+
+// Whether no two of its bottles react.
+pub spec fn is_compatible(kit: [Product]) -> Bool { is_safe_beside(kit, kit) }
+
+// The products that react with nothing in the kit.
+pub fn safe_beside(kit: [Product], products: [Product]) -> List<Product> {
+  claim every product: Product {
+    result.has(product) == (products.has(product) and every bottle in kit { not is_dangerous_mix(product, bottle) })
+  }
+
+  products.filter(product => not kit.any(bottle => product.reacts_with(bottle)))
+}
+
 // The pairs of bottles that must never be mixed.
 pub fn clashes(kit: [Product]) -> List<(Product, Product)> {
+  claim result.is_empty() == is_compatible(kit)
   claim every later in 0..kit.size {
     every earlier in 0..later {
       if is_dangerous_mix(kit[earlier], kit[later]) { result.has((kit[earlier], kit[later])) }

@@ -1,6 +1,7 @@
 // Finds the smallest kit, exactly, by branch and bound. Always taking the bottle that does the most
 // jobs would be simpler, but it often ends with one too many.
 import ./catalog { Product }
+import ./mixing { is_compatible }
 
 // The products that could do some job. A kit meets the need by having any one of them.
 pub type Need = List<Product>
@@ -11,7 +12,7 @@ pub spec fn meets(kit: [Product], needs: [Need]) -> Bool {
   }
 }
 
-spec fn cost(kit: [Product]) -> Int { kit.sum(bottle => bottle.mills_per_liter()) }
+pub spec fn cost(kit: [Product]) -> Int { kit.sum(bottle => bottle.mills_per_liter()) }
 
 // Fewer bottles is better, and then a lower cost once diluted. This doesn't go through `weight`,
 // which is only how the search keeps score.
@@ -166,6 +167,67 @@ pub fn smallest_kit(needs: [Need]) -> List<Product> {
   }
 
   found
+}
+
+// Whether the kit meets the needs, with just the allowed products and no pair that reacts.
+pub spec fn meets_safely(kit: [Product], needs: [Need], allowed: [Product]) -> Bool {
+  meets(kit, needs) and kit.all(bottle => allowed.has(bottle)) and is_compatible(kit)
+}
+
+// Whether it's the best of the kits that meet the needs safely, or none if there aren't any.
+spec fn is_best_safe_kit(found: List<Product>?, needs: [Need], allowed: [Product]) -> Bool {
+  (if found is some(best) { meets_safely(best, needs, allowed) }) and every kit: List<Product> {
+    if meets_safely(kit, needs, allowed) { found is some(best) and is_as_good(best, kit) }
+  }
+}
+
+// Finds the smallest kit, and if that has a pair, looks again without one side or the other. Few
+// kinds of ingredient react, so it never has to look many times.
+pub fn smallest_compatible_kit(needs: [Need], allowed: [Product]) -> List<Product>? {
+  claim is_best_safe_kit(result, needs, allowed)
+  claim terminates
+  decreases allowed.size
+
+  left = limited_to(allowed, needs)
+  if left.any(need => need.is_empty()) { return none }
+  smallest = smallest_kit(left)
+  (suspect, partner) = mixing.clashes(smallest).first() else return smallest
+
+  // A kit with no pair either lacks this bottle, or lacks all that react with it.
+  without_suspect = allowed.filter(product => product != suspect)
+  without_partners = allowed.filter(product => not product.reacts_with(suspect))
+  prove allowed.has(suspect) and allowed.has(partner) and partner.reacts_with(suspect)
+  prove every kit: List<Product> {
+    meets_safely(kit, needs, allowed)
+      == (meets_safely(kit, left, without_suspect) or meets_safely(kit, left, without_partners))
+  }
+
+  better_of(
+    smallest_compatible_kit(left, without_suspect),
+    smallest_compatible_kit(left, without_partners),
+  )
+}
+
+// The same needs, for a kit that may only have these products.
+fn limited_to(allowed: [Product], needs: [Need]) -> List<Need> {
+  claim every need in result { need.all(product => allowed.has(product)) }
+  claim every kit: List<Product> {
+    if kit.all(bottle => allowed.has(bottle)) { meets(kit, result) == meets(kit, needs) }
+  }
+
+  narrowest(needs.map(need => need.filter(product => allowed.has(product))))
+}
+
+fn better_of(take first: List<Product>?, take second: List<Product>?) -> List<Product>? {
+  claim result == first or result == second
+  claim if first is some(kit) { result is some(best) and is_as_good(best, kit) }
+  claim if second is some(kit) { result is some(best) and is_as_good(best, kit) }
+
+  one = first else return second
+  other = second else return one
+  proof weight_bounds(one)
+  proof weight_bounds(other)
+  if (other.size, other.sum(weight)) < (one.size, one.sum(weight)) { other } else { one }
 }
 
 proof fn weight_bounds(kit: [Product]) {

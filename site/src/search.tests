@@ -1,3 +1,5 @@
+import ./model
+
 test "it finds two bottles where taking the most useful first would need three" {
   // Daybreak meets four of the six needs, but then Quarry and Fizz are both still wanted.
   needs: List<Need> = [
@@ -24,8 +26,35 @@ test "it agrees with trying every kit" (masks: List<u8>) {
   expect size_and_cost(smallest_kit(needs)) == best
 }
 
-fn products_in(mask: u8) -> List<Product> {
-  Product.all[..8].filter(product => (mask >> Int(product)) & 1 == 1)
+test "a kit with no pair may be larger, or there may be none" {
+  needs: List<Need> = [[:lemon_drop], [:white_flag, :suds], [:white_flag, :quarry]]
+  expect smallest_compatible_kit(needs, Product.all).map(kit => Set.of(kit))
+    == Set.of([Product.lemon_drop, :suds, :quarry])
+  expect smallest_compatible_kit(needs, [:lemon_drop, :white_flag, :suds]) is none
+  expect smallest_compatible_kit([], []) == some([])
+}
+
+// One of each kind that reacts, and one that doesn't.
+const lively: List<Product> = [
+  :white_flag, :lemon_drop, :scale_hammer, :fizz, :skylark, :quick_dry, :long_haul, :saddler,
+]
+
+test "the best kit with no pair agrees with trying every kit" (masks: List<u8>, banned: u8) {
+  needs = masks.filter(mask => mask != 0).map(mask => chosen_by(mask, lively))
+  best = List
+    .filled_by(256, mask => chosen_by(u8(mask) & ~banned, lively))
+    .filter(kit => needs.all(need => need.any(product => kit.has(product))))
+    .filter(kit => model.bad_pairs(kit).is_empty())
+    .map(size_and_cost)
+    .min()
+  expect smallest_compatible_kit(needs, chosen_by(~banned, lively)).map(kit => size_and_cost(kit))
+    == best
+}
+
+fn products_in(mask: u8) -> List<Product> { chosen_by(mask, Product.all[..8]) }
+
+fn chosen_by(mask: u8, eight: [Product]) -> List<Product> {
+  List.filled_by(8, at => at).filter(at => (mask >> at) & 1 == 1).map(at => eight[at])
 }
 
 fn size_and_cost(kit: [Product]) -> (Int, Int) {
