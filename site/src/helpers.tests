@@ -2,6 +2,7 @@ import json
 import test_tabs { BrowserTab, css, open_blank_tab, role }
 import ./building { Building, Room, Spot }
 import ./catalog { Product }
+import ./examples
 import ./plan { Plan }
 import ./surfaces { Dirt, Surface }
 
@@ -37,6 +38,15 @@ pub const basin = building_with(spot(1, "Basin", :porcelain, [:limescale, :drink
 
 // Only a peroxide lifts its mold, and only an acid its rust.
 pub const chair = building_with(spot(1, "Chair", :upholstery, [:mold, :rust]))
+
+pub fn with_typical_rooms(names: [Str]) -> Building {
+  var site = Building { name: "Annex" }
+  for room in examples.rooms {
+    if names.has(room.name) { _ = site.add_room(room) }
+  }
+
+  site
+}
 
 fn building_with(only: Spot) -> Building {
   Building { name: "Annex", rooms: [Room { id: 1, name: "Hall", spots: [only] }] }

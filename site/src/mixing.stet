@@ -25,7 +25,8 @@ pub spec fn is_compatible(kit: [Product]) -> Bool { is_safe_beside(kit, kit) }
 // The products that react with nothing in the kit.
 pub fn safe_beside(kit: [Product], products: [Product]) -> List<Product> {
   claim every product: Product {
-    result.has(product) == (products.has(product) and every bottle in kit { not is_dangerous_mix(product, bottle) })
+    result.has(product)
+      == (products.has(product) and every bottle in kit { not is_dangerous_mix(product, bottle) })
   }
 
   products.filter(product => not kit.any(bottle => product.reacts_with(bottle)))

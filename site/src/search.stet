@@ -139,7 +139,7 @@ fn narrowest(needs: [Need]) -> List<Need> {
 
 pub fn smallest_kit(needs: [Need]) -> List<Product> {
   proved require every need in needs { not need.is_empty() }
-  claim meets(result, needs)
+  claim meets(result, needs) and result.size <= Product.all.size
   claim every bottle in result {
     any need in needs { need.has(bottle) }
   }
@@ -185,6 +185,7 @@ spec fn is_best_safe_kit(found: List<Product>?, needs: [Need], allowed: [Product
 // kinds of ingredient react, so it never has to look many times.
 pub fn smallest_compatible_kit(needs: [Need], allowed: [Product]) -> List<Product>? {
   claim is_best_safe_kit(result, needs, allowed)
+  claim if result is some(kit) { kit.size <= Product.all.size }
   claim terminates
   decreases allowed.size
 
@@ -219,6 +220,8 @@ fn limited_to(allowed: [Product], needs: [Need]) -> List<Need> {
 }
 
 fn better_of(take first: List<Product>?, take second: List<Product>?) -> List<Product>? {
+  proved require if first is some(kit) { kit.size <= Product.all.size }
+  proved require if second is some(kit) { kit.size <= Product.all.size }
   claim result == first or result == second
   claim if first is some(kit) { result is some(best) and is_as_good(best, kit) }
   claim if second is some(kit) { result is some(best) and is_as_good(best, kit) }
@@ -227,6 +230,8 @@ fn better_of(take first: List<Product>?, take second: List<Product>?) -> List<Pr
   other = second else return one
   proof weight_bounds(one)
   proof weight_bounds(other)
+  proof partial_sums_fit(one)
+  proof partial_sums_fit(other)
   if (other.size, other.sum(weight)) < (one.size, one.sum(weight)) { other } else { one }
 }
 

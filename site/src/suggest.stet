@@ -1,7 +1,8 @@
 // Suggests a kit, either from nothing or from the bottles that have been picked.
 import ./catalog { Product }
 import ./jobs { Job, can_do, covers }
-import ./search { Need, is_as_good, meets }
+import ./mixing { is_compatible, is_safe_beside }
+import ./search { Need, cost, is_as_good, meets }
 
 // Whether the kit does every job that something on offer could do.
 spec fn is_complete(kit: [Product], offered: [Product], work: [Job]) -> Bool {
@@ -13,6 +14,21 @@ spec fn is_complete(kit: [Product], offered: [Product], work: [Job]) -> Bool {
 // The bottles in the kit that she hasn't picked.
 spec fn additions(kit: [Product], picks: [Product]) -> [Product] {
   kit.filter(bottle => not picks.has(bottle))
+}
+
+spec fn adds_no_pair(added: [Product], picks: [Product]) -> Bool {
+  is_compatible(added) and is_safe_beside(added, picks)
+}
+
+// It's better to add fewer bottles, then to add no pair that reacts, and then to spend less.
+spec fn is_preferred(added: [Product], other: [Product], picks: [Product]) -> Bool {
+  if added.size != other.size {
+    added.size < other.size
+  } else if adds_no_pair(added, picks) != adds_no_pair(other, picks) {
+    adds_no_pair(added, picks)
+  } else {
+    cost(added) <= cost(other)
+  }
 }
 
 // Adds as few bottles as will do, and then drops any of the picks that aren't needed.
@@ -36,12 +52,12 @@ pub fn suggest(picks: [Product], offered: [Product], work: [Job]) -> List<Produc
     }
   }
 
-  // It builds on the picks: no way to finish them adds fewer bottles, or as many for less. With no
-  // picks, this says that it's the cheapest of the smallest kits.
+  // It builds on the picks, and no other way to finish them is better. With no picks, this says
+  // that it's the best of the smallest kits.
   claim every extra: List<Product> {
     if extra.all(bottle => offered.has(bottle))
         and is_complete(extra, offered, jobs.uncovered(picks, work)) {
-      is_as_good(additions(result, picks), extra)
+      is_preferred(additions(result, picks), extra, picks)
     }
   }
 
@@ -49,21 +65,55 @@ pub fn suggest(picks: [Product], offered: [Product], work: [Job]) -> List<Produc
   claim terminates
   claim never panics except ["deep recursion"]
 
-  added = fewest_for(jobs.uncovered(picks, work), offered)
+  added = fewest_for(jobs.uncovered(picks, work), offered, picks)
   proof only_added_are_new(picks, added)
   without_spares(picks + added, work)
 }
 
-// The best kit for these jobs alone, in the catalog's order.
-fn fewest_for(work: [Job], offered: [Product]) -> List<Product> {
+// The best bottles to add to the picks for these jobs alone, in the catalog's order.
+fn fewest_for(work: [Job], offered: [Product], picks: [Product]) -> List<Product> {
   claim result.all(bottle => offered.has(bottle)) and is_complete(result, offered, work)
   claim every kit: List<Product> {
     if kit.all(bottle => offered.has(bottle)) and is_complete(kit, offered, work) {
-      is_as_good(result, kit)
+      is_preferred(result, kit, picks)
     }
   }
 
-  search.smallest_kit(needs_of(work, offered)).sorted_by(bottle => Int(bottle))
+  in_catalog_order(preferred_for(needs_of(work, offered), offered, picks))
+}
+
+fn preferred_for(needs: [Need], offered: [Product], picks: [Product]) -> List<Product> {
+  proved require every need in needs {
+    not need.is_empty() and need.all(product => offered.has(product))
+  }
+
+  claim result.all(bottle => offered.has(bottle)) and meets(result, needs)
+  claim every kit: List<Product> {
+    if kit.all(bottle => offered.has(bottle)) and meets(kit, needs) {
+      is_preferred(result, kit, picks)
+    }
+  }
+
+  smallest = search.smallest_kit(needs)
+  allowed = mixing.safe_beside(picks, offered)
+  prove every kit: List<Product> {
+    (kit.all(bottle => offered.has(bottle)) and meets(kit, needs) and adds_no_pair(kit, picks))
+      == search.meets_safely(kit, needs, allowed)
+  }
+
+  if mixing.clashes(smallest).is_empty() and smallest.all(bottle => allowed.has(bottle)) {
+    return smallest
+  }
+
+  safer = search.smallest_compatible_kit(needs, allowed) else return smallest
+  if safer.size == smallest.size { safer } else { smallest }
+}
+
+fn in_catalog_order(kit: [Product]) -> List<Product> {
+  claim result.size == kit.size and cost(result) == cost(kit)
+  claim every product: Product { result.has(product) == kit.has(product) }
+
+  kit.sorted_by(bottle => Int(bottle))
 }
 
 proof fn only_added_are_new(picks: [Product], added: [Product]) {

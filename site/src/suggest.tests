@@ -30,6 +30,36 @@ test "of two picks that do the same job, the cheaper one stays" {
   expect suggest([:odd_job, :suds, :skylark, :suds], Product.all, [mirror]) == [:suds]
 }
 
+const basin = [
+  Job { dirt: :limescale, surface: :porcelain, beside: [] },
+  Job { dirt: :drinks, surface: :porcelain, beside: [] },
+]
+
+test "a dearer kit with no pair beats one as small that has one" {
+  expect suggest([], Product.all, basin) == [:suds, :lemon_drop]
+  expect suggest([], [:lemon_drop, :white_flag, :fizz], basin) == [:lemon_drop, :white_flag]
+}
+
+test "what's added avoids the picks, even one that's then put back" {
+  expect suggest([:white_flag], Product.all, basin) == [:white_flag, :soft_tide]
+  expect suggest([:white_flag], Product.all, [taps]) == [:soft_tide]
+}
+
+test "a pair among the picks doesn't excuse another" {
+  expect suggest([:white_flag, :skylark], Product.all, [mirror] + basin)
+    == [:white_flag, :skylark, :soft_tide]
+}
+
+test "no bottle is added just to avoid a pair" {
+  expect suggest([:white_flag], Product.all, [taps, mirror]) == [:rinse_cycle]
+}
+
+// Lemon Drop reacts with both picks, and Odd Job, which is dearer, with one.
+test "two pairs count the same as one" {
+  scum = Job { dirt: :soap_scum, surface: :porcelain, beside: [] }
+  expect suggest([:white_flag, :fizz], [:odd_job, :lemon_drop], [scum]) == [:lemon_drop]
+}
+
 test "the example buildings are well formed, and their kits are short" {
   for (site, size) in [(examples.hotel, 6), (examples.school, 9)] {
     expect site.is_well_formed()

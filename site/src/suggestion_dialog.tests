@@ -1,5 +1,5 @@
-import test_tabs { css }
-import ./helpers { open_step }
+import test_tabs { BrowserTab, css }
+import ./helpers { open_step, with_typical_rooms }
 
 with test_tabs
 
@@ -62,4 +62,27 @@ test "if another tab removes every job, the suggestions don't come back by thems
   for _ in 0..2 { second.click("Remove room") }
   second.click("Start with Gym")
   expect first.count(css("dialog h2")) == 0
+}
+
+// Each offer's heading, then its bottles, and then its warnings.
+fn offers_in(tab: BrowserTab) -> List<Text> {
+  tab.click("Suggest a kit")
+  List.filled_by(
+    Size(tab.count(css("dialog article"))),
+    at => tab.texts(css("dialog article:nth-of-type({at + 1}) :is(h3, strong)")).join(", "),
+  )
+}
+
+test "a basin isn't given acid and bleach, even if the bleach has been picked" {
+  fewest = "Fewest possible: 2 bottles, Suds & Co, Lemon Drop"
+  expect offers_in(open_step("kit", site: helpers.basin)) == [fewest]
+  expect offers_in(open_step("kit", cart: [:white_flag], site: helpers.basin))
+    == ["Finish my cart: 2 bottles, White Flag, Soft Tide", fewest]
+}
+
+test "a lobby and a washroom get a smallest kit that has no pair" {
+  tab = open_step("kit", site: with_typical_rooms(["Lobby", "Washroom"]))
+  expect offers_in(tab)
+    == ["Fewest possible: 4 bottles, Daybreak, Quarry, Night Watch, Red Herring"]
+  expect tab.has_text(css("dialog"), "It covers 14 of 15 jobs")
 }
