@@ -77,6 +77,76 @@ pub fn can_be_done_with(bottles: Int, work: [ModelJob], offered: [Product]) -> B
     )
 }
 
+// Every kit that does this work and has no spare, among some that have one.
+fn ways_to_do(work: [ModelJob], products: [Product]) -> List<List<Product>> {
+  first = work.first() else return [[]]
+  var ways = List<List<Product>>(), untried: List<Product> = products
+  for product in products.filter(product => first.allows(product)) {
+    untried.retain(other => other != product)
+    for rest in ways_to_do(work.filter(job => not job.allows(product)), untried) {
+      ways.push(Product.all.filter(other => other == product or rest.has(other)))
+    }
+  }
+
+  ways
+}
+
+// What could be added to the picks, to do all that can be done.
+pub fn Model.ways_to_finish(self, picks: [Product]) -> List<List<Product>> {
+  left = @jobs().filter(job => job.bottle(picks) is none and job.bottle(@offered()) is not none)
+  ways_to_do(left, @offered())
+}
+
+// There are several if they tie.
+fn best_of(ways: [List<Product>], picks: [Product]) -> List<List<Product>> {
+  best = ways.map(way => score(way, picks)).min()
+  ways.filter(way => score(way, picks) == best)
+}
+
+fn score(added: [Product], picks: [Product]) -> (Int, Bool, Int) {
+  (added.size, bad_pairs(picks + added).size > bad_pairs(picks).size, added.sum(cost))
+}
+
+fn Model.without_spares(self, take kit: List<Product>) -> List<Product> {
+  for bottle in kit.sorted_by(bottle => -cost(bottle)) {
+    others = kit.filter(other => other != bottle)
+    if @jobs().all(job => not job.allows(bottle) or job.bottle(others) is not none) { kit = others }
+  }
+
+  kit
+}
+
+pub data ModelOffer { title: Text, kit: List<Product> }
+
+// Each list of offers that would be right. The rules don't say who wins a tie.
+pub fn Model.right_offers(self) -> List<List<ModelOffer>> {
+  ways = @ways_to_finish([])
+  smallest = best_of(ways, [])
+  safest = best_of(ways.filter(way => bad_pairs(way).is_empty()), [])
+  var fresh = List<List<ModelOffer>>()
+  for kit in smallest {
+    fewest = ModelOffer { title: "Fewest possible", kit }
+    if bad_pairs(kit).is_empty() or safest.is_empty() {
+      fresh.push([fewest])
+    } else {
+      for safe in safest { fresh.push([fewest, ModelOffer { title: "Nothing that reacts", kit: safe }]) }
+    }
+  }
+
+  best_of(@ways_to_finish(@cart), @cart).flat_map(
+    added => fresh.map(offers => with_finished(@without_spares(@cart + added), offers))
+  )
+}
+
+fn with_finished(kit: [Product], take offers: List<ModelOffer>) -> List<ModelOffer> {
+  match offers.find_where(offer => Set.of(offer.kit) == Set.of(kit)) {
+    some(same) => offers[same].kit = kit
+    none => offers.insert(0, ModelOffer { title: "Finish my cart", kit })
+  }
+
+  offers
+}
+
 // The last room is a copy of the first, so that some jobs are equal.
 pub fn random_model(edit rng: Rng) -> Model {
   var rooms = [random_room(edit rng, "East"), random_room(edit rng, "West")] + List<ModelRoom>()

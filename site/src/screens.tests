@@ -3,7 +3,7 @@ import random { Rng }
 import test_tabs { BrowserTab, css, role }
 import ./catalog { Product }
 import ./helpers
-import ./model { Model, ModelJob, ModelRoom, ModelSpot }
+import ./model { Model, ModelJob, ModelOffer, ModelRoom, ModelSpot }
 import ./surfaces { Dirt, Surface }
 
 with test_tabs
@@ -200,11 +200,14 @@ test "each kit in the dialog does all that can be done, needs every bottle, and 
     kits.push(kit)
   }
 
-  // "Finish my cart" comes first, if it's there, and "Fewest possible" comes last.
-  (finished, fewest) = (kits[0], kits[kits.size - 1])
-  expect fewest.size <= finished.size
-  expect finished.count(bottle => not plan.cart.has(bottle))
-    <= fewest.count(bottle => not plan.cart.has(bottle))
+  titles = tab.texts(css("dialog h3")).map(heading => Text(heading.cut(':').0))
+  expect plan.right_offers()
+    .has(List.filled_by(kits.size, at => ModelOffer { title: titles[at], kit: kits[at] }))
+  expect tab.is_visible("Every kit that covers as much has bottles that react.")
+    == plan.ways_to_finish([]).all(kit => not model.bad_pairs(kit).is_empty())
+
+  fewest = kits[titles.find("Fewest possible") else panic("it's always offered")]
+  expect kits.all(kit => fewest.size <= kit.size)
   expect not model.can_be_done_with(
     fewest.size - 1,
     plan.jobs().filter(job => not impossible.has(job)),

@@ -5,10 +5,22 @@ import ./mixing { is_compatible, is_safe_beside }
 import ./search { Need, cost, is_as_good, meets }
 
 // Whether the kit does every job that something on offer could do.
-spec fn is_complete(kit: [Product], offered: [Product], work: [Job]) -> Bool {
+pub spec fn is_complete(kit: [Product], offered: [Product], work: [Job]) -> Bool {
   every job in work {
     if covers(offered, job) { covers(kit, job) }
   }
+}
+
+// Whether no bottle could be removed without losing a job.
+pub spec fn has_no_spare(kit: [Product], work: [Job]) -> Bool {
+  every at in 0..kit.size {
+    any job in work { covers(kit, job) and not covers(kit.without(at), job) }
+  }
+}
+
+// Whether it's on offer, covers all that can be covered, and has no pair that reacts.
+pub spec fn is_safe_and_complete(kit: [Product], offered: [Product], work: [Job]) -> Bool {
+  kit.all(bottle => offered.has(bottle)) and is_complete(kit, offered, work) and is_compatible(kit)
 }
 
 // The bottles in the kit that she hasn't picked.
@@ -39,10 +51,7 @@ pub fn suggest(picks: [Product], offered: [Product], work: [Job]) -> List<Produc
     if covers(picks, job) { covers(result, job) }
   }
 
-  // No bottle could be removed without losing a job.
-  claim every at in 0..result.size {
-    any job in work { covers(result, job) and not covers(result.without(at), job) }
-  }
+  claim has_no_spare(result, work)
 
   // With no picks, this says that no complete kit is smaller.
   claim every extra: List<Product> {
@@ -68,6 +77,30 @@ pub fn suggest(picks: [Product], offered: [Product], work: [Job]) -> List<Produc
   added = fewest_for(jobs.uncovered(picks, work), offered, picks)
   proof only_added_are_new(picks, added)
   without_spares(picks + added, work)
+}
+
+// The best complete kit in which nothing reacts, however large, or none if there isn't one.
+pub fn compatible_kit(offered: [Product], work: [Job]) -> List<Product>? {
+  claim if result is some(best) { is_safe_and_complete(best, offered, work) }
+  claim every kit: List<Product> {
+    if is_safe_and_complete(kit, offered, work) { result is some(best) and is_as_good(best, kit) }
+  }
+
+  claim if result is some(best) { has_no_spare(best, work) }
+  claim terminates
+  claim never panics except ["deep recursion"]
+
+  best = in_catalog_order(try search.smallest_compatible_kit(needs_of(work, offered), offered))
+
+  // Without one of its bottles it would still have no pair, so it can't still be complete.
+  prove every at in 0..best.size { not is_complete(best.without(at), offered, work) } by {
+    prove best.without(at).all(bottle => best.has(bottle))
+    prove is_compatible(best.without(at))
+    prove not is_as_good(best, best.without(at))
+    prove not is_safe_and_complete(best.without(at), offered, work)
+  }
+
+  best
 }
 
 // The best bottles to add to the picks for these jobs alone, in the catalog's order.

@@ -1,20 +1,18 @@
-// Offers the smallest kit, and beside it the best way to finish the one that's on the cart.
+// Offers the smallest kit. Beside it may be the best way to finish the one that's on the cart, and
+// a larger kit in which nothing reacts.
 import widgets/dialog
 import ./bottle { Number }
 import ./cart_drawing { CartDrawing }
 import ./catalog { Product }
 import ./jobs
+import ./mixing
+import ./offers { offers_for }
 import ./reactions { Reactions }
 import ./store
-import ./suggest { suggest }
 import ./wording { bottle_count, job_count }
 
 pub view SuggestionDialog(on.close) {
-  live finished = suggest(store.cart, store.offered, store.work)
-  live has_choice = Set.of(@finished) != Set.of(store.smallest_kit)
-
-  // If the two are the same, the picks keep their places on the cart.
-  live fewest = if @has_choice { store.smallest_kit } else { @finished }
+  live choices = offers_for(store.cart, store.offered, store.work)
 
   fn load(kit: [Product]) {
     store.change(it => it.load_cart(kit))
@@ -30,11 +28,13 @@ pub view SuggestionDialog(on.close) {
       </p>
     </hgroup>
     <div class="options">
-      if @has_choice {
-        <Suggestion title="Finish my cart" kit={@finished} on.load={load(copy @finished)}/>
+      for offer in @choices {
+        <Suggestion title={offer.aim.title} kit={offer.kit} on.load={load(copy offer.kit)}/>
       }
-      <Suggestion title="Fewest possible" kit={@fewest} on.load={load(copy @fewest)}/>
     </div>
+    if @choices.all(offer => not mixing.clashes(offer.kit).is_empty()) {
+      <p class="unavoidable">"Every kit that covers as much has bottles that react."</p>
+    }
     <footer><button class="ghost" on.click={on.close()}>"Keep my cart as it is"</button></footer>
   </dialog.Dialog>
 }

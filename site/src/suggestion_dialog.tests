@@ -86,3 +86,34 @@ test "a lobby and a washroom get a smallest kit that has no pair" {
     == ["Fewest possible: 4 bottles, Daybreak, Quarry, Night Watch, Red Herring"]
   expect tab.has_text(css("dialog"), "It covers 14 of 15 jobs")
 }
+
+const unavoidable = "Every kit that covers as much has bottles that react."
+
+test "if every smallest kit has a pair, a larger one with none is offered too" {
+  tab = open_step("kit", site: with_typical_rooms(["Lobby", "Washroom", "Office"]))
+  expected: List<Text> = [
+    "Fewest possible: 6 bottles, Daybreak, Quarry, Fizz, Red Herring, Beeline, Deep Pile, Fizz and Red Herring react dangerously.",
+    "Nothing that reacts: 7 bottles, Daybreak, Suds & Co, Quarry, Night Watch, Red Herring, Beeline, Deep Pile",
+  ]
+  expect offers_in(tab) == expected
+  expect tab.has_text(css("dialog"), "It covers 22 of 23 jobs") and not tab.is_visible(unavoidable)
+
+  tab.click("Load this kit: Nothing that reacts")
+  expect tab.texts(css("h1")) == ["7 bottles, 22 of 23 jobs covered"]
+  expect not tab.is_visible("Spare")
+  expect offers_in(tab) == expected
+}
+
+test "picks that lead to the kit with no pair keep their numbers" {
+  site = with_typical_rooms(["Lobby", "Washroom", "Office"])
+  expect offers_in(open_step("kit", cart: [:night_watch, :suds], site: site))[1..] == [
+    "Nothing that reacts: 7 bottles, Night Watch, Suds & Co, Daybreak, Quarry, Red Herring, Beeline, Deep Pile",
+  ]
+}
+
+test "no job is given up to avoid a pair, and the dialog says that there's no way round it" {
+  tab = open_step("kit", site: helpers.chair)
+  expect offers_in(tab)
+    == ["Fewest possible: 2 bottles, Fizz, Red Herring, Fizz and Red Herring react dangerously."]
+  expect tab.is_visible(unavoidable)
+}

@@ -1,0 +1,64 @@
+// The kits that "Suggest a kit" offers.
+import ./catalog { Product }
+import ./jobs { Job }
+import ./mixing { is_compatible }
+import ./suggest { compatible_kit, has_no_spare, is_complete, is_safe_and_complete, suggest }
+
+pub table Aim | title: Str {
+  finish      | "Finish my cart"
+  fewest      | "Fewest possible"
+  compatible  | "Nothing that reacts"
+}
+
+pub data Offer { key aim: Aim, kit: List<Product> }
+
+pub fn offers_for(cart: [Product], offered: [Product], work: [Job]) -> List<Offer> {
+  claim every offer in result {
+    offer.kit.all(bottle => offered.has(bottle) or cart.has(bottle))
+      and is_complete(offer.kit, offered, work)
+      and has_no_spare(offer.kit, work)
+  }
+
+  // She's never left to choose among kits that react, if there's one that doesn't.
+  claim every kit: List<Product> {
+    if is_safe_and_complete(kit, offered, work) {
+      any offer in result { is_compatible(offer.kit) }
+    }
+  }
+
+  // Each offer is what its title says.
+  claim every offer in result {
+    match offer.aim {
+      :finish => offer.kit == suggest(cart, offered, work)
+      :fewest => have_same_bottles(offer.kit, suggest([], offered, work))
+      :compatible =>
+        compatible_kit(offered, work) is some(kit) and have_same_bottles(offer.kit, kit)
+    }
+  }
+
+  claim any offer in result { offer.aim == :fewest }
+  claim (any offer in result { offer.aim == :compatible })
+    == (not is_compatible(suggest([], offered, work)) and compatible_kit(offered, work) is not none)
+  claim any offer in result { offer.kit == suggest(cart, offered, work) }
+
+  fewest = suggest([], offered, work)
+  var offers: List<Offer> = [Offer { aim: :fewest, kit: fewest }]
+  if not mixing.clashes(fewest).is_empty() and compatible_kit(offered, work) is some(kit) {
+    offers.push(Offer { aim: :compatible, kit })
+  }
+
+  // If finishing the cart comes to one of those, the picks keep their places in it.
+  finished = suggest(cart, offered, work)
+  match offers.find_where(offer => have_same_bottles(offer.kit, finished)) {
+    some(at) => offers[at].kit = finished
+    none => offers.insert(0, Offer { aim: :finish, kit: finished })
+  }
+
+  offers
+}
+
+fn have_same_bottles(kit: [Product], other: [Product]) -> Bool {
+  claim result == every product: Product { kit.has(product) == other.has(product) }
+
+  kit.all(bottle => other.has(bottle)) and other.all(bottle => kit.has(bottle))
+}
