@@ -6,6 +6,7 @@ import ./catalog { Product }
 import ./jobs
 import ./reactions { Reactions }
 import ./store
+import ./suggest
 import ./wording { bottle_count, job_count }
 
 live covered = store.work.size - store.uncovered.size
@@ -37,10 +38,12 @@ fn verdict() -> Text {
   fewest = store.smallest_kit.size
   progress = if @coverable > 0 {
     "{job_count(@coverable)} to go. The smallest kit has {bottle_count(fewest)} in all."
-  } else if store.cart.size > fewest {
-    "That covers all that can be covered, but {bottle_count(fewest)} would do."
-  } else {
+  } else if store.cart.size <= fewest {
     "No smaller kit covers as much."
+  } else if suggest.is_smallest_compatible(store.cart, store.offered, store.work) {
+    "Any smaller kit that covers as much has bottles that react."
+  } else {
+    "That covers all that can be covered, but {bottle_count(fewest)} would do."
   }
 
   if store.impossible.is_empty() { return progress }

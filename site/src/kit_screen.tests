@@ -88,3 +88,19 @@ test "a pair that reacts is named for as long as both are on the cart" {
   tab.click("Put back White Flag")
   expect tab.texts(css(".reaction")) == []
 }
+
+test "fewer bottles are said to do, unless the cart has no pair and every smaller kit has one" {
+  site = helpers.with_typical_rooms(["Lobby", "Washroom", "Office"])
+  shared: List<Product> = [:daybreak, :quarry, :red_herring, :beeline, :deep_pile]
+  fewer = "That covers all that can be covered, but 6 bottles would do."
+  cases: List<(List<Product>, Str)> = [
+    ([:fizz], "No smaller kit covers as much."),
+    ([:suds, :night_watch], "Any smaller kit that covers as much has bottles that react."),
+    ([:fizz, :suds], fewer),
+    ([:suds, :night_watch, :saddler], fewer),
+  ]
+  for (others, verdict) in cases {
+    expect open_step("kit", cart: shared + others, site: site).texts(css(".verdict"))
+      == ["{verdict} Nothing on offer can safely do 1 job."]
+  }
+}

@@ -103,6 +103,17 @@ pub fn compatible_kit(offered: [Product], work: [Job]) -> List<Product>? {
   best
 }
 
+// Whether a complete cart has no pair that reacts, though every smaller kit that's complete has one.
+pub fn is_smallest_compatible(cart: [Product], offered: [Product], work: [Job]) -> Bool {
+  claim if cart.all(bottle => offered.has(bottle)) and is_complete(cart, offered, work) {
+    result == (is_compatible(cart) and every kit: List<Product> {
+      if is_safe_and_complete(kit, offered, work) { cart.size <= kit.size }
+    })
+  }
+
+  mixing.clashes(cart).is_empty() and compatible_kit(offered, work)?.size == cart.size
+}
+
 // The best bottles to add to the picks for these jobs alone, in the catalog's order.
 fn fewest_for(work: [Job], offered: [Product], picks: [Product]) -> List<Product> {
   claim result.all(bottle => offered.has(bottle)) and is_complete(result, offered, work)

@@ -101,6 +101,9 @@ test "if every smallest kit has a pair, a larger one with none is offered too" {
   tab.click("Load this kit: Nothing that reacts")
   expect tab.texts(css("h1")) == ["7 bottles, 22 of 23 jobs covered"]
   expect not tab.is_visible("Spare")
+  expect tab.texts(css(".verdict")) == [
+    "Any smaller kit that covers as much has bottles that react. Nothing on offer can safely do 1 job.",
+  ]
   expect offers_in(tab) == expected
 }
 
