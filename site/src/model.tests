@@ -129,13 +129,14 @@ pub fn Model.right_offers(self) -> List<List<ModelOffer>> {
     if bad_pairs(kit).is_empty() or safest.is_empty() {
       fresh.push([fewest])
     } else {
-      for safe in safest { fresh.push([fewest, ModelOffer { title: "Nothing that reacts", kit: safe }]) }
+      for safe in safest {
+        fresh.push([fewest, ModelOffer { title: "Nothing that reacts", kit: safe }])
+      }
     }
   }
 
-  best_of(@ways_to_finish(@cart), @cart).flat_map(
-    added => fresh.map(offers => with_finished(@without_spares(@cart + added), offers))
-  )
+  best_of(@ways_to_finish(@cart), @cart)
+    .flat_map(added => fresh.map(offers => with_finished(@without_spares(@cart + added), offers)))
 }
 
 fn with_finished(kit: [Product], take offers: List<ModelOffer>) -> List<ModelOffer> {

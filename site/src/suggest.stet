@@ -76,7 +76,10 @@ pub fn suggest(picks: [Product], offered: [Product], work: [Job]) -> List<Produc
 
   added = fewest_for(jobs.uncovered(picks, work), offered, picks)
   proof only_added_are_new(picks, added)
-  without_spares(picks + added, work)
+  spec all_added = added
+  kit = without_spares(picks + added, work)
+  proof part_is_preferred(additions(kit, picks), all_added, picks)
+  kit
 }
 
 // The best complete kit in which nothing reacts, however large, or none if there isn't one.
@@ -103,12 +106,14 @@ pub fn compatible_kit(offered: [Product], work: [Job]) -> List<Product>? {
   best
 }
 
-// Whether a complete cart has no pair that reacts, though every smaller kit that's complete has one.
+// Whether a complete cart has no pair that reacts, though every smaller kit that's complete has
+// one.
 pub fn is_smallest_compatible(cart: [Product], offered: [Product], work: [Job]) -> Bool {
   claim if cart.all(bottle => offered.has(bottle)) and is_complete(cart, offered, work) {
-    result == (is_compatible(cart) and every kit: List<Product> {
-      if is_safe_and_complete(kit, offered, work) { cart.size <= kit.size }
-    })
+    result
+      == (is_compatible(cart) and every kit: List<Product> {
+        if is_safe_and_complete(kit, offered, work) { cart.size <= kit.size }
+      })
   }
 
   mixing.clashes(cart).is_empty() and compatible_kit(offered, work)?.size == cart.size
@@ -162,6 +167,16 @@ fn in_catalog_order(kit: [Product]) -> List<Product> {
 
 proof fn only_added_are_new(picks: [Product], added: [Product]) {
   claim is_as_good(additions(picks + added, picks), added)
+}
+
+// Leaving out some of the added bottles can't make a pair.
+proof fn part_is_preferred(part: [Product], added: [Product], picks: [Product]) {
+  require part.all(bottle => added.has(bottle)) and is_as_good(part, added)
+  claim every other: List<Product> {
+    if is_preferred(added, other, picks) { is_preferred(part, other, picks) }
+  }
+
+  prove if adds_no_pair(added, picks) { adds_no_pair(part, picks) }
 }
 
 // A job that nothing on offer can do isn't a need. It stays uncovered.
