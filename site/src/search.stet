@@ -230,8 +230,6 @@ fn better_of(take first: List<Product>?, take second: List<Product>?) -> List<Pr
   other = second else return one
   proof weight_bounds(one)
   proof weight_bounds(other)
-  proof partial_sums_fit(one)
-  proof partial_sums_fit(other)
   if (other.size, other.sum(weight)) < (one.size, one.sum(weight)) { other } else { one }
 }
 

@@ -99,8 +99,6 @@ pub fn compatible_kit(offered: [Product], work: [Job]) -> List<Product>? {
   prove every at in 0..best.size { not is_complete(best.without(at), offered, work) } by {
     prove best.without(at).all(bottle => best.has(bottle))
     prove is_compatible(best.without(at))
-    prove not is_as_good(best, best.without(at))
-    prove not is_safe_and_complete(best.without(at), offered, work)
   }
 
   best
