@@ -3,7 +3,7 @@
 A web page, with no server, that narrows a catalog of 32 cleaning products to a small kit for one building. The products are made up and the chemistry is simplified, so it's no guide to real bottles. It's written in Stet, whose pages are experimental.
 
 1. **Rooms.** List each room's surfaces, their usual dirt, and what adjoins what. A *job* is one kind of dirt on one surface. The first visit has an example hotel.
-2. **Kit.** Pick a bottle, and the rest are ranked by the jobs still uncovered, and then by cost once diluted. Point at a product to see what it would cover, or choose a job to see why others are barred from it. "Suggest a kit" finds the smallest one, or finishes yours.
+2. **Kit.** Pick a bottle, and the rest are ranked by the jobs still uncovered, and then by cost once diluted. Point at a product to see what it would cover, or choose a job to see why others are barred from it. "Suggest a kit" finds the smallest one, or finishes yours, and avoids bottles that react where it can.
 3. **Cards.** Print the kit, the uncovered jobs, and a card for each room that says what to use where and what to keep away.
 
 The **Catalog** filters products by what they clean and what they're safe beside. Untick one that you can't get.
@@ -31,11 +31,16 @@ These hold for every building and every cart, in the functions that the page dra
 
 - **A product is never assigned to a job where it would harm that surface, or one marked as adjoining** (`cards.stet`). That's proved of the very lists that a card's rows are drawn from.
 - **Every job is either covered or uncovered** (`cards.stet`, `jobs.stet`). Each kind of dirt on each surface is in just one row of its room's card, and it has no bottle only if nothing on the cart can do it safely. It counts once in the totals, even if another room has the same job.
-- **A suggested kit has no bottle that could be removed without losing a job** (`suggest.stet`). It also covers every job that any product on offer could, and the "needed for" counts and "Spare" marks come from a count that's proved right (`jobs.stet`).
-- **Of the kits on offer that cover as much, none is smaller than "Fewest possible"**, or as small and cheaper (`suggest.stet`, `search.stet`). "Finish my cart" may be larger, since it builds on your picks. No other way to finish them adds fewer bottles, or as many for less.
-- The search for a kit always ends with one, unless it runs out of stack or memory (`suggest.stet`).
+- **A suggested kit has no bottle that could be removed without losing a job** (`offers.stet`, `suggest.stet`). It also covers every job that any product on offer could. Both hold for each of the three offers. The "needed for" counts and "Spare" marks come from a count that's proved right (`jobs.stet`).
+- **If some kit on offer covers all that can be covered with no reacting pair, one of the offers is such a kit** (`offers.stet`). So the dialog's "Every kit that covers as much has bottles that react", which it shows when every offer has a pair, is true.
+- **Of the kits on offer that cover as much, none is smaller than "Fewest possible".** It has a pair only if every kit as small has one, and it's the cheapest that this leaves (`offers.stet`, `suggest.stet`, `search.stet`).
+- "Nothing that reacts" is offered just when "Fewest possible" has a pair and some complete kit has none. It's the smallest of those, and then the cheapest (`offers.stet`, `suggest.stet`).
+- "Finish my cart" may be larger, since it builds on your picks. No other way to finish them adds fewer bottles. None adds as many and avoids a pair that it doesn't, or is otherwise its equal and costs less (`suggest.stet`).
+- The check behind "Any smaller kit that covers as much has bottles that react" passes a complete cart just when it has no pair and every smaller complete kit has one (`suggest.stet`).
+- The search for a kit always ends with an answer, unless it runs out of stack or memory (`suggest.stet`).
+- **A card's lists of surfaces to keep a bottle off have just those in the room that it would harm, and the others that adjoin those** (`cards.stet`). The neighbors are each there once, in the room's order. A bottle is never allowed on a surface that those lists name, given that no two surfaces have one name.
 - A job gets the cheapest safe bottle on the cart, by cost once diluted (`cards.stet`). That cost is right to the nearest tenth of a cent a liter (`catalog.stet`).
-- The list of surfaces to keep a bottle off has just those in the room that it would harm, and the list of bottles never to mix has just the pairs whose ingredients react (`cards.stet`). The reason given for barring a product is a true one (`jobs.stet`), and the catalog's two filters let just the right products through (`catalog.stet`).
+- A kit's list of bottles never to mix has just the pairs whose ingredients react (`mixing.stet`). The reason given for barring a product is a true one (`jobs.stet`), and the catalog's two filters let just the right products through (`catalog.stet`).
 - Each product that's on offer and not on the cart is in the ranking once, as helpful, harmful or needless, with the right counts. The helpful ones are in the order above (`ranking.stet`).
 - Adding or removing a surface or a room, or changing what a surface adjoins, leaves the other surfaces alone, and the marks between them. A copy of a room has all of its marks, and a new surface has none (`building.stet`).
 - Adding or renaming a room or a surface never makes two names read alike, and a plan that's loaded has no such pair and no blank name. A rename is refused just when another has that name, and changes nothing else (`names.stet`, `building.stet`, `plan.stet`). What reads alike is only tested. So is the name that a blank room or surface gets, that the page refuses a blank one, and that it has no other way to name things.
@@ -55,21 +60,22 @@ Rooms and surfaces have distinct ids, and every mark leads to another surface in
 
 - All that the page draws. `screens.tests` reads back the cards, the warnings, the uncovered list, the board, the ranking, the suggestions and a job's dialog for up to 24 random buildings, and compares them with a plain model in `model.tests`. Other page tests use a small building that was worked out by hand, and check the prices too.
 - All that its controls do, which includes changing a material or the dirt. One test makes random edits on the page, and compares the marks and the cards with the model.
-- Which pick goes when either of two would do, and the order of a suggested kit.
+- Which pick goes when either of two would do, the order of a suggested kit, and that "Finish my cart" is left out when another offer has its bottles. `offers.tests` compares the offers with the model for 600 random buildings, and tries all 255 mixes of the typical rooms.
+- The number that a copy of a room gets.
 - Saving, undo, files, asking before your work is replaced or a name that's being typed is left, two tabs at once, and fitting a phone.
 
 These were only tried by hand, in Chromium:
 
 - Printing to a PDF, with a card that runs over three sheets.
 - Killing the browser, which lost no changes. A test only checks where they're saved.
-- Speed. With 600 rooms and 4,200 jobs, a click took under a second, and the Kit step took three to open. The hardest building that a search for slow cases found was solved in under a fifth of a second.
+- Speed. With 600 rooms and 4,600 jobs, each step opened in under a second, and the suggestions in a third of one. For the hardest buildings that a search for slow cases found, they opened in under a tenth.
 
 ## Where the brief was silent
 
 - Adjoining goes both ways, stays within a room, and isn't passed along: taps that adjoin a vanity don't thereby adjoin its mirror. A surface with no dirt still protects its neighbors.
 - A product has one dilution. Of two kits of the same size, the cheaper is the one whose costs per diluted liter add up to less, whatever its bottles cost to buy.
 - A job that nothing on offer can do safely stays on the uncovered list, and the rest are still solved.
-- A kit may have two products that react, such as bleach and an acid. The cards warn of each such pair.
+- If your cart is complete and has a pair, or a smaller kit with no pair would do, the Kit step's "6 bottles would do" counts "Fewest possible", even if that has a pair. So does the first screen's "This building needs 6."
 - No two rooms, or two surfaces in a room, have names that differ only in capitals or spacing, since a card knows them by name. A new one is numbered, a name that's taken is refused, and a repeat in a file or a saved plan becomes "Floor (2)".
 - A name in a file or a saved plan that's empty or only spaces becomes "New building", "New room", or what a new surface of that material is called. If that's taken, the one that was blank is numbered, as in "Vanity (2)". A name that's left blank on the page comes back.
 - Changing the rooms never changes the cart, but its jobs are assigned again at once.
@@ -77,6 +83,6 @@ These were only tried by hand, in Chromium:
 
 ## The code
 
-It's all in site/src. The rules have no vars or views: `surfaces`, `chemistry`, `catalog`, `names`, `building`, `jobs`, `ranking`, `search`, `suggest`, `cards` and `plan`. `store` has the state, `app` has the frame, and each `*_screen` is one step.
+It's all in site/src. The rules have no vars or views: `surfaces`, `chemistry`, `catalog`, `names`, `building`, `jobs`, `ranking`, `mixing`, `search`, `suggest`, `offers`, `cards` and `plan`. `store` has the state, `app` has the frame, and each `*_screen` is one step.
 
 The page uses Stet's look, data table, sortable list, undo, uploads, icons, dialogs, menus, toasts, tooltips, shortcuts and MultiSelect. It leaves out three parts. The steps are links and not `widgets/tabs`, so that Back works. The columns aren't `extra/panes`, since they stack on a phone and have nothing to resize. The job board and the cards aren't data tables, since each row is a surface with a varying number of jobs, and there's nothing to sort.
