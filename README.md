@@ -35,7 +35,7 @@ These hold for every building and every cart, in the functions that the page dra
 - **If some kit on offer covers all that can be covered with no reacting pair, one of the offers is such a kit** (`offers.stet`). So the dialog's "Every kit that covers as much has bottles that react", which it shows when every offer has a pair, is true.
 - **Of the kits on offer that cover as much, none is smaller than "Fewest possible".** It has a pair only if every kit as small has one, and it's the cheapest that this leaves (`offers.stet`, `suggest.stet`, `search.stet`).
 - "Nothing that reacts" is offered just when "Fewest possible" has a pair and some complete kit has none. It's the smallest of those, and then the cheapest (`offers.stet`, `suggest.stet`).
-- "Finish my cart" may be larger, since it builds on your picks. No other way to finish them adds fewer bottles. None adds as many and avoids a pair that it doesn't, or is otherwise its equal and costs less (`suggest.stet`).
+- "Finish my cart" may be larger, since it builds on your picks. No other way to finish them adds fewer bottles. Of the ways that add as many, it takes one that adds no pair if there is one, and then the cheapest (`suggest.stet`).
 - The check behind "Any smaller kit that covers as much has bottles that react" passes a complete cart just when it has no pair and every smaller complete kit has one (`suggest.stet`).
 - The search for a kit always ends with an answer, unless it runs out of stack or memory (`suggest.stet`).
 - **A card's lists of surfaces to keep a bottle off have just those in the room that it would harm, and the others that adjoin those** (`cards.stet`). The neighbors are each there once, in the room's order. A bottle is never allowed on a surface that those lists name, given that no two surfaces have one name.
