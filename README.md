@@ -2,9 +2,10 @@
 
 A web page, with no server, that narrows a catalog of 32 cleaning products to a small kit for one building. The products are made up and the chemistry is simplified, so it's no guide to real bottles. It's written in Stet, whose pages are experimental.
 
-1. **Rooms.** List each room's surfaces, their usual dirt, and what adjoins what. A *job* is one kind of dirt on one surface. The first visit has an example hotel.
+1. **Rooms.** List each room's surfaces, their usual dirt, and what adjoins what. A *job* is one kind of dirt on one surface. Say how many rooms are like this one, and how much mix each job takes. The first visit has an example hotel.
 2. **Kit.** Pick a bottle, and the rest are ranked by the jobs still uncovered, and then by cost once diluted. Point at a product to see what it would cover, or choose a job to see why others are barred from it. "Suggest a kit" finds the smallest one, or finishes yours, and avoids bottles that react where it can.
 3. **Cards.** Print the kit, the uncovered jobs, and a card for each room that says what to use where and what to keep away.
+4. **Order.** Print how many bottles to buy for some weeks, given what's on the shelf.
 
 The **Catalog** filters products by what they clean and what they're safe beside. Untick one that you can't get.
 
@@ -19,11 +20,17 @@ The **Catalog** filters products by what they clean and what they're safe beside
   - "Fewest possible" is as small as can be. Among the smallest kits, one with no reacting pair wins, and then the cheaper.
   - If every smallest kit has a pair, "Nothing that reacts" is offered too: the smallest kit with none that covers as much, and then the cheapest. If there's no such kit, the dialog says so.
   - "Finish my cart" adds as few bottles as can be. Among those ways, one whose added bottles react neither with each other nor with anything now on the cart wins, and then the cheaper. Spare picks are then put back. If it has the same bottles as another offer, only that one is shown, with your picks in their places.
+  - The cheaper kit is the one with the lower weekly cost, unrounded. On a tie, it's the one whose costs per diluted liter add up to less. "Finish my cart" compares your whole cart plus the added bottles, before spares are put back. The shelf and the weeks play no part.
   - Each offer names its reacting pairs, and the Kit step names the cart's. If your cart is complete and has none, while every smaller kit has one, the Kit step says that, and not that fewer would do.
 - **"Keep … off" names the neighbors.** After the surfaces that a bottle would harm come the others that adjoin any of those, each once and in the room's order, with dirt or without.
 - **Surfaces in two rooms can't adjoin,** as floors do at a doorway. To protect one, add it to the other room too, with no dirt, and mark what it adjoins there.
 - **What's ruled out belongs to one building.** "New" clears it, after asking.
 - **A copy of a room counts on from its number.** If the name ends in a word of one to nine digits, the copy takes the next higher number that's free, padded to the same width, so "Suite 009" gives "Suite 010". Any other is numbered from 2, as in "Office 2".
+- **A room stands for 1 to 999 like rooms.** Its jobs count that many times wherever jobs are counted or ranked, so it gives the same totals, ranking, weekly cost and order as that many copies. It has one card, and each uncovered job one line, marked "× 40".
+- **Each job takes 1 to 10,000 ml of mix, 1 to 21 times a week.** The starting guesses are 1,000 ml for mud and 50 for the rest, and 5 times for dust, fingerprints, mud, grease and germs and once for the rest. Removing a dirt forgets its figures. A room's copy keeps them, and its count.
+- **Jobs on one surface that get the same bottle are done together,** so only the largest weekly mix among them counts. An uncovered job uses nothing. The weekly cost is each bottle's mix at the cost per liter that the page shows, and is given to the nearest cent, halves up.
+- **The order is the fewest whole bottles that, with the shelf, meet the exact need** for 1 to 52 weeks. The shelf has 0 to 999.9 bottles of a product, in tenths, and is remembered while that's off the cart or ruled out.
+- **A bad figure is refused,** with a notice that gives the range, and a file that has one is refused whole. The figures are saved, undone and replaced with the building. Older plans and files open with the starting values.
 
 ## What's proved
 
@@ -73,7 +80,7 @@ These were only tried by hand, in Chromium:
 ## Where the brief was silent
 
 - Adjoining goes both ways, stays within a room, and isn't passed along: taps that adjoin a vanity don't thereby adjoin its mirror. A surface with no dirt still protects its neighbors.
-- A product has one dilution. Of two kits of the same size, the cheaper is the one whose costs per diluted liter add up to less, whatever its bottles cost to buy.
+- A product has one dilution.
 - A job that nothing on offer can do safely stays on the uncovered list, and the rest are still solved.
 - If your cart is complete and has a pair, or a smaller kit with no pair would do, the Kit step's "6 bottles would do" counts "Fewest possible", even if that has a pair. So does the first screen's "This building needs 6."
 - No two rooms, or two surfaces in a room, have names that differ only in capitals or spacing, since a card knows them by name. A new one is numbered, a name that's taken is refused, and a repeat in a file or a saved plan becomes "Floor (2)".
