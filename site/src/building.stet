@@ -1,6 +1,7 @@
 // A building, as its supervisor describes it: rooms, the spots in each that need cleaning, and
 // which of those adjoin.
 import json { Json }
+import ./figures { RoomCount }
 import ./names { as_read }
 import ./surfaces { Dirt, Surface }
 
@@ -16,7 +17,9 @@ pub data Spot {
   adjoins: Set<Int> = Set(),
 }
 
-pub data Room { key id: Int, name: Text, spots: List<Spot> = [] }
+// `count` is how many like rooms it stands for.
+pub data Room { key id: Int, name: Text, spots: List<Spot> = [], count: RoomCount = 1 }
+
 pub data Building { name: Text, rooms: List<Room> = [] }
 
 pub Spot is Json
@@ -90,7 +93,7 @@ fn Room.is_all_named(self) -> Bool { @spots.all(spot => not spot.name.is_blank()
 // Returns the new spot's id.
 pub fn Room.add_spot(edit self, name: Str, surface: Surface) -> Int {
   claim every spot in old @spots { spot.id != result }
-  claim @id == old @id and @name == old @name
+  claim @id == old @id and @name == old @name and @count == old @count
   claim @spots.size == old @spots.size + 1 and identical(@spots[..old @spots.size], old @spots)
   claim @spots.last() is some(added)
     and added.id == result
@@ -112,7 +115,7 @@ pub fn Room.add_spot(edit self, name: Str, surface: Surface) -> Int {
 pub fn Room.remove_spot(edit self, id: Int) {
   claim every spot in @spots { spot.id != id and not spot.adjoins.has(id) }
   claim if has_sound_ids(old self) { has_sound_ids(self) }
-  claim @id == old @id and @name == old @name
+  claim @id == old @id and @name == old @name and @count == old @count
 
   // Every other spot stays, and so does every mark between them.
   spec others = old @spots.filter(spot => spot.id != id)
@@ -128,7 +131,7 @@ pub fn Room.remove_spot(edit self, id: Int) {
 
 // Makes `others` the spots that adjoin this one.
 pub fn Room.set_neighbors(edit self, id: Int, others: Set<Int>) {
-  claim @id == old @id and @name == old @name
+  claim @id == old @id and @name == old @name and @count == old @count
   claim @spots.map(spot => spot.id) == old @spots.map(spot => spot.id)
   claim every at, spot in @spots { is_same_spot(spot, old @spots[at]) }
   claim every spot in @spots {
@@ -181,10 +184,11 @@ pub fn Building.add_room(edit self, model: Room) -> Int {
   claim @name == old @name
   claim @rooms.size == old @rooms.size + 1 and identical(@rooms[..old @rooms.size], old @rooms)
 
-  // The copy has all of the model's spots and marks.
+  // The copy has all of the model's spots and marks, and its count.
   claim @rooms.last() is some(added)
     and added.id == result
     and identical(added.spots, model.spots)
+    and added.count == model.count
     and every room in old @rooms { room.name != added.name }
   claim if old @has_distinct_names() and model.has_distinct_names() { @has_distinct_names() }
 
@@ -227,6 +231,7 @@ pub fn Room.rename_spot(edit self, id: Int, name: Str) -> Bool {
   claim result == every spot in old @spots { spot.id == id or as_read(spot.name) != as_read(name) }
   claim @id == old @id
     and @name == old @name
+    and @count == old @count
     and identical(@spots, old @spots.map(spot => if result and spot.id == id {
       Spot { ..spot, name }
     } else {
@@ -266,7 +271,8 @@ fn Room.mend_names(edit self) {
   claim @has_distinct_names()
   claim @is_all_named()
   claim if old @has_distinct_names() and old @is_all_named() { identical(self, old self) }
-  claim @id == old @id and @name == old @name and differ_only_in_names(@spots, old @spots)
+  claim @id == old @id and @name == old @name and @count == old @count
+  claim differ_only_in_names(@spots, old @spots)
 
   told =
     names.mended(@spots.map(spot => spot.name), @spots.map(spot => Text(spot.surface.usual_name)))
@@ -279,7 +285,9 @@ pub spec fn is_renaming_of(now: Building, was: Building) -> Bool {
   now.name == (if was.name.is_blank() { new_building_name } else { was.name })
     and now.rooms.size == was.rooms.size
     and every at, room in now.rooms {
-      room.id == was.rooms[at].id and differ_only_in_names(room.spots, was.rooms[at].spots)
+      room.id == was.rooms[at].id
+        and room.count == was.rooms[at].count
+        and differ_only_in_names(room.spots, was.rooms[at].spots)
     }
 }
 

@@ -69,14 +69,14 @@ view UncoveredList() {
     } else if store.uncovered.is_empty() {
       <h2><Icon name={icons.circle_check}/>"Every job is covered"</h2>
     } else {
-      <h2><Icon name={icons.triangle_alert}/>"{job_count(store.uncovered.size)} uncovered"</h2>
+      <h2><Icon name={icons.triangle_alert}/>"{job_count(store.uncovered_total)} uncovered"</h2>
     }
     <ul class="uncovered-jobs">
       for room in store.site.rooms {
         for line in cards.lines_for(room, store.cart) key line.spot.id {
           for dirt in line.dirt_for(none) {
             <li>
-              "{room.name}: {dirt.label} on {line.spot.name}"
+              "{wording.room_title(room)}: {dirt.label} on {line.spot.name}"
               if store.impossible.has(jobs.job_at(room, line.spot, dirt)) {
                 <small class="muted">"Nothing on offer can do it safely."</small>
               }

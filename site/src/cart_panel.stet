@@ -9,8 +9,8 @@ import ./store
 import ./suggest
 import ./wording { bottle_count, job_count }
 
-live covered = store.work.size - store.uncovered.size
-live coverable = store.uncovered.size - store.impossible.size
+live covered = store.job_total - store.uncovered_total
+live coverable = store.uncovered_total - store.impossible_total
 
 pub view CartPanel(children: view()) {
   <section class="cart-panel" aria-label="Your cart">
@@ -19,7 +19,7 @@ pub view CartPanel(children: view()) {
       <header>
         <hgroup role="status">
           <h1>
-            "{bottle_count(store.cart.size)}, {@covered} of {job_count(store.work.size)} covered"
+            "{bottle_count(store.cart.size)}, {@covered.with_commas()} of {job_count(store.job_total)} covered"
           </h1>
           <p class="verdict">{verdict()}</p>
         </hgroup>
@@ -47,7 +47,7 @@ fn verdict() -> Text {
   }
 
   if store.impossible.is_empty() { return progress }
-  "{progress} Nothing on offer can safely do {job_count(store.impossible.size)}."
+  "{progress} Nothing on offer can safely do {job_count(store.impossible_total)}."
 }
 
 // There's a stretch for each bottle, as long as the number of jobs that it's been given.
@@ -60,12 +60,13 @@ view CoverageBar() {
       ></span>
     }
     <span style.flex-grow={@coverable}></span>
-    <span class="impossible" style.flex-grow={store.impossible.size}></span>
+    <span class="impossible" style.flex-grow={store.impossible_total}></span>
   </div>
 }
 
-fn jobs_given_to(product: Product) -> Size {
-  store.work.count(job => jobs.bottle_for(store.cart, job) == product)
+fn jobs_given_to(product: Product) -> Int {
+  cart = store.cart
+  jobs.tally_where(store.work, job => jobs.bottle_for(cart, job) == product)
 }
 
 view LoadedBottle(product: Product) {

@@ -32,7 +32,7 @@ fn entry_for(product: Product) -> Entry {
     agents: label.agents.map(agent => agent.label).join(", "),
     cents: product.cents,
     mills: product.mills_per_liter(),
-    safe_jobs: store.work.count(job => jobs.can_do(product, job)),
+    safe_jobs: jobs.tally_where(store.work, job => jobs.can_do(product, job)),
   }
 }
 

@@ -3,6 +3,7 @@ import test_tabs { BrowserTab, css, open_blank_tab, role }
 import ./building { Building, Room, Spot }
 import ./catalog { Product }
 import ./examples
+import ./figures { RoomCount }
 import ./plan { Plan }
 import ./surfaces { Dirt, Surface }
 
@@ -48,6 +49,14 @@ pub fn with_typical_rooms(names: [Str]) -> Building {
   site
 }
 
+pub fn with_count(take site: Building, name: Str, count: RoomCount) -> Building {
+  for edit room in site.rooms {
+    if room.name == name { room.count = count }
+  }
+
+  site
+}
+
 fn building_with(only: Spot) -> Building {
   Building { name: "Annex", rooms: [Room { id: 1, name: "Hall", spots: [only] }] }
 }
@@ -84,5 +93,10 @@ pub fn choose(tab: BrowserTab, field: Str, option: Str) {
 
 pub fn rename(tab: BrowserTab, field: Str, name: Str) {
   tab.type(field, name)
+  tab.press("enter")
+}
+
+pub fn set_figure(tab: BrowserTab, field: Str, typed: Str) {
+  tab.type(field, typed)
   tab.press("enter")
 }

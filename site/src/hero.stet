@@ -59,11 +59,11 @@ pub view Hero() {
 }
 
 fn caption() -> Text {
-  (total, impossible) = (store.work.size, store.impossible.size)
+  (total, impossible) = (store.job_total, store.impossible_total)
   if impossible == 0 {
     return "The bottles in color cover every job in {store.site.name}."
   }
 
-  "The bottles in color cover {total - impossible} of {job_count(total)} in {store.site.name}. "
+  "The bottles in color cover {(total - impossible).with_commas()} of {job_count(total)} in {store.site.name}. "
     + "Nothing on offer is safe for the rest."
 }

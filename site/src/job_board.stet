@@ -38,7 +38,7 @@ view RoomJobs(room: Room, preview: Product?, on.open: Place) {
   live lines = cards.lines_for(room, store.cart)
 
   <article>
-    <h3>{room.name}</h3>
+    <h3>{wording.room_title(room)}</h3>
     for line in @lines if not line.tasks.is_empty() key line.spot.id {
       <div class="line">
         <Swatch surface={line.spot.surface}/>

@@ -1,13 +1,27 @@
 // A job is one kind of dirt on one spot. This file says which products may do it.
 import ./building { Building, Room, Spot }
 import ./catalog { Harm, Product }
+import ./figures { RoomCount }
 import ./surfaces { Dirt, Surface }
 
-// `beside` has the surfaces of the spots that adjoin this one.
-pub data Job { dirt: Dirt, surface: Surface, beside: List<Surface> }
+// `beside` has the surfaces of the spots that adjoin this one, and `count` is how many like rooms
+// have the job.
+pub data Job { dirt: Dirt, surface: Surface, beside: List<Surface>, count: RoomCount = 1 }
 
 pub fn job_at(room: Room, spot: Spot, dirt: Dirt) -> Job {
-  Job { dirt, surface: spot.surface, beside: room.neighbors(spot).map(other => other.surface) }
+  Job {
+    dirt,
+    surface: spot.surface,
+    beside: room.neighbors(spot).map(other => other.surface),
+    count: room.count,
+  }
+}
+
+// A list has a job once for all of its like rooms, so jobs are counted by these, and not by `size`.
+pub fn tally(jobs: [Job]) -> Int { jobs.sum(job => Int(job.count)) }
+
+pub fn tally_where(jobs: [Job], is_counted: pure fn(Job) -> Bool) -> Int {
+  jobs.sum(job => if is_counted(job) { Int(job.count) } else { 0 })
 }
 
 spec fn is_job_on(room: Room, spot: Spot, job: Job) -> Bool {
@@ -124,15 +138,17 @@ pub fn uncovered(kit: [Product], jobs: [Job]) -> List<Job> {
 }
 
 // How many jobs would be lost if this bottle were taken out of the kit.
-pub fn jobs_only_for(bottle: Product, kit: [Product], jobs: [Job]) -> Size {
+pub fn jobs_only_for(bottle: Product, kit: [Product], jobs: [Job]) -> Int {
   claim if kit.has(bottle) {
-    result == jobs.count(
-      job => covers(kit, job) and every other in kit {
-        if can_do(other, job) { other == bottle }
-      }
-    )
+    result == jobs.sum(job => if is_only_for(bottle, kit, job) { Int(job.count) } else { 0 })
   }
 
   others = kit.filter(other => other != bottle)
-  jobs.count(job => can_do(bottle, job) and not covers(others, job))
+  tally_where(jobs, job => can_do(bottle, job) and not covers(others, job))
+}
+
+spec fn is_only_for(bottle: Product, kit: [Product], job: Job) -> Bool {
+  covers(kit, job) and every other in kit {
+    if can_do(other, job) { other == bottle }
+  }
 }

@@ -4,12 +4,28 @@ import random { Rng }
 import ./building { Building, Room, Spot }
 import ./catalog { Product, label_of }
 import ./chemistry
+import ./figures { RoomCount }
 import ./surfaces { Dirt, Surface }
 
 // The model has no ids. A room lists the names of the pairs that touch.
 pub data ModelSpot { name: Text, surface: Surface, dirt: List<Dirt> }
-pub data ModelRoom { name: Text, spots: List<ModelSpot>, touching: List<(Text, Text)> }
-pub data ModelJob { room: Text, spot: Text, dirt: Dirt, surface: Surface, at_risk: List<Surface> }
+
+pub data ModelRoom {
+  name: Text,
+  spots: List<ModelSpot>,
+  touching: List<(Text, Text)>,
+  count: Int = 1,
+}
+
+pub data ModelJob {
+  room: Text,
+  spot: Text,
+  dirt: Dirt,
+  surface: Surface,
+  at_risk: List<Surface>,
+  count: Int,
+}
+
 pub data Model { rooms: List<ModelRoom>, cart: List<Product>, ruled_out: List<Product> }
 
 pub fn ModelRoom.touches(self, first: Str, second: Str) -> Bool {
@@ -20,13 +36,23 @@ pub fn ModelRoom.jobs_on(self, spot: ModelSpot) -> List<ModelJob> {
   at_risk = @spots
     .filter(other => other.name == spot.name or @touches(spot.name, other.name))
     .map(other => other.surface)
-  Dirt.all
-    .filter(dirt => spot.dirt.has(dirt))
-    .map(dirt => ModelJob { room: @name, spot: spot.name, dirt, surface: spot.surface, at_risk })
+  Dirt.all.filter(dirt => spot.dirt.has(dirt)).map(dirt => ModelJob {
+    room: @name,
+    spot: spot.name,
+    dirt,
+    surface: spot.surface,
+    at_risk,
+    count: @count,
+  })
 }
 
 pub fn Model.jobs(self) -> List<ModelJob> {
   @rooms.flat_map(room => room.spots.flat_map(spot => room.jobs_on(spot)))
+}
+
+// The jobs as they would be if each like room were listed by itself.
+pub fn written_out(work: [ModelJob]) -> List<ModelJob> {
+  work.flat_map(job => List.filled(Size(job.count), ModelJob { ..job, count: 1 }))
 }
 
 pub fn Model.offered(self) -> List<Product> {
@@ -154,6 +180,7 @@ pub fn random_model(edit rng: Rng) -> Model {
   rooms.push(ModelRoom { ..rooms[0], name: "Annex" })
   products = rng.sample(Product.all, 14)
   cart_size = rng.below(9)
+  for edit room in rooms { room.count = [1, 1, 2, 7][rng.below(4)] }
   Model { rooms, cart: products[..cart_size], ruled_out: products[8..] }
 }
 
@@ -197,7 +224,7 @@ pub fn Model.building(self) -> Building {
       })
     }
 
-    site.rooms.push(Room { id: 4 - at, name: room.name, spots })
+    site.rooms.push(Room { id: 4 - at, name: room.name, spots, count: RoomCount(room.count) })
   }
 
   site

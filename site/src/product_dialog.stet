@@ -38,8 +38,8 @@ pub view ProductDialog() {
 
 view Back(product: Product) {
   label = label_of(product)
-  safe = store.work.count(job => jobs.can_do(product, job))
-  barred = store.work.count(job => jobs.objection(product, job) is not none)
+  safe = jobs.tally_where(store.work, job => jobs.can_do(product, job))
+  barred = jobs.tally_where(store.work, job => jobs.objection(product, job) is not none)
 
   <dl>
     <dt>"Cleans"</dt>
@@ -50,8 +50,10 @@ view Back(product: Product) {
     <dd><Damages product={product}/></dd>
     <dt>"Here"</dt>
     <dd>
-      "It can do {safe} of {job_count(store.work.size)}."
-      if barred > 0 { " It would clean {barred} more, but do damage." }
+      "It can do {safe.with_commas()} of {job_count(store.job_total)}."
+      if barred > 0 {
+        " It would clean {barred.with_commas()} more, but do damage."
+      }
     </dd>
   </dl>
 }

@@ -66,7 +66,7 @@ view Offer(candidate: Candidate, ...li) {
       <small class="muted">{product.kind}</small>
       if candidate.barred > 0 {
         <small class="barred">
-          <Icon name={icons.ban}/>"Unsafe for {candidate.barred} more"
+          <Icon name={icons.ban}/>"Unsafe for {candidate.barred.with_commas()} more"
         </small>
       }
     </div>

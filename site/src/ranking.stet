@@ -4,7 +4,7 @@ import ./jobs { Job, can_do }
 
 // `gain` counts the uncovered jobs that it could do. `barred` counts those whose dirt it would
 // shift, but where it would do damage.
-pub data Candidate { key product: Product, gain: Size, barred: Size }
+pub data Candidate { key product: Product, gain: Int, barred: Int }
 
 pub data Ranking {
   helpful: List<Candidate>,
@@ -84,13 +84,17 @@ fn grouped(candidates: [Candidate]) -> Ranking {
 }
 
 fn candidate(product: Product, left: [Job]) -> Candidate {
-  claim result.product == product and result.gain == left.count(job => can_do(product, job))
-  claim result.barred
-    == left.count(job => product.cleans(job.dirt, job.surface) and not can_do(product, job))
+  claim result.product == product
+  claim result.gain == left.sum(job => if can_do(product, job) { Int(job.count) } else { 0 })
+  claim result.barred == left.sum(job => if is_barred(product, job) { Int(job.count) } else { 0 })
 
   Candidate {
     product,
-    gain: left.count(job => can_do(product, job)),
-    barred: left.count(job => jobs.objection(product, job) is not none),
+    gain: jobs.tally_where(left, job => can_do(product, job)),
+    barred: jobs.tally_where(left, job => jobs.objection(product, job) is not none),
   }
+}
+
+spec fn is_barred(product: Product, job: Job) -> Bool {
+  product.cleans(job.dirt, job.surface) and not can_do(product, job)
 }

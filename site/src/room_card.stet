@@ -16,7 +16,7 @@ pub view RoomCard(room: Room, kit: [Product]) {
 
   <article class="room-card">
     <header>
-      <h3>{room.name}</h3>
+      <h3>{wording.room_title(room)}</h3>
       <div class="bring">
         for product in @used {
           <Bottle product={product} number={kit.find(product).map(at => at + 1)}/>

@@ -2,6 +2,8 @@ import icons { Icon }
 import widgets/menus
 import widgets/toasts
 import ./building { Room }
+import ./figure_field { FigureField, refuse }
+import ./figures { RoomCount, read_whole }
 import ./name_field { NameField }
 import ./spot_editor { SpotEditor }
 import ./store
@@ -12,6 +14,14 @@ pub view RoomEditor(room: Room, on.duplicate) {
   fn rename(name: Str) {
     if not store.rename_room(room.id, name) {
       toasts.show("Another room is already called “{name}”.", kind: :error)
+    }
+  }
+
+  fn set_count(typed: Str) {
+    if read_whole(typed) is some(number) and RoomCount.of(number) is some(count) {
+      store.change_room(room.id, it => it.count = count)
+    } else {
+      refuse("“Rooms like this” must be a whole number from 1 to 999.")
     }
   }
 
@@ -30,6 +40,10 @@ pub view RoomEditor(room: Room, on.duplicate) {
         <Icon name={icons.trash_2}/>"Remove room"
       </button>
     </header>
+    <label class="like-rooms">
+      "Rooms like this"
+      <FigureField figure="{room.count}" on.enter={set_count(value)}/>
+    </label>
     if room.spots.is_empty() {
       <p class="empty">
         "Add each surface that gets cleaned here, and any that a splash could reach."

@@ -10,6 +10,7 @@ import ./name_field { NameField }
 import ./room_editor { RoomEditor }
 import ./store
 import ./swatch { Swatch }
+import ./wording
 
 var chosen_id = 0
 
@@ -90,8 +91,8 @@ view RoomButton(room: Room) {
     aria-current={if @open_room?.id == room.id { "true" }}
     on.click={open(room.id)}
   >
-    <strong>{room.name}</strong>
-    <small class="muted">{jobs.jobs_in(room).size.with_noun("job", "jobs")}</small>
+    <strong>{wording.room_title(room)}</strong>
+    <small class="muted">{wording.job_count(jobs.tally(jobs.jobs_in(room)))}</small>
     <Samples room={room}/>
   </button>
 }

@@ -3,7 +3,7 @@ import random { Rng }
 import test_tabs { BrowserTab, css, role }
 import ./catalog { Product }
 import ./helpers
-import ./model { Model, ModelJob, ModelOffer, ModelRoom, ModelSpot }
+import ./model { Model, ModelJob, ModelOffer, ModelRoom, ModelSpot, written_out }
 import ./surfaces { Dirt, Surface }
 
 with test_tabs
@@ -16,6 +16,10 @@ fn open_model(step: Str, plan: Model) -> BrowserTab {
 }
 
 fn jobs(count: Int) -> Text { count.with_noun("job", "jobs") }
+
+fn titled(name: Str, count: Int) -> Text {
+  if count > 1 { "{name} × {count}" } else { name }
+}
 
 fn left_by(kit: [Product], plan: Model) -> List<ModelJob> {
   plan.jobs().filter(job => job.bottle(kit) is none)
@@ -73,7 +77,7 @@ fn reactions_in(kit: [Product]) -> List<Text> {
 }
 
 fn check_cards(tab: BrowserTab, plan: Model) {
-  expect tab.texts(css(".room-card h3")) == plan.rooms.map(room => room.name)
+  expect tab.texts(css(".room-card h3")) == plan.rooms.map(room => titled(room.name, room.count))
   for at, room in plan.rooms {
     card = ".room-card:nth-of-type({at + 1})"
     expect tab.texts(css("{card} .spot strong")) == room.spots.map(spot => spot.name)
@@ -93,10 +97,10 @@ fn check_cards(tab: BrowserTab, plan: Model) {
       ""
     }
 
-    "{job.room}: {job.dirt.label} on {job.spot}{why}"
+    "{titled(job.room, job.count)}: {job.dirt.label} on {job.spot}{why}"
   })
 
-  expect left.is_empty() or tab.is_visible("{jobs(left.size)} uncovered")
+  expect left.is_empty() or tab.is_visible("{jobs(written_out(left).size)} uncovered")
   expect tab.texts(css(".clashes li")) == reactions_in(plan.cart)
 }
 
@@ -108,24 +112,27 @@ test "the cards agree with the model" {
 }
 
 fn only_for(bottle: Product, kit: [Product], plan: Model) -> Int {
-  left_by(kit.filter(other => other != bottle), plan).size - left_by(kit, plan).size
+  written_out(left_by(kit.filter(other => other != bottle), plan)).size
+    - written_out(left_by(kit, plan)).size
 }
 
 fn check_cart_and_board(tab: BrowserTab, plan: Model) {
   work = plan.jobs()
-  covered = work.size - left_by(plan.cart, plan).size
+  total = written_out(work).size
+  covered = total - written_out(left_by(plan.cart, plan)).size
   expect tab.texts(css("h1"))
-    == ["{plan.cart.size.with_noun("bottle", "bottles")}, {covered} of {jobs(work.size)} covered"]
+    == ["{plan.cart.size.with_noun("bottle", "bottles")}, {covered} of {jobs(total)} covered"]
 
   var loaded = List<Text>()
   for at, bottle in plan.cart {
-    given = work.count(job => job.bottle(plan.cart) == bottle)
+    given = written_out(work).count(job => job.bottle(plan.cart) == bottle)
     spare = if only_for(bottle, plan.cart, plan) == 0 { " Spare" } else { "" }
     loaded.push("{at + 1} {bottle.title} {jobs(given)}{spare}")
   }
 
   expect tab.texts(css(".loaded li")) == loaded
   expect tab.texts(css(".cart-panel .reaction")) == reactions_in(plan.cart)
+  expect tab.texts(css(".board h3")) == plan.rooms.map(room => titled(room.name, room.count))
   expect tab.texts(css(".task")) == work.map(job => match job.bottle(plan.cart) {
     some(bottle) => "{(plan.cart.find(bottle) else panic("not on the cart")) + 1} {job.dirt.label}"
     none => Text(job.dirt.label)
@@ -137,7 +144,7 @@ fn check_cart_and_board(tab: BrowserTab, plan: Model) {
 
 // Returns the helpful products, in order.
 fn check_ranking(tab: BrowserTab, plan: Model) -> List<Product> {
-  left = left_by(plan.cart, plan)
+  left = written_out(left_by(plan.cart, plan))
   helpful = plan.offered()
     .filter(product => left.any(job => job.allows(product)))
     .sorted_by(product => (-left.count(job => job.allows(product)), model.cost(product)))

@@ -43,6 +43,10 @@ pub live uncovered = jobs.uncovered(@cart, @work)
 pub live impossible = jobs.uncovered(@offered, @work)
 pub live smallest_kit = suggest([], @offered, @work)
 
+pub live job_total = jobs.tally(@work)
+pub live uncovered_total = jobs.tally(@uncovered)
+pub live impossible_total = jobs.tally(@impossible)
+
 // These aren't among Plan's own rules, since a plan that was saved without them has to be read.
 tested claim @site.has_distinct_names()
 tested claim @site.is_all_named()

@@ -13,6 +13,7 @@ import ./wording { bottle_count, job_count }
 
 pub view SuggestionDialog(on.close) {
   live choices = offers_for(store.cart, store.offered, store.work)
+  live covered = store.job_total - store.impossible_total
 
   fn load(kit: [Product]) {
     store.change(it => it.load_cart(kit))
@@ -23,7 +24,7 @@ pub view SuggestionDialog(on.close) {
     <hgroup>
       <h2>"Suggested kit"</h2>
       <p>
-        "It covers {store.work.size - store.impossible.size} of {job_count(store.work.size)}, "
+        "It covers {@covered.with_commas()} of {job_count(store.job_total)}, "
         "which is all that can be done safely. Take out any bottle, and a job is lost."
       </p>
     </hgroup>

@@ -21,6 +21,11 @@ pub fn volume(ml: Int) -> Text {
   if ml % catalog.liter_ml == 0 { "{ml / catalog.liter_ml} L" } else { "{ml} ml" }
 }
 
+// As in "Washroom × 40", for a room that stands for forty.
+pub fn room_title(room: Room) -> Text {
+  if room.count == 1 { room.name } else { "{room.name} × {room.count}" }
+}
+
 // As in "Chrome, beside marble and glass".
 pub fn setting(room: Room, spot: Spot) -> Text {
   nearby =

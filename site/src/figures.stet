@@ -1,0 +1,21 @@
+// The figures that she sets, each with its range, and how they're read from what she types.
+import unicode
+
+pub type RoomCount = Int where 1 <= it <= 999
+
+type Tenths = Decimal(1)
+
+// Commas may only part thousands, as they do in the notices, so that "2,5" isn't taken for 25.
+pub fn read_whole(typed: Str) -> Int? {
+  text = unicode.trim(typed)
+  bare = text.replace(",", "")
+  if text != bare and text != bare.with_commas() { return none }
+  tenths = (try Tenths.read(bare)).units
+  if tenths % 10 == 0 { tenths / 10 } else { none }
+}
+
+expect ["40", " 7 ", "10,000", "2.0"].filter_map(text => read_whole(text)) == [40, 7, 10_000, 2]
+
+expect ["", " ", "2.5", "2.01", "2,5", "4O", "99999999999999999999"].all(
+  text => read_whole(text) is none
+)
