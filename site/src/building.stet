@@ -1,7 +1,7 @@
 // A building, as its supervisor describes it: rooms, the spots in each that need cleaning, and
 // which of those adjoin.
 import json { Json }
-import ./figures { RoomCount }
+import ./figures { RoomCount, Use, starting_use }
 import ./names { as_read }
 import ./surfaces { Dirt, Surface }
 
@@ -9,13 +9,15 @@ pub const new_building_name = "New building"
 pub const new_room_name = "New room"
 
 // One thing to clean, such as the taps. `adjoins` has the ids of other spots in the same room.
+// `uses` has the figures that she's changed from their starting values.
 pub data Spot {
   key id: Int,
   name: Text,
   surface: Surface,
   dirt: Set<Dirt> = Set(),
   adjoins: Set<Int> = Set(),
-}
+  uses: Map<Dirt, Use> = Map(),
+} where uses.all((each, _) => dirt.has(each))
 
 // `count` is how many like rooms it stands for.
 pub data Room { key id: Int, name: Text, spots: List<Spot> = [], count: RoomCount = 1 }
@@ -50,6 +52,35 @@ pub fn Spot.dirt_in_order(self) -> List<Dirt> {
   in_order
 }
 
+pub fn Spot.use_for(self, dirt: Dirt) -> Use { @uses.get(dirt) else starting_use(dirt) }
+
+// Another tab may have removed the dirt, and then there's nothing to change.
+pub fn Spot.set_use(edit self, dirt: Dirt, given: Use) {
+  claim identical(self, Spot { ..old self, uses: @uses })
+  claim every each: Dirt {
+    @use_for(each) == if each == dirt and @dirt.has(dirt) { given } else { old @use_for(each) }
+  }
+
+  // A figure that's changed back leaves no trace, so it doesn't count as her work.
+  if given == starting_use(dirt) {
+    _ = @uses.swap_remove(dirt)
+  } else if @dirt.has(dirt) {
+    @uses[dirt] = given
+  }
+}
+
+pub fn Spot.set_dirt(edit self, dirt: Set<Dirt>) {
+  claim identical(self, Spot { ..old self, dirt, uses: @uses })
+
+  // Dirt that stays keeps its figures, and any that's added starts afresh.
+  claim every each in dirt {
+    @use_for(each) == if old @dirt.has(each) { old @use_for(each) } else { starting_use(each) }
+  }
+
+  @uses.retain((each, _) => dirt.has(each))
+  @dirt = dirt
+}
+
 fn unused_id(used: [Int]) -> Int {
   claim not used.has(result)
 
@@ -60,7 +91,7 @@ fn unused_id(used: [Int]) -> Int {
 
 // Whether it's the same spot, apart from its marks.
 spec fn is_same_spot(now: Spot, was: Spot) -> Bool {
-  now.id == was.id and now.name == was.name and now.surface == was.surface and now.dirt == was.dirt
+  now.id == was.id and now.name == was.name and now.surface == was.surface and now.dirt == was.dirt and identical(now.uses, was.uses)
 }
 
 fn Room.has_distinct_names(self) -> Bool {

@@ -1,7 +1,28 @@
 // The figures that she sets, each with its range, and how they're read from what she types.
+import json { Json }
 import unicode
+import ./surfaces { Dirt }
 
 pub type RoomCount = Int where 1 <= it <= 999
+pub type Ml = Int where 1 <= it <= 10_000
+pub type Times = Int where 1 <= it <= 21
+
+// How much mix a job takes each time, and how many times a week it's done.
+pub data Use { ml: Ml, times: Times }
+
+pub Use is Json
+
+pub fn Use.weekly_ml(self) -> Int {
+  claim result == @ml * @times and 1 <= result <= 210_000
+
+  @ml * @times
+}
+
+pub table starting_use(dirt: Dirt) -> Use {
+  :mud => Use { ml: 1000, times: 5 }
+  :dust or :fingerprints or :grease or :germs => Use { ml: 50, times: 5 }
+  else => Use { ml: 50, times: 1 }
+}
 
 type Tenths = Decimal(1)
 

@@ -100,3 +100,8 @@ pub fn set_figure(tab: BrowserTab, field: Str, typed: Str) {
   tab.type(field, typed)
   tab.press("enter")
 }
+
+pub fn open_file(tab: BrowserTab, body: [u8]) {
+  tab.add_file("building.json", "application/json", body)
+  tab.type(css("input[type=file]"), "building.json")
+}

@@ -43,3 +43,22 @@ test "whatever can be saved to a file opens again" (
   if name.is_blank() { plan.site.rooms[0].name = "New room" }
   expect opened == plan
 }
+
+const file_with_figures = """
+  \{"site": \{"name": "Annex", "rooms": [\{"id": 1, "name": "Hall", "count": 40, "spots": [
+    \{"id": 1, "name": "Floor", "surface": "tile", "dirt": ["mud"],
+      "uses": [["mud", \{"ml": 700, "times": 6}]]}]}]}}
+  """
+
+test "a file with a bad figure is refused whole" {
+  expect read_plan_file(file_with_figures) is not none
+  (good, too_much) = each(("40", "1000"), ("700", "10001"), ("6", "22"))
+  for bad in ["0", "-1", "2.5", "null", `""`, too_much] {
+    expect read_plan_file(file_with_figures.replace(good, bad)) is none
+  }
+}
+
+// They'd come back if that dirt were added.
+test "a file with figures for dirt that isn't there is refused" {
+  expect read_plan_file(file_with_figures.replace(`["mud"]`, `["dust"]`)) is none
+}

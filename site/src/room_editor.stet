@@ -40,10 +40,17 @@ pub view RoomEditor(room: Room, on.duplicate) {
         <Icon name={icons.trash_2}/>"Remove room"
       </button>
     </header>
-    <label class="like-rooms">
-      "Rooms like this"
-      <FigureField figure="{room.count}" on.enter={set_count(value)}/>
-    </label>
+    <div class="figures">
+      <label>
+        "Rooms like this"
+        <FigureField figure="{room.count}" on.enter={set_count(value)}/>
+      </label>
+      if room.spots.any(spot => not spot.dirt.is_empty()) {
+        <small class="muted">
+          "The ml of mix and the times a week are starting guesses. Open “Weekly use” to set your own."
+        </small>
+      }
+    </div>
     if room.spots.is_empty() {
       <p class="empty">
         "Add each surface that gets cleaned here, and any that a splash could reach."

@@ -12,7 +12,8 @@ li {
 .picker { align-self: end; gap: .35rem }
 .picker :global(input) { min-width: 3rem; width: 3rem; flex: 1 }
 
-.notes { grid-column: 2 / -1; display: grid; gap: .15rem }
+li > :global(details), .notes { grid-column: 2 / -1 }
+.notes { display: grid; gap: .15rem }
 .notes:empty { display: none }
 .notes small { display: flex; gap: .35rem; align-items: start }
 .notes :global(svg) { flex: none; width: 1.1em; height: 1.4em }
@@ -20,6 +21,6 @@ li {
 
 @container (max-width: 42rem) {
   li { grid-template-columns: auto minmax(0, 1fr) auto }
-  .picker, .notes { grid-column: 1 / -1 }
+  .picker, li > :global(details), .notes { grid-column: 1 / -1 }
   li > button { grid-area: 1 / 3 }
 }

@@ -10,6 +10,7 @@ import ./name_field { NameField }
 import ./store
 import ./surfaces { Dirt, Surface }
 import ./swatch { Swatch }
+import ./use_editor { UseEditor }
 import ./wording
 
 pub view SpotEditor(room: Room, spot: Spot) {
@@ -21,7 +22,7 @@ pub view SpotEditor(room: Room, spot: Spot) {
 
   fn set_dirt(chosen: [Option]) {
     dirt = Set.of(chosen.filter_map(option => Dirt.from_name(option.value)))
-    store.change_spot(room.id, spot.id, it => it.dirt = copy dirt)
+    store.change_spot(room.id, spot.id, it => it.set_dirt(dirt))
   }
 
   fn set_neighbors(chosen: [Option]) {
@@ -63,6 +64,7 @@ pub view SpotEditor(room: Room, spot: Spot) {
     >
       <Icon name={icons.trash_2}/>
     </button>
+    if not spot.dirt.is_empty() { <UseEditor room_id={room.id} spot={spot}/> }
     <Notes room={room} spot={spot}/>
   </li>
 }
