@@ -12,7 +12,8 @@
 header { display: flex; flex-wrap: wrap; gap: .6rem 1rem; justify-content: space-between; align-items: start }
 hgroup { flex: 1 1 22rem }
 h1 { margin: 0; font-size: clamp(1.2rem, 2.2vw, 1.65rem); font-weight: 800 }
-.verdict { margin: .2rem 0 0; color: var(--foreground) }
+.weekly { font-size: 1.1rem; font-weight: 700 }
+.weekly, .verdict { margin: .2rem 0 0; color: var(--foreground) }
 
 .coverage { display: flex; height: 1rem; overflow: hidden; border: 1.5px solid var(--cap); border-radius: 1rem; background: var(--card) }
 .coverage span { transition: flex-grow .4s; box-shadow: 1px 0 var(--outline) }

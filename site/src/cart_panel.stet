@@ -21,6 +21,7 @@ pub view CartPanel(children: view()) {
           <h1>
             "{bottle_count(store.cart.size)}, {@covered.with_commas()} of {job_count(store.job_total)} covered"
           </h1>
+          <p class="weekly">{wording.weekly(store.demand.cents(store.cart))}</p>
           <p class="verdict">{verdict()}</p>
         </hgroup>
         <div class="row">children()</div>

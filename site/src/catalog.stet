@@ -141,6 +141,11 @@ pub fn Product.mills_per_liter(self) -> Int {
   (10 * @cents * @dose_ml + @size_ml / 2) / @size_ml
 }
 
+// So a job's bottle, and with it a kit's weekly cost, doesn't depend on the order of the cart.
+pub proof fn costs_differ(first: Product, second: Product) {
+  claim first == second or first.mills_per_liter() != second.mills_per_liter()
+}
+
 // The products that lift this dirt and wouldn't harm this surface. With none, any will do.
 pub fn matching(dirt: Dirt?, beside: Surface?) -> List<Product> {
   claim every product: Product { result.has(product) == is_match(product, dirt, beside) }

@@ -3,7 +3,7 @@ import test_tabs { BrowserTab, css, open_blank_tab, role }
 import ./building { Building, Room, Spot }
 import ./catalog { Product }
 import ./examples
-import ./figures { RoomCount }
+import ./figures { RoomCount, Use }
 import ./plan { Plan }
 import ./surfaces { Dirt, Surface }
 
@@ -39,6 +39,14 @@ pub const basin = building_with(spot(1, "Basin", :porcelain, [:limescale, :drink
 
 // Only a peroxide lifts its mold, and only an acid its rust.
 pub const chair = building_with(spot(1, "Chair", :upholstery, [:mold, :rust]))
+
+pub const floor = building_with(spot(1, "Floor", :terrazzo, [:dust, :mud, :scuffs]))
+
+pub fn dusty_basin(given: Use) -> Building {
+  var only = spot(1, "Basin", :porcelain, [:dust])
+  only.set_use(:dust, given)
+  building_with(only)
+}
 
 pub fn with_typical_rooms(names: [Str]) -> Building {
   var site = Building { name: "Annex" }

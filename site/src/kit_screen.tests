@@ -104,3 +104,13 @@ test "fewer bottles are said to do, unless the cart has no pair and every smalle
       == ["{verdict} Nothing on offer can safely do 1 job."]
   }
 }
+
+test "the weekly cost follows the cart" {
+  tab = open_step("kit", cart: [:quarry], site: helpers.floor)
+  expect tab.texts(css(".weekly")) == ["$1.50 a week"]
+  tab.click("Mud on Floor in Hall: Quarry")
+  tab.click("Pick Daybreak for this job")
+  expect tab.texts(css(".weekly")) == ["$0.20 a week"]
+  tab.click("Empty the cart")
+  expect tab.texts(css(".weekly")) == ["$0.00 a week"]
+}

@@ -4,11 +4,11 @@ import random { Rng }
 import ./building { Building, Room, Spot }
 import ./catalog { Product, label_of }
 import ./chemistry
-import ./figures { RoomCount }
+import ./figures { Ml, RoomCount, Times, Use }
 import ./surfaces { Dirt, Surface }
 
-// The model has no ids. A room lists the names of the pairs that touch.
-pub data ModelSpot { name: Text, surface: Surface, dirt: List<Dirt> }
+// The model has no ids. A room lists the names of the pairs that touch, and a spot lists the ml and the times that she's set.
+pub data ModelSpot { name: Text, surface: Surface, dirt: List<Dirt>, figures: Map<Dirt, (Int, Int)> = Map() }
 
 pub data ModelRoom {
   name: Text,
@@ -78,6 +78,38 @@ pub fn ModelJob.bottle(self, kit: [Product]) -> Product? {
 // In cents for 15,000 liters, which is exact for every size of bottle.
 pub fn cost(product: Product) -> Int {
   product.cents * product.dose_ml * (15_000 / product.size_ml)
+}
+
+fn ModelSpot.weekly_ml(self, dirt: Dirt) -> Int {
+  if @figures.get(dirt) is some((ml, times)) { return ml * times }
+  match dirt {
+    :mud => 5000
+    :dust | :fingerprints | :grease | :germs => 250
+    else => 50
+  }
+}
+
+// The ml of mix for each bottle that's used.
+pub fn Model.weekly_mixes(self, kit: [Product]) -> Map<Product, Int> {
+  var mixes = Map<Product, Int>()
+  for room in @rooms {
+    for spot in room.spots {
+      var largest = Map<Product, Int>()
+      for job in room.jobs_on(spot) {
+        bottle = job.bottle(kit) else continue
+        largest[bottle] = max(largest.get(bottle) else 0, spot.weekly_ml(job.dirt))
+      }
+
+      for bottle, ml in largest { mixes.get_or_insert(bottle, 0) += ml * room.count }
+    }
+  }
+
+  mixes
+}
+
+// In millionths of a dollar. The page shows a liter's cost to the nearest tenth of a cent.
+pub fn Model.weekly_cost(self, kit: [Product]) -> Int {
+  @weekly_mixes(kit).map((bottle, ml) => ml * ((cost(bottle) + 750) / 1500)).sum()
 }
 
 pub fn bad_pairs(kit: [Product]) -> List<(Product, Product)> {
@@ -180,7 +212,15 @@ pub fn random_model(edit rng: Rng) -> Model {
   rooms.push(ModelRoom { ..rooms[0], name: "Annex" })
   products = rng.sample(Product.all, 14)
   cart_size = rng.below(9)
-  for edit room in rooms { room.count = [1, 1, 2, 7][rng.below(4)] }
+  for edit room in rooms {
+    room.count = [1, 1, 2, 7][rng.below(4)]
+    for edit spot in room.spots {
+      for dirt in spot.dirt {
+        if rng.chance(0.4) { spot.figures[dirt] = (1 + rng.below(10_000), 1 + rng.below(21)) }
+      }
+    }
+  }
+
   Model { rooms, cart: products[..cart_size], ruled_out: products[8..] }
 }
 
@@ -215,12 +255,15 @@ pub fn Model.building(self) -> Building {
         if is_ours and room.touches(spot.name, other.name) { adjoins.add(5 - other_place) }
       }
 
+      var uses = Map<Dirt, Use>()
+      for dirt, (ml, times) in spot.figures { uses[dirt] = Use { ml: Ml(ml), times: Times(times) } }
       spots.push(Spot {
         id: 5 - place,
         name: spot.name,
         surface: spot.surface,
         dirt: Set.of(spot.dirt),
         adjoins,
+        uses,
       })
     }
 

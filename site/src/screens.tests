@@ -21,6 +21,12 @@ fn titled(name: Str, count: Int) -> Text {
   if count > 1 { "{name} × {count}" } else { name }
 }
 
+fn money(cents: Int) -> Text { "${(F64(cents) / 100.0).to_fixed(2).with_commas()}" }
+
+fn a_week(kit: [Product], plan: Model) -> Text {
+  "{money((plan.weekly_cost(kit) + 5000) / 10_000)} a week"
+}
+
 fn left_by(kit: [Product], plan: Model) -> List<ModelJob> {
   plan.jobs().filter(job => job.bottle(kit) is none)
 }
@@ -131,6 +137,7 @@ fn check_cart_and_board(tab: BrowserTab, plan: Model) {
   }
 
   expect tab.texts(css(".loaded li")) == loaded
+  expect tab.texts(css(".cart-panel .weekly")) == [a_week(plan.cart, plan)]
   expect tab.texts(css(".cart-panel .reaction")) == reactions_in(plan.cart)
   expect tab.texts(css(".board h3")) == plan.rooms.map(room => titled(room.name, room.count))
   expect tab.texts(css(".task")) == work.map(job => match job.bottle(plan.cart) {
@@ -204,6 +211,7 @@ test "each kit in the dialog does all that can be done, needs every bottle, and 
     expect tab.texts(css("{option} li small"))
       == kit.map(bottle => "needed for {jobs(only_for(bottle, kit, plan))}")
     expect tab.texts(css("{option} .reaction")) == reactions_in(kit)
+    expect tab.texts(css("{option} .weekly")) == [a_week(kit, plan)]
     kits.push(kit)
   }
 
@@ -265,6 +273,7 @@ fn toggle_dirt(tab: BrowserTab, edit room: ModelRoom, row: Int, edit rng: Rng) {
     chip = rng.below(shown.size)
     remove_chip(tab, row, "Dirt on", chip)
     spot.dirt.retain(dirt => dirt != shown[chip])
+    _ = spot.figures.swap_remove(shown[chip])
   } else if rng.choice(Dirt.all.filter(dirt => not shown.has(dirt))) is some(dirt) {
     helpers.choose(tab, "Dirt on {spot.name}", dirt.label)
     spot.dirt.push(dirt)

@@ -6,6 +6,7 @@ import ./examples
 import ./jobs
 import ./plan { Plan, read_plan }
 import ./suggest { suggest }
+import ./usage { Demand }
 
 const key = "plan"
 
@@ -39,6 +40,7 @@ pub live ruled_out = @saved.value.ruled_out
 pub live offered = @saved.value.offered()
 
 pub live work = jobs.all_jobs(@site)
+pub live demand = Demand(@site.rooms)
 pub live uncovered = jobs.uncovered(@cart, @work)
 pub live impossible = jobs.uncovered(@offered, @work)
 pub live smallest_kit = suggest([], @offered, @work)

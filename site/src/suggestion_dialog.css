@@ -5,6 +5,7 @@ article { display: flex; flex-direction: column; gap: .6rem }
 .scene { display: flex; justify-content: center; padding: .6rem; border-radius: .8rem; background: var(--wall) }
 .scene > :global(div) { max-width: 14rem }
 h3, p { margin: 0 }
+.weekly { margin-top: -.4rem; font-weight: 700 }
 ul { display: grid; gap: .3rem; margin: 0; padding: 0; list-style: none }
 li { display: flex; gap: .5rem; align-items: center }
 li small { margin-inline-start: auto }

@@ -46,6 +46,7 @@ view Suggestion(title: Str, kit: [Product], on.load) {
   <article>
     <div class="scene"><CartDrawing kit={kit}/></div>
     <h3>"{title}: {bottle_count(kit.size)}"</h3>
+    <div class="weekly">{wording.weekly(store.demand.cents(kit))}</div>
     <ul>
       for product in kit {
         <li>

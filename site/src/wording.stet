@@ -7,6 +7,8 @@ import ./surfaces { Surface }
 
 pub fn dollars(cents: Int) -> Text { "${(cents / 100).with_commas()}.{(cents % 100).zero_pad(2)}" }
 
+pub fn weekly(cents: Int) -> Text { "{dollars(cents)} a week" }
+
 // A concentrate costs a few cents a liter, so under a dollar the tenths of a cent are shown.
 pub fn liter_cost(product: Product) -> Text {
   mills = product.mills_per_liter()
