@@ -13,7 +13,7 @@ test "the first screen picks the example's six bottles out of the catalog" {
   expect tab.texts(css(".caption")) == [
     "The bottles in color cover 27 of 28 jobs in Harbor House Hotel. Nothing on offer is safe for the rest.",
   ]
-  for title in ["Soft Tide", "Quarry", "White Flag", "Night Watch", "Slow Soak", "Deep Pile"] {
+  for title in ["Rinse Cycle", "Soft Tide", "Quarry", "Night Watch", "Slow Soak", "Deep Pile"] {
     expect tab.count(css(".needed[aria-label='About {title}']")) == 1
   }
 

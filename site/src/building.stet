@@ -91,7 +91,11 @@ fn unused_id(used: [Int]) -> Int {
 
 // Whether it's the same spot, apart from its marks.
 spec fn is_same_spot(now: Spot, was: Spot) -> Bool {
-  now.id == was.id and now.name == was.name and now.surface == was.surface and now.dirt == was.dirt and identical(now.uses, was.uses)
+  now.id == was.id
+    and now.name == was.name
+    and now.surface == was.surface
+    and now.dirt == was.dirt
+    and identical(now.uses, was.uses)
 }
 
 fn Room.has_distinct_names(self) -> Bool {

@@ -73,12 +73,13 @@ test "a card only warns against mixing the bottles that it calls for" {
 }
 
 test "the hotel's cards keep bleach off what it would harm, and off what adjoins that" {
-  tab = open_step("kit", site: examples.hotel)
-  tab.click("Suggest a kit")
-  expect tab.texts(css("dialog li strong"))
-    == ["Soft Tide", "Quarry", "White Flag", "Night Watch", "Slow Soak", "Deep Pile"]
+  tab = open_step(
+    "kit",
+    cart: [:soft_tide, :quarry, :white_flag, :night_watch, :slow_soak, :deep_pile],
+    site: examples.hotel,
+  )
+  expect tab.texts(css(".weekly")) == ["$5.73 a week"]
 
-  tab.click("Load this kit: Fewest possible")
   tab.click("Cards")
   expect tab.texts(css(".warnings li"))[..3] == [
     "3 Keep White Flag off Vanity, and off what adjoins: Taps and Mirror.",

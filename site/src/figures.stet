@@ -19,9 +19,9 @@ pub fn Use.weekly_ml(self) -> Int {
 }
 
 pub table starting_use(dirt: Dirt) -> Use {
-  :mud => Use { ml: 1000, times: 5 }
+  :mud                                        => Use { ml: 1000, times: 5 }
   :dust or :fingerprints or :grease or :germs => Use { ml: 50, times: 5 }
-  else => Use { ml: 50, times: 1 }
+  else                                        => Use { ml: 50, times: 1 }
 }
 
 type Tenths = Decimal(1)

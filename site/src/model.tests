@@ -7,8 +7,14 @@ import ./chemistry
 import ./figures { Ml, RoomCount, Times, Use }
 import ./surfaces { Dirt, Surface }
 
-// The model has no ids. A room lists the names of the pairs that touch, and a spot lists the ml and the times that she's set.
-pub data ModelSpot { name: Text, surface: Surface, dirt: List<Dirt>, figures: Map<Dirt, (Int, Int)> = Map() }
+// The model has no ids. A room lists the names of the pairs that touch, and a spot lists the ml and
+// the times that she's set.
+pub data ModelSpot {
+  name: Text,
+  surface: Surface,
+  dirt: List<Dirt>,
+  figures: Map<Dirt, (Int, Int)> = Map(),
+}
 
 pub data ModelRoom {
   name: Text,
@@ -156,13 +162,19 @@ pub fn Model.ways_to_finish(self, picks: [Product]) -> List<List<Product>> {
 }
 
 // There are several if they tie.
-fn best_of(ways: [List<Product>], picks: [Product]) -> List<List<Product>> {
-  best = ways.map(way => score(way, picks)).min()
-  ways.filter(way => score(way, picks) == best)
+fn Model.best_of(self, ways: [List<Product>], picks: [Product]) -> List<List<Product>> {
+  fewest = ways.map(way => way.size).min()
+  smallest = ways.filter(way => way.size == fewest)
+  best = smallest.map(way => @score(way, picks)).min()
+  smallest.filter(way => @score(way, picks) == best)
 }
 
-fn score(added: [Product], picks: [Product]) -> (Int, Bool, Int) {
-  (added.size, bad_pairs(picks + added).size > bad_pairs(picks).size, added.sum(cost))
+fn Model.score(self, added: [Product], picks: [Product]) -> (Bool, Int, Int) {
+  (
+    bad_pairs(picks + added).size > bad_pairs(picks).size,
+    @weekly_cost(picks + added),
+    added.sum(cost),
+  )
 }
 
 fn Model.without_spares(self, take kit: List<Product>) -> List<Product> {
@@ -179,8 +191,8 @@ pub data ModelOffer { title: Text, kit: List<Product> }
 // Each list of offers that would be right. The rules don't say who wins a tie.
 pub fn Model.right_offers(self) -> List<List<ModelOffer>> {
   ways = @ways_to_finish([])
-  smallest = best_of(ways, [])
-  safest = best_of(ways.filter(way => bad_pairs(way).is_empty()), [])
+  smallest = @best_of(ways, [])
+  safest = @best_of(ways.filter(way => bad_pairs(way).is_empty()), [])
   var fresh = List<List<ModelOffer>>()
   for kit in smallest {
     fewest = ModelOffer { title: "Fewest possible", kit }
@@ -193,7 +205,7 @@ pub fn Model.right_offers(self) -> List<List<ModelOffer>> {
     }
   }
 
-  best_of(@ways_to_finish(@cart), @cart)
+  @best_of(@ways_to_finish(@cart), @cart)
     .flat_map(added => fresh.map(offers => with_finished(@without_spares(@cart + added), offers)))
 }
 
@@ -216,7 +228,9 @@ pub fn random_model(edit rng: Rng) -> Model {
     room.count = [1, 1, 2, 7][rng.below(4)]
     for edit spot in room.spots {
       for dirt in spot.dirt {
-        if rng.chance(0.4) { spot.figures[dirt] = (1 + rng.below(10_000), 1 + rng.below(21)) }
+        if rng.chance(0.4) {
+          spot.figures[dirt] = (1 + rng.below(10_000), 1 + rng.below(21))
+        }
       }
     }
   }

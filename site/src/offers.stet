@@ -3,6 +3,7 @@ import ./catalog { Product }
 import ./jobs { Job }
 import ./mixing { is_compatible }
 import ./suggest { compatible_kit, has_no_spare, is_complete, is_safe_and_complete, suggest }
+import ./usage { Demand }
 
 pub table Aim | title: Str {
   finish      | "Finish my cart"
@@ -12,7 +13,7 @@ pub table Aim | title: Str {
 
 pub data Offer { key aim: Aim, kit: List<Product> }
 
-pub fn offers_for(cart: [Product], offered: [Product], work: [Job]) -> List<Offer> {
+pub fn offers_for(cart: [Product], offered: [Product], work: [Job], demand: Demand) -> List<Offer> {
   claim every offer in result {
     offer.kit.all(bottle => offered.has(bottle) or cart.has(bottle))
       and is_complete(offer.kit, offered, work)
@@ -29,26 +30,27 @@ pub fn offers_for(cart: [Product], offered: [Product], work: [Job]) -> List<Offe
   // Each offer is what its title says.
   claim every offer in result {
     match offer.aim {
-      :finish => offer.kit == suggest(cart, offered, work)
-      :fewest => have_same_bottles(offer.kit, suggest([], offered, work))
+      :finish => offer.kit == suggest(cart, offered, work, demand)
+      :fewest => have_same_bottles(offer.kit, suggest([], offered, work, demand))
       :compatible =>
-        compatible_kit(offered, work) is some(kit) and have_same_bottles(offer.kit, kit)
+        compatible_kit(offered, work, demand) is some(kit) and have_same_bottles(offer.kit, kit)
     }
   }
 
   claim any offer in result { offer.aim == :fewest }
   claim (any offer in result { offer.aim == :compatible })
-    == (not is_compatible(suggest([], offered, work)) and compatible_kit(offered, work) is not none)
-  claim any offer in result { offer.kit == suggest(cart, offered, work) }
+    == (not is_compatible(suggest([], offered, work, demand))
+      and compatible_kit(offered, work, demand) is not none)
+  claim any offer in result { offer.kit == suggest(cart, offered, work, demand) }
 
-  fewest = suggest([], offered, work)
+  fewest = suggest([], offered, work, demand)
   var offers: List<Offer> = [Offer { aim: :fewest, kit: fewest }]
-  if not mixing.clashes(fewest).is_empty() and compatible_kit(offered, work) is some(kit) {
+  if not mixing.clashes(fewest).is_empty() and compatible_kit(offered, work, demand) is some(kit) {
     offers.push(Offer { aim: :compatible, kit })
   }
 
   // If finishing the cart comes to one of those, the picks keep their places in it.
-  finished = suggest(cart, offered, work)
+  finished = suggest(cart, offered, work, demand)
   match offers.find_where(offer => have_same_bottles(offer.kit, finished)) {
     some(at) => offers[at].kit = finished
     none => offers.insert(0, Offer { aim: :finish, kit: finished })

@@ -1,17 +1,22 @@
 import random
+import ./building { Building }
 import ./examples
 import ./jobs
 import ./model { ModelOffer }
 
+fn offers_in(site: Building, cart: [Product], offered: [Product]) -> List<Offer> {
+  offers_for(cart, offered, jobs.all_jobs(site), Demand(site.rooms))
+}
+
 test "each of the 255 mixes of the typical rooms is offered a kit with no pair" {
   set_time_limit(120s)
   for mix in 1..256 {
-    var work = List<Job>()
+    var site = copy examples.empty_building
     for at, room in examples.rooms {
-      if (mix >> at) & 1 == 1 { work.append(jobs.jobs_in(room)) }
+      if (mix >> at) & 1 == 1 { _ = site.add_room(room) }
     }
 
-    expect offers_for([], Product.all, work).any(offer => model.bad_pairs(offer.kit).is_empty())
+    expect offers_in(site, [], Product.all).any(offer => model.bad_pairs(offer.kit).is_empty())
   }
 }
 
@@ -21,7 +26,7 @@ test "the offers agree with the model, in each way that they can come out" {
   for seed in 0..600 {
     var rng = random.new(seed)
     plan = model.random_model(edit rng)
-    found = offers_for(plan.cart, plan.offered(), jobs.all_jobs(plan.building()))
+    found = offers_in(plan.building(), plan.cart, plan.offered())
     expect plan.right_offers()
       .has(found.map(offer => ModelOffer { title: offer.aim.title, kit: offer.kit }))
     seen.add(found.map(offer => offer.aim))

@@ -1,4 +1,18 @@
+import ./cheapest { cheapest_like }
 import ./model
+import ./usage { Demand }
+
+// These go on to the cheapest kit of that size. With no mix in use, that goes by cost per liter.
+fn best_kit(needs: [Need]) -> List<Product> {
+  require needs.all(need => not need.is_empty())
+
+  cheapest_like(smallest_kit(needs), needs, :allowed, [], Demand([]))
+}
+
+fn best_compatible_kit(needs: [Need], allowed: [Product]) -> List<Product>? {
+  smallest = try smallest_compatible_kit(needs, allowed)
+  cheapest_like(smallest, limited_to(allowed, needs), :barred, [], Demand([]))
+}
 
 test "it finds two bottles where taking the most useful first would need three" {
   // Daybreak meets four of the six needs, but then Quarry and Fizz are both still wanted.
@@ -6,13 +20,13 @@ test "it finds two bottles where taking the most useful first would need three" 
     [:daybreak, :quarry], [:daybreak, :quarry, :suds], [:quarry, :saddler],
     [:daybreak, :fizz], [:daybreak, :fizz, :suds], [:fizz, :beeline],
   ]
-  expect Set.of(smallest_kit(needs)) == Set.of([Product.quarry, :fizz])
+  expect Set.of(best_kit(needs)) == Set.of([Product.quarry, :fizz])
 }
 
 test "one dear bottle beats two cheap ones, and cost settles a tie" {
-  expect smallest_kit([[:daybreak, :old_master], [:suds, :old_master]]) == [:old_master]
-  expect smallest_kit([[:old_master, :suds, :odd_job]]) == [:suds]
-  expect smallest_kit([]) == []
+  expect best_kit([[:daybreak, :old_master], [:suds, :old_master]]) == [:old_master]
+  expect best_kit([[:old_master, :suds, :odd_job]]) == [:suds]
+  expect best_kit([]) == []
 }
 
 // Each number's bits pick from the first eight products, so that the needs overlap.
@@ -23,15 +37,15 @@ test "it agrees with trying every kit" (masks: List<u8>) {
     .filter(kit => needs.all(need => need.any(product => kit.has(product))))
     .map(size_and_cost)
     .min()
-  expect size_and_cost(smallest_kit(needs)) == best
+  expect size_and_cost(best_kit(needs)) == best
 }
 
 test "a kit with no pair may be larger, or there may be none" {
   needs: List<Need> = [[:lemon_drop], [:white_flag, :suds], [:white_flag, :quarry]]
-  expect smallest_compatible_kit(needs, Product.all).map(kit => Set.of(kit))
+  expect best_compatible_kit(needs, Product.all).map(kit => Set.of(kit))
     == Set.of([Product.lemon_drop, :suds, :quarry])
-  expect smallest_compatible_kit(needs, [:lemon_drop, :white_flag, :suds]) is none
-  expect smallest_compatible_kit([], []) == some([])
+  expect best_compatible_kit(needs, [:lemon_drop, :white_flag, :suds]) is none
+  expect best_compatible_kit([], []) == some([])
 }
 
 // One of each kind that reacts, and one that doesn't.
@@ -47,7 +61,7 @@ test "the best kit with no pair agrees with trying every kit" (masks: List<u8>, 
     .filter(kit => model.bad_pairs(kit).is_empty())
     .map(size_and_cost)
     .min()
-  expect smallest_compatible_kit(needs, chosen_by(~banned, lively)).map(kit => size_and_cost(kit))
+  expect best_compatible_kit(needs, chosen_by(~banned, lively)).map(kit => size_and_cost(kit))
     == best
 }
 

@@ -43,7 +43,7 @@ pub live work = jobs.all_jobs(@site)
 pub live demand = Demand(@site.rooms)
 pub live uncovered = jobs.uncovered(@cart, @work)
 pub live impossible = jobs.uncovered(@offered, @work)
-pub live smallest_kit = suggest([], @offered, @work)
+pub live smallest_kit = suggest([], @offered, @work, @demand)
 
 pub live job_total = jobs.tally(@work)
 pub live uncovered_total = jobs.tally(@uncovered)

@@ -1,8 +1,10 @@
 // Suggests a kit, either from nothing or from the bottles that have been picked.
 import ./catalog { Product }
+import ./cheapest { cheapest_like, is_as_cheap, liter_costs }
 import ./jobs { Job, can_do, covers }
 import ./mixing { is_compatible, is_safe_beside }
-import ./search { Need, cost, is_as_good, meets }
+import ./search { Need, meets }
+import ./usage { Demand }
 
 // Whether the kit does every job that something on offer could do.
 pub spec fn is_complete(kit: [Product], offered: [Product], work: [Job]) -> Bool {
@@ -33,18 +35,18 @@ spec fn adds_no_pair(added: [Product], picks: [Product]) -> Bool {
 }
 
 // It's better to add fewer bottles, then to add no pair that reacts, and then to spend less.
-spec fn is_preferred(added: [Product], other: [Product], picks: [Product]) -> Bool {
+spec fn is_preferred(added: [Product], other: [Product], picks: [Product], demand: Demand) -> Bool {
   if added.size != other.size {
     added.size < other.size
   } else if adds_no_pair(added, picks) != adds_no_pair(other, picks) {
     adds_no_pair(added, picks)
   } else {
-    cost(added) <= cost(other)
+    is_as_cheap(added, other, picks, demand)
   }
 }
 
 // Adds as few bottles as will do, and then drops any of the picks that aren't needed.
-pub fn suggest(picks: [Product], offered: [Product], work: [Job]) -> List<Product> {
+pub fn suggest(picks: [Product], offered: [Product], work: [Job], demand: Demand) -> List<Product> {
   claim every bottle in result { picks.has(bottle) or offered.has(bottle) }
   claim is_complete(result, offered, work)
   claim every job in work {
@@ -66,7 +68,7 @@ pub fn suggest(picks: [Product], offered: [Product], work: [Job]) -> List<Produc
   claim every extra: List<Product> {
     if extra.all(bottle => offered.has(bottle))
         and is_complete(extra, offered, jobs.uncovered(picks, work)) {
-      is_preferred(additions(result, picks), extra, picks)
+      is_preferred(additions(result, picks), extra, picks, demand)
     }
   }
 
@@ -74,26 +76,26 @@ pub fn suggest(picks: [Product], offered: [Product], work: [Job]) -> List<Produc
   claim terminates
   claim never panics except ["deep recursion"]
 
-  added = fewest_for(jobs.uncovered(picks, work), offered, picks)
-  proof only_added_are_new(picks, added)
-  spec all_added = added
-  kit = without_spares(picks + added, work)
-  proof part_is_preferred(additions(kit, picks), all_added, picks)
-  kit
+  added = fewest_for(jobs.uncovered(picks, work), offered, picks, demand)
+  without_spares(picks + added, work)
 }
 
 // The best complete kit in which nothing reacts, however large, or none if there isn't one.
-pub fn compatible_kit(offered: [Product], work: [Job]) -> List<Product>? {
+pub fn compatible_kit(offered: [Product], work: [Job], demand: Demand) -> List<Product>? {
   claim if result is some(best) { is_safe_and_complete(best, offered, work) }
   claim every kit: List<Product> {
-    if is_safe_and_complete(kit, offered, work) { result is some(best) and is_as_good(best, kit) }
+    if is_safe_and_complete(kit, offered, work) {
+      result is some(best) and is_preferred(best, kit, [], demand)
+    }
   }
 
   claim if result is some(best) { has_no_spare(best, work) }
   claim terminates
   claim never panics except ["deep recursion"]
 
-  best = in_catalog_order(try search.smallest_compatible_kit(needs_of(work, offered), offered))
+  needs = needs_of(work, offered)
+  smallest = try search.smallest_compatible_kit(needs, offered)
+  best = in_catalog_order(cheapest_like(smallest, needs, :barred, [], demand))
 
   // Without one of its bottles it would still have no pair, so it can't still be complete.
   prove every at in 0..best.size { not is_complete(best.without(at), offered, work) } by {
@@ -114,22 +116,28 @@ pub fn is_smallest_compatible(cart: [Product], offered: [Product], work: [Job]) 
       })
   }
 
-  mixing.clashes(cart).is_empty() and compatible_kit(offered, work)?.size == cart.size
+  mixing.clashes(cart).is_empty()
+    and search.smallest_compatible_kit(needs_of(work, offered), offered)?.size == cart.size
 }
 
 // The best bottles to add to the picks for these jobs alone, in the catalog's order.
-fn fewest_for(work: [Job], offered: [Product], picks: [Product]) -> List<Product> {
+fn fewest_for(work: [Job], offered: [Product], picks: [Product], demand: Demand) -> List<Product> {
   claim result.all(bottle => offered.has(bottle)) and is_complete(result, offered, work)
   claim every kit: List<Product> {
     if kit.all(bottle => offered.has(bottle)) and is_complete(kit, offered, work) {
-      is_preferred(result, kit, picks)
+      is_preferred(result, kit, picks, demand)
     }
   }
 
-  in_catalog_order(preferred_for(needs_of(work, offered), offered, picks))
+  in_catalog_order(preferred_for(needs_of(work, offered), offered, picks, demand))
 }
 
-fn preferred_for(needs: [Need], offered: [Product], picks: [Product]) -> List<Product> {
+fn preferred_for(
+  needs: [Need],
+  offered: [Product],
+  picks: [Product],
+  demand: Demand,
+) -> List<Product> {
   proved require every need in needs {
     not need.is_empty() and need.all(product => offered.has(product))
   }
@@ -137,7 +145,7 @@ fn preferred_for(needs: [Need], offered: [Product], picks: [Product]) -> List<Pr
   claim result.all(bottle => offered.has(bottle)) and meets(result, needs)
   claim every kit: List<Product> {
     if kit.all(bottle => offered.has(bottle)) and meets(kit, needs) {
-      is_preferred(result, kit, picks)
+      is_preferred(result, kit, picks, demand)
     }
   }
 
@@ -148,33 +156,18 @@ fn preferred_for(needs: [Need], offered: [Product], picks: [Product]) -> List<Pr
       == search.meets_safely(kit, needs, allowed)
   }
 
-  if mixing.clashes(smallest).is_empty() and smallest.all(bottle => allowed.has(bottle)) {
-    return smallest
+  if search.smallest_compatible_kit(needs, allowed) is some(safer) and safer.size == smallest.size {
+    cheapest_like(safer, search.limited_to(allowed, needs), :barred, picks, demand)
+  } else {
+    cheapest_like(smallest, needs, :allowed, picks, demand)
   }
-
-  safer = search.smallest_compatible_kit(needs, allowed) else return smallest
-  if safer.size == smallest.size { safer } else { smallest }
 }
 
 fn in_catalog_order(kit: [Product]) -> List<Product> {
-  claim result.size == kit.size and cost(result) == cost(kit)
+  claim result.size == kit.size and liter_costs(result) == liter_costs(kit)
   claim every product: Product { result.has(product) == kit.has(product) }
 
   kit.sorted_by(bottle => Int(bottle))
-}
-
-proof fn only_added_are_new(picks: [Product], added: [Product]) {
-  claim is_as_good(additions(picks + added, picks), added)
-}
-
-// Leaving out some of the added bottles can't make a pair.
-proof fn part_is_preferred(part: [Product], added: [Product], picks: [Product]) {
-  require part.all(bottle => added.has(bottle)) and is_as_good(part, added)
-  claim every other: List<Product> {
-    if is_preferred(added, other, picks) { is_preferred(part, other, picks) }
-  }
-
-  prove if adds_no_pair(added, picks) { adds_no_pair(part, picks) }
 }
 
 // A job that nothing on offer can do isn't a need. It stays uncovered.
@@ -194,12 +187,16 @@ fn needs_of(work: [Job], offered: [Product]) -> List<Need> {
     .filter(need => not need.is_empty())
 }
 
+spec fn is_no_more(part: [Product], kit: [Product]) -> Bool {
+  part.size <= kit.size and liter_costs(part) <= liter_costs(kit)
+}
+
 // Two bottles may each be spare only because of the other, so they go one at a time.
 fn without_spares(take kit: List<Product>, work: [Job]) -> List<Product> {
   claim result.size <= kit.size and result.all(bottle => kit.has(bottle))
   claim every job in work { covers(result, job) == covers(kit, job) }
   claim every at in 0..result.size { not is_spare(result, at, work) }
-  claim every picks: List<Product> { is_as_good(additions(result, picks), additions(kit, picks)) }
+  claim every picks: List<Product> { is_no_more(additions(result, picks), additions(kit, picks)) }
 
   var kept = copy kit
   while dearest_spare(kept, work) is some(at) { kept.remove(at) }

@@ -6,28 +6,33 @@ const taps_by_marble = Job { ..taps, beside: [:marble] }
 const mirror = Job { dirt: :fingerprints, surface: :glass, beside: [] }
 const brass_by_marble = Job { dirt: :tarnish, surface: :brass, beside: [:marble] }
 
+// With no mix in use, every kit has the same weekly cost.
+fn on_a_tie(picks: [Product], offered: [Product], work: [Job]) -> List<Product> {
+  suggest(picks, offered, work, Demand([]))
+}
+
 test "one bottle does the taps and the mirror, until there's marble beside the taps" {
-  expect suggest([], Product.all, [taps, mirror]) == [:rinse_cycle]
-  expect suggest([], Product.all, [taps_by_marble, mirror]) == [:daybreak, :soft_tide]
+  expect on_a_tie([], Product.all, [taps, mirror]) == [:rinse_cycle]
+  expect on_a_tie([], Product.all, [taps_by_marble, mirror]) == [:daybreak, :soft_tide]
 }
 
 test "a job that nothing can do safely doesn't stop the others" {
-  expect suggest([], Product.all, [brass_by_marble, mirror]) == [:daybreak]
-  expect suggest([], [], [mirror]) == []
-  expect suggest([], Product.all, []) == []
+  expect on_a_tie([], Product.all, [brass_by_marble, mirror]) == [:daybreak]
+  expect on_a_tie([], [], [mirror]) == []
+  expect on_a_tie([], Product.all, []) == []
 }
 
 test "a pick is kept, unless what's added makes it needless" {
-  expect suggest([:skylark, :lemon_drop], Product.all, [taps, taps_by_marble, mirror])
+  expect on_a_tie([:skylark, :lemon_drop], Product.all, [taps, taps_by_marble, mirror])
     == [:skylark, :soft_tide]
 }
 
 test "picks that do every job are left as they are, though one bottle would do" {
-  expect suggest([:soft_tide, :odd_job], Product.all, [taps, mirror]) == [:soft_tide, :odd_job]
+  expect on_a_tie([:soft_tide, :odd_job], Product.all, [taps, mirror]) == [:soft_tide, :odd_job]
 }
 
 test "of two picks that do the same job, the cheaper one stays" {
-  expect suggest([:odd_job, :suds, :skylark, :suds], Product.all, [mirror]) == [:suds]
+  expect on_a_tie([:odd_job, :suds, :skylark, :suds], Product.all, [mirror]) == [:suds]
 }
 
 const basin = [
@@ -36,34 +41,34 @@ const basin = [
 ]
 
 test "a dearer kit with no pair beats one as small that has one" {
-  expect suggest([], Product.all, basin) == [:suds, :lemon_drop]
-  expect suggest([], [:lemon_drop, :white_flag, :fizz], basin) == [:lemon_drop, :white_flag]
+  expect on_a_tie([], Product.all, basin) == [:suds, :lemon_drop]
+  expect on_a_tie([], [:lemon_drop, :white_flag, :fizz], basin) == [:lemon_drop, :white_flag]
 }
 
 test "what's added avoids the picks, even one that's then put back" {
-  expect suggest([:white_flag], Product.all, basin) == [:white_flag, :soft_tide]
-  expect suggest([:white_flag], Product.all, [taps]) == [:soft_tide]
+  expect on_a_tie([:white_flag], Product.all, basin) == [:white_flag, :soft_tide]
+  expect on_a_tie([:white_flag], Product.all, [taps]) == [:soft_tide]
 }
 
 test "a pair among the picks doesn't excuse another" {
-  expect suggest([:white_flag, :skylark], Product.all, [mirror] + basin)
+  expect on_a_tie([:white_flag, :skylark], Product.all, [mirror] + basin)
     == [:white_flag, :skylark, :soft_tide]
 }
 
 test "no bottle is added just to avoid a pair" {
-  expect suggest([:white_flag], Product.all, [taps, mirror]) == [:rinse_cycle]
+  expect on_a_tie([:white_flag], Product.all, [taps, mirror]) == [:rinse_cycle]
 }
 
 // Lemon Drop reacts with both picks, and Odd Job, which is dearer, with one.
 test "two pairs count the same as one" {
   scum = Job { dirt: :soap_scum, surface: :porcelain, beside: [] }
-  expect suggest([:white_flag, :fizz], [:odd_job, :lemon_drop], [scum]) == [:lemon_drop]
+  expect on_a_tie([:white_flag, :fizz], [:odd_job, :lemon_drop], [scum]) == [:lemon_drop]
 }
 
 test "the example buildings are well formed, and their kits are short" {
   for (site, size) in [(examples.hotel, 6), (examples.school, 9)] {
     expect site.is_well_formed()
-    expect suggest([], Product.all, jobs.all_jobs(site)).size == size
+    expect on_a_tie([], Product.all, jobs.all_jobs(site)).size == size
   }
 }
 
@@ -74,6 +79,6 @@ test "every dirt on every surface, beside every other surface, is still solved" 
     beside: [other],
   })))
 
-  kit = suggest([], Product.all, work)
+  kit = on_a_tie([], Product.all, work)
   expect jobs.uncovered(kit, work) == jobs.uncovered(Product.all, work)
 }

@@ -12,7 +12,7 @@ import ./store
 import ./wording { bottle_count, job_count }
 
 pub view SuggestionDialog(on.close) {
-  live choices = offers_for(store.cart, store.offered, store.work)
+  live choices = offers_for(store.cart, store.offered, store.work, store.demand)
   live covered = store.job_total - store.impossible_total
 
   fn load(kit: [Product]) {

@@ -1,5 +1,6 @@
 import test_tabs { BrowserTab, css }
-import ./helpers { open_step, with_typical_rooms }
+import ./examples
+import ./helpers { open_step, with_count, with_typical_rooms }
 
 with test_tabs
 
@@ -10,10 +11,10 @@ test "an empty cart is offered the smallest kit, with the reason for each bottle
   expect tab.texts(css("dialog h3")) == ["Fewest possible: 3 bottles"]
   expect tab.texts(css("dialog li")) == [
     "1 Daybreak needed for 2 jobs",
-    "2 Soft Tide needed for 3 jobs",
-    "3 White Flag needed for 1 job",
+    "2 Rinse Cycle needed for 1 job",
+    "3 Soft Tide needed for 2 jobs",
   ]
-  expect tab.texts(css("dialog article p")) == ["$46.00 for one of each."]
+  expect tab.texts(css("dialog article p")) == ["$71.00 for one of each."]
 
   tab.click("Load this kit: Fewest possible")
   expect tab.texts(css("h1")) == ["3 bottles, 6 of 7 jobs covered"]
@@ -24,7 +25,7 @@ test "finishing a cart keeps the picks that are needed, and names the ones that 
   tab.click("Suggest a kit")
   expect tab.texts(css("dialog article p")) == [
     "$75.00 for one of each. Puts back Lemon Drop and Saddler.",
-    "$46.00 for one of each. Puts back Lemon Drop, Night Watch and Saddler.",
+    "$71.00 for one of each. Puts back Lemon Drop, Night Watch and Saddler.",
   ]
 
   tab.click("Load this kit: Finish my cart")
@@ -40,9 +41,9 @@ test "turning a suggestion down leaves the cart alone" {
 }
 
 test "picks that lead to the smallest kit keep their numbers" {
-  tab = open_step("kit", cart: [:white_flag])
+  tab = open_step("kit", cart: [:rinse_cycle])
   tab.click("Suggest a kit")
-  expect tab.texts(css("dialog li strong")) == ["White Flag", "Daybreak", "Soft Tide"]
+  expect tab.texts(css("dialog li strong")) == ["Rinse Cycle", "Daybreak", "Soft Tide"]
 }
 
 test "with every product ruled out, there's nothing to suggest and every job is uncovered" {
@@ -73,6 +74,8 @@ fn offers_in(tab: BrowserTab) -> List<Text> {
   )
 }
 
+fn weekly_costs(tab: BrowserTab) -> List<Text> { tab.texts(css("dialog .weekly")) }
+
 test "a basin isn't given acid and bleach, even if the bleach has been picked" {
   fewest = "Fewest possible: 2 bottles, Suds & Co, Lemon Drop"
   expect offers_in(open_step("kit", site: helpers.basin)) == [fewest]
@@ -83,8 +86,9 @@ test "a basin isn't given acid and bleach, even if the bleach has been picked" {
 test "a lobby and a washroom get a smallest kit that has no pair" {
   tab = open_step("kit", site: with_typical_rooms(["Lobby", "Washroom"]))
   expect offers_in(tab)
-    == ["Fewest possible: 4 bottles, Daybreak, Quarry, Night Watch, Red Herring"]
+    == ["Fewest possible: 4 bottles, Daybreak, Rinse Cycle, Quarry, Red Herring"]
   expect tab.has_text(css("dialog"), "It covers 14 of 15 jobs")
+  expect weekly_costs(tab) == ["$0.77 a week"]
 }
 
 const unavoidable = "Every kit that covers as much has bottles that react."
@@ -93,9 +97,10 @@ test "if every smallest kit has a pair, a larger one with none is offered too" {
   tab = open_step("kit", site: with_typical_rooms(["Lobby", "Washroom", "Office"]))
   expected: List<Text> = [
     "Fewest possible: 6 bottles, Daybreak, Quarry, Fizz, Red Herring, Beeline, Deep Pile, Fizz and Red Herring react dangerously.",
-    "Nothing that reacts: 7 bottles, Daybreak, Suds & Co, Quarry, Night Watch, Red Herring, Beeline, Deep Pile",
+    "Nothing that reacts: 7 bottles, Daybreak, Suds & Co, Rinse Cycle, Quarry, Red Herring, Beeline, Deep Pile",
   ]
   expect offers_in(tab) == expected
+  expect weekly_costs(tab) == ["$5.66 a week", "$4.94 a week"]
   expect tab.has_text(css("dialog"), "It covers 22 of 23 jobs") and not tab.is_visible(unavoidable)
 
   tab.click("Load this kit: Nothing that reacts")
@@ -109,8 +114,8 @@ test "if every smallest kit has a pair, a larger one with none is offered too" {
 
 test "picks that lead to the kit with no pair keep their numbers" {
   site = with_typical_rooms(["Lobby", "Washroom", "Office"])
-  expect offers_in(open_step("kit", cart: [:night_watch, :suds], site: site))[1..] == [
-    "Nothing that reacts: 7 bottles, Night Watch, Suds & Co, Daybreak, Quarry, Red Herring, Beeline, Deep Pile",
+  expect offers_in(open_step("kit", cart: [:rinse_cycle, :suds], site: site))[1..] == [
+    "Nothing that reacts: 7 bottles, Rinse Cycle, Suds & Co, Daybreak, Quarry, Red Herring, Beeline, Deep Pile",
   ]
 }
 
@@ -119,4 +124,42 @@ test "no job is given up to avoid a pair, and the dialog says that there's no wa
   expect offers_in(tab)
     == ["Fewest possible: 2 bottles, Fizz, Red Herring, Fizz and Red Herring react dangerously."]
   expect tab.is_visible(unavoidable)
+}
+
+test "the hotel gets the kit that's cheapest to run, with one marble bathroom or forty" {
+  (site, covered, weekly) = each(
+    (examples.hotel, "27 of 28", "$5.62 a week"),
+    (with_count(examples.hotel, "Marble bathroom", 40), "300 of 301", "$16.80 a week"),
+  )
+  tab = open_step("kit", site: site)
+  expect offers_in(tab) == [
+    "Fewest possible: 6 bottles, Rinse Cycle, Soft Tide, Quarry, Night Watch, Slow Soak, Deep Pile",
+  ]
+  expect weekly_costs(tab) == [Text(weekly)]
+    and tab.has_text(css("dialog"), "It covers {covered} jobs")
+
+  tab.click("Load this kit: Fewest possible")
+  expect tab.texts(css("h1, .weekly")) == ["6 bottles, {covered} jobs covered", Text(weekly)]
+}
+
+test "forty washrooms change which kit is cheapest" {
+  site = with_typical_rooms(["Washroom", "Kitchen"])
+  one = open_step("kit", site: site)
+  expect offers_in(one)
+    == ["Fewest possible: 4 bottles, Long Haul, Rinse Cycle, Slow Soak, Red Herring"]
+  expect weekly_costs(one) == ["$1.80 a week"]
+
+  forty = open_step("kit", site: with_count(site, "Washroom", 40))
+  expect offers_in(forty)
+    == ["Fewest possible: 4 bottles, Daybreak, Rinse Cycle, Slow Soak, Red Herring"]
+  expect weekly_costs(forty) == ["$23.81 a week"]
+}
+
+test "finishing a cart may cost more a week than starting afresh" {
+  tab = open_step("kit", cart: [:daybreak], site: with_typical_rooms(["Kitchen"]))
+  expect offers_in(tab) == [
+    "Finish my cart: 3 bottles, Daybreak, Rinse Cycle, Slow Soak",
+    "Fewest possible: 3 bottles, Long Haul, Rinse Cycle, Slow Soak",
+  ]
+  expect weekly_costs(tab) == ["$1.33 a week", "$1.15 a week"]
 }
