@@ -10,6 +10,7 @@ import ./cards_screen { CardsScreen }
 import ./catalog_screen { CatalogScreen }
 import ./hero { Hero }
 import ./kit_screen { KitScreen }
+import ./order_screen { OrderScreen }
 import ./product_dialog { ProductDialog }
 import ./rooms_screen { RoomsScreen }
 import ./undo_buttons { UndoButtons }
@@ -21,6 +22,7 @@ table Step | label: Str | icon: icons.Drawing {
   rooms    | "Rooms"    | icons.door_open
   kit      | "Kit"      | icons.spray_can
   cards    | "Cards"    | icons.clipboard_list
+  order    | "Order"    | icons.receipt_text
   catalog  | "Catalog"  | icons.book_open
 }
 
@@ -55,6 +57,7 @@ view Page() {
         }
         :kit => <KitScreen/>
         :cards => <CardsScreen/>
+        :order => <OrderScreen/>
         :catalog => <CatalogScreen/>
       }
     </main>

@@ -1,4 +1,4 @@
-// The last step: the kit, whatever it leaves uncovered, and a card for each room.
+// The third step: the kit, whatever it leaves uncovered, and a card for each room.
 import icons { Icon }
 import ./bottle { Bottle }
 import ./cards

@@ -6,6 +6,12 @@ import ./surfaces { Dirt }
 pub type RoomCount = Int where 1 <= it <= 999
 pub type Ml = Int where 1 <= it <= 10_000
 pub type Times = Int where 1 <= it <= 21
+pub type Weeks = Int where 1 <= it <= 52
+
+pub type Tenths = Decimal(1)
+
+// How many bottles of a product are on the shelf.
+pub type Stock = Tenths where 0.0 <= it <= 999.9
 
 // How much mix a job takes each time, and how many times a week it's done.
 pub data Use { ml: Ml, times: Times }
@@ -24,8 +30,6 @@ pub table starting_use(dirt: Dirt) -> Use {
   else                                        => Use { ml: 50, times: 1 }
 }
 
-type Tenths = Decimal(1)
-
 // Commas may only part thousands, as they do in the notices, so that "2,5" isn't taken for 25.
 pub fn read_whole(typed: Str) -> Int? {
   text = unicode.trim(typed)
@@ -35,6 +39,21 @@ pub fn read_whole(typed: Str) -> Int? {
   if tenths % 10 == 0 { tenths / 10 } else { none }
 }
 
+// Some phones have only a comma for a decimal mark.
+pub fn read_stock(typed: Str) -> Stock? {
+  text = unicode.trim(typed)
+  (whole, tenths) = text.cut(',')
+  Stock.of(
+    try Tenths.read(
+      if tenths is some(digit) and digit.size == 1 { "{whole}.{digit}" } else { text }
+    )
+  )
+}
+
+expect ["0", "2.5", "2,5", ".50", "999.9"].filter_map(text => read_stock(text)?.units)
+  == [0, 25, 25, 5, 9999]
+
+expect ["", "-1", "0.25", "1000", "1,000"].all(text => read_stock(text) is none)
 expect ["40", " 7 ", "10,000", "2.0"].filter_map(text => read_whole(text)) == [40, 7, 10_000, 2]
 
 expect ["", " ", "2.5", "2.01", "2,5", "4O", "99999999999999999999"].all(

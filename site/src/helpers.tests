@@ -113,3 +113,8 @@ pub fn open_file(tab: BrowserTab, body: [u8]) {
   tab.add_file("building.json", "application/json", body)
   tab.type(css("input[type=file]"), "building.json")
 }
+
+// Each row's product, need, bottles and price, and then the total.
+pub fn order_in(tab: BrowserTab) -> List<Text> {
+  tab.texts(css("td :is(strong, .needed, .price), .total")).chunks(4).map(row => row.join(", "))
+}

@@ -47,15 +47,21 @@ test "whatever can be saved to a file opens again" (
 const file_with_figures = """
   \{"site": \{"name": "Annex", "rooms": [\{"id": 1, "name": "Hall", "count": 40, "spots": [
     \{"id": 1, "name": "Floor", "surface": "tile", "dirt": ["mud"],
-      "uses": [["mud", \{"ml": 700, "times": 6}]]}]}]}}
+      "uses": [["mud", \{"ml": 700, "times": 6}]]}]}]},
+    "weeks": 13, "shelf": [["quarry", 8.5]]}
   """
 
 test "a file with a bad figure is refused whole" {
   expect read_plan_file(file_with_figures) is not none
-  (good, too_much) = each(("40", "1000"), ("700", "10001"), ("6", "22"))
+  (good, too_much) = each(("40", "1000"), ("700", "10001"), ("6", "22"), ("13", "53"))
   for bad in ["0", "-1", "2.5", "null", `""`, too_much] {
     expect read_plan_file(file_with_figures.replace(good, bad)) is none
   }
+}
+
+test "a file with a bad figure for the shelf is refused whole" {
+  expect read_plan_file(file_with_figures.replace("8.5", each("-1", "0.25", "1000", "null")))
+    is none
 }
 
 // They'd come back if that dirt were added.

@@ -235,6 +235,34 @@ test "each kit in the dialog does all that can be done, needs every bottle, and 
   check_cart_and_board(tab, plan)
 }
 
+test "the order agrees with buying a bottle at a time, until there's enough" {
+  set_time_limit(120s)
+  var rng = random.new(each(0..buildings))
+  plan = model.random_model(edit rng)
+  if plan.cart.is_empty() { return }
+  tab = open_model("order", plan)
+  weeks = 1 + rng.below(52)
+  helpers.set_figure(tab, "Weeks", "{weeks}")
+
+  var rows = List<Text>(), total = 0
+  for bottle in plan.cart {
+    tenths = rng.below(60)
+    helpers.set_figure(tab, "On the shelf: {bottle.title}", "{tenths / 10}.{tenths % 10}")
+    microliters = (plan.weekly_mixes(plan.cart).get(bottle) else 0) * weeks * bottle.dose_ml
+    var bought = 0
+    while (bought * 1000 + tenths * 100) * bottle.size_ml < microliters { bought += 1 }
+    ml = ((microliters + 999) / 1000).with_commas()
+    rows.push(
+      "{bottle.title}, {ml} ml, {bought.with_noun("bottle")}, {money(bought * bottle.cents)}"
+    )
+    total += bought * bottle.cents
+  }
+
+  expect helpers.order_in(tab) == rows + ["Total: {money(total)}"]
+  left = written_out(left_by(plan.cart, plan)).size
+  expect tab.is_visible("This order leaves out {jobs(left)}.") == (left > 0)
+}
+
 test "a job's dialog calls a product safe, or says that it does damage, as the model does" {
   set_time_limit(120s)
   var rng = random.new(each(0..buildings / 2))

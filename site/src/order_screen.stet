@@ -1,0 +1,106 @@
+// The last step: how many of each bottle to buy.
+import icons { Icon }
+import extra/data_table { column }
+import ./bottle { Bottle }
+import ./catalog { Product }
+import ./figure_field { FigureField, refuse }
+import ./figures { Stock, Weeks, read_stock, read_whole }
+import ./order { order_for }
+import ./store
+import ./wording { bottle_count, dollars, job_count }
+
+pub view OrderScreen() {
+  if store.cart.is_empty() {
+    <div class="empty">
+      <h1>"The cart is empty"</h1>
+      <p>"Pick some bottles on the Kit step, and this will say how many of each to order."</p>
+      <a class="button primary" href="?step=kit">"Load the cart"</a>
+    </div>
+  } else {
+    <header>
+      <hgroup>
+        <h1>"Order for {store.site.name}"</h1>
+        <p>"The fewest whole bottles that, with the shelf, meet what the cards call for."</p>
+      </hgroup>
+      <button class="primary" on.click={Window.print()}><Icon name={icons.printer}/>"Print"</button>
+    </header>
+    <label class="weeks">
+      "Weeks"
+      <FigureField figure="{store.whole_plan.weeks}" on.enter={set_weeks(value)}/>
+    </label>
+    <OrderTable/>
+    if store.uncovered_total > 0 {
+      <p class="alert warning left-out">
+        "This order leaves out {job_count(store.uncovered_total)}."
+      </p>
+    }
+  }
+}
+
+fn set_weeks(typed: Str) {
+  if read_whole(typed) is some(number) and Weeks.of(number) is some(weeks) {
+    store.change(it => it.weeks = weeks)
+  } else {
+    refuse("“Weeks” must be a whole number from 1 to 52.")
+  }
+}
+
+view OrderTable() {
+  live to_buy = order_for(store.whole_plan)
+  live columns = [
+    column("product", "Product", sortable: false, cell_class: "card-top"),
+    column("needed_ml", "Needed, undiluted", sortable: false),
+    column("stock", "On the shelf", sortable: false),
+    column("bottles", "To order", sortable: false),
+    column("cents", "Price", sortable: false),
+  ]
+  live table = data_table.table(
+    @to_buy.lines,
+    line => line.product.name,
+    @columns,
+    data_table.Query { page_size: Product.all.size },
+  )
+
+  <data_table.Table table={@table} label="Bottles to order">
+    view cell(line, field) {
+      match field {
+        "product" => <Title product={line.product}/>
+        "needed_ml" => <span class="needed">"{line.needed_ml.with_commas()} ml"</span>
+        "stock" => <OnTheShelf product={line.product} stock={line.stock}/>
+        "bottles" => <strong class="to-order">{bottle_count(line.bottles)}</strong>
+        else => <span class="price">{dollars(line.cents)}</span>
+      }
+    }
+  </data_table.Table>
+  <p class="total">"Total: {dollars(@to_buy.cents)}"</p>
+}
+
+view Title(product: Product) {
+  <div class="product">
+    <Bottle product={product} number={store.cart.find(product).map(at => at + 1)}/>
+    <strong>{product.title}</strong>
+    <small class="muted">
+      "{product.kind}, {wording.volume(product.size_ml)} for {dollars(product.cents)}"
+    </small>
+  </div>
+}
+
+view OnTheShelf(product: Product, stock: Stock) {
+  <label class="stock">
+    <FigureField
+      inputmode="decimal"
+      aria-label="On the shelf: {product.title}"
+      figure={stock.text().without_trailing_zeros()}
+      on.enter={set_stock(product, value)}
+    />
+    if stock == 1.0 { "bottle" } else { "bottles" }
+  </label>
+}
+
+fn set_stock(product: Product, typed: Str) {
+  if read_stock(typed) is some(stock) {
+    store.change(it => it.set_stock(product, stock))
+  } else {
+    refuse("“On the shelf” must be from 0 to 999.9 bottles, in tenths.")
+  }
+}
