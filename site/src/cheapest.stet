@@ -1,5 +1,5 @@
 // Chooses among the smallest kits, by what they cost to run. A bottle's cost depends on which
-// others are there, and one more may even raise it, so every smallest kit is listed and priced.
+// others are there, and one more may even raise it, so every smallest kit is listed first.
 import ./catalog { Product }
 import ./mixing { is_compatible }
 import ./search { Need, meets }
@@ -46,8 +46,50 @@ pub fn cheapest_like(
   }
 
   kits = kits_within(smallest.size, search.narrowest(needs), pairs)
-  kits.min_by(kit => (demand.price(picks + kit), kit.sum(bottle => bottle.mills_per_liter())))
-    else panic("the smallest kit is among them")
+  cheapest_of(kits, kits.first() else panic("the smallest kit is among them"), picks, demand)
+}
+
+// The cheapest of these kits and the best so far. There may be tens of thousands, so they're split
+// into groups by the bottles that they have, and most groups are never priced kit by kit.
+fn cheapest_of(
+  kits: [List<Product>],
+  best: List<Product>,
+  picks: [Product],
+  demand: Demand,
+) -> List<Product> {
+  claim result == best or kits.has(result)
+  claim is_as_cheap(result, best, picks, demand)
+  claim every kit in kits { is_as_cheap(result, kit, picks, demand) }
+  decreases kits.size
+
+  in_some = Product.all.filter(product => kits.any(kit => kit.has(product)))
+  in_all = in_some.filter(product => kits.all(kit => kit.has(product)))
+
+  // A bottle is used least when it has the most rivals, so no kit here costs less than this.
+  prices = demand.prices(picks + in_some)
+  floor = Product.all.sum(bottle => if picks.has(bottle) or in_all.has(bottle) {
+    prices[Int(bottle)]
+  } else {
+    0
+  })
+
+  if floor > demand.price(picks + best) { return best }
+
+  // Any bottle would split them, but the costliest raises the floor soonest.
+  match in_some.filter(bottle => not in_all.has(bottle)).max_by(bottle => prices[Int(bottle)]) {
+    some(bottle) => {
+      better = cheapest_of(kits.filter(kit => kit.has(bottle)), best, picks, demand)
+      cheapest_of(kits.filter(kit => not kit.has(bottle)), better, picks, demand)
+    }
+    none =>
+      ([best] + kits).min_by(kit => score(kit, picks, demand)) else panic("the list has the best")
+  }
+}
+
+fn score(kit: [Product], picks: [Product], demand: Demand) -> (i128, i128) {
+  claim result.0 == demand.cost(picks + kit) and result.1 == liter_costs(kit)
+
+  (demand.price(picks + kit), kit.sum(bottle => i128(bottle.mills_per_liter())))
 }
 
 spec fn is_from(kit: [Product], needs: [Need]) -> Bool {

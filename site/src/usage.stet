@@ -120,11 +120,21 @@ fn first_able(able: [Product], cheapest_first: [Product]) -> Product? {
   cheapest_first.first_where(bottle => able.has(bottle))
 }
 
+// What each product's mix costs, in the catalog's order.
+pub fn Demand.prices(self, kit: [Product]) -> List<i128> {
+  claim result.size == Product.all.size
+  claim every bottle: Product {
+    result[Int(bottle)] == bottle.mills_per_liter() * @mix(kit, bottle)
+  }
+
+  mixes = @mixes(kit)
+  Product.all.map(bottle => i128(bottle.mills_per_liter()) * mixes[Int(bottle)])
+}
+
 pub fn Demand.price(self, kit: [Product]) -> i128 {
   claim result == @cost(kit)
 
-  mixes = @mixes(kit)
-  Product.all.sum(bottle => i128(bottle.mills_per_liter()) * mixes[Int(bottle)])
+  @prices(kit).sum()
 }
 
 // To the nearest cent, with halves up.
