@@ -2,12 +2,15 @@ header { display: flex; gap: 1rem; justify-content: space-between; align-items: 
 header button { flex: none }
 h1 { font-weight: 800 }
 .weeks { display: flex; gap: .6rem; align-items: center; justify-self: start }
-.stock { display: inline-grid; grid-template-columns: auto 3rem; gap: .4rem; align-items: center; font-weight: 400; text-align: start }
+.stock { display: inline-flex; flex-wrap: wrap; gap: 0 .4rem; align-items: center; font-weight: 400 }
+.stock > :global(input) { max-width: 4.25rem }
+.unit { min-width: 6ch; text-align: start }
 
 .product { --bottle-height: 2.8rem; display: grid; grid-template-columns: 2rem auto; gap: 0 .7rem; align-items: center; line-height: 1.25 }
 .product > :global(svg) { grid-row: span 2; justify-self: center }
+.product small { font-weight: 400 }
 
-.total { margin: 0; padding-inline: .75rem; font-size: 1.25rem; font-weight: 800; text-align: end; break-before: avoid }
+.total { margin: 0; font-size: 1.25rem; font-weight: 800; text-align: end; break-before: avoid }
 .left-out { margin: 0 }
 
 @media print {

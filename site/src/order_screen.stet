@@ -93,7 +93,9 @@ view OnTheShelf(product: Product, stock: Stock) {
       figure={stock.text().without_trailing_zeros()}
       on.enter={set_stock(product, value)}
     />
-    if stock == 1.0 { "bottle" } else { "bottles" }
+    <span class="unit">
+      if stock == 1.0 { "bottle" } else { "bottles" }
+    </span>
   </label>
 }
 

@@ -9,7 +9,13 @@ import ./surfaces { Dirt }
 pub view UseEditor(room_id: Int, spot: Spot) {
   <details class="uses">
     <summary>
-      "Weekly use: {spot.dirt_in_order().map(dirt => in_brief(dirt, spot.use_for(dirt))).join(", ")}"
+      <span>
+        "Weekly use: "
+        for at, dirt in spot.dirt_in_order() key dirt {
+          if at > 0 { ", " }
+          <span class="brief">{in_brief(dirt, spot.use_for(dirt))}</span>
+        }
+      </span>
     </summary>
     for dirt in spot.dirt_in_order() { <JobUse room_id={room_id} spot={spot} dirt={dirt}/> }
   </details>
