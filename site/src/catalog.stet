@@ -142,8 +142,12 @@ pub fn Product.mills_per_liter(self) -> Int {
 }
 
 // So a job's bottle, and with it a kit's weekly cost, doesn't depend on the order of the cart.
-pub proof fn costs_differ(first: Product, second: Product) {
-  claim first == second or first.mills_per_liter() != second.mills_per_liter()
+pub proof fn costs_differ() {
+  claim every first: Product {
+    every second: Product {
+      first == second or first.mills_per_liter() != second.mills_per_liter()
+    }
+  }
 }
 
 // The products that lift this dirt and wouldn't harm this surface. With none, any will do.

@@ -22,6 +22,11 @@ pub spec fn is_safe_beside(kit: [Product], others: [Product]) -> Bool {
 // Whether no two of its bottles react.
 pub spec fn is_compatible(kit: [Product]) -> Bool { is_safe_beside(kit, kit) }
 
+pub proof fn stays_compatible(kit: [Product], product: Product) {
+  require is_compatible(kit) and not kit.any(bottle => bottle.reacts_with(product))
+  claim is_compatible(kit + [product])
+}
+
 // The products that react with nothing in the kit.
 pub fn safe_beside(kit: [Product], products: [Product]) -> List<Product> {
   claim every product: Product {

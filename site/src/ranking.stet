@@ -4,7 +4,7 @@ import ./jobs { Job, can_do }
 
 // `gain` counts the uncovered jobs that it could do. `barred` counts those whose dirt it would
 // shift, but where it would do damage.
-pub data Candidate { key product: Product, gain: Int, barred: Int }
+pub data Candidate { key product: Product, gain: Size, barred: Size }
 
 pub data Ranking {
   helpful: List<Candidate>,
@@ -90,8 +90,8 @@ fn candidate(product: Product, left: [Job]) -> Candidate {
 
   Candidate {
     product,
-    gain: jobs.tally_where(left, job => can_do(product, job)),
-    barred: jobs.tally_where(left, job => jobs.objection(product, job) is not none),
+    gain: Size(jobs.tally_where(left, job => can_do(product, job))),
+    barred: Size(jobs.tally_where(left, job => jobs.objection(product, job) is not none)),
   }
 }
 

@@ -43,6 +43,7 @@ proof fn add_to_floor(product: Product, needs: [Need], others: [Need], floor: In
 pub fn lower_bound(needs: [Need]) -> Int {
   proved require every need in needs { not need.is_empty() }
   claim 0 <= result <= needs.size and is_floor(needs, result)
+  claim needs.is_empty() or result > 0
 
   first = needs.first() else return 0
   unrelated = needs[1..].filter(need => not first.any(product => need.has(product)))
@@ -125,8 +126,9 @@ pub fn smallest_kit(needs: [Need]) -> List<Product> {
 
   claim is_floor(needs, result.size)
 
-  smallest_under(narrowest(needs), Product.all.size + 1)
-    else panic("the whole catalog meets every need")
+  narrow = narrowest(needs)
+  prove meets(Product.all, narrow)
+  smallest_under(narrow, Product.all.size + 1) else panic("the whole catalog meets every need")
 }
 
 // Whether the kit meets the needs, with just the allowed products and no pair that reacts.

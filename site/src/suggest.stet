@@ -1,6 +1,6 @@
 // Suggests a kit, either from nothing or from the bottles that have been picked.
 import ./catalog { Product }
-import ./cheapest { cheapest_like, is_as_cheap, liter_costs }
+import ./cheapest { cheapest_like, is_as_cheap, is_like, liter_costs }
 import ./jobs { Job, can_do, covers }
 import ./mixing { is_compatible, is_safe_beside }
 import ./search { Need, meets }
@@ -76,8 +76,15 @@ pub fn suggest(picks: [Product], offered: [Product], work: [Job], demand: Demand
   claim terminates
   claim never panics except ["deep recursion"]
 
-  added = fewest_for(jobs.uncovered(picks, work), offered, picks, demand)
-  without_spares(picks + added, work)
+  left = jobs.uncovered(picks, work)
+  added = fewest_for(left, offered, picks, demand)
+  proof only_added_are_new(picks, added)
+  spec all_added = added
+  kit = without_spares(picks + added, work)
+  prove is_complete(additions(kit, picks), offered, left)
+  proof all_are_needed(additions(kit, picks), all_added, offered, left)
+  proof like_is_preferred(additions(kit, picks), all_added, picks, demand)
+  kit
 }
 
 // The best complete kit in which nothing reacts, however large, or none if there isn't one.
@@ -95,7 +102,17 @@ pub fn compatible_kit(offered: [Product], work: [Job], demand: Demand) -> List<P
 
   needs = needs_of(work, offered)
   smallest = try search.smallest_compatible_kit(needs, offered)
-  best = in_catalog_order(cheapest_like(smallest, needs, :barred, [], demand))
+  found = cheapest_like(smallest, needs, :barred, [], demand)
+  prove every kit: List<Product> {
+    if is_safe_and_complete(kit, offered, work) {
+      found.size <= kit.size and is_preferred(found, kit, [], demand)
+    }
+  } by {
+    prove search.meets_safely(kit, needs, offered) and cheapest.will_do(kit, needs, :barred)
+  }
+
+  best = in_catalog_order(found)
+  proof like_is_preferred(best, found, [], demand)
 
   // Without one of its bottles it would still have no pair, so it can't still be complete.
   prove every at in 0..best.size { not is_complete(best.without(at), offered, work) } by {
@@ -129,7 +146,10 @@ fn fewest_for(work: [Job], offered: [Product], picks: [Product], demand: Demand)
     }
   }
 
-  in_catalog_order(preferred_for(needs_of(work, offered), offered, picks, demand))
+  found = preferred_for(needs_of(work, offered), offered, picks, demand)
+  added = in_catalog_order(found)
+  proof like_is_preferred(added, found, picks, demand)
+  added
 }
 
 fn preferred_for(
@@ -164,10 +184,37 @@ fn preferred_for(
 }
 
 fn in_catalog_order(kit: [Product]) -> List<Product> {
-  claim result.size == kit.size and liter_costs(result) == liter_costs(kit)
-  claim every product: Product { result.has(product) == kit.has(product) }
+  claim is_like(result, kit)
 
   kit.sorted_by(bottle => Int(bottle))
+}
+
+proof fn only_added_are_new(picks: [Product], added: [Product]) {
+  claim is_part(additions(picks + added, picks), added)
+}
+
+// A smallest kit can't lose a bottle and still be complete.
+proof fn all_are_needed(part: [Product], added: [Product], offered: [Product], work: [Job]) {
+  require is_part(part, added)
+    and part.all(bottle => offered.has(bottle))
+    and is_complete(part, offered, work)
+  require every kit: List<Product> {
+    if kit.all(bottle => offered.has(bottle)) and is_complete(kit, offered, work) {
+      added.size <= kit.size
+    }
+  }
+
+  claim is_like(part, added)
+}
+
+proof fn like_is_preferred(kit: [Product], like: [Product], picks: [Product], demand: Demand) {
+  require is_like(kit, like)
+  claim every other: List<Product> {
+    if is_preferred(like, other, picks, demand) { is_preferred(kit, other, picks, demand) }
+  }
+
+  cheapest.like_costs_the_same(kit, like, picks, demand)
+  prove adds_no_pair(kit, picks) == adds_no_pair(like, picks)
 }
 
 // A job that nothing on offer can do isn't a need. It stays uncovered.
@@ -187,8 +234,9 @@ fn needs_of(work: [Job], offered: [Product]) -> List<Need> {
     .filter(need => not need.is_empty())
 }
 
-spec fn is_no_more(part: [Product], kit: [Product]) -> Bool {
-  part.size <= kit.size and liter_costs(part) <= liter_costs(kit)
+// What taking out some bottles, or none, can lead to.
+spec fn is_part(part: [Product], kit: [Product]) -> Bool {
+  part.size < kit.size or is_like(part, kit)
 }
 
 // Two bottles may each be spare only because of the other, so they go one at a time.
@@ -196,7 +244,7 @@ fn without_spares(take kit: List<Product>, work: [Job]) -> List<Product> {
   claim result.size <= kit.size and result.all(bottle => kit.has(bottle))
   claim every job in work { covers(result, job) == covers(kit, job) }
   claim every at in 0..result.size { not is_spare(result, at, work) }
-  claim every picks: List<Product> { is_no_more(additions(result, picks), additions(kit, picks)) }
+  claim every picks: List<Product> { is_part(additions(result, picks), additions(kit, picks)) }
 
   var kept = copy kit
   while dearest_spare(kept, work) is some(at) { kept.remove(at) }
