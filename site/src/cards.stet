@@ -135,6 +135,44 @@ pub proof fn card_is_safe_and_complete(room: Room, kit: [Product], at: Size, dir
   }
 }
 
+// A card gives a job to this bottle just when it's the cheapest in the kit that can do it.
+pub spec fn is_given(room: Room, spot: Spot, dirt: Dirt, kit: [Product], bottle: Product) -> Bool {
+  kit.has(bottle) and jobs.can_do(bottle, jobs.job_at(room, spot, dirt)) and every other in kit {
+    if jobs.can_do(other, jobs.job_at(room, spot, dirt)) {
+      bottle.mills_per_liter() <= other.mills_per_liter()
+    }
+  }
+}
+
+// So the weekly cost and the order count just the jobs that the cards give to each bottle.
+pub proof fn rows_have_what_is_given(
+  room: Room,
+  kit: [Product],
+  at: Size,
+  dirt: Dirt,
+  bottle: Product,
+) {
+  require at < room.spots.size
+
+  spec spot = room.spots[at]
+  spec line = lines_for(room, kit)[at]
+  claim line.dirt_for(bottle).has(dirt)
+    == (spot.dirt.has(dirt) and is_given(room, spot, dirt, kit, bottle))
+
+  catalog.costs_differ()
+  prove line.spot == spot and is_right(line, room, kit)
+  prove every other: Product {
+    jobs.can_do(other, jobs.job_at(room, spot, dirt)) == may_use(other, dirt, spot, room)
+  } by {
+    rules_agree(other, dirt, spot, room)
+  }
+
+  if line.tasks.first_where(task => task.dirt == dirt) is some(task) {
+    prove is_well_assigned(task, spot, room, kit)
+    prove (task.bottle == bottle) == is_given(room, spot, dirt, kit, bottle)
+  }
+}
+
 // The names of the spots in the room that a bottle would harm.
 pub fn off_limits(bottle: Product, room: Room) -> List<Text> {
   claim every spot in room.spots {

@@ -24,6 +24,35 @@ pub fn tally_where(jobs: [Job], is_counted: pure fn(Job) -> Bool) -> Int {
   jobs.sum(job => if is_counted(job) { Int(job.count) } else { 0 })
 }
 
+// How many jobs there are of these kinds. Every total, and every count in the ranking, is one.
+pub spec fn tally_of(kinds: [Job], jobs: [Job]) -> Int {
+  jobs.sum(job => if is_among(kinds, job) { Int(job.count) } else { 0 })
+}
+
+spec fn is_among(kinds: [Job], job: Job) -> Bool { kinds.has(Job { ..job, count: 1 }) }
+
+spec fn kinds_on(kinds: [Job], room: Room, spot: Spot) -> Int {
+  spot.dirt_in_order().count(dirt => is_among(kinds, job_at(room, spot, dirt)))
+}
+
+pub spec fn tally_in(kinds: [Job], room: Room) -> Int {
+  room.spots.sum(spot => room.count * kinds_on(kinds, room, spot))
+}
+
+pub proof fn tally_scales(room: Room, one: Room, kinds: [Job]) {
+  require identical(one.spots, room.spots) and one.count == 1
+  claim tally_in(kinds, room) == room.count * tally_in(kinds, one)
+
+  prove every spot in room.spots { kinds_on(kinds, room, spot) == kinds_on(kinds, one, spot) }
+
+  sum_scaled(
+    room.spots,
+    room.count,
+    spot => one.count * kinds_on(kinds, one, spot),
+    spot => room.count * kinds_on(kinds, room, spot),
+  )
+}
+
 spec fn is_job_on(room: Room, spot: Spot, job: Job) -> Bool {
   spot.dirt.has(job.dirt) and job == job_at(room, spot, job.dirt)
 }
@@ -31,8 +60,26 @@ spec fn is_job_on(room: Room, spot: Spot, job: Job) -> Bool {
 pub fn jobs_on(room: Room, spot: Spot) -> List<Job> {
   claim result.size == spot.dirt.size
   claim every job: Job { result.count_of(job) == Int(is_job_on(room, spot, job)) }
+  claim every kinds: List<Job> {
+    tally_of(kinds, result) == room.count * kinds_on(kinds, room, spot)
+  }
 
-  spot.dirt_in_order().map(dirt => job_at(room, spot, dirt))
+  work = spot.dirt_in_order().map(dirt => job_at(room, spot, dirt))
+  prove every kinds: List<Job> {
+    tally_of(kinds, work) == room.count * kinds_on(kinds, room, spot)
+  } by {
+    equal_counts_multiply(kinds, work, room.count)
+    prove work.count(job => is_among(kinds, job)) == kinds_on(kinds, room, spot)
+  }
+
+  work
+}
+
+proof fn equal_counts_multiply(kinds: [Job], jobs: [Job], count: RoomCount) {
+  require every job in jobs { job.count == count }
+  claim tally_of(kinds, jobs) == count * jobs.count(job => is_among(kinds, job))
+
+  if jobs.size > 0 { equal_counts_multiply(kinds, jobs[1..], count) }
 }
 
 spec fn times_in(room: Room, job: Job) -> Int {
@@ -42,6 +89,7 @@ spec fn times_in(room: Room, job: Job) -> Int {
 pub fn jobs_in(room: Room) -> List<Job> {
   claim result.size == room.spots.sum(spot => spot.dirt.size)
   claim every job: Job { result.count_of(job) == times_in(room, job) }
+  claim every kinds: List<Job> { tally_of(kinds, result) == tally_in(kinds, room) }
 
   room.spots.flat_map(spot => jobs_on(room, spot))
 }
@@ -66,6 +114,11 @@ pub fn all_jobs(site: Building) -> List<Job> {
   claim result.size == site.rooms.sum(room => room.spots.sum(spot => spot.dirt.size))
   claim every job: Job {
     result.count_of(job) == site.rooms.sum(room => times_in(room, job))
+  }
+
+  // A job counts once for each of its like rooms.
+  claim every kinds: List<Job> {
+    tally_of(kinds, result) == site.rooms.sum(room => tally_in(kinds, room))
   }
 
   site.rooms.flat_map(jobs_in)

@@ -2,7 +2,10 @@
 import ./catalog { Product }
 import ./jobs { Job }
 import ./mixing { is_compatible }
-import ./suggest { compatible_kit, has_no_spare, is_complete, is_safe_and_complete, suggest }
+import ./suggest {
+  compatible_kit, costs_least, fresh_kit_costs_least, has_no_spare, is_complete,
+  is_safe_and_complete, suggest,
+}
 import ./usage { Demand }
 
 pub table Aim | title: Str {
@@ -59,8 +62,30 @@ pub fn offers_for(cart: [Product], offered: [Product], work: [Job], demand: Dema
   offers
 }
 
-fn have_same_bottles(kit: [Product], other: [Product]) -> Bool {
-  claim result == every product: Product { kit.has(product) == other.has(product) }
+// No kit as small as "Fewest possible", and as free of pairs, covers as much for less a week.
+pub proof fn fewest_costs_least(
+  offer: Offer,
+  cart: [Product],
+  offered: [Product],
+  work: [Job],
+  demand: Demand,
+) {
+  require offers_for(cart, offered, work, demand).has(offer) and offer.aim == :fewest
+  claim costs_least(offer.kit, offered, work, demand)
 
-  kit.all(bottle => other.has(bottle)) and other.all(bottle => kit.has(bottle))
+  spec fewest = suggest([], offered, work, demand)
+  prove have_same_bottles(offer.kit, fewest)
+  prove is_compatible(fewest) == is_compatible(offer.kit)
+  usage.order_is_ignored(demand, offer.kit, fewest)
+  fresh_kit_costs_least(offered, work, demand)
+}
+
+fn have_same_bottles(kit: [Product], other: [Product]) -> Bool {
+  claim result
+    == (kit.size == other.size
+      and every product: Product { kit.has(product) == other.has(product) })
+
+  kit.size == other.size
+    and kit.all(bottle => other.has(bottle))
+    and other.all(bottle => kit.has(bottle))
 }

@@ -87,6 +87,29 @@ pub fn suggest(picks: [Product], offered: [Product], work: [Job], demand: Demand
   kit
 }
 
+pub spec fn costs_least(kit: [Product], offered: [Product], work: [Job], demand: Demand) -> Bool {
+  every rival: List<Product> {
+    if rival.all(bottle => offered.has(bottle))
+        and is_complete(rival, offered, work)
+        and rival.size <= kit.size
+        and (is_compatible(rival) or not is_compatible(kit)) {
+      demand.cost(kit) <= demand.cost(rival)
+    }
+  }
+}
+
+pub proof fn fresh_kit_costs_least(offered: [Product], work: [Job], demand: Demand) {
+  spec fresh = suggest([], offered, work, demand)
+  claim costs_least(fresh, offered, work, demand)
+
+  prove identical(additions(fresh, []), fresh[..])
+  prove every kit: List<Product> {
+    demand.cost(cheapest.together([], kit)) == demand.cost(kit)
+  } by {
+    usage.order_is_ignored(demand, kit, cheapest.together([], kit))
+  }
+}
+
 // The best complete kit in which nothing reacts, however large, or none if there isn't one.
 pub fn compatible_kit(offered: [Product], work: [Job], demand: Demand) -> List<Product>? {
   claim if result is some(best) { is_safe_and_complete(best, offered, work) }

@@ -1,18 +1,10 @@
 // How much of each bottle's mix a building takes in a week, and what that costs. Costs are in
 // millionths of a dollar, which is what a ml comes to at a mill a liter, so none is rounded.
 import ./building { Room, Spot }
+import ./cards { is_given }
 import ./catalog { Product }
 import ./jobs { can_do, job_at }
 import ./surfaces { Dirt }
-
-// Whether it's the cheapest bottle in the kit that can do this job.
-spec fn is_given(room: Room, spot: Spot, dirt: Dirt, kit: [Product], bottle: Product) -> Bool {
-  kit.has(bottle) and can_do(bottle, job_at(room, spot, dirt)) and every other in kit {
-    if can_do(other, job_at(room, spot, dirt)) {
-      bottle.mills_per_liter() <= other.mills_per_liter()
-    }
-  }
-}
 
 // A job's weekly mix, over all the like rooms.
 spec fn job_mix(room: Room, spot: Spot, dirt: Dirt) -> Int {
@@ -40,7 +32,7 @@ spec fn mix_on(room: Room, spot: Spot, kit: [Product], bottle: Product) -> Int {
     else 0
 }
 
-spec fn mix_in(room: Room, kit: [Product], bottle: Product) -> Int {
+pub spec fn mix_in(room: Room, kit: [Product], bottle: Product) -> Int {
   room.spots.sum(spot => mix_on(room, spot, kit, bottle))
 }
 
@@ -50,6 +42,30 @@ pub spec fn weekly_mix(rooms: [Room], kit: [Product], bottle: Product) -> Int {
 
 pub spec fn weekly_cost(rooms: [Room], kit: [Product]) -> Int {
   Product.all.sum(bottle => bottle.mills_per_liter() * weekly_mix(rooms, kit, bottle))
+}
+
+pub proof fn mix_scales(room: Room, one: Room, kit: [Product], bottle: Product) {
+  require identical(one.spots, room.spots) and one.count == 1
+  claim mix_in(room, kit, bottle) == room.count * mix_in(one, kit, bottle)
+
+  prove every spot in room.spots {
+    mix_on(room, spot, kit, bottle) == room.count * mix_on(one, spot, kit, bottle)
+  } by {
+    prove every dirt: Dirt {
+      is_given(room, spot, dirt, kit, bottle) == is_given(one, spot, dirt, kit, bottle)
+    }
+
+    prove every dirt: Dirt {
+      job_mix(room, spot, dirt) == room.count * job_mix(one, spot, dirt)
+    }
+  }
+
+  sum_scaled(
+    room.spots,
+    room.count,
+    spot => mix_on(one, spot, kit, bottle),
+    spot => mix_on(room, spot, kit, bottle),
+  )
 }
 
 // The rest of this file gets the same answers quickly, since a suggestion may price thousands of
