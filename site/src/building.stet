@@ -143,6 +143,7 @@ pub fn Room.add_spot(edit self, name: Str, surface: Surface) -> Int {
 
   id = unused_id(@spots.map(spot => spot.id))
   @spots.push(Spot { id, name: names.unused(name, @spots.map(spot => spot.name)), surface })
+  prove every at, spot in old @spots { identical(@spots[at].name, spot.name) }
   id
 }
 

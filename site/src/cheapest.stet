@@ -74,10 +74,7 @@ pub fn cheapest_like(
 
   kits = kits_within(smallest.size, search.narrowest(needs), pairs)
   prove every kit in kits { will_do(kit, needs, pairs) and is_from(kit, needs) }
-  prove every kit in kits { kit.size == smallest.size }
-  prove is_matched(smallest, kits)
   best = cheapest_of(kits, kits.first() else panic("the smallest kit is among them"), picks, demand)
-  prove kits.has(best)
   prove every kit: List<Product> {
     if will_do(kit, needs, pairs) and kit.size == smallest.size {
       is_as_cheap(best, kit, picks, demand)
@@ -214,10 +211,6 @@ fn kits_within(size: Size, needs: [Need], pairs: Pairs) -> List<List<Product>> {
 
   var kits = List<List<Product>>()
   for at, product in first {
-    invariant every kit in kits {
-      will_do(kit, needs, pairs) and kit.size <= size and is_from(kit, needs)
-    }
-
     invariant every kit: List<Product> {
       if will_do(kit, needs, pairs)
           and kit.size <= size
@@ -238,10 +231,7 @@ fn kits_within(size: Size, needs: [Need], pairs: Pairs) -> List<List<Product>> {
         is_matched(kit, more)
       }
     } by {
-      if kit.find(product) is some(place) {
-        prove will_do(kit.without(place), left, pairs)
-        match_grows(kit, place, rests)
-      }
+      if kit.find(product) is some(place) { match_grows(kit, place, rests) }
     }
 
     kits.append(more)

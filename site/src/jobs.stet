@@ -43,8 +43,6 @@ pub proof fn tally_scales(room: Room, one: Room, kinds: [Job]) {
   require identical(one.spots, room.spots) and one.count == 1
   claim tally_in(kinds, room) == room.count * tally_in(kinds, one)
 
-  prove every spot in room.spots { kinds_on(kinds, room, spot) == kinds_on(kinds, one, spot) }
-
   sum_scaled(
     room.spots,
     room.count,

@@ -81,8 +81,9 @@ pub fn suggest(picks: [Product], offered: [Product], work: [Job], demand: Demand
   proof only_added_are_new(picks, added)
   spec all_added = added
   kit = without_spares(picks + added, work)
+
+  // What's left of the added bottles still finishes the cart, so none of them was put back.
   prove is_complete(additions(kit, picks), offered, left)
-  proof all_are_needed(additions(kit, picks), all_added, offered, left)
   proof like_is_preferred(additions(kit, picks), all_added, picks, demand)
   kit
 }
@@ -130,8 +131,6 @@ pub fn compatible_kit(offered: [Product], work: [Job], demand: Demand) -> List<P
     if is_safe_and_complete(kit, offered, work) {
       found.size <= kit.size and is_preferred(found, kit, [], demand)
     }
-  } by {
-    prove search.meets_safely(kit, needs, offered) and cheapest.will_do(kit, needs, :barred)
   }
 
   best = in_catalog_order(found)
@@ -214,20 +213,6 @@ fn in_catalog_order(kit: [Product]) -> List<Product> {
 
 proof fn only_added_are_new(picks: [Product], added: [Product]) {
   claim is_part(additions(picks + added, picks), added)
-}
-
-// A smallest kit can't lose a bottle and still be complete.
-proof fn all_are_needed(part: [Product], added: [Product], offered: [Product], work: [Job]) {
-  require is_part(part, added)
-    and part.all(bottle => offered.has(bottle))
-    and is_complete(part, offered, work)
-  require every kit: List<Product> {
-    if kit.all(bottle => offered.has(bottle)) and is_complete(kit, offered, work) {
-      added.size <= kit.size
-    }
-  }
-
-  claim is_like(part, added)
 }
 
 proof fn like_is_preferred(kit: [Product], like: [Product], picks: [Product], demand: Demand) {

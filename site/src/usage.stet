@@ -148,9 +148,7 @@ pub proof fn rivals_lower_the_cost(
   require part.all(each => kit.has(each)) and kit.all(each => larger.has(each))
   claim demand.cost_of(part, larger) <= demand.cost(kit)
 
-  prove every bottle in part { demand.mix(larger, bottle) <= demand.mix(kit, bottle) } by {
-    prove has_more_rivals(bottle, kit, larger)
-  }
+  prove every bottle in part { demand.mix(larger, bottle) <= demand.mix(kit, bottle) }
 }
 
 pub proof fn order_is_ignored(demand: Demand, kit: [Product], other: [Product]) {
@@ -190,15 +188,7 @@ fn all_shares(rooms: [Room]) -> List<Share> {
   }
 
   var shares = List<Share>()
-  for at, room in rooms {
-    invariant every kit: List<Product> {
-      every bottle: Product {
-        mix_of(shares, kit, bottle) == weekly_mix(rooms[..at], kit, bottle)
-      }
-    }
-
-    shares.append(shares_in(room))
-  }
+  for room in rooms { shares.append(shares_in(room)) }
 
   shares
 }
@@ -332,6 +322,8 @@ pub fn Demand.mixes(self, kit: [Product]) -> List<Int> {
   prove every bottle: Product { cheapest_first.has(bottle) == kit.has(bottle) }
   for at, share in @shares {
     invariant mixes.size == Product.all.size
+
+    // Each total is that of the shares so far, which can't overflow, since all of them fit.
     invariant every bottle: Product { mixes[Int(bottle)] == mix_of(@shares[..at], kit, bottle) }
     invariant every mix in mixes { 0 <= mix <= @shares[..at].sum(done => done.ml) }
 
