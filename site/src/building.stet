@@ -143,7 +143,7 @@ pub fn Room.add_spot(edit self, name: Str, surface: Surface) -> Int {
 
   id = unused_id(@spots.map(spot => spot.id))
   @spots.push(Spot { id, name: names.unused(name, @spots.map(spot => spot.name)), surface })
-  prove every at, spot in old @spots { identical(@spots[at].name, spot.name) }
+  prove every spot in old @spots { as_read(spot.name) != as_read(@spots[@spots.size - 1].name) }
   id
 }
 

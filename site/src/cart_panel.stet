@@ -11,6 +11,7 @@ import ./wording { bottle_count, job_count }
 
 live covered = store.job_total - store.uncovered_total
 live coverable = store.uncovered_total - store.impossible_total
+live jobs_by_bottle = store.work.group_by(job => jobs.bottle_for(store.cart, job))
 
 pub view CartPanel(children: view()) {
   <section class="cart-panel" aria-label="Your cart">
@@ -66,8 +67,7 @@ view CoverageBar() {
 }
 
 fn jobs_given_to(product: Product) -> Int {
-  cart = store.cart
-  jobs.tally_where(store.work, job => jobs.bottle_for(cart, job) == product)
+  @jobs_by_bottle.get(product).map(given => jobs.tally(given)) else 0
 }
 
 view LoadedBottle(product: Product) {

@@ -61,7 +61,7 @@ view OrderTable() {
     data_table.Query { page_size: Product.all.size },
   )
 
-  <data_table.Table table={@table} label="Bottles to order">
+  <data_table.Table table={@table} label="Bottles to order" class="order">
     view cell(line, field) {
       match field {
         "product" => <Title product={line.product}/>

@@ -45,3 +45,8 @@ li > :global(svg) { flex: none; width: 1.36em; height: 1.36em }
 .uncovered small { color: inherit }
 .warnings { margin-top: auto; padding: .7rem 1rem; background: color-mix(in srgb, var(--alarm) 9%, var(--card)); font-size: .85rem }
 .warnings:empty { display: none }
+
+/* In a large building, the cards that are far down aren't laid out until they're scrolled to. */
+@media screen {
+  .room-card:nth-child(n + 25) { content-visibility: auto; contain-intrinsic-block-size: auto 30rem }
+}

@@ -263,6 +263,21 @@ test "the order agrees with buying a bottle at a time, until there's enough" {
   expect tab.is_visible("This order leaves out {jobs(left)}.") == (left > 0)
 }
 
+fn figures_shown(plan: Model) -> List<Text> {
+  tab = open_model("kit", plan)
+  on_kit = tab.texts(css(".cart-panel, .offer"))
+  tab.click("Order")
+  on_kit + tab.texts(css("main"))
+}
+
+test "a room that stands for several gives the same totals, ranking, cost and order as its copies" {
+  set_time_limit(120s)
+  var rng = random.new(each(0..buildings / 4))
+  plan = model.random_model(edit rng)
+  rooms = plan.rooms.flat_map(room => List.filled(Size(room.count), ModelRoom { ..room, count: 1 }))
+  expect figures_shown(plan) == figures_shown(Model { ..plan, rooms })
+}
+
 test "a job's dialog calls a product safe, or says that it does damage, as the model does" {
   set_time_limit(120s)
   var rng = random.new(each(0..buildings / 2))
