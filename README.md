@@ -19,8 +19,8 @@ The **Catalog** filters products by what they clean and what they're safe beside
 - **Suggestions avoid bottles that react,** but never at the price of a job. One pair counts the same as several. You can still pick any bottle, and pairs play no part in the ranking or in which bottle a job gets.
   - "Fewest possible" is as small as can be. Among the smallest kits, one with no reacting pair wins, and then the cheaper.
   - If every smallest kit has a pair, "Nothing that reacts" is offered too: the smallest kit with none that covers as much, and then the cheapest. If there's no such kit, the dialog says so.
-  - "Finish my cart" adds as few bottles as can be. Among those ways, one whose added bottles react neither with each other nor with anything now on the cart wins, and then the cheaper. Spare picks are then put back. If it has the same bottles as another offer, only that one is shown, with your picks in their places.
-  - The cheaper kit is the one with the lower weekly cost, unrounded. On a tie, it's the one whose costs per diluted liter add up to less. "Finish my cart" compares your whole cart plus the added bottles, before spares are put back. The shelf and the weeks play no part.
+  - "Finish my cart" adds as few bottles as can be. Among those ways, one whose added bottles react neither with each other nor with anything now on the cart wins, and then the cheaper. Spare picks are then put back: if either of two could go, it's the one that's dearer by the liter, even if keeping it would cost less a week. If it has the same bottles as another offer, only that one is shown, with your picks in their places.
+  - The cheaper kit is the one with the lower weekly cost, unrounded. On a tie, it's the one whose costs per diluted liter add up to less. "Finish my cart" compares your whole cart plus the added bottles, before spares are put back. The shelf and the weeks play no part. The weekly cost that an offer shows is that of the bottles that it ends with, once they're loaded.
   - Each offer names its reacting pairs, and the Kit step names the cart's. If your cart is complete and has none, while every smaller kit has one, the Kit step says that, and not that fewer would do.
 - **"Keep … off" names the neighbors.** After the surfaces that a bottle would harm come the others that adjoin any of those, each once and in the room's order, with dirt or without.
 - **Surfaces in two rooms can't adjoin,** as floors do at a doorway. To protect one, add it to the other room too, with no dirt, and mark what it adjoins there.
@@ -31,6 +31,10 @@ The **Catalog** filters products by what they clean and what they're safe beside
 - **Jobs on one surface that get the same bottle are done together,** so only the largest weekly mix among them counts. An uncovered job uses nothing. The weekly cost is each bottle's mix at the cost per liter that the page shows, and is given to the nearest cent, halves up.
 - **The order is the fewest whole bottles that, with the shelf, meet the exact need** for 1 to 52 weeks. The shelf has 0 to 999.9 bottles of a product, in tenths, and is remembered while that's off the cart or ruled out.
 - **A bad figure is refused,** with a notice that gives the range, and a file that has one is refused whole. The figures are saved, undone and replaced with the building. Older plans and files open with the starting values.
+- **A job gets your choice of bottle whenever that's on the cart and can do the job safely,** and otherwise the cheapest that can. "Use here" in a job's dialog makes the choice, for all its like rooms, and "Use the cheapest" forgets it. The dialog marks "Your choice", and the board marks the jobs that are using one.
+  - A choice never changes another job's bottle, or which jobs are covered.
+  - The cards, each bottle's count of jobs, the weekly costs and the order follow your choices, so the weekly cost and the order count just the bottles that the cards show. The ranking and the "Spare" marks ignore them, and a suggestion heeds them only in what a kit costs.
+  - A choice stays as you edit the room or change the cart, until you choose again, use the cheapest, or remove that dirt. A room's copy keeps its choices. They're saved, undone and replaced with the building, and count as your work. Older plans and files have none.
 
 ## What's proved
 
@@ -85,7 +89,6 @@ These were only tried by hand, in Chromium:
 
 - Adjoining goes both ways, stays within a room, and isn't passed along: taps that adjoin a vanity don't thereby adjoin its mirror. A surface with no dirt still protects its neighbors.
 - A product has one dilution.
-- When either of two picks could be put back, "Finish my cart" puts back the one that's dearer by the liter, even if keeping it would cost less a week. The weekly cost that an offer shows is that of the bottles that it ends with.
 - A figure may be typed with commas between its thousands, and the shelf with a decimal comma. One that's changed back to its starting value no longer counts as your work.
 - A job that nothing on offer can do safely stays on the uncovered list, and the rest are still solved.
 - If your cart is complete and has a pair, or a smaller kit with no pair would do, the Kit step's "6 bottles would do" counts "Fewest possible", even if that has a pair. So does the first screen's "This building needs 6."
