@@ -1,6 +1,7 @@
 // A building, as its supervisor describes it: rooms, the spots in each that need cleaning, and
 // which of those adjoin.
 import json { Json }
+import ./catalog { Product }
 import ./figures { RoomCount, Use, starting_use }
 import ./names { as_read }
 import ./surfaces { Dirt, Surface }
@@ -9,7 +10,8 @@ pub const new_building_name = "New building"
 pub const new_room_name = "New room"
 
 // One thing to clean, such as the taps. `adjoins` has the ids of other spots in the same room.
-// `uses` has the figures that she's changed from their starting values.
+// `uses` has the figures that she's changed from their starting values, and `choices` has the
+// bottles that she's chosen for its jobs.
 pub data Spot {
   key id: Int,
   name: Text,
@@ -17,7 +19,8 @@ pub data Spot {
   dirt: Set<Dirt> = Set(),
   adjoins: Set<Int> = Set(),
   uses: Map<Dirt, Use> = Map(),
-} where uses.all((each, _) => dirt.has(each))
+  choices: Map<Dirt, Product> = Map(),
+} where uses.all((each, _) => dirt.has(each)) and choices.all((each, _) => dirt.has(each))
 
 // `count` is how many like rooms it stands for.
 pub data Room { key id: Int, name: Text, spots: List<Spot> = [], count: RoomCount = 1 }
@@ -69,15 +72,34 @@ pub fn Spot.set_use(edit self, dirt: Dirt, given: Use) {
   }
 }
 
-pub fn Spot.set_dirt(edit self, dirt: Set<Dirt>) {
-  claim identical(self, Spot { ..old self, dirt, uses: @uses })
+// With none, the job goes back to the cheapest. Here too, the dirt may have gone.
+pub fn Spot.set_choice(edit self, dirt: Dirt, choice: Product?) {
+  claim identical(self, Spot { ..old self, choices: @choices })
+  claim every each: Dirt {
+    @choices.get(each)
+      == if each == dirt and @dirt.has(dirt) { choice } else { old @choices.get(each) }
+  }
 
-  // Dirt that stays keeps its figures, and any that's added starts afresh.
+  match choice {
+    some(bottle) => if @dirt.has(dirt) { @choices[dirt] = bottle }
+    none => _ = @choices.swap_remove(dirt)
+  }
+}
+
+pub fn Spot.set_dirt(edit self, dirt: Set<Dirt>) {
+  claim identical(self, Spot { ..old self, dirt, uses: @uses, choices: @choices })
+
+  // Dirt that stays keeps its figures and its choice, and any that's added starts afresh.
   claim every each in dirt {
     @use_for(each) == if old @dirt.has(each) { old @use_for(each) } else { starting_use(each) }
   }
 
+  claim every each in dirt {
+    @choices.get(each) == if old @dirt.has(each) { old @choices.get(each) } else { none }
+  }
+
   @uses.retain((each, _) => dirt.has(each))
+  @choices.retain((each, _) => dirt.has(each))
   @dirt = dirt
 }
 
@@ -96,6 +118,7 @@ spec fn is_same_spot(now: Spot, was: Spot) -> Bool {
     and now.surface == was.surface
     and now.dirt == was.dirt
     and identical(now.uses, was.uses)
+    and identical(now.choices, was.choices)
 }
 
 fn Room.has_distinct_names(self) -> Bool {

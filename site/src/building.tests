@@ -54,3 +54,20 @@ test "rooms and spots are found by id, and not by position" {
   expect [1, 7, 2].map(id => site.room(id)?.id) == [some(1), some(7), none]
   expect [1, 2, 3].map(id => room.spot(id)?.surface) == [none, some(:marble), some(:glass)]
 }
+
+test "a choice lasts until it's replaced or forgotten, or its dirt is removed" {
+  plain = Spot { id: 1, name: "Floor", surface: :tile, dirt: Set.of([Dirt.dust, :mud]) }
+  var spot = copy plain
+  spot.set_choice(:dust, :night_watch)
+  spot.set_choice(:mud, :daybreak)
+  spot.set_choice(:mud, :quarry)
+  spot.set_choice(:gum, :cold_snap)
+  expect spot.choices.map((dirt, bottle) => (dirt, bottle))
+    == [(:dust, :night_watch), (:mud, :quarry)]
+
+  spot.set_dirt(Set.of([Dirt.mud]))
+  spot.set_dirt(plain.dirt)
+  expect spot.choices.map((dirt, bottle) => (dirt, bottle)) == [(:mud, :quarry)]
+  spot.set_choice(:mud, none)
+  expect spot == plain
+}

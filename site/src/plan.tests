@@ -68,3 +68,27 @@ test "a file with a bad figure for the shelf is refused whole" {
 test "a file with figures for dirt that isn't there is refused" {
   expect read_plan_file(file_with_figures.replace(`["mud"]`, `["dust"]`)) is none
 }
+
+const file_with_choice = """
+  \{"site": \{"name": "Annex", "rooms": [\{"id": 1, "name": "Hall", "spots": [
+    \{"id": 1, "name": "Floor", "surface": "tile", "dirt": ["mud"],
+      "choices": [["mud", "quarry"]]}]}]}}
+  """
+
+test "a file keeps its choices, even of a bottle that's off the cart, and an older one has none" {
+  plan = read_plan_file(file_with_choice) else panic("refused")
+  expect plan.site.rooms[0].spots[0].choices.get(:mud) == :quarry
+  expect read_plan_file(json.encode(plan)) == plan
+
+  older = read_plan_file(file_with_figures) else panic("refused")
+  expect older.site.rooms[0].spots[0].choices.is_empty()
+}
+
+test "a file is refused if a choice is for dirt that isn't there, or names no one product" {
+  (good, bad) = each(
+    (`["mud"]`, `["dust"]`),
+    ("quarry", "withdrawn_product"),
+    (`"quarry"]`, `"quarry"], ["mud", "daybreak"]`),
+  )
+  expect read_plan_file(file_with_choice.replace(good, bad)) is none
+}
