@@ -30,11 +30,17 @@ spec fn is_well_assigned(task: Task, spot: Spot, room: Room, kit: [Product]) -> 
   match task.bottle {
     some(bottle) => kit.has(bottle)
       and may_use(bottle, task.dirt, spot, room)
-      and every other in kit {
-        if may_use(other, task.dirt, spot, room) {
-          bottle.mills_per_liter() <= other.mills_per_liter()
-        }
-      }
+      and if spot.choices.get(task.dirt) is some(chosen)
+          and kit.has(chosen)
+          and may_use(chosen, task.dirt, spot, room) {
+            bottle == chosen
+          } else {
+            every other in kit {
+              if may_use(other, task.dirt, spot, room) {
+                bottle.mills_per_liter() <= other.mills_per_liter()
+              }
+            }
+          }
     none => every bottle in kit { not may_use(bottle, task.dirt, spot, room) }
   }
 }
@@ -135,8 +141,15 @@ pub proof fn card_is_safe_and_complete(room: Room, kit: [Product], at: Size, dir
   }
 }
 
-// A card gives a job to this bottle just when it's the cheapest in the kit that can do it.
+// A card gives a job to her choice, if that's in the kit and can do it, and otherwise to the
+// cheapest in the kit that can.
 pub spec fn is_given(room: Room, spot: Spot, dirt: Dirt, kit: [Product], bottle: Product) -> Bool {
+  if spot.choices.get(dirt) is some(chosen)
+      and kit.has(chosen)
+      and jobs.can_do(chosen, jobs.job_at(room, spot, dirt)) {
+    return bottle == chosen
+  }
+
   kit.has(bottle) and jobs.can_do(bottle, jobs.job_at(room, spot, dirt)) and every other in kit {
     if jobs.can_do(other, jobs.job_at(room, spot, dirt)) {
       bottle.mills_per_liter() <= other.mills_per_liter()

@@ -5,8 +5,14 @@ import ./figures { RoomCount }
 import ./surfaces { Dirt, Surface }
 
 // `beside` has the surfaces of the spots that adjoin this one, and `count` is how many like rooms
-// have the job.
-pub data Job { dirt: Dirt, surface: Surface, beside: List<Surface>, count: RoomCount = 1 }
+// have the job. `choice` is the bottle that she chose for it, which may no longer be able to do it.
+pub data Job {
+  dirt: Dirt,
+  surface: Surface,
+  beside: List<Surface>,
+  count: RoomCount = 1,
+  choice: Product? = none,
+}
 
 pub fn job_at(room: Room, spot: Spot, dirt: Dirt) -> Job {
   Job {
@@ -14,6 +20,7 @@ pub fn job_at(room: Room, spot: Spot, dirt: Dirt) -> Job {
     surface: spot.surface,
     beside: room.neighbors(spot).map(other => other.surface),
     count: room.count,
+    choice: spot.choices.get(dirt),
   }
 }
 
@@ -168,15 +175,30 @@ pub fn barred_by_neighbors(products: [Product], jobs: [Job]) -> List<Product> {
 
 pub fn covers(kit: [Product], job: Job) -> Bool { kit.any(bottle => can_do(bottle, job)) }
 
-// The bottle in the kit that does the job for least, once it's diluted.
+// Her choice, if it's in the kit. The room may have been edited since, and a choice is never used
+// where it wouldn't work or would do harm.
+pub fn usable_choice(kit: [Product], job: Job) -> Product? {
+  claim every bottle: Product {
+    (result == bottle) == (job.choice == bottle and kit.has(bottle) and can_do(bottle, job))
+  }
+
+  bottle = try job.choice
+  if kit.has(bottle) and can_do(bottle, job) { bottle } else { none }
+}
+
+// Her choice, or else the bottle in the kit that does the job for least, once it's diluted.
 pub fn bottle_for(kit: [Product], job: Job) -> Product? {
   claim (result is not none) == covers(kit, job)
-  claim if result is some(bottle) {
-    kit.has(bottle) and can_do(bottle, job) and every other in kit {
+  claim if result is some(bottle) { kit.has(bottle) and can_do(bottle, job) }
+  claim if usable_choice(kit, job) is some(chosen) {
+    result == chosen
+  } else if result is some(bottle) {
+    every other in kit {
       if can_do(other, job) { bottle.mills_per_liter() <= other.mills_per_liter() }
     }
   }
 
+  if usable_choice(kit, job) is some(chosen) { return chosen }
   kit.filter(bottle => can_do(bottle, job)).min_by(bottle => bottle.mills_per_liter())
 }
 

@@ -29,6 +29,15 @@ test "a job gets the cheapest bottle that's safe" {
   expect kit.map(bottle => jobs_only_for(bottle, kit, [taps, taps_by_marble])) == [1, 0, 0]
 }
 
+test "a job gets her choice, but only if that's in the kit and can do it safely" {
+  kit = [Product.soft_tide, :lemon_drop, :daybreak]
+  expect bottle_for(kit, Job { ..taps, choice: :soft_tide }) == :soft_tide
+  expect bottle_for(kit, Job { ..taps, choice: :red_herring }) == :lemon_drop
+  expect bottle_for(kit, Job { ..taps, choice: :daybreak }) == :lemon_drop
+  expect bottle_for(kit, Job { ..taps_by_marble, choice: :lemon_drop }) == :soft_tide
+  expect bottle_for(kit[1..], Job { ..taps_by_marble, choice: :lemon_drop }) is none
+}
+
 test "a spot with no dirt has no jobs, and is still protected" {
   room = Room {
     id: 1,

@@ -8,12 +8,13 @@ import ./figures { Ml, RoomCount, Times, Use }
 import ./surfaces { Dirt, Surface }
 
 // The model has no ids. A room lists the names of the pairs that touch, and a spot lists the ml and
-// the times that she's set.
+// the times that she's set, and the bottles that she's chosen.
 pub data ModelSpot {
   name: Text,
   surface: Surface,
   dirt: List<Dirt>,
   figures: Map<Dirt, (Int, Int)> = Map(),
+  chosen: Map<Dirt, Product> = Map(),
 }
 
 pub data ModelRoom {
@@ -30,6 +31,7 @@ pub data ModelJob {
   surface: Surface,
   at_risk: List<Surface>,
   count: Int,
+  chosen: Product?,
 }
 
 pub data Model { rooms: List<ModelRoom>, cart: List<Product>, ruled_out: List<Product> }
@@ -49,6 +51,7 @@ pub fn ModelRoom.jobs_on(self, spot: ModelSpot) -> List<ModelJob> {
     surface: spot.surface,
     at_risk,
     count: @count,
+    chosen: spot.chosen.get(dirt),
   })
 }
 
@@ -78,7 +81,7 @@ pub fn ModelJob.allows(self, product: Product) -> Bool {
 }
 
 pub fn ModelJob.bottle(self, kit: [Product]) -> Product? {
-  kit.filter(product => @allows(product)).min_by(cost)
+  kit.filter(product => @allows(product)).min_by(product => (@chosen != product, cost(product)))
 }
 
 // In cents for 15,000 liters, which is exact for every size of bottle.
@@ -235,7 +238,26 @@ pub fn random_model(edit rng: Rng) -> Model {
     }
   }
 
-  Model { rooms, cart: products[..cart_size], ruled_out: products[8..] }
+  cart = products[..cart_size]
+  for edit room in rooms { choose_at_random(edit room, cart, edit rng) }
+  Model { rooms, cart, ruled_out: products[8..] }
+}
+
+// A choice may be in use, or off the cart, or on it and unable to do a job that's since changed.
+fn choose_at_random(edit room: ModelRoom, cart: [Product], edit rng: Rng) {
+  for at in 0..room.spots.size {
+    for job in room.jobs_on(room.spots[at]) {
+      candidates = match rng.below(5) {
+        0 => cart.filter(product => job.allows(product))
+        1 => Product.all.filter(product => job.allows(product))
+        2 => cart.filter(product => job.is_shifted_by(product) and not job.allows(product))
+        3 => cart.filter(product => not job.is_shifted_by(product))
+        else => continue
+      }
+
+      if rng.choice(candidates) is some(bottle) { room.spots[at].chosen[job.dirt] = bottle }
+    }
+  }
 }
 
 fn random_room(edit rng: Rng, name: Str) -> ModelRoom {
@@ -278,6 +300,7 @@ pub fn Model.building(self) -> Building {
         dirt: Set.of(spot.dirt),
         adjoins,
         uses,
+        choices: spot.chosen,
       })
     }
 

@@ -317,6 +317,7 @@ fn toggle_dirt(tab: BrowserTab, edit room: ModelRoom, row: Int, edit rng: Rng) {
     remove_chip(tab, row, "Dirt on", chip)
     spot.dirt.retain(dirt => dirt != shown[chip])
     _ = spot.figures.swap_remove(shown[chip])
+    _ = spot.chosen.swap_remove(shown[chip])
   } else if rng.choice(Dirt.all.filter(dirt => not shown.has(dirt))) is some(dirt) {
     helpers.choose(tab, "Dirt on {spot.name}", dirt.label)
     spot.dirt.push(dirt)

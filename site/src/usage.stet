@@ -3,7 +3,7 @@
 import ./building { Room, Spot }
 import ./cards { is_given }
 import ./catalog { Product }
-import ./jobs { can_do, job_at }
+import ./jobs { can_do, job_at, usable_choice }
 import ./surfaces { Dirt }
 
 // A job's weekly mix, over all the like rooms.
@@ -71,9 +71,12 @@ pub proof fn mix_scales(room: Room, one: Room, kit: [Product], bottle: Product) 
 // The rest of this file gets the same answers quickly, since a suggestion may price thousands of
 // kits.
 
-// All that settles which bottle a job draws on, if any: the products that could do it, and those
-// that could do each larger job on its spot.
-data Turn { able: List<Product>, ahead: List<List<Product>> }
+// The products that could do a job, and her choice if it's one of them.
+data Options { able: List<Product>, choice: Product? }
+
+// All that settles which bottle a job draws on, if any: its own options, and those of each larger
+// job on its spot.
+data Turn { options: Options, ahead: List<Options> }
 
 data Share { turn: Turn, ml: Size }
 
@@ -90,14 +93,15 @@ pub type Demand { shares: List<Share> } where shares.sum(share => share.ml) <= I
     }
   }
 
-spec fn gets(able: [Product], kit: [Product], bottle: Product) -> Bool {
-  able.has(bottle) and kit.has(bottle) and every other in kit {
-    if able.has(other) { bottle.mills_per_liter() <= other.mills_per_liter() }
+spec fn gets(options: Options, kit: [Product], bottle: Product) -> Bool {
+  if options.choice is some(chosen) and kit.has(chosen) { return bottle == chosen }
+  options.able.has(bottle) and kit.has(bottle) and every other in kit {
+    if options.able.has(other) { bottle.mills_per_liter() <= other.mills_per_liter() }
   }
 }
 
 spec fn draws_on(turn: Turn, kit: [Product], bottle: Product) -> Bool {
-  gets(turn.able, kit, bottle) and every able in turn.ahead { not gets(able, kit, bottle) }
+  gets(turn.options, kit, bottle) and every options in turn.ahead { not gets(options, kit, bottle) }
 }
 
 spec fn drawn(share: Share, kit: [Product], bottle: Product) -> Int {
@@ -230,7 +234,7 @@ fn shares_on(room: Room, spot: Spot) -> List<Share> {
     if listed.find_where(
       dirt => is_given(room, spot, dirt, kit, bottle) and job_mix(room, spot, dirt) == largest
     ) is some(at) {
-      prove gets(chores[at].able, kit, bottle) and chores[at].ml == largest
+      prove gets(chores[at].options, kit, bottle) and chores[at].ml == largest
     }
   }
 
@@ -238,27 +242,28 @@ fn shares_on(room: Room, spot: Spot) -> List<Share> {
 }
 
 // A job by itself, with its weekly mix over all the like rooms.
-data Chore { able: List<Product>, ml: Size }
+data Chore { options: Options, ml: Size }
 
 fn chore_for(room: Room, spot: Spot, dirt: Dirt) -> Chore {
   claim result.ml == job_mix(room, spot, dirt)
   claim every kit: List<Product> {
     every bottle: Product {
-      gets(result.able, kit, bottle) == is_given(room, spot, dirt, kit, bottle)
+      gets(result.options, kit, bottle) == is_given(room, spot, dirt, kit, bottle)
     }
   }
 
   job = job_at(room, spot, dirt)
+  able = Product.all.filter(product => can_do(product, job))
   Chore {
-    able: Product.all.filter(product => can_do(product, job)),
+    options: Options { able, choice: usable_choice(able, job) },
     ml: Size(room.count * spot.use_for(dirt).weekly_ml()),
   }
 }
 
 spec fn is_largest(ml: Int, chores: [Chore], kit: [Product], bottle: Product) -> Bool {
-  (ml == 0 or any chore in chores { gets(chore.able, kit, bottle) and chore.ml == ml })
+  (ml == 0 or any chore in chores { gets(chore.options, kit, bottle) and chore.ml == ml })
     and every chore in chores {
-      if gets(chore.able, kit, bottle) { chore.ml <= ml }
+      if gets(chore.options, kit, bottle) { chore.ml <= ml }
     }
 }
 
@@ -279,8 +284,8 @@ fn in_turn(chores: [Chore]) -> List<Share> {
       }
     }
 
-    ahead = chores[..at].map(larger => larger.able)
-    shares.push(Share { turn: Turn { able: chore.able, ahead }, ml: chore.ml })
+    ahead = chores[..at].map(larger => larger.options)
+    shares.push(Share { turn: Turn { options: chore.options, ahead }, ml: chore.ml })
   }
 
   shares
@@ -347,16 +352,21 @@ fn source_of(turn: Turn, cheapest_first: [Product]) -> Product? {
   proved require is_by_cost(cheapest_first)
   claim every bottle: Product { (result == bottle) == draws_on(turn, cheapest_first, bottle) }
 
-  bottle = try first_able(turn.able, cheapest_first)
-  if turn.ahead.any(able => first_able(able, cheapest_first) == bottle) { none } else { bottle }
+  bottle = try bottle_among(turn.options, cheapest_first)
+  if turn.ahead.any(options => bottle_among(options, cheapest_first) == bottle) {
+    none
+  } else {
+    bottle
+  }
 }
 
-fn first_able(able: [Product], cheapest_first: [Product]) -> Product? {
+fn bottle_among(options: Options, cheapest_first: [Product]) -> Product? {
   proved require is_by_cost(cheapest_first)
-  claim every bottle: Product { (result == bottle) == gets(able, cheapest_first, bottle) }
+  claim every bottle: Product { (result == bottle) == gets(options, cheapest_first, bottle) }
 
   proof catalog.costs_differ()
-  cheapest_first.first_where(bottle => able.has(bottle))
+  if options.choice is some(chosen) and cheapest_first.has(chosen) { return chosen }
+  cheapest_first.first_where(bottle => options.able.has(bottle))
 }
 
 // What each product's mix costs, in the catalog's order.

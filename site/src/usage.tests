@@ -11,6 +11,13 @@ test "jobs that share a bottle and a spot count once, and an uncovered one uses 
   expect demand.price([]) == 0
 }
 
+test "a choice moves its job's mix to that bottle, while it's in the kit" {
+  var rooms = copy helpers.floor.rooms
+  rooms[0].spots[0].set_choice(:mud, :quarry)
+  expect Demand(rooms).price([:quarry, :daybreak]) == 5000 * 300 + 250 * 36
+  expect Demand(rooms).price([:daybreak]) == 5000 * 36
+}
+
 test "half a cent is rounded up, and less is rounded down" {
   expect Demand(dusty_basin(Use { ml: 50, times: 1 }).rooms).cents([:quarry]) == 2
   expect Demand(dusty_basin(Use { ml: 49, times: 1 }).rooms).cents([:quarry]) == 1
