@@ -22,7 +22,7 @@ fn replace_plan(next: Plan) {
   if not @is_untouched {
     is_agreed = await dialog.confirm(
       "Replace {store.site.name}?",
-      detail: "This page holds one building at a time, with its figures, its cart and the products that you've ruled out. "
+      detail: "This page holds one building at a time, with its figures, your choices, its cart and the products that you've ruled out. "
         + "To keep these, save them to a file first.",
       accept: "Replace it",
       is_destructive: true,

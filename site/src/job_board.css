@@ -41,6 +41,8 @@ h3 { margin: 0 0 .2rem; font-size: 1rem; overflow-wrap: anywhere }
 
 /* An icon is as wide as a bottle's number, so that nothing moves when a job is covered. */
 .task > :global(svg) { width: 1.36em; height: 1.36em }
+.chosen { display: flex; margin-inline-end: -.15rem }
+.chosen :global(svg) { fill: currentColor }
 .task:hover { border-color: var(--foreground) }
 [data-state=open] > :global(svg) { color: var(--muted-foreground) }
 [data-state=covered] { border-color: var(--bottle); background: color-mix(in srgb, var(--bottle) 28%, var(--card)) }

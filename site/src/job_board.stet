@@ -75,13 +75,17 @@ fn state_of(task: Task, job: Job, preview: Product?) -> State {
 }
 
 view TaskChip(room: Room, spot: Spot, task: Task, preview: Product?, on.click) {
-  state = state_of(task, jobs.job_at(room, spot, task.dirt), preview)
+  job = jobs.job_at(room, spot, task.dirt)
+  state = state_of(task, job, preview)
+  is_chosen = jobs.usable_choice(store.cart, job) is not none
+  given = "{task.bottle?.title else "uncovered"}{if is_chosen { ", your choice" } else { "" }}"
 
   <button
     class="plain task"
     data-state={state.name}
     style.--bottle={task.bottle.map(bottle.color)}
-    aria-label="{task.dirt.label} on {spot.name} in {room.name}: {task.bottle?.title else "uncovered"}"
+    aria-label="{task.dirt.label} on {spot.name} in {room.name}: {given}"
+    data-tip={if is_chosen { some("Your choice") } else { none }}
     on.click={on.click()}
   >
     match state {
@@ -92,5 +96,6 @@ view TaskChip(room: Room, spot: Spot, task: Task, preview: Product?, on.click) {
       :would_harm => <Icon name={icons.ban}/>
     }
     {task.dirt.label}
+    if is_chosen { <span class="chosen"><Icon name={icons.pin}/></span> }
   </button>
 }

@@ -70,7 +70,7 @@ test "a job's safe products are listed cheapest first, once diluted" {
   tab.click("Mud on Floor in Hall: Quarry")
   expect tab.texts(css(".safe li")) == [
     "D Daybreak 3.6¢ a liter Pick",
-    "Q Quarry 30.0¢ a liter On the cart",
+    "Q Quarry 30.0¢ a liter On the cart Use here",
     "C Clean Slate $1.30 a liter Pick",
     "O Odd Job $5.20 a liter Pick",
   ]

@@ -122,6 +122,16 @@ fn only_for(bottle: Product, kit: [Product], plan: Model) -> Int {
     - written_out(left_by(kit, plan)).size
 }
 
+fn is_using_choice(job: ModelJob, plan: Model) -> Bool {
+  job.chosen is not none and job.bottle(plan.cart) == job.chosen
+}
+
+fn open_job(tab: BrowserTab, job: ModelJob, plan: Model) {
+  given = job.bottle(plan.cart)?.title else "uncovered"
+  mark = if is_using_choice(job, plan) { ", your choice" } else { "" }
+  tab.click("{job.dirt.label} on {job.spot} in {job.room}: {given}{mark}")
+}
+
 fn check_cart_and_board(tab: BrowserTab, plan: Model) {
   work = plan.jobs()
   total = written_out(work).size
@@ -144,6 +154,17 @@ fn check_cart_and_board(tab: BrowserTab, plan: Model) {
     some(bottle) => "{(plan.cart.find(bottle) else panic("not on the cart")) + 1} {job.dirt.label}"
     none => Text(job.dirt.label)
   })
+
+  for at, room in plan.rooms {
+    for place, spot in room.spots.filter(spot => not spot.dirt.is_empty()) {
+      line = ".board article:nth-of-type({at + 1}) .line:nth-of-type({place + 1})"
+      expect tab.texts(css("{line} .task:has(.chosen)"))
+          .map(text => Text(text.cut(' ').1 else text))
+        == room.jobs_on(spot)
+          .filter(job => is_using_choice(job, plan))
+          .map(job => Text(job.dirt.label))
+    }
+  }
 
   expect tab.texts(css(".task[data-state=impossible]"))
     == left_by(plan.offered(), plan).map(job => Text(job.dirt.label))
@@ -284,9 +305,7 @@ test "a job's dialog calls a product safe, or says that it does damage, as the m
   plan = model.random_model(edit rng)
   tab = open_model("kit", plan)
   for job in plan.jobs().sorted_by(job => -job.at_risk.size)[..3] {
-    tab.click(
-      "{job.dirt.label} on {job.spot} in {job.room}: {job.bottle(plan.cart)?.title else "uncovered"}"
-    )
+    open_job(tab, job, plan)
     expect tab.texts(css(".safe strong"))
       == Product.all
         .filter(product => job.allows(product))
@@ -298,6 +317,38 @@ test "a job's dialog calls a product safe, or says that it does damage, as the m
         .map(product => Text(product.title))
     tab.click("Close")
   }
+}
+
+test "after bottles are chosen and forgotten, the dialog, the board and the cards agree with the model" {
+  set_time_limit(120s)
+  var rng = random.new(each(0..buildings / 2))
+  var plan = model.random_model(edit rng)
+  tab = open_model("kit", plan)
+  for job in rng.sample(plan.jobs(), 5) {
+    open_job(tab, job, plan)
+    usable = plan.cart.filter(bottle => job.allows(bottle)).sorted_by(model.cost)
+    expect tab.texts(css("dialog li:has([aria-label^='Use here']) strong"))
+      == usable.map(bottle => Text(bottle.title))
+    expect tab.texts(css("dialog li:has(.choice) strong"))
+      == Product.all.filter(product => job.chosen == product).map(product => Text(product.title))
+    expect tab.is_visible("Use the cheapest") == (job.chosen is not none)
+
+    edit room = plan.rooms[plan.rooms.find_where(it => it.name == job.room) else panic("no room")]
+    edit spot = room.spots[room.spots.find_where(it => it.name == job.spot) else panic("no spot")]
+    if job.chosen is not none and rng.chance(0.4) {
+      tab.click("Use the cheapest")
+      _ = spot.chosen.swap_remove(job.dirt)
+    } else if rng.choice(usable) is some(bottle) {
+      tab.click("Use here: {bottle.title}")
+      spot.chosen[job.dirt] = bottle
+    } else {
+      tab.click("Close")
+    }
+  }
+
+  check_cart_and_board(tab, plan)
+  tab.click("Cards")
+  check_cards(tab, plan)
 }
 
 // `row` and `chip` count from 0.
