@@ -40,7 +40,9 @@ pub view JobDialog(place: Place, on.close) {
     <UnsafeProducts job={job}/>
     <UnsuitedChoice job={job}/>
     <footer>
-      if job.choice is not none { <button on.click={choose(none)}>"Use the cheapest"</button> }
+      if job.choice is not none {
+        <button on.click={choose(none)}>"Use the cheapest"</button>
+      }
       <button autofocus on.click={on.close()}>"Close"</button>
     </footer>
   </dialog.Dialog>
@@ -68,7 +70,9 @@ view SafeProducts(job: Job, on.pick, on.choose: Product) {
         if store.cart.has(product) {
           <span class="on-cart">
             <span class="badge success">"On the cart"</span>
-            <button aria-label="Use here: {product.title}" on.click={on.choose(product)}>"Use here"</button>
+            <button aria-label="Use here: {product.title}" on.click={on.choose(product)}>
+              "Use here"
+            </button>
           </span>
         } else if store.ruled_out.has(product) {
           <span class="badge">"Ruled out"</span>
@@ -106,6 +110,7 @@ view UnsafeProducts(job: Job) {
 // A choice outlasts a change of material, so it may be in neither of those lists.
 view UnsuitedChoice(job: Job) {
   product = job.choice else return
+
   if product.cleans(job.dirt, job.surface) { return }
 
   <h3>"Wouldn't clean it"</h3>
@@ -123,6 +128,8 @@ view UnsuitedChoice(job: Job) {
 view Title(product: Product, job: Job) {
   <span class="title">
     <strong>{product.title}</strong>
-    if job.choice == product { <span class="badge primary choice"><Icon name={icons.pin}/>"Your choice"</span> }
+    if job.choice == product {
+      <span class="badge primary choice"><Icon name={icons.pin}/>"Your choice"</span>
+    }
   </span>
 }

@@ -1,0 +1,271 @@
+// Choosing a job's bottle, and all that follows from a choice.
+import json
+import test_tabs { BrowserTab, css, open_tab }
+import ./building { Building }
+import ./examples
+import ./figures
+import ./helpers { open_step, order_in, with_count }
+import ./plan { Plan }
+
+with test_tabs
+
+const mud = "Mud on Floor in Hall"
+
+fn open_job(tab: BrowserTab, job: Str) { tab.click(css(".task[aria-label^='{job}:']")) }
+
+fn use_here(tab: BrowserTab, job: Str, title: Str) {
+  open_job(tab, job)
+  tab.click("Use here: {title}")
+  expect not tab.is_visible(css("dialog"))
+}
+
+fn use_the_cheapest(tab: BrowserTab, job: Str) {
+  open_job(tab, job)
+  tab.click("Use the cheapest")
+  expect not tab.is_visible(css("dialog"))
+}
+
+// The dialog's rows that are marked as her choice.
+fn choice_for(tab: BrowserTab, job: Str) -> List<Text> {
+  open_job(tab, job)
+  rows = tab.texts(css("dialog li:has(.choice)"))
+  expect tab.is_visible("Use the cheapest") == not rows.is_empty()
+  tab.click("Close")
+  rows
+}
+
+fn marked(tab: BrowserTab) -> List<Text> { tab.texts(css(".task:has(.chosen)")) }
+
+fn weekly(tab: BrowserTab) -> Text { tab.texts(css(".cart-panel .weekly")).join("") }
+
+fn open_with_suggested_kit(site: Building) -> BrowserTab {
+  tab = open_step("kit", site: site)
+  tab.click("Suggest a kit")
+  tab.click("Load this kit: Fewest possible")
+  tab
+}
+
+fn open_floor() -> BrowserTab {
+  open_step("kit", cart: [:quarry, :daybreak], site: helpers.floor)
+}
+
+test "Quarry does the Lobby's floor in one pass, until the cheapest is used again" {
+  set_time_limit(120s)
+  dust = "Dust on Floor in Lobby"
+  floor_rows = css(".room-card:nth-of-type(2) .line:nth-of-type(1) li")
+  tab = open_with_suggested_kit(examples.hotel)
+  before = helpers.stored_plan(tab)
+  expect weekly(tab) == "$5.62 a week"
+  open_job(tab, dust)
+  expect tab.texts(css("dialog li:has([aria-label^='Use here']) strong"))
+    == ["Night Watch", "Quarry"]
+
+  tab.click("Use here: Quarry")
+  expect marked(tab) == ["3 Dust"] and tab.is_visible("{dust}: Quarry, your choice")
+  expect tab.is_visible("Dust on Front desk in Lobby: Night Watch")
+  expect tab.texts(css(".loaded li"))[2..4] == ["3 Quarry 6 jobs", "4 Night Watch 9 jobs"]
+  expect tab.texts(css("h1, .weekly")) == ["6 bottles, 27 of 28 jobs covered", "$5.58 a week"]
+  tab.click("Cards")
+  expect tab.texts(floor_rows) == ["3 Dust, Mud, Scuffs Quarry, 20 ml per liter"]
+  tab.click("Order")
+  expect tab.texts(css(".needed"))[2..4] == ["808 ml", "200 ml"]
+
+  tab.click("Kit")
+  use_the_cheapest(tab, dust)
+  expect helpers.stored_plan(tab) == before
+  expect marked(tab) == [] and weekly(tab) == "$5.62 a week"
+  tab.click("Cards")
+  expect tab.count(floor_rows) == 2
+  tab.click("Order")
+  expect tab.texts(css(".needed"))[2..4] == ["808 ml", "225 ml"]
+}
+
+test "a choice counts in all forty like rooms" {
+  tab = open_with_suggested_kit(with_count(examples.hotel, "Marble bathroom", 40))
+  use_here(tab, "Germs on Toilet in Marble bathroom", "Rinse Cycle")
+  loaded = tab.texts(css(".loaded li"))
+  expect loaded[0] == "1 Rinse Cycle 121 jobs" and loaded[3] == "4 Night Watch 87 jobs"
+  expect weekly(tab) == "$17.62 a week"
+
+  tab.click("Order")
+  helpers.set_figure(tab, "Weeks", "12")
+  rows = order_in(tab)
+  expect rows[0] == "Rinse Cycle, 7,230 ml, 2 bottles, $68.00"
+  expect rows[3] == "Night Watch, 6,450 ml, 2 bottles, $76.00" and rows.last() == "Total: $299.00"
+}
+
+test "each of a surface's jobs is chosen for by itself, and a bottle that's left idle isn't ordered" {
+  tab = open_floor()
+  expect weekly(tab) == "$0.20 a week"
+  use_here(tab, mud, "Quarry")
+  expect weekly(tab) == "$1.51 a week" and tab.is_visible("Dust on Floor in Hall: Daybreak")
+  use_here(tab, "Dust on Floor in Hall", "Quarry")
+  expect weekly(tab) == "$1.50 a week"
+  tab.click("Order")
+  expect order_in(tab)
+    == ["Quarry, 400 ml, 1 bottle, $15.00", "Daybreak, 0 ml, 0 bottles, $0.00", "Total: $15.00"]
+}
+
+test "a choice waits while its bottle is off the cart or ruled out, and through a reload" {
+  set_time_limit(120s)
+  tab = open_floor()
+  use_here(tab, mud, "Quarry")
+  is_ruled_out = each(false, true)
+  if is_ruled_out { toggle_quarry(tab) } else { tab.click("Put back Quarry") }
+  expect tab.is_visible("{mud}: Daybreak") and tab.is_visible("Scuffs on Floor in Hall: uncovered")
+  expect marked(tab) == [] and weekly(tab) == "$0.18 a week"
+  expect choice_for(tab, mud)
+    == ["Q Quarry Your choice 30.0¢ a liter {if is_ruled_out { "Ruled out" } else { "Pick" }}"]
+
+  tab.reload()
+  if is_ruled_out { toggle_quarry(tab) }
+  tab.click("Pick Quarry")
+  expect tab.is_visible("{mud}: Quarry, your choice") and weekly(tab) == "$1.51 a week"
+}
+
+fn toggle_quarry(tab: BrowserTab) {
+  tab.click("Catalog")
+  tab.click("Quarry is on offer")
+  tab.click("Kit")
+}
+
+test "choosing the bottle that a job already has keeps a cheaper one from taking it" {
+  tab = open_step("kit", cart: [:quarry], site: helpers.floor)
+  use_here(tab, mud, "Quarry")
+  open_job(tab, "Dust on Floor in Hall")
+  tab.click("Pick Daybreak for this job")
+  expect tab.texts(css(".task")) == ["2 Dust", "1 Mud", "1 Scuffs"] and marked(tab) == ["1 Mud"]
+  expect weekly(tab) == "$1.51 a week"
+}
+
+test "each suggestion is priced with her choices, as it would be once loaded" {
+  kitchen = helpers.with_typical_rooms(["Kitchen"])
+  tab = open_step("kit", cart: [:long_haul, :rinse_cycle, :slow_soak], site: kitchen)
+  expect weekly(tab) == "$1.15 a week"
+  use_here(tab, "Grease on Floor in Kitchen", "Slow Soak")
+  expect weekly(tab) == "$1.42 a week"
+  tab.click("Suggest a kit")
+  expect offers_in(tab) == [
+    "Finish my cart: 3 bottles, $1.42 a week, Long Haul, Rinse Cycle, Slow Soak",
+    "Fewest possible: 3 bottles, $1.33 a week, Daybreak, Rinse Cycle, Slow Soak",
+  ]
+  tab.click("Load this kit: Fewest possible")
+  expect weekly(tab) == "$1.33 a week"
+}
+
+fn offers_in(tab: BrowserTab) -> List<Text> {
+  List.filled_by(
+    Size(tab.count(css("dialog article"))),
+    at => tab.texts(css("dialog article:nth-of-type({at + 1}) :is(h3, .weekly, strong)"))
+      .join(", "),
+  )
+}
+
+test "a chosen bottle is still spare if another could do its job" {
+  basin = helpers.dusty_basin(figures.starting_use(:dust))
+  tab = open_step("kit", cart: [:daybreak, :night_watch], site: basin)
+  use_here(tab, "Dust on Basin in Hall", "Night Watch")
+  expect weekly(tab) == "$0.05 a week"
+  expect tab.texts(css(".loaded li")) == ["1 Daybreak 0 jobs Spare", "2 Night Watch 1 job Spare"]
+  tab.click("Suggest a kit")
+  expect offers_in(tab) == ["Fewest possible: 1 bottle, $0.01 a week, Daybreak"]
+}
+
+test "a choice outlasts edits, is copied and saved, goes with its dirt, and comes back by undo" {
+  set_time_limit(120s)
+  (first, second) = ("Mud on Tiles in Hall", "Mud on Tiles in Hall 2")
+  home = open_floor()
+  use_here(home, mud, "Quarry")
+  home.click("Rooms")
+  helpers.rename(home, "Name of Floor", "Tiles")
+  home.type("Material of Tiles", "Glazed tile")
+  home.click("Duplicate")
+  home.click("Save")
+
+  tab = open_tab("/", browser: "phone")
+  helpers.open_file(tab, home.downloads()[0].body)
+  for shown in [home, tab] {
+    shown.click("Kit")
+    expect [first, second].all(job => shown.is_visible("{job}: Quarry, your choice"))
+  }
+
+  use_the_cheapest(tab, second)
+  expect tab.is_visible("{first}: Quarry, your choice") and tab.is_visible("{second}: Daybreak")
+
+  tab.click("Rooms")
+  tab.click("Open Hall")
+  tab.click(css(".picker:has([aria-label='Dirt on Tiles']) .chip:nth-of-type(2) [role=button]"))
+  helpers.choose(tab, "Dirt on Tiles", "Mud")
+  tab.click("Kit")
+  expect tab.is_visible("{first}: Daybreak") and choice_for(tab, first) == []
+  for _ in 0..2 { tab.click("Undo") }
+  expect tab.is_visible("{first}: Quarry, your choice")
+}
+
+test "a choice that an edit makes harmful is kept, but isn't used until it's safe again" {
+  set_time_limit(120s)
+  job = "Limescale on Toilet in Bathroom"
+  tab = open_step("kit", cart: [:lemon_drop, :soft_tide, :red_herring])
+  use_here(tab, job, "Red Herring")
+  tab.click("Rooms")
+  helpers.choose(tab, "What adjoins Toilet", "Vanity")
+  tab.click("Cards")
+  expect tab.texts(css(".room-card:nth-of-type(1) .line:nth-of-type(3) li")).first()
+    == "2 Limescale Soft Tide, 100 ml per liter"
+  tab.click("Order")
+  expect order_in(tab)[2] == "Red Herring, 0 ml, 0 bottles, $0.00"
+  tab.click("Kit")
+  expect tab.is_visible("{job}: Soft Tide") and marked(tab) == []
+  expect choice_for(tab, job)
+    == ["R Red Herring Your choice Its mild acid etches the marble beside it."]
+
+  tab.click("Rooms")
+  tab.type("Material of Vanity", "Glazed tile")
+  tab.click("Kit")
+  expect tab.is_visible("{job}: Red Herring, your choice")
+}
+
+test "a choice that isn't made for the new material covers nothing, and can still be forgotten" {
+  tab = open_floor()
+  use_here(tab, mud, "Quarry")
+  tab.click("Rooms")
+  tab.type("Material of Floor", "Wool carpet")
+  tab.click("Kit")
+  expect tab.is_visible("{mud}: uncovered") and marked(tab) == []
+  expect choice_for(tab, mud)
+    == ["Q Quarry Your choice It isn't made for this job, so it isn't used."]
+  use_the_cheapest(tab, mud)
+  expect choice_for(tab, mud) == []
+}
+
+test "a choice counts as her work even with the cart empty, and goes with the building" {
+  set_time_limit(120s)
+  dust = "Dust on Floor in Lobby"
+  tab = open_with_suggested_kit(examples.hotel)
+  use_here(tab, dust, "Quarry")
+  tab.click("Empty the cart")
+  is_forgotten = each(false, true)
+  if is_forgotten { use_the_cheapest(tab, dust) }
+  tab.click("Rooms")
+  if each(true, false) {
+    tab.click("New")
+    tab.click("The example hotel")
+  } else {
+    helpers.open_file(tab, json.encode(Plan(examples.hotel)).bytes)
+  }
+
+  expect tab.is_visible("Replace it") != is_forgotten
+  if not is_forgotten { tab.click("Replace it") }
+  tab.click("Kit")
+  expect choice_for(tab, dust) == []
+}
+
+test "two tabs that have dialogs open keep each other's choices" {
+  first = open_floor()
+  second = open_tab("/?step=kit")
+  open_job(first, mud)
+  open_job(second, "Dust on Floor in Hall")
+  first.click("Use here: Quarry")
+  second.click("Use here: Daybreak")
+  expect marked(first) == ["2 Dust", "1 Mud"] and marked(second) == marked(first)
+}
