@@ -186,6 +186,57 @@ pub proof fn rows_have_what_is_given(
   }
 }
 
+// Whether it's the same room, apart from its choices.
+spec fn differ_only_in_choices(now: Room, was: Room) -> Bool {
+  now.spots.size == was.spots.size and every at, spot in now.spots {
+    identical(spot, Spot { ..was.spots[at], choices: spot.choices })
+  }
+}
+
+// Whatever she chooses, the same jobs are uncovered, and only a job whose own choice has changed
+// can change its bottle.
+pub proof fn choices_change_no_other_job(
+  now: Room,
+  was: Room,
+  kit: [Product],
+  at: Size,
+  dirt: Dirt,
+) {
+  require differ_only_in_choices(now, was) and at < now.spots.size
+
+  spec line = lines_for(now, kit)[at]
+  spec earlier = lines_for(was, kit)[at]
+  claim line.dirt_for(none).has(dirt) == earlier.dirt_for(none).has(dirt)
+  claim if now.spots[at].choices.get(dirt) == was.spots[at].choices.get(dirt) {
+    every bottle: Product {
+      line.dirt_for(bottle).has(dirt) == earlier.dirt_for(bottle).has(dirt)
+    }
+  }
+
+  prove every bottle: Product {
+    may_use(bottle, dirt, now.spots[at], now) == may_use(bottle, dirt, was.spots[at], was)
+  }
+
+  card_is_safe_and_complete(now, kit, at, dirt)
+  card_is_safe_and_complete(was, kit, at, dirt)
+  prove every bottle: Product {
+    jobs.can_do(bottle, jobs.job_at(now, now.spots[at], dirt))
+      == jobs.can_do(bottle, jobs.job_at(was, was.spots[at], dirt))
+  } by {
+    rules_agree(bottle, dirt, now.spots[at], now)
+    rules_agree(bottle, dirt, was.spots[at], was)
+  }
+
+  if now.spots[at].choices.get(dirt) == was.spots[at].choices.get(dirt) {
+    prove every bottle: Product {
+      line.dirt_for(bottle).has(dirt) == earlier.dirt_for(bottle).has(dirt)
+    } by {
+      rows_have_what_is_given(now, kit, at, dirt, bottle)
+      rows_have_what_is_given(was, kit, at, dirt, bottle)
+    }
+  }
+}
+
 // The names of the spots in the room that a bottle would harm.
 pub fn off_limits(bottle: Product, room: Room) -> List<Text> {
   claim every spot in room.spots {

@@ -68,6 +68,41 @@ pub proof fn mix_scales(room: Room, one: Room, kit: [Product], bottle: Product) 
   )
 }
 
+// She never pays for a bottle that no card shows, and none that's shown is left out.
+pub proof fn counts_just_the_bottles_shown(rooms: [Room], kit: [Product], bottle: Product) {
+  claim weekly_mix(rooms, kit, bottle) >= 0
+  claim (weekly_mix(rooms, kit, bottle) > 0) == any room in rooms { is_on_card(room, kit, bottle) }
+
+  prove every room in rooms {
+    mix_in(room, kit, bottle) >= 0
+      and (mix_in(room, kit, bottle) > 0) == is_on_card(room, kit, bottle)
+  } by {
+    room_counts_its_card(room, kit, bottle)
+  }
+}
+
+spec fn is_on_card(room: Room, kit: [Product], bottle: Product) -> Bool {
+  cards.bottles_used(cards.lines_for(room, kit), kit).has(bottle)
+}
+
+proof fn room_counts_its_card(room: Room, kit: [Product], bottle: Product) {
+  claim mix_in(room, kit, bottle) >= 0
+  claim (mix_in(room, kit, bottle) > 0) == is_on_card(room, kit, bottle)
+
+  spec lines = cards.lines_for(room, kit)
+  prove every at in 0..room.spots.size {
+    (mix_on(room, room.spots[at], kit, bottle) > 0)
+      == (kit.has(bottle) and any task in lines[at].tasks { task.bottle == bottle })
+  } by {
+    prove every dirt: Dirt {
+      lines[at].dirt_for(bottle).has(dirt)
+        == (room.spots[at].dirt.has(dirt) and is_given(room, room.spots[at], dirt, kit, bottle))
+    } by {
+      cards.rows_have_what_is_given(room, kit, at, dirt, bottle)
+    }
+  }
+}
+
 // The rest of this file gets the same answers quickly, since a suggestion may price thousands of
 // kits.
 
@@ -94,6 +129,8 @@ pub type Demand { shares: List<Share> } where shares.sum(share => share.ml) <= I
   }
 
 spec fn gets(options: Options, kit: [Product], bottle: Product) -> Bool {
+  opaque
+
   if options.choice is some(chosen) and kit.has(chosen) { return bottle == chosen }
   options.able.has(bottle) and kit.has(bottle) and every other in kit {
     if options.able.has(other) { bottle.mills_per_liter() <= other.mills_per_liter() }
