@@ -3,7 +3,7 @@
 A web page, with no server, that narrows a catalog of 32 cleaning products to a small kit for one building. The products are made up and the chemistry is simplified, so it's no guide to real bottles. It's written in Stet, whose pages are experimental.
 
 1. **Rooms.** List each room's surfaces, their usual dirt, and what adjoins what. A *job* is one kind of dirt on one surface. Say how many rooms are like this one, and how much mix each job takes. The first visit has an example hotel.
-2. **Kit.** Pick a bottle, and the rest are ranked by the jobs still uncovered, and then by cost once diluted. Point at a product to see what it would cover, or choose a job to see why others are barred from it. "Suggest a kit" finds the smallest one, or finishes yours, and avoids bottles that react where it can.
+2. **Kit.** Pick a bottle, and the rest are ranked by the jobs still uncovered, and then by cost once diluted. Point at a product to see what it would cover, or open a job to choose its bottle and see why others are barred from it. "Suggest a kit" finds the smallest one, or finishes yours, and avoids bottles that react where it can.
 3. **Cards.** Print the kit, the uncovered jobs, and a card for each room that says what to use where and what to keep away.
 4. **Order.** Print how many bottles to buy for some weeks, given what's on the shelf.
 
@@ -40,24 +40,26 @@ The **Catalog** filters products by what they clean and what they're safe beside
 
 These hold for every building and every cart, in the functions that the page draws from.
 
-- **A product is never assigned to a job where it would harm that surface, or one marked as adjoining** (`cards.stet`). That's proved of the very lists that a card's rows are drawn from.
+- **A product is never assigned to a job where it would harm that surface, or one marked as adjoining** (`cards.stet`), even if it's your choice. That's proved of the very lists that a card's rows are drawn from.
 - **Every job is either covered or uncovered** (`cards.stet`, `jobs.stet`). Each kind of dirt on each surface is in just one row of its room's card, and it has no bottle only if nothing on the cart can do it safely. It counts once for each of its like rooms, even if another room has the same job.
 - **A suggested kit has no bottle that could be removed without losing a job** (`offers.stet`, `suggest.stet`). It also covers every job that any product on offer could. Both hold for each of the three offers. The "needed for" counts and "Spare" marks come from a count that's proved right (`jobs.stet`).
 - **If some kit on offer covers all that can be covered with no reacting pair, one of the offers is such a kit** (`offers.stet`). So the dialog's "Every kit that covers as much has bottles that react", which it shows when every offer has a pair, is true.
 - **Of the kits on offer that cover as much, none is smaller than "Fewest possible".** It has a pair only if every kit as small has one, and **no kit as small, and as free of pairs, costs less a week** (`offers.stet`, `suggest.stet`, `cheapest.stet`, `search.stet`).
 - **The order and the shelf together never fall short of what the cards call for, and would with one bottle fewer of anything that's ordered** (`order.stet`, `usage.stet`, `cards.stet`). The order has a row for each bottle, in the cart's order, with the need rounded up to a ml, and the right price and total.
 - **A room that stands for forty has as many jobs of each kind as forty copies of it, takes as much of each bottle's mix, and costs as much a week** (`like_rooms.stet`). The totals, the ranking and the order are worked out from those. That the page shows the same ones both ways is only tested.
+- **A choice never changes another job's bottle, or which jobs are covered** (`cards.stet`, `building.stet`).
+- **The weekly cost and the order count just the bottles that the cards show** (`usage.stet`, `cards.stet`, `order.stet`). A bottle has some mix counted if it's on a card, and otherwise none.
 - The weekly cost counts, for each surface and bottle, the largest of the jobs that the card gives that bottle. It's right to the nearest cent, halves up, and doesn't depend on the order of the cart (`usage.stet`, `cards.stet`).
 - "Nothing that reacts" is offered just when "Fewest possible" has a pair and some complete kit has none. It's the smallest of those, and then the cheapest (`offers.stet`, `suggest.stet`).
 - "Finish my cart" may be larger, since it builds on your picks. No other way to finish them adds fewer bottles. Of the ways that add as many, it takes one that adds no pair if there is one, and then the cheapest (`suggest.stet`).
 - The check behind "Any smaller kit that covers as much has bottles that react" passes a complete cart just when it has no pair and every smaller complete kit has one (`suggest.stet`).
 - The search for a kit always ends with an answer, unless it runs out of stack or memory (`suggest.stet`).
 - **A card's lists of surfaces to keep a bottle off have just those in the room that it would harm, and the others that adjoin those** (`cards.stet`). The neighbors are each there once, in the room's order. A bottle is never allowed on a surface that those lists name, given that no two surfaces have one name.
-- A job gets the cheapest safe bottle on the cart, by cost once diluted (`cards.stet`). That cost is right to the nearest tenth of a cent a liter (`catalog.stet`).
+- A job gets your choice if that's on the cart and can do it safely, and otherwise the cheapest bottle there that can, by cost once diluted (`cards.stet`, `jobs.stet`). That cost is right to the nearest tenth of a cent a liter (`catalog.stet`).
 - A kit's list of bottles never to mix has just the pairs whose ingredients react (`mixing.stet`). The reason given for barring a product is a true one (`jobs.stet`), and the catalog's two filters let just the right products through (`catalog.stet`).
 - Each product that's on offer and not on the cart is in the ranking once, as helpful, harmful or needless, with the right counts. The helpful ones are in the order above (`ranking.stet`).
-- Adding or removing a surface or a room, or changing what a surface adjoins, leaves the other surfaces alone, and the marks between them. A copy of a room has all of its marks and figures, and a new surface has no marks (`building.stet`).
-- Setting one job's figures, or one product's shelf, changes no other. Dirt that's added has its starting figures, even if it had others before it was removed. No change to the cart, or to what's ruled out, changes the shelf or the weeks (`building.stet`, `plan.stet`).
+- Adding or removing a surface or a room, or changing what a surface adjoins, leaves the other surfaces alone, and the marks between them. A copy of a room has all of its marks, figures and choices, and a new surface has no marks (`building.stet`).
+- Setting one job's figures or its choice, or one product's shelf, changes no other. Dirt that stays keeps its figures and its choice. Dirt that's added has its starting figures and no choice, whatever it had before it was removed. No change to the cart, or to what's ruled out, changes a choice, the shelf or the weeks (`building.stet`, `plan.stet`).
 - Adding or renaming a room or a surface never makes two names read alike, and a plan that's loaded has no such pair and no blank name. A rename is refused just when another has that name, and changes nothing else (`names.stet`, `building.stet`, `plan.stet`). What reads alike is only tested. So is the name that a blank room or surface gets, that the page refuses a blank one, and that it has no other way to name things.
 - No bottle is on the cart twice, or while it's ruled out. Picking, putting back or ruling out one bottle leaves the rest in order, and the rooms as they were (`plan.stet`).
 
@@ -69,12 +71,13 @@ These hold for every building and every cart, in the functions that the page dra
 
 ## What's checked as it runs
 
-Rooms and surfaces have distinct ids, and every mark leads to another surface in its room. That's checked whenever a plan is loaded or its rooms are changed, and the check is proved to mean just that. A plan that's loaded is also checked against the cart's rules and each figure's range, and may have no figures for dirt that isn't there. A file that fails, or has a field that the page doesn't know, is refused whole, and a saved plan that fails gives way to the example, with a notice that offers it as a download until the next change.
+Rooms and surfaces have distinct ids, and every mark leads to another surface in its room. That's checked whenever a plan is loaded or its rooms are changed, and the check is proved to mean just that. A plan that's loaded is also checked against the cart's rules and each figure's range, and may have no figures or choices for dirt that isn't there. A file that fails, or has a field that the page doesn't know, is refused whole, and a saved plan that fails gives way to the example, with a notice that offers it as a download until the next change.
 
 ## What's only tested
 
-- All that the page draws. `screens.tests` reads back the cards, the warnings, the uncovered list, the board, the ranking, the suggestions, the weekly costs, the order and a job's dialog for up to 24 random buildings, and compares them with a plain model in `model.tests`. Other page tests use a small building that was worked out by hand, and check the prices too.
-- All that its controls do, which includes changing a material or the dirt. One test makes random edits on the page, and compares the marks and the cards with the model.
+- All that the page draws. `screens.tests` reads back the cards, the warnings, the uncovered list, the board, the ranking, the suggestions, the weekly costs, the order and a job's dialog for up to 24 random buildings with random choices, and compares them with a plain model in `model.tests`. Other page tests use a small building that was worked out by hand, and check the prices too.
+- All that its controls do, which includes changing a material or the dirt. One test makes random edits on the page, and compares the marks and the cards with the model, and another makes random choices.
+- That a choice outlasts a change of material, where it's marked, and each bottle's count of jobs. `job_dialog.tests` follows choices through edits, undo, files and two tabs.
 - Which pick goes when either of two would do, the order of a suggested kit, and that "Finish my cart" is left out when another offer has its bottles. `offers.tests` compares the offers with the model for 600 random buildings, and tries all 255 mixes of the typical rooms.
 - The number that a copy of a room gets, the starting figures, and how a typed figure is read or refused.
 - Saving, undo, files, asking before your work is replaced or a name that's being typed is left, two tabs at once, and fitting a phone.
@@ -83,19 +86,21 @@ These were only tried by hand, in Chromium:
 
 - Printing to a PDF, with a card that runs over three sheets. An order of 32 bottles took three sheets, and its print layout was looked at on screen.
 - Killing the browser, which lost no changes. A test only checks where they're saved.
-- Speed. With 600 rooms of 999 each, and about 4,500 jobs listed, the Kit step opened in 1 to 1.4 seconds, and the other steps and the suggestions in under half of one. For the hardest building that a search for slow cases found, which has some 34,000 smallest kits, the suggestions took 0.7.
+- Speed. With 600 rooms of 999 each, and about 3,500 jobs listed, the Kit step opened in 0.9 seconds, and the other steps, the suggestions and "Use here" took under half of one, with no choices or with one for every job. The hardest building that a search for slow cases found has 4,800 jobs and some 40,000 smallest kits. It took about as long with no choices. With one for every job, the Kit step took up to 1.8 seconds, and the suggestions and "Use here" up to 1.
 
 ## Where the brief was silent
 
 - Adjoining goes both ways, stays within a room, and isn't passed along: taps that adjoin a vanity don't thereby adjoin its mirror. A surface with no dirt still protects its neighbors.
 - A product has one dilution.
+- A new material or neighbor may leave a chosen bottle harmful to its job, or not made for it. The choice is kept and the job's dialog says what's wrong, but the job gets the cheapest safe bottle, or is uncovered, until the choice can do it again.
+- "Use the cheapest" closes the dialog, as "Use here" does. "Pick" in that dialog only puts a bottle on the cart, and isn't a choice.
 - A figure may be typed with commas between its thousands, and the shelf with a decimal comma. One that's changed back to its starting value no longer counts as your work.
 - A job that nothing on offer can do safely stays on the uncovered list, and the rest are still solved.
 - If your cart is complete and has a pair, or a smaller kit with no pair would do, the Kit step's "6 bottles would do" counts "Fewest possible", even if that has a pair. So does the first screen's "This building needs 6."
 - No two rooms, or two surfaces in a room, have names that differ only in capitals or spacing, since a card knows them by name. A new one is numbered, a name that's taken is refused, and a repeat in a file or a saved plan becomes "Floor (2)".
 - A name in a file or a saved plan that's empty or only spaces becomes "New building", "New room", or what a new surface of that material is called. If that's taken, the one that was blank is numbered, as in "Vanity (2)". A name that's left blank on the page comes back.
 - Changing the rooms never changes the cart, but its jobs are assigned again at once.
-- The browser keeps one building, with its cart, its figures and what's ruled out. "New" and "Open" replace them all, and ask first if you've changed any of them. Undo lasts until a reload, or a change in another tab.
+- The browser keeps one building, with its cart, its figures, its choices and what's ruled out. "New" and "Open" replace them all, and ask first if you've changed any of them. Undo lasts until a reload, or a change in another tab.
 
 ## The code
 

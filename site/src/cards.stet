@@ -223,6 +223,7 @@ pub proof fn choices_change_no_other_job(
     jobs.can_do(bottle, jobs.job_at(now, now.spots[at], dirt))
       == jobs.can_do(bottle, jobs.job_at(was, was.spots[at], dirt))
   } by {
+    // In either room, what a bottle can do comes down to `may_use`, which reads no choice.
     rules_agree(bottle, dirt, now.spots[at], now)
     rules_agree(bottle, dirt, was.spots[at], was)
   }
