@@ -38,35 +38,50 @@ The **Catalog** filters products by what they clean and what they're safe beside
 
 ## What's proved
 
-These hold for every building and every cart, in the functions that the page draws from.
+These hold for every building and every cart, in the functions that the page draws from. A kit is *complete* if it covers every job that any product on offer can do safely. A *pair* is two bottles that react.
 
-- **A product is never assigned to a job where it would harm that surface, or one marked as adjoining** (`cards.stet`), even if it's your choice. That's proved of the very lists that a card's rows are drawn from.
-- **Every job is either covered or uncovered** (`cards.stet`, `jobs.stet`). Each kind of dirt on each surface is in just one row of its room's card, and it has no bottle only if nothing on the cart can do it safely. It counts once for each of its like rooms, even if another room has the same job.
-- **A suggested kit has no bottle that could be removed without losing a job** (`offers.stet`, `suggest.stet`). It also covers every job that any product on offer could. Both hold for each of the three offers. The "needed for" counts and "Spare" marks come from a count that's proved right (`jobs.stet`).
-- **If some kit on offer covers all that can be covered with no reacting pair, one of the offers is such a kit** (`offers.stet`). So the dialog's "Every kit that covers as much has bottles that react", which it shows when every offer has a pair, is true.
-- **Of the kits on offer that cover as much, none is smaller than "Fewest possible".** It has a pair only if every kit as small has one, and **no kit as small, and as free of pairs, costs less a week** (`offers.stet`, `suggest.stet`, `cheapest.stet`, `search.stet`).
-- **The order and the shelf together never fall short of what the cards call for, and would with one bottle fewer of anything that's ordered** (`order.stet`, `usage.stet`, `cards.stet`). The order has a row for each bottle, in the cart's order, with the need rounded up to a ml, and the right price and total.
-- **A room that stands for forty has as many jobs of each kind as forty copies of it, takes as much of each bottle's mix, and costs as much a week** (`like_rooms.stet`). The totals, the ranking and the order are worked out from those. That the page shows the same ones both ways is only tested.
+### Jobs and cards
+
+- **A product is never assigned to a job where it would harm that surface, or one marked as adjoining,** even if it's your choice (`cards.stet`).
+- **Every job is either covered or listed as uncovered** (`cards.stet`, `jobs.stet`). It's in just one row of its room's card, and has no bottle only if nothing on the cart can do it safely.
+- A job gets your choice if that's on the cart and can do it safely. Otherwise it gets the cheapest bottle there that can, by cost once diluted (`cards.stet`, `jobs.stet`).
 - **A choice never changes another job's bottle, or which jobs are covered** (`cards.stet`, `building.stet`).
-- **The weekly cost and the order count just the bottles that the cards show** (`usage.stet`, `cards.stet`, `order.stet`). A bottle has some mix counted if it's on a card, and otherwise none.
-- The weekly cost counts, for each surface and bottle, the largest of the jobs that the card gives that bottle. It's right to the nearest cent, halves up, and doesn't depend on the order of the cart (`usage.stet`, `cards.stet`).
+- **A card says to keep a bottle off just the surfaces that it would harm, and those that adjoin them** (`cards.stet`). It names each neighbor once, in the room's order. It never sends the bottle to one of those surfaces, though a reader can only tell that if their names differ.
+- A kit's list of bottles never to mix has just the pairs whose ingredients react (`mixing.stet`).
+- The reason given for barring a product from a job is a true one (`jobs.stet`).
+
+### Picking bottles, and suggested kits
+
+- **Every suggested kit is complete, and has no bottle that could be removed without losing a job** (`offers.stet`, `suggest.stet`). The "needed for" counts and the "Spare" marks are right (`jobs.stet`).
+- **No complete kit is smaller than "Fewest possible".** If a complete kit of that size has no pair, it has none either, and is the cheapest such kit by the week. Otherwise it's the cheapest complete kit of that size (`offers.stet`, `suggest.stet`, `cheapest.stet`, `search.stet`).
+- **If some complete kit has no pair, one of the offers has none** (`offers.stet`). So when every offer has a pair, "Every kit that covers as much has bottles that react" is true.
 - "Nothing that reacts" is offered just when "Fewest possible" has a pair and some complete kit has none. It's the smallest of those, and then the cheapest (`offers.stet`, `suggest.stet`).
-- "Finish my cart" may be larger, since it builds on your picks. No other way to finish them adds fewer bottles. Of the ways that add as many, it takes one that adds no pair if there is one, and then the cheapest (`suggest.stet`).
-- The check behind "Any smaller kit that covers as much has bottles that react" passes a complete cart just when it has no pair and every smaller complete kit has one (`suggest.stet`).
+- "Finish my cart" adds as few bottles as can be. Of the ways to do that, it takes one that adds no pair if there is one, and then the cheapest (`suggest.stet`). They're priced before spare picks are put back, so another way may cost less in the end.
+- The check behind "Any smaller kit that covers as much has bottles that react" is right: it passes a complete cart just when that has no pair, and every smaller complete kit has one (`suggest.stet`).
 - The search for a kit always ends with an answer, unless it runs out of stack or memory (`suggest.stet`).
-- **A card's lists of surfaces to keep a bottle off have just those in the room that it would harm, and the others that adjoin those** (`cards.stet`). The neighbors are each there once, in the room's order. A bottle is never allowed on a surface that those lists name, given that no two surfaces have one name.
-- A job gets your choice if that's on the cart and can do it safely, and otherwise the cheapest bottle there that can, by cost once diluted (`cards.stet`, `jobs.stet`). That cost is right to the nearest tenth of a cent a liter (`catalog.stet`).
-- A kit's list of bottles never to mix has just the pairs whose ingredients react (`mixing.stet`). The reason given for barring a product is a true one (`jobs.stet`), and the catalog's two filters let just the right products through (`catalog.stet`).
-- Each product that's on offer and not on the cart is in the ranking once, as helpful, harmful or needless, with the right counts. The helpful ones are in the order above (`ranking.stet`).
+- The ranking has each product that's on offer and not on the cart once, in the right group and with the right counts. Those that would help are in order of most uncovered jobs, and then lowest cost once diluted (`ranking.stet`).
+- The catalog's two filters let just the right products through (`catalog.stet`).
+
+### Costs and the order
+
+- **The order and the shelf together never fall short of what the cards call for, and would with one bottle fewer of anything that's ordered** (`order.stet`, `usage.stet`, `cards.stet`). The order has a row for each bottle, in the cart's order, with the need rounded up to a ml, and the right price and total.
+- **The weekly cost and the order count just the bottles that the cards show** (`usage.stet`, `cards.stet`, `order.stet`). Where a card gives one bottle several jobs on a surface, only the largest counts.
+- The weekly cost is right to the nearest cent, halves up, whatever the order of the cart (`usage.stet`). It uses each bottle's cost per diluted liter, which is right to a tenth of a cent (`catalog.stet`).
+- **A room that stands for forty has the same jobs as forty copies of it, takes as much of each bottle's mix, and costs as much a week** (`like_rooms.stet`, `jobs.stet`).
+
+### Editing
+
 - Adding or removing a surface or a room, or changing what a surface adjoins, leaves the other surfaces alone, and the marks between them. A copy of a room has all of its marks, figures and choices, and a new surface has no marks (`building.stet`).
-- Setting one job's figures or its choice, or one product's shelf, changes no other. Dirt that stays keeps its figures and its choice. Dirt that's added has its starting figures and no choice, whatever it had before it was removed. No change to the cart, or to what's ruled out, changes a choice, the shelf or the weeks (`building.stet`, `plan.stet`).
-- Adding or renaming a room or a surface never makes two names read alike, and a plan that's loaded has no such pair and no blank name. A rename is refused just when another has that name, and changes nothing else (`names.stet`, `building.stet`, `plan.stet`). What reads alike is only tested. So is the name that a blank room or surface gets, that the page refuses a blank one, and that it has no other way to name things.
-- No bottle is on the cart twice, or while it's ruled out. Picking, putting back or ruling out one bottle leaves the rest in order, and the rooms as they were (`plan.stet`).
+- Setting one job's figures or its choice, or one product's shelf, changes no other. Dirt that stays keeps its figures and its choice. Dirt that's added, or added again, has its starting figures and no choice (`building.stet`, `plan.stet`).
+- No bottle is on the cart twice, or while it's ruled out. Picking, putting back or ruling out one bottle leaves the rest in order. No change to the cart, or to what's ruled out, changes the rooms, a choice, the shelf or the weeks (`plan.stet`).
+- No two rooms, or two surfaces in a room, get the same name by adding, renaming or loading, and a plan that's loaded has no blank name. A rename is refused just when another has that name, and changes nothing else (`names.stet`, `building.stet`, `plan.stet`).
 
 ### Where the proofs stop
 
 - **At the tables.** "Harm" means what the `damage` table in `chemistry.stet` says of the ingredients on a product's label. It's proved to agree, on what's safe, with a second table that lists that by surface, so a slip in one is caught. The second was copied out from the first, and neither is checked against real chemistry. Tests pin each label's ingredients, which of those react, and each surface's family. Prices, doses, and what a product cleans are taken as given.
-- **At the views.** No claim says what a view draws, or that it passes a rule the right cart and rooms.
+- **At the screen.** Nothing proves what the page draws, or that it gives a rule the right cart and rooms.
+- **At the job totals.** Adding up "27 of 28 jobs covered", the uncovered total, and the number of jobs for a room or for a bottle on the cart is only tested. So is counting each like room in them.
+- **At names.** Which names count as the same is only tested, and it misses some that look alike, such as two that differ by a no-break space (see REVIEWS.md). The page's handling of names is only tested too: that it checks every name, refuses a blank one, and what it calls a blank one in a file.
 - **At time.** Nothing says how quickly the search ends. The other proofs are about calls that return.
 
 ## What's checked as it runs
@@ -77,7 +92,7 @@ Rooms and surfaces have distinct ids, and every mark leads to another surface in
 
 - All that the page draws. `screens.tests` reads back the cards, the warnings, the uncovered list, the board, the ranking, the suggestions, the weekly costs, the order and a job's dialog for up to 24 random buildings with random choices, and compares them with a plain model in `model.tests`. Other page tests use a small building that was worked out by hand, and check the prices too.
 - All that its controls do, which includes changing a material or the dirt. One test makes random edits on the page, and compares the marks and the cards with the model, and another makes random choices.
-- That a choice outlasts a change of material, where it's marked, and each bottle's count of jobs. `job_dialog.tests` follows choices through edits, undo, files and two tabs.
+- That a choice outlasts a change of material, and where it's marked. `job_dialog.tests` follows choices through edits, undo, files and two tabs.
 - Which pick goes when either of two would do, the order of a suggested kit, and that "Finish my cart" is left out when another offer has its bottles. `offers.tests` compares the offers with the model for 600 random buildings, and tries all 255 mixes of the typical rooms.
 - The number that a copy of a room gets, the starting figures, and how a typed figure is read or refused.
 - Saving, undo, files, asking before your work is replaced or a name that's being typed is left, two tabs at once, and fitting a phone.
