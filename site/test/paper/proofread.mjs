@@ -22,7 +22,7 @@ function linesOnScreen() {
     lines.set(line, [...(lines.get(line) ?? []), text.trim()]);
   }
 
-  return [...lines].map(([line, texts]) => ({ text: texts.join(" "), isTableHead: line.matches("thead tr") }));
+  return [...lines].map(([line, texts]) => ({ text: texts.join(" ").replace(/ (?=[,.])/g, ""), isTableHead: line.matches("thead tr") }));
 }
 
 const lettersOf = (text) => [...text.replace(/\s/g, "").normalize("NFKC")];
