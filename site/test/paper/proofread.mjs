@@ -2,7 +2,7 @@
 import { readSheets } from "./sheets.mjs";
 
 // In inches.
-export const papers = {
+const papers = {
   "Letter": { width: 8.5, height: 11 },
   "A4": { width: 8.27, height: 11.69 },
   "Letter, sideways": { width: 11, height: 8.5 },
@@ -63,4 +63,9 @@ export async function proofread(browser, paper) {
 
   if (unread.length > 0) throw new Error(`"${asWritten(unread)}" is printed after the last line`);
   return printed;
+}
+
+export async function proofreadOnEachPaper(context, browser, step, plan) {
+  await browser.show(step, plan);
+  for (const paper in papers) await context.test(`${step} on ${paper}`, () => proofread(browser, paper));
 }

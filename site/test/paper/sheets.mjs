@@ -18,9 +18,9 @@ export function readSheets(pdf) {
     const { head } = objects.get(id);
     const content = objects.get(reference(head, "Contents")).stream();
     const { letters, fills } = marksIn(content, (name) => fontAt(reference(head, name)));
-    return letters
-      .filter((letter) => isClear(letter, fills) && !letters.some((other) => collide(letter, other)))
-      .sort((a, b) => b.bottom - a.bottom);
+    letters.sort((a, b) => b.bottom - a.bottom);
+    const overprinted = overprintedAmong(letters);
+    return letters.filter((letter) => isClear(letter, fills) && !overprinted.has(letter));
   });
 }
 
@@ -150,7 +150,15 @@ function isClear({ left, right, top, bottom, clips, fillsBefore }, fills) {
 // Letters that are side by side may touch by this many points.
 const slack = 1;
 
-const collide = (a, b) =>
-  a.run !== b.run &&
-  Math.min(a.top, b.top) - Math.max(a.bottom, b.bottom) > slack &&
-  Math.min(a.right, b.right) - Math.max(a.left, b.left) > slack;
+// The letters are in order from the top down.
+function overprintedAmong(letters) {
+  const found = new Set();
+  letters.forEach((letter, at) => {
+    for (let above = at - 1; above >= 0 && letter.top - letters[above].bottom > slack; above--) {
+      const other = letters[above];
+      const shared = Math.min(letter.right, other.right) - Math.max(letter.left, other.left);
+      if (other.run !== letter.run && shared > slack) found.add(letter).add(other);
+    }
+  });
+  return found;
+}
