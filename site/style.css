@@ -38,8 +38,15 @@
 
 .panel { padding: clamp(.8rem, 2vw, 1.25rem); border: 1px solid var(--border); border-radius: 1rem; background: var(--card) }
 
+/* Where a grid or a flex box runs over the end of a sheet, Chromium can lose part of it, or print
+   what follows on top. So on paper, whatever may run on is a plain block, and the rows in it are
+   kept whole. */
 @media print {
   .tools { display: none }
+  .shell > main { display: block; padding-bottom: 0 }
+  .shell > main > * + * { margin-top: 1.5rem }
+  h2 { break-after: avoid }
+  li, tr { break-inside: avoid }
 }
 
 @media (prefers-reduced-motion: reduce) {

@@ -31,6 +31,9 @@ ul small { display: block }
 
 @media print {
   header button, .button { display: none }
-  .overview, .cautions { grid-template-columns: minmax(0, 1fr) }
-  .room-cards { grid-template-columns: minmax(0, 1fr); break-before: page }
+  .overview, .cautions, .kit, .room-cards { display: block }
+  .cautions .panel { margin-top: 1rem }
+  .kit li { display: inline-grid; width: min(18.5rem, 100%); padding: 0 .5rem .6rem 0; vertical-align: top }
+  .room-cards { margin-top: 0; break-before: page }
+  .room-cards:empty { display: none }
 }

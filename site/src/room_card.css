@@ -50,3 +50,12 @@ li > :global(svg) { flex: none; width: 1.36em; height: 1.36em }
 @media screen {
   .room-card:nth-child(n + 25) { content-visibility: auto; contain-intrinsic-block-size: auto 30rem }
 }
+
+@media print {
+  .room-card, .warnings { display: block }
+  .room-card { overflow: clip }
+  .room-card + .room-card { margin-top: 1rem }
+  header { break-after: avoid }
+  header, .line { break-inside: avoid }
+  .warnings li + li { margin-top: .4rem }
+}
