@@ -1,5 +1,7 @@
+import json
 import test_tabs { BrowserTab, css, open_tab, role }
 import ./helpers { chips, choose, rename }
+import ./plan { Plan }
 
 with test_tabs
 
@@ -186,4 +188,33 @@ test "there's no question once a name has been kept or refused" {
   }
 
   expect tab.browser_messages() == []
+}
+
+test "a name that only differs by an odd space or an invisible character is taken" {
+  set_time_limit(120s)
+  tab = open_tab("/")
+  for name in ["Shower\u{a0}joints", "Ta\u{200b}ps"] {
+    rename(tab, "Name of Vanity", name)
+    expect tab.count(css(".toast"), showing: "Another surface in this room is already called") == 1
+    expect tab.value("Name of Vanity") == "Vanity"
+    tab.click("Dismiss")
+  }
+
+  rename(tab, "Name of Vanity", "Showerjoints")
+  expect tab.value("Name of Showerjoints") == "Showerjoints"
+
+  tab.click("Open Kitchen")
+  rename(tab, "Room's name", "Marble\u{a0}bathroom")
+  expect tab.value("Room's name") == "Kitchen"
+  expect tab.has_text(css(".toast"), "Another room is already called")
+}
+
+test "a file or a saved plan with such a repeat opens, and the repeat is numbered" {
+  var site = copy examples.hotel
+  site.rooms[0].spots[1].name = "Shower\u{a0}joints"
+  is_file = each(false, true)
+  tab = if is_file { open_tab("/") } else { helpers.open_step("rooms", site: site) }
+  if is_file { helpers.open_file(tab, json.encode(Plan(site)).bytes) }
+  expect tab.value(css(".spots > li:nth-of-type(2) .name-field")) == "Shower\u{a0}joints"
+  expect tab.value(css(".spots > li:nth-of-type(5) .name-field")) == "Shower joints (2)"
 }
