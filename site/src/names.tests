@@ -28,3 +28,45 @@ test "a name that doesn't end in a word of one to nine digits is numbered from 2
 }
 
 test "a name that's free is kept" { expect unused("Room 101", ["Room 102"]) == "Room 101" }
+
+fn having(property: Str) -> List<Char> {
+  ranges = unicode.property_ranges(property) else panic("no such property")
+  var found = List<Char>()
+  for pair in ranges.chunks(2) {
+    for code in pair[0]..=pair[1] { found.push(Char(code)) }
+  }
+
+  found
+}
+
+// Besides those that Unicode lists, there's the blank Braille pattern, the control characters, and
+// the marks that stand for a note or a picture in copied text.
+fn spaces() -> List<Char> { having("White_Space") + ['\u{2800}'] }
+
+fn invisibles() -> List<Char> {
+  having("Default_Ignorable_Code_Point")
+    + ['\u{0}', '\u{1f}', '\u{7f}', '\u{9f}', '\u{fff9}', '\u{fffa}', '\u{fffb}', '\u{fffc}']
+}
+
+test "every kind of space counts as a space, and every invisible character as nothing" {
+  for space in spaces() {
+    expect is_taken("{space}Bar{space}{space}top{space}", ["Bar top"])
+    expect not is_taken("Bar{space}top", ["Bartop"])
+  }
+
+  for nothing in invisibles() {
+    expect is_taken("{nothing} Cafe{nothing}\u{301} {nothing} b{nothing}ar", ["Café bar"])
+    expect not is_taken("Bar{nothing}top", ["Bar top"])
+  }
+}
+
+test "a name with nothing to see is given its usual one" {
+  for unseen in spaces() + invisibles() { expect as_marble(["{unseen}"]) == ["Vanity"] }
+}
+
+test "names that a reader could tell apart, or that are in different alphabets, stay different" {
+  expect are_distinct([
+    "Taps", "T\u{430}ps", "\u{3a4}aps", "Táps", "Ta ps", "Ta-ps", "Taps.", "Taps 2", "Taps²",
+    "Taps 🚰", "水栓",
+  ])
+}

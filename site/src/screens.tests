@@ -443,10 +443,14 @@ test "after a room is edited and reloaded, its marks and the cards agree with th
   check_cards(tab, plan)
 }
 
-// Some are what a new room or surface would be called, apart from their capitals or their spacing.
-const similar_names: List<Text> = ["Taps", "taps", "TAPS  2", "Gym", "gym", "Gym  2", "Hall"]
+// Some are what a new room or surface would be called, apart from their capitals, their spacing or
+// characters that don't show.
+const similar_names: List<Text> = [
+  "Taps", "taps", "Ta\u{200b}ps", "TAPS  2", "Taps\u{a0}2", "Gym", "gym", "Gym\u{ad}", "Gym  2",
+  "Gym\u{2009}2", "Hall",
+]
 
-fn loosely(name: Str) -> Text { name.lower_ascii().replace(" ", "") }
+fn loosely(name: Str) -> List<u8> { name.lower_ascii().bytes.filter(byte => ' ' < byte <= '~') }
 
 fn are_all_different(names: [Text]) -> Bool { Set.of(names.map(loosely)).size == names.size }
 
@@ -490,7 +494,16 @@ test "however rooms and surfaces come by their names, no two on the cards read a
   }
 }
 
-const blank_names: List<Text> = ["", " ", " \t ", "\u{a0}", "\u{3000}", "\u{200b}"]
+const blank_names: List<Text> = [
+  "",
+  " ",
+  " \t ",
+  "\u{a0}",
+  "\u{3000}",
+  "\u{200b}",
+  "\u{200e}",
+  "\u{ad} ",
+]
 
 test "whatever blanks are saved or typed, everything on the cards has a name of its own" {
   set_time_limit(120s)
@@ -519,5 +532,7 @@ test "whatever blanks are saved or typed, everything on the cards has a name of 
 
   expect lists.map(names => names.size)
     == [1, site.rooms.size] + site.rooms.map(room => room.spots.size)
-  expect lists.all(names => are_all_different(names) and not names.any(name => name.is_blank()))
+  expect lists.all(
+    names => are_all_different(names) and not names.any(name => loosely(name).is_empty())
+  )
 }
