@@ -3,7 +3,7 @@
 import json { Json }
 import ./catalog { Product }
 import ./figures { RoomCount, Use, starting_use }
-import ./names { as_read }
+import ./names { as_read, is_blank }
 import ./surfaces { Dirt, Surface }
 
 pub const new_building_name = "New building"
@@ -140,13 +140,13 @@ pub fn Building.has_distinct_names(self) -> Bool {
 // Whatever a card mentions, it has something to call it by.
 pub fn Building.is_all_named(self) -> Bool {
   claim result
-    == (not @name.is_blank()
-      and every room in @rooms { not room.name.is_blank() and room.is_all_named() })
+    == (not is_blank(@name)
+      and every room in @rooms { not is_blank(room.name) and room.is_all_named() })
 
-  not @name.is_blank() and @rooms.all(room => not room.name.is_blank() and room.is_all_named())
+  not is_blank(@name) and @rooms.all(room => not is_blank(room.name) and room.is_all_named())
 }
 
-fn Room.is_all_named(self) -> Bool { @spots.all(spot => not spot.name.is_blank()) }
+fn Room.is_all_named(self) -> Bool { @spots.all(spot => not is_blank(spot.name)) }
 
 // Returns the new spot's id.
 pub fn Room.add_spot(edit self, name: Str, surface: Surface) -> Int {
@@ -253,6 +253,7 @@ pub fn Building.add_room(edit self, model: Room) -> Int {
 
   id = unused_id(@rooms.map(room => room.id))
   @rooms.push(Room { ..model, id, name: names.unused(model.name, @rooms.map(room => room.name)) })
+  prove every room in old @rooms { as_read(room.name) != as_read(@rooms[@rooms.size - 1].name) }
   id
 }
 
@@ -318,7 +319,7 @@ pub fn Building.mend_names(edit self) {
   claim if old @has_distinct_names() and old @is_all_named() { identical(self, old self) }
   claim is_renaming_of(self, old self)
 
-  if @name.is_blank() { @name = new_building_name }
+  if is_blank(@name) { @name = new_building_name }
   told = names.mended(@rooms.map(room => room.name), @rooms.map(_ => Text(new_room_name)))
   for at, edit room in @rooms {
     room.name = told[at]
@@ -341,7 +342,7 @@ fn Room.mend_names(edit self) {
 // Whether all that differs is what the rooms and the spots are called, and the building too if its
 // name was blank.
 pub spec fn is_renaming_of(now: Building, was: Building) -> Bool {
-  now.name == (if was.name.is_blank() { new_building_name } else { was.name })
+  now.name == (if is_blank(was.name) { new_building_name } else { was.name })
     and now.rooms.size == was.rooms.size
     and every at, room in now.rooms {
       room.id == was.rooms[at].id

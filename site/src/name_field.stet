@@ -1,5 +1,6 @@
 import router
 import unicode
+import ./names
 
 // A name that's edited where it's shown. If it's left blank, the old one comes back.
 pub view NameField(name: Str, on.rename: Text, ...input) {
@@ -14,7 +15,7 @@ pub view NameField(name: Str, on.rename: Text, ...input) {
 
   fn keep_draft() {
     typed = @draft.take() else return
-    if not typed.is_blank() { on.rename(unicode.trim(typed)) }
+    if not names.is_blank(typed) { on.rename(unicode.trim(typed)) }
   }
 
   <input

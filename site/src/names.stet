@@ -1,8 +1,34 @@
 // A card knows a room or a surface only by its name, so each needs one, and no two may read alike.
 import unicode
 
-// Two names read alike if they differ only in their capitals or their spacing.
-pub fn as_read(name: Str) -> Text { unicode.name_key(name.words().list().join(" ")) }
+// The blank Braille pattern is drawn as a space, though Unicode doesn't count it as one.
+fn is_space(letter: Char) -> Bool { letter.is_space() or letter == '\u{2800}' }
+
+// The last range has the marks that stand for a note or a picture in copied text.
+fn is_invisible(letter: Char) -> Bool {
+  unicode.is_default_ignorable(letter)
+    or letter is '\u{0}'..='\u{1f}' | '\u{7f}'..='\u{9f}' | '\u{fff9}'..='\u{fffc}'
+}
+
+// Two names read alike if they differ only in their capitals, their spacing, or characters that
+// don't show.
+pub fn as_read(name: Str) -> Text {
+  var seen = ""
+  for letter in name.chars {
+    if is_space(letter) {
+      seen.push(' ')
+    } else if not is_invisible(letter) {
+      seen.push_char(letter)
+    }
+  }
+
+  unicode.name_key(seen.words().list().join(" "))
+}
+
+// Whether there's nothing in it to see.
+pub fn is_blank(name: Str) -> Bool {
+  name.chars.all(letter => is_space(letter) or is_invisible(letter))
+}
 
 pub fn are_distinct(names: [Text]) -> Bool {
   claim result == names.all_distinct(name => as_read(name))
@@ -52,27 +78,27 @@ fn series_of(name: Str) -> Series {
 // Numbers the repeats, and then gives each blank its usual name. The blanks come last so that they
 // never take a name from something that had one.
 pub fn mended(names: [Text], usual: [Text]) -> List<Text> {
-  require usual.size == names.size and usual.all(name => not name.is_blank())
+  require usual.size == names.size and usual.all(name => not is_blank(name))
   claim result.size == names.size and are_distinct(result)
-  claim every name in result { not name.is_blank() }
+  claim every name in result { not is_blank(name) }
   claim every at, name in names {
-    name.is_blank() or is_taken(name, names[..at]) or result[at] == name
+    is_blank(name) or is_taken(name, names[..at]) or result[at] == name
   }
 
-  claim if are_distinct(names) and names.all(name => not name.is_blank()) { result == names }
+  claim if are_distinct(names) and names.all(name => not is_blank(name)) { result == names }
 
   var told = told_apart(names)
-  if not names.any(name => name.is_blank()) { return told }
+  if not names.any(name => is_blank(name)) { return told }
 
   var taken = Set.of(told.map(name => as_read(name)))
   for at, name in names {
     invariant told.size == names.size and told.all_distinct(own => as_read(own))
     invariant told.all(own => taken.has(as_read(own)))
     invariant every place, own in told {
-      not own.is_blank() or (place >= at and names[place].is_blank())
+      not is_blank(own) or (place >= at and is_blank(names[place]))
     }
 
-    if not name.is_blank() { continue }
+    if not is_blank(name) { continue }
     told[at] = if taken.has(as_read(usual[at])) {
       numbered(usual[at], taken)
     } else {
@@ -89,7 +115,7 @@ pub fn mended(names: [Text], usual: [Text]) -> List<Text> {
 fn told_apart(names: [Text]) -> List<Text> {
   claim result.size == names.size and are_distinct(result)
   claim every at, name in names { is_taken(name, names[..at]) or result[at] == name }
-  claim every at, name in names { name.is_blank() or not result[at].is_blank() }
+  claim every at, name in names { is_blank(name) or not is_blank(result[at]) }
   claim if are_distinct(names) { result == names }
 
   keys = names.map(name => as_read(name))
@@ -110,7 +136,7 @@ fn told_apart(names: [Text]) -> List<Text> {
 }
 
 fn numbered(name: Str, taken: Set<Text>) -> Text {
-  claim not taken.has(as_read(result)) and not result.is_blank()
+  claim not taken.has(as_read(result)) and not is_blank(result)
 
   var number = 2
   while taken.has(as_read("{name} ({number})")) { number += 1 }

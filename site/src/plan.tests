@@ -1,4 +1,5 @@
 import ./examples
+import ./names
 
 test "a bottle is on the cart once, and not at all while it's ruled out" {
   var plan = Plan(examples.hotel)
@@ -40,7 +41,7 @@ test "whatever can be saved to a file opens again" (
   for product in ruled_out { plan.rule_out(product) }
   _ = plan.site.rename_room(1, name)
   opened = read_plan_file(json.encode(plan))
-  if name.is_blank() { plan.site.rooms[0].name = "New room" }
+  if names.is_blank(name) { plan.site.rooms[0].name = "New room" }
   expect opened == plan
 }
 

@@ -450,7 +450,14 @@ const similar_names: List<Text> = [
   "Gym\u{2009}2", "Hall",
 ]
 
-fn loosely(name: Str) -> List<u8> { name.lower_ascii().bytes.filter(byte => ' ' < byte <= '~') }
+fn loosely(name: Str) -> Text {
+  var seen = name.lower_ascii()
+  for unseen in [" ", "\t", "\u{a0}", "\u{ad}", "\u{2009}", "\u{200b}", "\u{200e}", "\u{3000}"] {
+    seen = seen.replace(unseen, "")
+  }
+
+  seen
+}
 
 fn are_all_different(names: [Text]) -> Bool { Set.of(names.map(loosely)).size == names.size }
 
