@@ -21,7 +21,8 @@ test "a copy takes the next higher number that's free, at the same width" {
 
 test "a name that doesn't end in a word of one to nine digits is numbered from 2" {
   expect copy_of("Office", others: ["Office 2"]) == "Office 3"
-  expect copy_of("Bay 1234567890") == "Bay 2"
+  expect copy_of("Wing 1234567890") == "Wing 1234567890 2"
+  expect copy_of("Wing 1234567890 2", others: ["Wing 1234567890"]) == "Wing 1234567890 3"
   for name in ["Room101", "Room 10b", "Room -1", "Room 1.5", "Room 101 (2)", "1234567890"] {
     expect copy_of(name) == "{name} 2"
   }
