@@ -28,6 +28,18 @@ test "a name that doesn't end in a word of one to nine digits is numbered from 2
   }
 }
 
+test "a copy keeps its whole name, but for a last word of one to nine digits" {
+  start = each("", "Wing ", "Wing\u{a0}", "Wing 7 ", "Wing")
+  digits = each("0", "1", "9").repeat(each(1..25))
+  is_counted_on = digits.size <= 9 and start != "Wing"
+  copied = copy_of("{start}{digits}")
+  if is_counted_on {
+    expect copied.strip_prefix(start)?.to_int() == digits.to_int().map(number => number + 1)
+  } else {
+    expect copied == "{start}{digits} 2"
+  }
+}
+
 test "a name that's free is kept" { expect unused("Room 101", ["Room 102"]) == "Room 101" }
 
 fn having(property: Str) -> List<Char> {
