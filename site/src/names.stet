@@ -69,10 +69,7 @@ fn series_of(name: Str) -> Series {
     return Series { prefix, number, width: word.size }
   }
 
-  // A longer number is replaced, and the count starts again.
-  (before, last_word) = name.cut_last(' ')
-  is_numbered = last_word is some(digits) and digits.parse_digits(10) is not none
-  Series { prefix: "{if is_numbered { before } else { name }} " }
+  Series { prefix: "{name} " }
 }
 
 // Numbers the repeats, and then gives each blank its usual name. The blanks come last so that they
