@@ -84,6 +84,14 @@ test "a bad figure is refused with its range, and leaves no step to undo" {
   expect tab.value("Weeks") == "4" and tab.value(quarry_shelf) == "0" and tab.is_disabled("Undo")
 }
 
+test "the shelf takes decimals, but no letters" {
+  tab = open_floor()
+  set_figure(tab, quarry_shelf, "1e2")
+  expect tab.value(quarry_shelf) == "0" and tab.has_text(css(".toast"), "0 to 999.9")
+  set_figure(tab, quarry_shelf, each("2,5", "2.50"))
+  expect tab.value(quarry_shelf) == "2.5"
+}
+
 test "the shelf is remembered while a product is off the cart, or ruled out" {
   tab = open_floor()
   set_figure(tab, quarry_shelf, "2.5")
