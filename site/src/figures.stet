@@ -33,15 +33,14 @@ pub table starting_use(dirt: Dirt) -> Use {
 // Commas may only part thousands, as they do in the notices, so that "2,5" isn't taken for 25.
 pub fn read_whole(typed: Str) -> Int? {
   text = unicode.trim(typed)
-  bare = text.replace(",", "")
-  if text != bare and text != bare.with_commas() { return none }
-  tenths = (try Tenths.read(bare)).units
-  if tenths % 10 == 0 { tenths / 10 } else { none }
+  number = try text.replace(",", "").parse_digits(10)
+  if text.has(',') and text != number.with_commas() { none } else { number }
 }
 
 // Some phones have only a comma for a decimal mark.
 pub fn read_stock(typed: Str) -> Stock? {
   text = unicode.trim(typed)
+  if text.chars.any(unicode.is_letter) { return none }
   (whole, tenths) = text.cut(',')
   Stock.of(
     try Tenths.read(
@@ -54,8 +53,8 @@ expect ["0", "2.5", "2,5", ".50", "999.9"].filter_map(text => read_stock(text)?.
   == [0, 25, 25, 5, 9999]
 
 expect ["", "-1", "0.25", "1000", "1,000"].all(text => read_stock(text) is none)
-expect ["40", " 7 ", "10,000", "2.0"].filter_map(text => read_whole(text)) == [40, 7, 10_000, 2]
+expect ["40", " 7 ", "10,000"].filter_map(text => read_whole(text)) == [40, 7, 10_000]
 
-expect ["", " ", "2.5", "2.01", "2,5", "4O", "99999999999999999999"].all(
+expect ["", " ", "2.0", "2.5", "2.01", "2,5", "0,500", "4O", "99999999999999999999"].all(
   text => read_whole(text) is none
 )
