@@ -1,0 +1,100 @@
+import test_tabs { BrowserTab, css, role }
+import ./examples
+import ./helpers { open_step }
+
+with test_tabs
+
+const toilet = "What adjoins Toilet"
+
+fn open_hotel(step: Str = "rooms") -> BrowserTab {
+  open_step(
+    step,
+    cart: [:rinse_cycle, :soft_tide, :quarry, :night_watch, :slow_soak, :deep_pile],
+    site: examples.hotel,
+  )
+}
+
+fn chips_in(tab: BrowserTab, field: Str) -> List<Text> {
+  tab.texts(css(".picker:has([aria-label='{field}']) .chip")).map(text => text.replace(" ×", ""))
+}
+
+fn notices(tab: BrowserTab) -> List<Text> {
+  tab.texts(css(".toast")).map(text => text.replace(" ×", ""))
+}
+
+test "a surface's name that's left in “Adjoins” is marked, in one step that can be undone" {
+  set_time_limit(120s)
+  tab = open_hotel()
+  if each(true, false) {
+    tab.type(toilet, "Vanity")
+    tab.press("tab")
+    expect chips_in(tab, toilet) == ["Vanity"] and tab.value(toilet) == ""
+  } else {
+    tab.type(toilet, " vanity ")
+  }
+
+  tab.click("Cards")
+  expect tab.has_text(css(".line", showing: "Toilet"), "Limescale Soft Tide")
+  expect tab.texts(css(".warnings li")).first()
+    == "1 Keep Rinse Cycle off Vanity, and off what adjoins: Taps, Mirror and Toilet."
+  expect notices(tab) == [] and tab.browser_messages() == []
+
+  tab.click("Undo")
+  tab.click("Rooms")
+  expect chips_in(tab, toilet) == [] and tab.is_disabled("Undo")
+}
+
+test "dirt that's left in “Usual dirt” becomes a job" {
+  tab = open_hotel()
+  tab.type("Dirt on Vanity", "Mold")
+  tab.click(css("h1"))
+  tab.click("Kit")
+  expect tab.has_text(css("main"), "27 of 29 jobs covered")
+  tab.click("Cards")
+  expect tab.count(css(".uncovered-jobs li"), showing: "Marble bathroom: Mold on Vanity") == 1
+}
+
+test "other text is cleared, with a notice that quotes it" {
+  typed = each("Van", "Sofas", "Toilet")
+  tab = open_hotel()
+  tab.type(toilet, typed)
+  tab.press("tab")
+  expect tab.value(toilet) == "" and chips_in(tab, toilet) == [] and tab.is_disabled("Undo")
+  expect notices(tab) == ["“{typed}” wasn't added to “Adjoins”."]
+}
+
+test "text that's blank, or names what's already there, is just cleared" {
+  tab = open_hotel()
+  tab.type("What adjoins Taps", each("Vanity", "  "))
+  tab.press("tab")
+  expect tab.value("What adjoins Taps") == "" and chips_in(tab, "What adjoins Taps") == ["Vanity"]
+  expect notices(tab) == [] and tab.is_disabled("Undo")
+}
+
+test "picking from the list adds only what's picked, with no notice" {
+  (typed, picked) = each(("Van", "Vanity"), ("Vanity", "Vanity top"))
+  tab = open_hotel()
+  helpers.rename(tab, "Name of Mirror", "Vanity top")
+  tab.type(toilet, typed)
+  tab.click(role(:option, picked))
+  tab.press("tab")
+  expect chips_in(tab, toilet) == [Text(picked)] and tab.value(toilet) == "" and notices(tab) == []
+}
+
+test "Back and a reload ask first, until the field is left" {
+  set_time_limit(120s)
+  field = each(toilet, "Dirt on Toilet")
+  tab = open_hotel(step: "kit")
+  tab.click("Rooms")
+  tab.type(field, "M")
+  tab.back()
+  expect tab.browser_messages() == ["Leave without adding what you're typing?"]
+  expect tab.value(field) == "M"
+  tab.reload()
+  expect tab.browser_messages()[1..] == ["Leave site?"]
+
+  tab.type(field, "M")
+  tab.press("tab")
+  tab.reload()
+  expect tab.browser_messages().size == 2
+}
