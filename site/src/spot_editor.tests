@@ -1,4 +1,5 @@
 import test_tabs { BrowserTab, css, role }
+import ./building { are_adjoining }
 import ./examples
 import ./helpers { open_step }
 
@@ -97,4 +98,62 @@ test "Back and a reload ask first, until the field is left" {
   tab.press("tab")
   tab.reload()
   expect tab.browser_messages().size == 2
+}
+
+type Exit =
+  | tab_key
+  | shift_tab
+  | escape_and_tab
+  | next_field
+  | other_step
+  | other_room
+  | duplicate
+  | chip_of_vanity
+  | tap
+
+fn leave(tab: BrowserTab, exit: Exit) {
+  match exit {
+    :tab_key => tab.press("tab")
+    :shift_tab => tab.press("shift+tab")
+    :escape_and_tab => for key in ["escape", "escape", "tab"] { tab.press(key) }
+    :next_field => tab.click("Name of Taps")
+    :other_step => tab.click("Order")
+    :other_room => tab.click("Open Lobby")
+    :duplicate => tab.click("Duplicate")
+    :chip_of_vanity => tab.click(
+      css(".picker:has([aria-label='What adjoins Vanity']) .chip:first-of-type [role=button]")
+    )
+    :tap => tab.tap("Cards")
+  }
+}
+
+test "however a field is left, what was typed is either added or quoted in a notice" {
+  set_time_limit(240s)
+  (field, typed, is_a_name) = each(
+    (toilet, "VANITY", true),
+    (toilet, "Vanity, Taps", false),
+    ("Dirt on Toilet", " soap\u{a0} scum", true),
+    ("Dirt on Toilet", "Soap", false),
+  )
+  exit = each(Exit.all)
+  tab = open_hotel()
+  tab.type(field, typed)
+  leave(tab, exit)
+
+  room = (helpers.stored_plan(tab) else panic("nothing is saved")).site.rooms[0]
+  (taps, vanity, own) = (room.spots[0], room.spots[1], room.spots[3])
+  is_added = if field == toilet { are_adjoining(own, vanity) } else { own.dirt.has(:soap_scum) }
+  expect is_added == is_a_name
+  expect notices(tab).map(notice => notice.starts_with("“{typed}” wasn't added"))
+    == if is_a_name { [] } else { [true] }
+  expect are_adjoining(taps, vanity) == (exit != :chip_of_vanity)
+  expect tab.browser_messages() == []
+  if tab.is_visible(field) { expect tab.value(field) == "" }
+}
+
+test "text that's still being typed when another tab removes its row is quoted in a notice" {
+  tab = open_hotel()
+  tab.type(toilet, "Vanity")
+  test_tabs.open_tab("/").click(each("Remove the surface Toilet", "Remove room"))
+  expect notices(tab) == ["“Vanity” wasn't added to “Adjoins”."]
 }
