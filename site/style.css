@@ -38,6 +38,8 @@
 
 .panel { padding: clamp(.8rem, 2vw, 1.25rem); border: 1px solid var(--border); border-radius: 1rem; background: var(--card) }
 
+.toast { overflow-wrap: anywhere }
+
 /* Where a grid or a flex box runs over the end of a sheet, Chromium can lose part of it, or print
    what follows on top. So on paper, whatever may run on is a plain block, and the rows in it are
    kept whole. */

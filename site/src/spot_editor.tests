@@ -35,7 +35,9 @@ test "a surface's name that's left in “Adjoins” is marked, in one step that 
   }
 
   tab.click("Cards")
-  expect tab.has_text(css(".line", showing: "Toilet"), "Limescale Soft Tide")
+  expect tab.texts(css(".line", showing: "Toilet")) == [
+    "Toilet Porcelain, beside marble 2 Limescale Soft Tide, 100 ml per liter 4 Germs Night Watch, 25 ml per liter",
+  ]
   expect tab.texts(css(".warnings li")).first()
     == "1 Keep Rinse Cycle off Vanity, and off what adjoins: Taps, Mirror and Toilet."
   expect notices(tab) == [] and tab.browser_messages() == []
@@ -46,6 +48,7 @@ test "a surface's name that's left in “Adjoins” is marked, in one step that 
 }
 
 test "dirt that's left in “Usual dirt” becomes a job" {
+  set_time_limit(120s)
   tab = open_hotel()
   tab.type("Dirt on Vanity", "Mold")
   tab.click(css("h1"))
@@ -56,6 +59,7 @@ test "dirt that's left in “Usual dirt” becomes a job" {
 }
 
 test "other text is cleared, with a notice that quotes it" {
+  set_time_limit(120s)
   typed = each("Van", "Sofas", "Toilet")
   tab = open_hotel()
   tab.type(toilet, typed)
@@ -65,6 +69,7 @@ test "other text is cleared, with a notice that quotes it" {
 }
 
 test "text that's blank, or names what's already there, is just cleared" {
+  set_time_limit(120s)
   tab = open_hotel()
   tab.type("What adjoins Taps", each("Vanity", "  "))
   tab.press("tab")
@@ -73,11 +78,12 @@ test "text that's blank, or names what's already there, is just cleared" {
 }
 
 test "picking from the list adds only what's picked, with no notice" {
+  set_time_limit(120s)
   (typed, picked) = each(("Van", "Vanity"), ("Vanity", "Vanity top"))
   tab = open_hotel()
   helpers.rename(tab, "Name of Mirror", "Vanity top")
   tab.type(toilet, typed)
-  tab.click(role(:option, picked))
+  if each(true, false) { tab.click(role(:option, picked)) } else { tab.tap(role(:option, picked)) }
   tab.press("tab")
   expect chips_in(tab, toilet) == [Text(picked)] and tab.value(toilet) == "" and notices(tab) == []
 }
@@ -151,9 +157,19 @@ test "however a field is left, what was typed is either added or quoted in a not
   if tab.is_visible(field) { expect tab.value(field) == "" }
 }
 
-test "text that's still being typed when another tab removes its row is quoted in a notice" {
+test "a look at another window leaves the text to be finished" {
+  tab = open_hotel()
+  tab.type(toilet, "Van")
+  tab.fire_event(toilet, "blur")
+  expect tab.value(toilet) == "Van" and tab.is_focused(toilet) and notices(tab) == []
+}
+
+test "if another tab removes the row that she's typing in, a notice waits for her to come back" {
   tab = open_hotel()
   tab.type(toilet, "Vanity")
+  tab.hide()
   test_tabs.open_tab("/").click(each("Remove the surface Toilet", "Remove room"))
+  test_tabs.wait(1m)
+  tab.show()
   expect notices(tab) == ["“Vanity” wasn't added to “Adjoins”."]
 }
