@@ -81,7 +81,6 @@ export async function openBrowser(site) {
   }
 
   return {
-    send,
     run,
 
     // The page reads the plan from where earlier versions saved it, since it's never changed here.
