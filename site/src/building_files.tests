@@ -3,8 +3,6 @@ import ./helpers { open_step }
 
 with test_tabs
 
-const file_field = "input[type=file]"
-
 test "the example gives way without a question" {
   tab = open_tab("/")
   tab.click("Start my own building")
@@ -34,16 +32,14 @@ test "a saved file opens in another browser, with its cart" {
   expect saved.name == "The Inn.json"
 
   tab = open_tab("/", browser: "phone")
-  tab.add_file(saved.name, "application/json", saved.body)
-  tab.type(css(file_field), saved.name)
+  helpers.open_file(tab, saved.body)
   tab.click("Kit")
   expect tab.texts(css(".loaded li")) == ["1 Quarry 2 jobs", "2 Fizz 1 job"]
 }
 
 test "a file that isn't a plan changes nothing" {
   tab = open_step("rooms")
-  tab.add_file("notes.json", "application/json", `{"site": {"name": "X"}, "cart": ["nope"]}`.bytes)
-  tab.type(css(file_field), "notes.json")
+  helpers.open_file(tab, `{"site": {"name": "X"}, "cart": ["nope"]}`.bytes)
   expect tab.is_visible("That file isn't a building that was saved from this page.")
   expect tab.value("Building's name") == "The Inn"
 }
@@ -51,18 +47,17 @@ test "a file that isn't a plan changes nothing" {
 test "opening a file asks first, and then replaces the cart and what's ruled out too" {
   tab = open_step("rooms", cart: [:quarry], ruled_out: [:suds])
   text = `{"site": {"name": "Annex"}, "cart": ["suds"], "ruled_out": ["fizz"]}`
-  tab.add_file("annex.json", "application/json", text.bytes)
   before = tab.stored(:unsent, "plan")
-  tab.type(css(file_field), "annex.json")
+  helpers.open_file(tab, text.bytes)
   expect tab.is_visible("Replace The Inn?")
   tab.click("Cancel")
   expect tab.stored(:unsent, "plan") == before
 
-  tab.type(css(file_field), "annex.json")
+  helpers.open_file(tab, text.bytes)
   tab.press("escape")
   expect tab.stored(:unsent, "plan") == before
 
-  tab.type(css(file_field), "annex.json")
+  helpers.open_file(tab, text.bytes)
   tab.click("Replace it")
   tab.click("Cards")
   expect tab.texts(css("h1")) == ["Annex"] and tab.texts(css(".kit strong")) == ["Suds & Co"]
@@ -98,8 +93,7 @@ test "a file is refused whole if a mark leads nowhere or to two spots, or if it 
     (file_with([taps, vanity]) + [0xff], false),
   ] {
     tab = open_tab("/", browser: "browser {at}")
-    tab.add_file("annex.json", "application/json", bytes)
-    tab.type(css(file_field), "annex.json")
+    helpers.open_file(tab, bytes)
     expect tab.value("Building's name") == if is_sound { "Annex" } else { "Harbor House Hotel" }
     expect tab.is_visible("That file isn't a building that was saved from this page.") != is_sound
   }
@@ -115,11 +109,10 @@ fn file_with(spots: [Str]) -> List<u8> {
 
 test "a file's repeated names are numbered, and its marks stay where they were" {
   tab = open_tab("/")
-  tab.add_file("annex.json", "application/json", file_with([
+  helpers.open_file(tab, file_with([
     `{"id": 1, "name": "Floor", "surface": "tile", "adjoins": [2]}`,
     `{"id": 2, "name": "Floor", "surface": "marble"}`,
   ]))
-  tab.type(css(file_field), "annex.json")
   tab.click("Cards")
   expect tab.texts(css(".spot"))
     == ["Floor Glazed tile, beside marble", "Floor (2) Marble, beside glazed tile"]
@@ -133,8 +126,7 @@ test "a file is refused if any part of it would be skipped" {
     `{"id": 1, "name": "Taps", "surface": "chrome", "adjoins": [2], "adjoins": []}`,
   )
   tab = open_tab("/")
-  tab.add_file("annex.json", "application/json", file_with([taps, vanity]))
-  tab.type(css(file_field), "annex.json")
+  helpers.open_file(tab, file_with([taps, vanity]))
   expect tab.value("Building's name") == "Harbor House Hotel"
   expect tab.is_visible("That file isn't a building that was saved from this page.")
 }
@@ -170,8 +162,7 @@ test "whatever replaces the plan asks first, just when some part of it is someon
     tab.click("New")
     tab.click("An empty building")
   } else {
-    tab.add_file("new.json", "application/json", `{"site": {"name": "New building"}}`.bytes)
-    tab.type(css(file_field), "new.json")
+    helpers.open_file(tab, `{"site": {"name": "New building"}}`.bytes)
   }
 
   expect tab.is_visible("Replace it") == (work != :nothing)
@@ -211,8 +202,7 @@ test "a file's blank names are filled in, so a card says what to keep a bottle o
     + `{"id": 1, "name": "", "surface": "marble", "dirt": ["soap_scum"], "adjoins": [2]}, `
     + `{"id": 2, "name": "Vanity", "surface": "marble", "dirt": ["dust"]}]}]}}`
   tab = open_tab("/")
-  tab.add_file("annex.json", "application/json", text.bytes)
-  tab.type(css(file_field), "annex.json")
+  helpers.open_file(tab, text.bytes)
   expect tab.value("Building's name") == "New building" and tab.value("Room's name") == "New room"
   expect helpers.chips(tab) == ["Soap scum", "Vanity", "Dust", "Vanity (2)"]
 

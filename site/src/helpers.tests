@@ -1,3 +1,4 @@
+// The buildings that the tests share, and the steps that they take on the page.
 import json
 import test_tabs { BrowserTab, css, open_blank_tab, role }
 import ./building { Building, Room, Spot }
@@ -42,6 +43,11 @@ pub const chair = building_with(spot(1, "Chair", :upholstery, [:mold, :rust]))
 
 pub const floor = building_with(spot(1, "Floor", :terrazzo, [:dust, :mud, :scuffs]))
 
+// What "Fewest possible" is for the example hotel.
+pub const hotel_kit: List<Product> = [
+  :rinse_cycle, :soft_tide, :quarry, :night_watch, :slow_soak, :deep_pile,
+]
+
 pub fn dusty_basin(given: Use) -> Building {
   var only = spot(1, "Basin", :porcelain, [:dust])
   only.set_use(:dust, given)
@@ -85,28 +91,72 @@ pub fn open_step(
   tab
 }
 
+pub fn open_hotel(step: Str) -> BrowserTab {
+  open_step(step, cart: hotel_kit, site: examples.hotel)
+}
+
+pub fn open_floor(step: Str, cart: [Product] = [:quarry]) -> BrowserTab {
+  open_step(step, cart: cart, site: floor)
+}
+
+pub fn open_with_suggested_kit(site: Building) -> BrowserTab {
+  tab = open_step("kit", site: site)
+  tab.click("Suggest a kit")
+  tab.click("Load this kit: Fewest possible")
+  tab
+}
+
 pub fn stored_plan(tab: BrowserTab) -> Plan? {
   json.try_decode<Plan>(try tab.stored(:unsent, "plan"))
 }
 
-pub fn chips(tab: BrowserTab) -> List<Text> {
-  tab.texts(css(".chip")).map(text => text.replace(" ×", ""))
+// Types a name or a figure, and presses Enter.
+pub fn enter(tab: BrowserTab, field: Str, typed: Str) {
+  tab.type(field, typed)
+  tab.press("enter")
 }
 
-pub fn choose(tab: BrowserTab, field: Str, option: Str) {
+pub fn add_surface(tab: BrowserTab, material: Str) {
+  tab.click("Add a surface")
+  tab.click(role(:menuitem, material))
+}
+
+// A chip and a notice each end with the × that removes them.
+fn without_crosses(texts: [Text]) -> List<Text> { texts.map(text => text.replace(" ×", "")) }
+
+pub fn notices(tab: BrowserTab) -> List<Text> { without_crosses(tab.texts(css(".toast"))) }
+
+// The selector for one field's chips, or with none, for all of the room's.
+fn chips_of(field: Str?) -> Text {
+  if field is some(label) { ".picker:has([aria-label='{label}']) .chip" } else { ".chip" }
+}
+
+pub fn chips(tab: BrowserTab, field: Str? = none) -> List<Text> {
+  without_crosses(tab.texts(css(chips_of(field))))
+}
+
+pub fn add_chip(tab: BrowserTab, field: Str, option: Str) {
   tab.type(field, option)
   tab.click(role(:option, option))
   tab.press("escape")
 }
 
-pub fn rename(tab: BrowserTab, field: Str, name: Str) {
-  tab.type(field, name)
-  tab.press("enter")
+pub fn remove_chip(tab: BrowserTab, field: Str, option: Str) {
+  at = chips(tab, field: field).find(option) else panic("{field} has no chip for {option}")
+  tab.click(css("{chips_of(field)}:nth-of-type({at + 1}) [role=button]"))
 }
 
-pub fn set_figure(tab: BrowserTab, field: Str, typed: Str) {
-  tab.type(field, typed)
-  tab.press("enter")
+// `job` is as in "Mud on Floor in Hall".
+pub fn open_job(tab: BrowserTab, job: Str) { tab.click(css(".task[aria-label^='{job}:']")) }
+
+// Asks for a suggestion. Returns each offer's heading, weekly cost, bottles and warnings.
+pub fn suggested_offers(tab: BrowserTab) -> List<Text> {
+  tab.click("Suggest a kit")
+  List.filled_by(
+    Size(tab.count(css("dialog article"))),
+    at => tab.texts(css("dialog article:nth-of-type({at + 1}) :is(h3, .weekly, strong)"))
+      .join(", "),
+  )
 }
 
 pub fn open_file(tab: BrowserTab, body: [u8]) {

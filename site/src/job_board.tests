@@ -88,7 +88,7 @@ test "an open job follows another tab's changes, and goes when its surface does"
   expect first.count(css(".safe li")) == 6
 
   second = test_tabs.open_tab("/")
-  helpers.choose(second, "What adjoins Toilet", "Vanity")
+  helpers.add_chip(second, "What adjoins Toilet", "Vanity")
   expect first.texts(css(".safe strong")) == ["Soft Tide"]
   second.click("Remove the surface Toilet")
   expect not first.is_visible(css("dialog"))
@@ -99,8 +99,7 @@ test "a job's dialog doesn't come back for a new surface that's given the same i
   first.click("Limescale on Toilet in Bathroom: uncovered")
   second = test_tabs.open_tab("/")
   second.click("Remove the surface Toilet")
-  second.click("Add a surface")
-  second.click(test_tabs.role(:menuitem, "Marble"))
+  helpers.add_surface(second, "Marble")
   expect first.texts(css("dialog h2")) == []
 }
 

@@ -1,17 +1,19 @@
 // Choosing a job's bottle, and all that follows from a choice.
 import json
 import test_tabs { BrowserTab, css, open_tab }
-import ./building { Building }
 import ./examples
 import ./figures
-import ./helpers { open_step, order_in, with_count }
+import ./helpers {
+  open_floor, open_job, open_step, open_with_suggested_kit, order_in, suggested_offers, with_count,
+}
 import ./plan { Plan }
 
 with test_tabs
 
 const mud = "Mud on Floor in Hall"
 
-fn open_job(tab: BrowserTab, job: Str) { tab.click(css(".task[aria-label^='{job}:']")) }
+// Either can do the floor's dust and its mud. Daybreak is the cheaper.
+const both: List<Product> = [:quarry, :daybreak]
 
 fn use_here(tab: BrowserTab, job: Str, title: Str) {
   open_job(tab, job)
@@ -37,17 +39,6 @@ fn choice_for(tab: BrowserTab, job: Str) -> List<Text> {
 fn marked(tab: BrowserTab) -> List<Text> { tab.texts(css(".task:has(.chosen)")) }
 
 fn weekly(tab: BrowserTab) -> Text { tab.texts(css(".cart-panel .weekly")).join("") }
-
-fn open_with_suggested_kit(site: Building) -> BrowserTab {
-  tab = open_step("kit", site: site)
-  tab.click("Suggest a kit")
-  tab.click("Load this kit: Fewest possible")
-  tab
-}
-
-fn open_floor() -> BrowserTab {
-  open_step("kit", cart: [:quarry, :daybreak], site: helpers.floor)
-}
 
 test "Quarry does the Lobby's floor in one pass, until the cheapest is used again" {
   set_time_limit(120s)
@@ -88,14 +79,14 @@ test "a choice counts in all forty like rooms" {
   expect weekly(tab) == "$17.62 a week"
 
   tab.click("Order")
-  helpers.set_figure(tab, "Weeks", "12")
+  helpers.enter(tab, "Weeks", "12")
   rows = order_in(tab)
   expect rows[0] == "Rinse Cycle, 7,230 ml, 2 bottles, $68.00"
   expect rows[3] == "Night Watch, 6,450 ml, 2 bottles, $76.00" and rows.last() == "Total: $299.00"
 }
 
 test "each of a surface's jobs is chosen for by itself, and a bottle that's left idle isn't ordered" {
-  tab = open_floor()
+  tab = open_floor("kit", cart: both)
   expect weekly(tab) == "$0.20 a week"
   use_here(tab, mud, "Quarry")
   expect weekly(tab) == "$1.51 a week" and tab.is_visible("Dust on Floor in Hall: Daybreak")
@@ -108,7 +99,7 @@ test "each of a surface's jobs is chosen for by itself, and a bottle that's left
 
 test "a choice waits while its bottle is off the cart or ruled out, and through a reload" {
   set_time_limit(120s)
-  tab = open_floor()
+  tab = open_floor("kit", cart: both)
   use_here(tab, mud, "Quarry")
   is_ruled_out = each(false, true)
   if is_ruled_out { toggle_quarry(tab) } else { tab.click("Put back Quarry") }
@@ -130,7 +121,7 @@ fn toggle_quarry(tab: BrowserTab) {
 }
 
 test "choosing the bottle that a job already has keeps a cheaper one from taking it" {
-  tab = open_step("kit", cart: [:quarry], site: helpers.floor)
+  tab = open_floor("kit")
   use_here(tab, mud, "Quarry")
   open_job(tab, "Dust on Floor in Hall")
   tab.click("Pick Daybreak for this job")
@@ -144,21 +135,12 @@ test "each suggestion is priced with her choices, as it would be once loaded" {
   expect weekly(tab) == "$1.15 a week"
   use_here(tab, "Grease on Floor in Kitchen", "Slow Soak")
   expect weekly(tab) == "$1.42 a week"
-  tab.click("Suggest a kit")
-  expect offers_in(tab) == [
+  expect suggested_offers(tab) == [
     "Finish my cart: 3 bottles, $1.42 a week, Long Haul, Rinse Cycle, Slow Soak",
     "Fewest possible: 3 bottles, $1.33 a week, Daybreak, Rinse Cycle, Slow Soak",
   ]
   tab.click("Load this kit: Fewest possible")
   expect weekly(tab) == "$1.33 a week"
-}
-
-fn offers_in(tab: BrowserTab) -> List<Text> {
-  List.filled_by(
-    Size(tab.count(css("dialog article"))),
-    at => tab.texts(css("dialog article:nth-of-type({at + 1}) :is(h3, .weekly, strong)"))
-      .join(", "),
-  )
 }
 
 test "a chosen bottle is still spare if another could do its job" {
@@ -167,17 +149,16 @@ test "a chosen bottle is still spare if another could do its job" {
   use_here(tab, "Dust on Basin in Hall", "Night Watch")
   expect weekly(tab) == "$0.05 a week"
   expect tab.texts(css(".loaded li")) == ["1 Daybreak 0 jobs Spare", "2 Night Watch 1 job Spare"]
-  tab.click("Suggest a kit")
-  expect offers_in(tab) == ["Fewest possible: 1 bottle, $0.01 a week, Daybreak"]
+  expect suggested_offers(tab) == ["Fewest possible: 1 bottle, $0.01 a week, Daybreak"]
 }
 
 test "a choice outlasts edits, is copied and saved, goes with its dirt, and comes back by undo" {
   set_time_limit(120s)
   (first, second) = ("Mud on Tiles in Hall", "Mud on Tiles in Hall 2")
-  home = open_floor()
+  home = open_floor("kit", cart: both)
   use_here(home, mud, "Quarry")
   home.click("Rooms")
-  helpers.rename(home, "Name of Floor", "Tiles")
+  helpers.enter(home, "Name of Floor", "Tiles")
   home.type("Material of Tiles", "Glazed tile")
   home.click("Duplicate")
   home.click("Save")
@@ -194,8 +175,8 @@ test "a choice outlasts edits, is copied and saved, goes with its dirt, and come
 
   tab.click("Rooms")
   tab.click("Open Hall")
-  tab.click(css(".picker:has([aria-label='Dirt on Tiles']) .chip:nth-of-type(2) [role=button]"))
-  helpers.choose(tab, "Dirt on Tiles", "Mud")
+  helpers.remove_chip(tab, "Dirt on Tiles", "Mud")
+  helpers.add_chip(tab, "Dirt on Tiles", "Mud")
   tab.click("Kit")
   expect tab.is_visible("{first}: Daybreak") and choice_for(tab, first) == []
   for _ in 0..2 { tab.click("Undo") }
@@ -208,7 +189,7 @@ test "a choice that an edit makes harmful is kept, but isn't used until it's saf
   tab = open_step("kit", cart: [:lemon_drop, :soft_tide, :red_herring])
   use_here(tab, job, "Red Herring")
   tab.click("Rooms")
-  helpers.choose(tab, "What adjoins Toilet", "Vanity")
+  helpers.add_chip(tab, "What adjoins Toilet", "Vanity")
   tab.click("Cards")
   expect tab.texts(css(".room-card:nth-of-type(1) .line:nth-of-type(3) li")).first()
     == "2 Limescale Soft Tide, 100 ml per liter"
@@ -226,7 +207,7 @@ test "a choice that an edit makes harmful is kept, but isn't used until it's saf
 }
 
 test "a choice that isn't made for the new material covers nothing, and can still be forgotten" {
-  tab = open_floor()
+  tab = open_floor("kit", cart: both)
   use_here(tab, mud, "Quarry")
   tab.click("Rooms")
   tab.type("Material of Floor", "Wool carpet")
@@ -261,7 +242,7 @@ test "a choice counts as her work even with the cart empty, and goes with the bu
 }
 
 test "two tabs that have dialogs open keep each other's choices" {
-  first = open_floor()
+  first = open_floor("kit", cart: both)
   second = open_tab("/?step=kit")
   open_job(first, mud)
   open_job(second, "Dust on Floor in Hall")

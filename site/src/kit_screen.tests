@@ -106,7 +106,7 @@ test "fewer bottles are said to do, unless the cart has no pair and every smalle
 }
 
 test "the weekly cost follows the cart" {
-  tab = open_step("kit", cart: [:quarry], site: helpers.floor)
+  tab = helpers.open_floor("kit")
   expect tab.texts(css(".weekly")) == ["$1.50 a week"]
   tab.click("Mud on Floor in Hall: Quarry")
   tab.click("Pick Daybreak for this job")

@@ -4,7 +4,7 @@ import ./examples
 import ./jobs
 import ./model { ModelOffer }
 
-fn offers_in(site: Building, cart: [Product], offered: [Product]) -> List<Offer> {
+fn offers_for_site(site: Building, cart: [Product], offered: [Product]) -> List<Offer> {
   offers_for(cart, offered, jobs.all_jobs(site), Demand(site.rooms))
 }
 
@@ -16,7 +16,8 @@ test "each of the 255 mixes of the typical rooms is offered a kit with no pair" 
       if (mix >> at) & 1 == 1 { _ = site.add_room(room) }
     }
 
-    expect offers_in(site, [], Product.all).any(offer => model.bad_pairs(offer.kit).is_empty())
+    expect offers_for_site(site, [], Product.all)
+      .any(offer => model.bad_pairs(offer.kit).is_empty())
   }
 }
 
@@ -26,7 +27,7 @@ test "the offers agree with the model, in each way that they can come out" {
   for seed in 0..600 {
     var rng = random.new(seed)
     plan = model.random_model(edit rng)
-    found = offers_in(plan.building(), plan.cart, plan.offered())
+    found = offers_for_site(plan.building(), plan.cart, plan.offered())
     expect plan.right_offers()
       .has(found.map(offer => ModelOffer { title: offer.aim.title, kit: offer.kit }))
     seen.add(found.map(offer => offer.aim))

@@ -1,39 +1,35 @@
-import test_tabs { BrowserTab, css, open_tab }
+import test_tabs { css, open_tab }
 import ./examples
 import ./figures { Use }
-import ./helpers { dusty_basin, open_step, set_figure, with_count }
+import ./helpers { dusty_basin, enter, open_floor, open_step, with_count }
 
 with test_tabs
 
 const quarry_shelf = "On the shelf: Quarry"
 
-fn open_floor() -> BrowserTab { open_step("order", cart: [:quarry], site: helpers.floor) }
-
 test "the order follows the weeks and the shelf" {
-  tab = open_floor()
+  tab = open_floor("order")
   expect tab.value("Weeks") == "4" and tab.value(quarry_shelf) == "0"
   expect helpers.order_in(tab) == ["Quarry, 400 ml, 1 bottle, $15.00", "Total: $15.00"]
-  set_figure(tab, "Weeks", "10")
+  enter(tab, "Weeks", "10")
   expect helpers.order_in(tab) == ["Quarry, 1,000 ml, 1 bottle, $15.00", "Total: $15.00"]
-  set_figure(tab, "Weeks", "11")
+  enter(tab, "Weeks", "11")
   expect helpers.order_in(tab) == ["Quarry, 1,100 ml, 2 bottles, $30.00", "Total: $30.00"]
-  set_figure(tab, quarry_shelf, "0.1")
+  enter(tab, quarry_shelf, "0.1")
   expect helpers.order_in(tab) == ["Quarry, 1,100 ml, 1 bottle, $15.00", "Total: $15.00"]
-  set_figure(tab, quarry_shelf, "1.1")
+  enter(tab, quarry_shelf, "1.1")
   expect helpers.order_in(tab) == ["Quarry, 1,100 ml, 0 bottles, $0.00", "Total: $0.00"]
 }
 
 test "a cheaper bottle takes over the jobs that it can do, and the rows are in the cart's order" {
-  expect helpers.order_in(open_step("order", cart: [:quarry, :daybreak], site: helpers.floor))
+  expect helpers.order_in(open_floor("order", cart: [:quarry, :daybreak]))
     == ["Quarry, 4 ml, 1 bottle, $15.00", "Daybreak, 200 ml, 1 bottle, $18.00", "Total: $33.00"]
 }
 
 test "the hotel's order for twelve weeks, with forty marble bathrooms" {
-  tab = open_step("kit", site: with_count(examples.hotel, "Marble bathroom", 40))
-  tab.click("Suggest a kit")
-  tab.click("Load this kit: Fewest possible")
+  tab = helpers.open_with_suggested_kit(with_count(examples.hotel, "Marble bathroom", 40))
   tab.click("Order")
-  set_figure(tab, "Weeks", "12")
+  enter(tab, "Weeks", "12")
   expect helpers.order_in(tab) == [
     "Rinse Cycle, 2,430 ml, 1 bottle, $34.00",
     "Soft Tide, 2,400 ml, 3 bottles, $57.00",
@@ -47,7 +43,7 @@ test "the hotel's order for twelve weeks, with forty marble bathrooms" {
 
   tab.click("Rooms")
   tab.click("Open Lobby")
-  set_figure(tab, "Rooms like this", "2")
+  enter(tab, "Rooms like this", "2")
   tab.click("Order")
   expect tab.texts(css(".left-out")) == ["This order leaves out 2 jobs."]
 }
@@ -65,7 +61,7 @@ test "the least and the most that one job can take" {
   tab = open_step("kit", cart: [:daybreak], site: site)
   expect tab.is_visible(weekly)
   tab.click("Order")
-  set_figure(tab, "Weeks", weeks)
+  enter(tab, "Weeks", weeks)
   expect helpers.order_in(tab).first() == row and tab.count(css(".left-out")) == 0
 }
 
@@ -78,23 +74,23 @@ test "an empty cart points to the Kit step, and a full one has a row for every b
 
 test "a bad figure is refused with its range, and leaves no step to undo" {
   (field, range, too_much) = each(("Weeks", "1 to 52", "53"), (quarry_shelf, "0 to 999.9", "1000"))
-  tab = open_floor()
-  set_figure(tab, field, each("", "-1", "0.25", too_much))
+  tab = open_floor("order")
+  enter(tab, field, each("", "-1", "0.25", too_much))
   expect tab.has_text(css(".toast"), range)
   expect tab.value("Weeks") == "4" and tab.value(quarry_shelf) == "0" and tab.is_disabled("Undo")
 }
 
 test "the shelf takes decimals, but no letters" {
-  tab = open_floor()
-  set_figure(tab, quarry_shelf, "1e2")
+  tab = open_floor("order")
+  enter(tab, quarry_shelf, "1e2")
   expect tab.value(quarry_shelf) == "0" and tab.has_text(css(".toast"), "0 to 999.9")
-  set_figure(tab, quarry_shelf, each("2,5", "2.50"))
+  enter(tab, quarry_shelf, each("2,5", "2.50"))
   expect tab.value(quarry_shelf) == "2.5"
 }
 
 test "the shelf is remembered while a product is off the cart, or ruled out" {
-  tab = open_floor()
-  set_figure(tab, quarry_shelf, "2.5")
+  tab = open_floor("order")
+  enter(tab, quarry_shelf, "2.5")
   tab.click("Kit")
   tab.click("Put back Quarry")
   tab.reload()
@@ -110,7 +106,7 @@ test "the weeks and the shelf are saved to a file, count as her work, and are re
   set_time_limit(120s)
   (field, at_first) = each(("Weeks", "4"), (quarry_shelf, "0"))
   tab = open_step("order", cart: [:quarry], site: examples.hotel)
-  set_figure(tab, field, "9")
+  enter(tab, field, "9")
   tab.click("Undo")
   expect tab.value(field) == at_first
   tab.click("Redo")
@@ -145,7 +141,7 @@ test "a file from before there were figures opens with the starting ones" {
 
 test "a printed order has its figures, and no buttons" {
   set_time_limit(120s)
-  tab = open_floor()
+  tab = open_floor("order")
   expect tab.is_visible("Print")
   tab.set_printing(true)
   expect tab.is_visible(quarry_shelf) and tab.is_visible("Total: $15.00")

@@ -1,16 +1,16 @@
 import test_tabs { css }
 import ./examples
-import ./helpers { open_step, set_figure, with_count, with_typical_rooms }
+import ./helpers { enter, open_step, with_count, with_typical_rooms }
 
 with test_tabs
 
 test "a room's count is shown, copied, saved and undone" {
   tab = open_step("rooms")
   expect tab.value("Rooms like this") == "1"
-  set_figure(tab, "Rooms like this", "40")
+  enter(tab, "Rooms like this", "40")
   tab.click("Duplicate")
   expect tab.value("Rooms like this") == "40"
-  set_figure(tab, "Rooms like this", "999")
+  enter(tab, "Rooms like this", "999")
   expect tab.has_text(css(".caption"), "cover 5,196 of 5,197 jobs")
 
   tab.click("Undo")
@@ -21,7 +21,7 @@ test "a room's count is shown, copied, saved and undone" {
 
 test "a bad count is refused, and leaves no step to undo" {
   tab = open_step("rooms", site: with_count(helpers.inn, "Bathroom", 3))
-  set_figure(tab, "Rooms like this", each("0", "1000", "2.5", "", "forty"))
+  enter(tab, "Rooms like this", each("0", "1000", "2.5", "", "forty"))
   expect tab.is_visible("“Rooms like this” must be a whole number from 1 to 999.")
   expect tab.value("Rooms like this") == "3" and tab.is_disabled("Undo")
 }
@@ -51,7 +51,7 @@ test "forty bathrooms outweigh a lobby, in the ranking and in the catalog" {
 test "an uncovered job in two like rooms counts twice, and has one line" {
   tab = open_step(
     "cards",
-    cart: [:rinse_cycle, :soft_tide, :quarry, :night_watch, :slow_soak, :deep_pile],
+    cart: helpers.hotel_kit,
     site: with_count(with_count(examples.hotel, "Marble bathroom", 40), "Lobby", 2),
   )
   expect tab.texts(css(".room-card h3"))

@@ -1,6 +1,6 @@
 import json
-import test_tabs { BrowserTab, css, open_tab, role }
-import ./helpers { chips, choose, rename }
+import test_tabs { BrowserTab, css, open_tab }
+import ./helpers { add_chip, chips, enter }
 import ./plan { Plan }
 
 with test_tabs
@@ -18,14 +18,11 @@ test "a room is described from nothing, and is still there after a reload" {
   tab = open_tab("/")
   tab.click("Add a room")
   tab.click("An empty room")
-  rename(tab, "Room's name", "  Spa ")
-  for surface in ["Chrome", "Marble"] {
-    tab.click("Add a surface")
-    tab.click(role(:menuitem, surface))
-  }
+  enter(tab, "Room's name", "  Spa ")
+  for surface in ["Chrome", "Marble"] { helpers.add_surface(tab, surface) }
 
-  choose(tab, "Dirt on Taps", "Limescale")
-  choose(tab, "What adjoins Taps", "Vanity")
+  add_chip(tab, "Dirt on Taps", "Limescale")
+  add_chip(tab, "What adjoins Taps", "Vanity")
   tab.reload()
   tab.click("Open Spa")
   expect room_list(tab).last() == "Spa 1 job"
@@ -56,7 +53,7 @@ test "rooms are put in order with the keys, and the cards follow" {
 
 test "a name that's left blank comes back" {
   tab = open_tab("/")
-  rename(tab, "Room's name", "  ")
+  enter(tab, "Room's name", "  ")
   expect tab.value("Room's name") == "Marble bathroom"
 }
 
@@ -121,7 +118,7 @@ test "editing or removing the second room leaves the first alone" {
   set_time_limit(120s)
   tab = helpers.open_step("rooms")
   tab.click("Open Hall")
-  choose(tab, "Dirt on Floor", "Dust")
+  add_chip(tab, "Dirt on Floor", "Dust")
   tab.type("Material of Floor", "Vinyl")
   expect room_list(tab) == ["Bathroom 5 jobs", "Hall 3 jobs"]
   tab.click("Remove room")
@@ -132,7 +129,7 @@ test "editing or removing the second room leaves the first alone" {
 
 test "a surface can't take the name of another in its room, or its card would contradict itself" {
   tab = helpers.open_step("rooms", cart: [:lemon_drop])
-  rename(tab, "Name of Toilet", "Vanity")
+  enter(tab, "Name of Toilet", "Vanity")
   tab.click("Cards")
   expect tab.texts(css(".line:has(.dot) .spot strong")) == ["Toilet"]
   expect tab.texts(css(".warnings li")).first()
@@ -142,11 +139,11 @@ test "a surface can't take the name of another in its room, or its card would co
 
 test "a room can't take the name of another, but can change how its own is written" {
   tab = helpers.open_step("rooms")
-  rename(tab, "Room's name", "hall")
+  enter(tab, "Room's name", "hall")
   expect tab.value("Room's name") == "Bathroom" and tab.is_disabled("Undo")
   expect tab.is_visible("Another room is already called “hall”.")
 
-  rename(tab, "Room's name", "BATHROOM")
+  enter(tab, "Room's name", "BATHROOM")
   expect room_list(tab) == ["BATHROOM 5 jobs", "Hall 2 jobs"]
 }
 
@@ -183,7 +180,7 @@ test "there's no question once a name has been kept or refused" {
 
   tab.back()
   for name in ["Hall", " ", "Suite"] {
-    rename(tab, "Room's name", name)
+    enter(tab, "Room's name", name)
     tab.reload()
   }
 
@@ -194,17 +191,17 @@ test "a name that only differs by an odd space or an invisible character is take
   set_time_limit(120s)
   tab = open_tab("/")
   for name in ["Shower\u{a0}joints", "Ta\u{200b}ps"] {
-    rename(tab, "Name of Vanity", name)
+    enter(tab, "Name of Vanity", name)
     expect tab.count(css(".toast"), showing: "Another surface in this room is already called") == 1
     expect tab.value("Name of Vanity") == "Vanity"
     tab.click("Dismiss")
   }
 
-  rename(tab, "Name of Vanity", "Showerjoints")
+  enter(tab, "Name of Vanity", "Showerjoints")
   expect tab.value("Name of Showerjoints") == "Showerjoints"
 
   tab.click("Open Kitchen")
-  rename(tab, "Room's name", "Marble\u{a0}bathroom")
+  enter(tab, "Room's name", "Marble\u{a0}bathroom")
   expect tab.value("Room's name") == "Kitchen"
   expect tab.has_text(css(".toast"), "Another room is already called")
 }

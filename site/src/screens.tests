@@ -126,10 +126,11 @@ fn is_using_choice(job: ModelJob, plan: Model) -> Bool {
   job.chosen is not none and job.bottle(plan.cart) == job.chosen
 }
 
-fn open_job(tab: BrowserTab, job: ModelJob, plan: Model) {
+// A job's label on the board says which bottle it has, and whether that's her choice.
+fn label_on_board(job: ModelJob, plan: Model) -> Text {
   given = job.bottle(plan.cart)?.title else "uncovered"
   mark = if is_using_choice(job, plan) { ", your choice" } else { "" }
-  tab.click("{job.dirt.label} on {job.spot} in {job.room}: {given}{mark}")
+  "{job.dirt.label} on {job.spot} in {job.room}: {given}{mark}"
 }
 
 fn check_cart_and_board(tab: BrowserTab, plan: Model) {
@@ -263,12 +264,12 @@ test "the order agrees with buying a bottle at a time, until there's enough" {
   if plan.cart.is_empty() { return }
   tab = open_model("order", plan)
   weeks = 1 + rng.below(52)
-  helpers.set_figure(tab, "Weeks", "{weeks}")
+  helpers.enter(tab, "Weeks", "{weeks}")
 
   var rows = List<Text>(), total = 0
   for bottle in plan.cart {
     tenths = rng.below(60)
-    helpers.set_figure(tab, "On the shelf: {bottle.title}", "{tenths / 10}.{tenths % 10}")
+    helpers.enter(tab, "On the shelf: {bottle.title}", "{tenths / 10}.{tenths % 10}")
     microliters = (plan.weekly_mixes(plan.cart).get(bottle) else 0) * weeks * bottle.dose_ml
     var bought = 0
     while (bought * 1000 + tenths * 100) * bottle.size_ml < microliters { bought += 1 }
@@ -305,7 +306,7 @@ test "a job's dialog calls a product safe, or says that it does damage, as the m
   plan = model.random_model(edit rng)
   tab = open_model("kit", plan)
   for job in plan.jobs().sorted_by(job => -job.at_risk.size)[..3] {
-    open_job(tab, job, plan)
+    tab.click(label_on_board(job, plan))
     expect tab.texts(css(".safe strong"))
       == Product.all
         .filter(product => job.allows(product))
@@ -325,7 +326,7 @@ test "after bottles are chosen and forgotten, the dialog, the board and the card
   var plan = model.random_model(edit rng)
   tab = open_model("kit", plan)
   for job in rng.sample(plan.jobs(), 5) {
-    open_job(tab, job, plan)
+    tab.click(label_on_board(job, plan))
     usable = plan.cart.filter(bottle => job.allows(bottle)).sorted_by(model.cost)
     expect tab.texts(css("dialog li:has([aria-label^='Use here']) strong"))
       == usable.map(bottle => Text(bottle.title))
@@ -351,26 +352,17 @@ test "after bottles are chosen and forgotten, the dialog, the board and the card
   check_cards(tab, plan)
 }
 
-// `row` and `chip` count from 0.
-fn remove_chip(tab: BrowserTab, row: Int, picker: Str, chip: Int) {
-  tab.click(
-    css(
-      ".spots > li:nth-of-type({row + 1}) .picker:has([aria-label^='{picker}']) .chip:nth-of-type({chip + 1}) [role=button]"
-    )
-  )
-}
-
 fn toggle_dirt(tab: BrowserTab, edit room: ModelRoom, row: Int, edit rng: Rng) {
   edit spot = room.spots[row]
   shown = Dirt.all.filter(dirt => spot.dirt.has(dirt))
   if not shown.is_empty() and rng.chance(0.5) {
-    chip = rng.below(shown.size)
-    remove_chip(tab, row, "Dirt on", chip)
-    spot.dirt.retain(dirt => dirt != shown[chip])
-    _ = spot.figures.swap_remove(shown[chip])
-    _ = spot.chosen.swap_remove(shown[chip])
+    removed = shown[rng.below(shown.size)]
+    helpers.remove_chip(tab, "Dirt on {spot.name}", removed.label)
+    spot.dirt.retain(dirt => dirt != removed)
+    _ = spot.figures.swap_remove(removed)
+    _ = spot.chosen.swap_remove(removed)
   } else if rng.choice(Dirt.all.filter(dirt => not shown.has(dirt))) is some(dirt) {
-    helpers.choose(tab, "Dirt on {spot.name}", dirt.label)
+    helpers.add_chip(tab, "Dirt on {spot.name}", dirt.label)
     spot.dirt.push(dirt)
   }
 }
@@ -379,11 +371,11 @@ fn toggle_mark(tab: BrowserTab, edit room: ModelRoom, row: Int, edit rng: Rng) {
   name = copy room.spots[row].name
   others = room.spots.map(spot => spot.name).filter(other => other != name)
   other = rng.choice(others) else return
-  if others.filter(each => room.touches(name, each)).find(other) is some(chip) {
-    remove_chip(tab, row, "What adjoins", chip)
+  if room.touches(name, other) {
+    helpers.remove_chip(tab, "What adjoins {name}", other)
     room.touching.retain(pair => pair != (name, other) and pair != (other, name))
   } else {
-    helpers.choose(tab, "What adjoins {name}", other)
+    helpers.add_chip(tab, "What adjoins {name}", other)
     room.touching.push((name, other))
   }
 }
@@ -391,9 +383,8 @@ fn toggle_mark(tab: BrowserTab, edit room: ModelRoom, row: Int, edit rng: Rng) {
 fn edit_at_random(tab: BrowserTab, edit room: ModelRoom, new_name: Str, edit rng: Rng) {
   surface = Surface.all[rng.below(Surface.all.size)]
   if room.spots.size < 2 or rng.chance(0.2) {
-    tab.click("Add a surface")
-    tab.click(role(:menuitem, surface.label))
-    helpers.rename(tab, "Name of {surface.usual_name}", new_name)
+    helpers.add_surface(tab, surface.label)
+    helpers.enter(tab, "Name of {surface.usual_name}", new_name)
     room.spots.push(ModelSpot { name: new_name, surface, dirt: [] })
     return
   }
@@ -411,7 +402,7 @@ fn edit_at_random(tab: BrowserTab, edit room: ModelRoom, new_name: Str, edit rng
       room.spots[row].surface = surface
     }
     2 => {
-      helpers.rename(tab, "Name of {name}", new_name)
+      helpers.enter(tab, "Name of {name}", new_name)
       room.spots[row].name = new_name
       for edit pair in room.touching {
         if pair.0 == name { pair.0 = new_name }
@@ -482,13 +473,10 @@ test "however rooms and surfaces come by their names, no two on the cards read a
         tab.click("Add a room")
         tab.click(role(:menuitem, "Gym"))
       }
-      2 => {
-        tab.click("Add a surface")
-        tab.click(role(:menuitem, "Chrome"))
-      }
-      3 => helpers.rename(tab, "Room's name", name)
+      2 => helpers.add_surface(tab, "Chrome")
+      3 => helpers.enter(tab, "Room's name", name)
       else =>
-        helpers.rename(tab, css(".spots > li:nth-of-type({rng.between(1, 2)}) .name-field"), name)
+        helpers.enter(tab, css(".spots > li:nth-of-type({rng.between(1, 2)}) .name-field"), name)
     }
   }
 
@@ -528,7 +516,7 @@ test "whatever blanks are saved or typed, everything on the cards has a name of 
 
   tab = helpers.open_step("rooms", site: site)
   for field in [".building-name", ".room-name", ".spots > li:first-child .name-field"] {
-    helpers.rename(tab, css(field), blank_names[rng.below(blank_names.size)])
+    helpers.enter(tab, css(field), blank_names[rng.below(blank_names.size)])
   }
 
   tab.click("Cards")

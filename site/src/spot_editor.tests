@@ -1,35 +1,18 @@
 import test_tabs { BrowserTab, css, role }
 import ./building { are_adjoining }
-import ./examples
-import ./helpers { open_step }
+import ./helpers { chips, notices, open_hotel }
 
 with test_tabs
 
 const toilet = "What adjoins Toilet"
 
-fn open_hotel(step: Str = "rooms") -> BrowserTab {
-  open_step(
-    step,
-    cart: [:rinse_cycle, :soft_tide, :quarry, :night_watch, :slow_soak, :deep_pile],
-    site: examples.hotel,
-  )
-}
-
-fn chips_in(tab: BrowserTab, field: Str) -> List<Text> {
-  tab.texts(css(".picker:has([aria-label='{field}']) .chip")).map(text => text.replace(" ×", ""))
-}
-
-fn notices(tab: BrowserTab) -> List<Text> {
-  tab.texts(css(".toast")).map(text => text.replace(" ×", ""))
-}
-
 test "a surface's name that's left in “Adjoins” is marked, in one step that can be undone" {
   set_time_limit(120s)
-  tab = open_hotel()
+  tab = open_hotel("rooms")
   if each(true, false) {
     tab.type(toilet, "Vanity")
     tab.press("tab")
-    expect chips_in(tab, toilet) == ["Vanity"] and tab.value(toilet) == ""
+    expect chips(tab, field: toilet) == ["Vanity"] and tab.value(toilet) == ""
   } else {
     tab.type(toilet, " vanity ")
   }
@@ -44,12 +27,12 @@ test "a surface's name that's left in “Adjoins” is marked, in one step that 
 
   tab.click("Undo")
   tab.click("Rooms")
-  expect chips_in(tab, toilet) == [] and tab.is_disabled("Undo")
+  expect chips(tab, field: toilet) == [] and tab.is_disabled("Undo")
 }
 
 test "dirt that's left in “Usual dirt” becomes a job" {
   set_time_limit(120s)
-  tab = open_hotel()
+  tab = open_hotel("rooms")
   tab.type("Dirt on Vanity", "Mold")
   tab.click(css("h1"))
   tab.click("Kit")
@@ -61,37 +44,40 @@ test "dirt that's left in “Usual dirt” becomes a job" {
 test "other text is cleared, with a notice that quotes it" {
   set_time_limit(120s)
   typed = each("Van", "Sofas", "Toilet")
-  tab = open_hotel()
+  tab = open_hotel("rooms")
   tab.type(toilet, typed)
   tab.press("tab")
-  expect tab.value(toilet) == "" and chips_in(tab, toilet) == [] and tab.is_disabled("Undo")
+  expect tab.value(toilet) == "" and chips(tab, field: toilet) == [] and tab.is_disabled("Undo")
   expect notices(tab) == ["“{typed}” wasn't added to “Adjoins”."]
 }
 
 test "text that's blank, or names what's already there, is just cleared" {
   set_time_limit(120s)
-  tab = open_hotel()
+  tab = open_hotel("rooms")
   tab.type("What adjoins Taps", each("Vanity", "  "))
   tab.press("tab")
-  expect tab.value("What adjoins Taps") == "" and chips_in(tab, "What adjoins Taps") == ["Vanity"]
+  expect tab.value("What adjoins Taps") == ""
+    and chips(tab, field: "What adjoins Taps") == ["Vanity"]
   expect notices(tab) == [] and tab.is_disabled("Undo")
 }
 
 test "picking from the list adds only what's picked, with no notice" {
   set_time_limit(120s)
   (typed, picked) = each(("Van", "Vanity"), ("Vanity", "Vanity top"))
-  tab = open_hotel()
-  helpers.rename(tab, "Name of Mirror", "Vanity top")
+  tab = open_hotel("rooms")
+  helpers.enter(tab, "Name of Mirror", "Vanity top")
   tab.type(toilet, typed)
   if each(true, false) { tab.click(role(:option, picked)) } else { tab.tap(role(:option, picked)) }
   tab.press("tab")
-  expect chips_in(tab, toilet) == [Text(picked)] and tab.value(toilet) == "" and notices(tab) == []
+  expect chips(tab, field: toilet) == [Text(picked)]
+    and tab.value(toilet) == ""
+    and notices(tab) == []
 }
 
 test "Back and a reload ask first, until the field is left" {
   set_time_limit(120s)
   field = each(toilet, "Dirt on Toilet")
-  tab = open_hotel(step: "kit")
+  tab = open_hotel("kit")
   tab.click("Rooms")
   tab.type(field, "M")
   tab.back()
@@ -126,9 +112,7 @@ fn leave(tab: BrowserTab, exit: Exit) {
     :other_step => tab.click("Order")
     :other_room => tab.click("Open Lobby")
     :duplicate => tab.click("Duplicate")
-    :chip_of_vanity => tab.click(
-      css(".picker:has([aria-label='What adjoins Vanity']) .chip:first-of-type [role=button]")
-    )
+    :chip_of_vanity => helpers.remove_chip(tab, "What adjoins Vanity", "Taps")
     :tap => tab.tap("Cards")
   }
 }
@@ -142,7 +126,7 @@ test "however a field is left, what was typed is either added or quoted in a not
     ("Dirt on Toilet", "Soap", false),
   )
   exit = each(Exit.all)
-  tab = open_hotel()
+  tab = open_hotel("rooms")
   tab.type(field, typed)
   leave(tab, exit)
 
@@ -158,14 +142,14 @@ test "however a field is left, what was typed is either added or quoted in a not
 }
 
 test "a look at another window leaves the text to be finished" {
-  tab = open_hotel()
+  tab = open_hotel("rooms")
   tab.type(toilet, "Van")
   tab.fire_event(toilet, "blur")
   expect tab.value(toilet) == "Van" and tab.is_focused(toilet) and notices(tab) == []
 }
 
 test "if another tab removes the row that she's typing in, a notice waits for her to come back" {
-  tab = open_hotel()
+  tab = open_hotel("rooms")
   tab.type(toilet, "Vanity")
   tab.hide()
   test_tabs.open_tab("/").click(each("Remove the surface Toilet", "Remove room"))

@@ -1,6 +1,6 @@
-import test_tabs { BrowserTab, css }
+import test_tabs { css }
 import ./examples
-import ./helpers { open_step, with_count, with_typical_rooms }
+import ./helpers { open_step, suggested_offers, with_count, with_typical_rooms }
 
 with test_tabs
 
@@ -65,30 +65,18 @@ test "if another tab removes every job, the suggestions don't come back by thems
   expect first.count(css("dialog h2")) == 0
 }
 
-// Each offer's heading, then its bottles, and then its warnings.
-fn offers_in(tab: BrowserTab) -> List<Text> {
-  tab.click("Suggest a kit")
-  List.filled_by(
-    Size(tab.count(css("dialog article"))),
-    at => tab.texts(css("dialog article:nth-of-type({at + 1}) :is(h3, strong)")).join(", "),
-  )
-}
-
-fn weekly_costs(tab: BrowserTab) -> List<Text> { tab.texts(css("dialog .weekly")) }
-
 test "a basin isn't given acid and bleach, even if the bleach has been picked" {
-  fewest = "Fewest possible: 2 bottles, Suds & Co, Lemon Drop"
-  expect offers_in(open_step("kit", site: helpers.basin)) == [fewest]
-  expect offers_in(open_step("kit", cart: [:white_flag], site: helpers.basin))
-    == ["Finish my cart: 2 bottles, White Flag, Soft Tide", fewest]
+  fewest = "Fewest possible: 2 bottles, $0.02 a week, Suds & Co, Lemon Drop"
+  expect suggested_offers(open_step("kit", site: helpers.basin)) == [fewest]
+  expect suggested_offers(open_step("kit", cart: [:white_flag], site: helpers.basin))
+    == ["Finish my cart: 2 bottles, $0.10 a week, White Flag, Soft Tide", fewest]
 }
 
 test "a lobby and a washroom get a smallest kit that has no pair" {
   tab = open_step("kit", site: with_typical_rooms(["Lobby", "Washroom"]))
-  expect offers_in(tab)
-    == ["Fewest possible: 4 bottles, Daybreak, Rinse Cycle, Quarry, Red Herring"]
+  expect suggested_offers(tab)
+    == ["Fewest possible: 4 bottles, $0.77 a week, Daybreak, Rinse Cycle, Quarry, Red Herring"]
   expect tab.has_text(css("dialog"), "It covers 14 of 15 jobs")
-  expect weekly_costs(tab) == ["$0.77 a week"]
 }
 
 const unavoidable = "Every kit that covers as much has bottles that react."
@@ -96,11 +84,10 @@ const unavoidable = "Every kit that covers as much has bottles that react."
 test "if every smallest kit has a pair, a larger one with none is offered too" {
   tab = open_step("kit", site: with_typical_rooms(["Lobby", "Washroom", "Office"]))
   expected: List<Text> = [
-    "Fewest possible: 6 bottles, Daybreak, Quarry, Fizz, Red Herring, Beeline, Deep Pile, Fizz and Red Herring react dangerously.",
-    "Nothing that reacts: 7 bottles, Daybreak, Suds & Co, Rinse Cycle, Quarry, Red Herring, Beeline, Deep Pile",
+    "Fewest possible: 6 bottles, $5.66 a week, Daybreak, Quarry, Fizz, Red Herring, Beeline, Deep Pile, Fizz and Red Herring react dangerously.",
+    "Nothing that reacts: 7 bottles, $4.94 a week, Daybreak, Suds & Co, Rinse Cycle, Quarry, Red Herring, Beeline, Deep Pile",
   ]
-  expect offers_in(tab) == expected
-  expect weekly_costs(tab) == ["$5.66 a week", "$4.94 a week"]
+  expect suggested_offers(tab) == expected
   expect tab.has_text(css("dialog"), "It covers 22 of 23 jobs") and not tab.is_visible(unavoidable)
 
   tab.click("Load this kit: Nothing that reacts")
@@ -109,20 +96,21 @@ test "if every smallest kit has a pair, a larger one with none is offered too" {
   expect tab.texts(css(".verdict")) == [
     "Any smaller kit that covers as much has bottles that react. Nothing on offer can safely do 1 job.",
   ]
-  expect offers_in(tab) == expected
+  expect suggested_offers(tab) == expected
 }
 
 test "picks that lead to the kit with no pair keep their numbers" {
   site = with_typical_rooms(["Lobby", "Washroom", "Office"])
-  expect offers_in(open_step("kit", cart: [:rinse_cycle, :suds], site: site))[1..] == [
-    "Nothing that reacts: 7 bottles, Rinse Cycle, Suds & Co, Daybreak, Quarry, Red Herring, Beeline, Deep Pile",
+  expect suggested_offers(open_step("kit", cart: [:rinse_cycle, :suds], site: site))[1..] == [
+    "Nothing that reacts: 7 bottles, $4.94 a week, Rinse Cycle, Suds & Co, Daybreak, Quarry, Red Herring, Beeline, Deep Pile",
   ]
 }
 
 test "no job is given up to avoid a pair, and the dialog says that there's no way round it" {
   tab = open_step("kit", site: helpers.chair)
-  expect offers_in(tab)
-    == ["Fewest possible: 2 bottles, Fizz, Red Herring, Fizz and Red Herring react dangerously."]
+  expect suggested_offers(tab) == [
+    "Fewest possible: 2 bottles, $0.15 a week, Fizz, Red Herring, Fizz and Red Herring react dangerously.",
+  ]
   expect tab.is_visible(unavoidable)
 }
 
@@ -132,11 +120,10 @@ test "the hotel gets the kit that's cheapest to run, with one marble bathroom or
     (with_count(examples.hotel, "Marble bathroom", 40), "300 of 301", "$16.80 a week"),
   )
   tab = open_step("kit", site: site)
-  expect offers_in(tab) == [
-    "Fewest possible: 6 bottles, Rinse Cycle, Soft Tide, Quarry, Night Watch, Slow Soak, Deep Pile",
+  expect suggested_offers(tab) == [
+    "Fewest possible: 6 bottles, {weekly}, Rinse Cycle, Soft Tide, Quarry, Night Watch, Slow Soak, Deep Pile",
   ]
-  expect weekly_costs(tab) == [Text(weekly)]
-    and tab.has_text(css("dialog"), "It covers {covered} jobs")
+  expect tab.has_text(css("dialog"), "It covers {covered} jobs")
 
   tab.click("Load this kit: Fewest possible")
   expect tab.texts(css("h1, .weekly")) == ["6 bottles, {covered} jobs covered", Text(weekly)]
@@ -145,21 +132,18 @@ test "the hotel gets the kit that's cheapest to run, with one marble bathroom or
 test "forty washrooms change which kit is cheapest" {
   site = with_typical_rooms(["Washroom", "Kitchen"])
   one = open_step("kit", site: site)
-  expect offers_in(one)
-    == ["Fewest possible: 4 bottles, Long Haul, Rinse Cycle, Slow Soak, Red Herring"]
-  expect weekly_costs(one) == ["$1.80 a week"]
+  expect suggested_offers(one)
+    == ["Fewest possible: 4 bottles, $1.80 a week, Long Haul, Rinse Cycle, Slow Soak, Red Herring"]
 
   forty = open_step("kit", site: with_count(site, "Washroom", 40))
-  expect offers_in(forty)
-    == ["Fewest possible: 4 bottles, Daybreak, Rinse Cycle, Slow Soak, Red Herring"]
-  expect weekly_costs(forty) == ["$23.81 a week"]
+  expect suggested_offers(forty)
+    == ["Fewest possible: 4 bottles, $23.81 a week, Daybreak, Rinse Cycle, Slow Soak, Red Herring"]
 }
 
 test "finishing a cart may cost more a week than starting afresh" {
   tab = open_step("kit", cart: [:daybreak], site: with_typical_rooms(["Kitchen"]))
-  expect offers_in(tab) == [
-    "Finish my cart: 3 bottles, Daybreak, Rinse Cycle, Slow Soak",
-    "Fewest possible: 3 bottles, Long Haul, Rinse Cycle, Slow Soak",
+  expect suggested_offers(tab) == [
+    "Finish my cart: 3 bottles, $1.33 a week, Daybreak, Rinse Cycle, Slow Soak",
+    "Fewest possible: 3 bottles, $1.15 a week, Long Haul, Rinse Cycle, Slow Soak",
   ]
-  expect weekly_costs(tab) == ["$1.33 a week", "$1.15 a week"]
 }

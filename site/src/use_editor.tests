@@ -1,5 +1,5 @@
 import test_tabs { BrowserTab, css, open_tab }
-import ./helpers { open_step, set_figure, with_typical_rooms }
+import ./helpers { enter, open_step, with_typical_rooms }
 
 with test_tabs
 
@@ -33,9 +33,9 @@ test "each kind of dirt has its starting figures, and the page says that they're
 test "a room's figures are copied and saved, forgotten with their dirt, and brought back by undo" {
   set_time_limit(120s)
   tab = open_lobby()
-  set_figure(tab, "Rooms like this", "3")
-  set_figure(tab, mud_ml, "4000")
-  set_figure(tab, mud_times, "7")
+  enter(tab, "Rooms like this", "3")
+  enter(tab, mud_ml, "4000")
+  enter(tab, mud_times, "7")
   tab.click("Duplicate")
   unfold_floor(tab)
   expect tab.value("Room's name") == "Lobby 2" and shown(tab) == ["3", "4,000", "7"]
@@ -46,8 +46,8 @@ test "a room's figures are copied and saved, forgotten with their dirt, and brou
   unfold_floor(other)
   expect shown(other) == ["3", "4,000", "7"]
 
-  tab.click(css(".picker:has([aria-label='Dirt on Floor']) .chip:nth-of-type(2) [role=button]"))
-  helpers.choose(tab, "Dirt on Floor", "Mud")
+  helpers.remove_chip(tab, "Dirt on Floor", "Mud")
+  helpers.add_chip(tab, "Dirt on Floor", "Mud")
   expect shown(tab) == ["3", "1,000", "5"]
   for _ in 0..2 { tab.click("Undo") }
   expect shown(tab) == ["3", "4,000", "7"]
@@ -55,9 +55,9 @@ test "a room's figures are copied and saved, forgotten with their dirt, and brou
 
 test "a job keeps its figures when other dirt is added, or the material changes" {
   tab = open_lobby()
-  set_figure(tab, mud_times, "21")
-  set_figure(tab, mud_ml, "10,000")
-  helpers.choose(tab, "Dirt on Floor", "Gum")
+  enter(tab, mud_times, "21")
+  enter(tab, mud_ml, "10,000")
+  helpers.add_chip(tab, "Dirt on Floor", "Gum")
   tab.type("Material of Floor", "Vinyl")
   expect shown(tab) == ["1", "10,000", "21"]
 }
@@ -65,7 +65,7 @@ test "a job keeps its figures when other dirt is added, or the material changes"
 test "a bad figure is refused with its range, and leaves no step to undo" {
   (field, range, too_much) = each((mud_ml, "1 to 10,000.", "10001"), (mud_times, "1 to 21.", "22"))
   tab = open_lobby()
-  set_figure(tab, field, each("", "0", "1.5", too_much))
+  enter(tab, field, each("", "0", "1.5", too_much))
   expect tab.has_text(css(".toast"), range)
   expect shown(tab) == ["1", "1,000", "5"] and tab.is_disabled("Undo")
 }
@@ -76,13 +76,13 @@ test "a whole figure is only digits, with or without commas between its thousand
   tab = open_tab("/")
   tab.click(css(".spots > li:first-child summary"))
   for typed in ["1e2", "1.000", "10.000", "2.0", "+5"] {
-    set_figure(tab, field, typed)
+    enter(tab, field, typed)
     expect tab.value(field) == "50" and tab.has_text(css(".toast"), "from 1 to 10,000.")
     tab.click("Dismiss")
   }
 
   for typed in ["1,000", " 1000 "] {
-    set_figure(tab, field, typed)
+    enter(tab, field, typed)
     expect tab.value(field) == "1,000"
     tab.click("Undo")
   }
@@ -92,12 +92,12 @@ test "a figure counts as her work, unless it's changed back" {
   tab = open_tab("/")
   tab.click("Open Lobby")
   unfold_floor(tab)
-  set_figure(tab, mud_ml, "1000")
+  enter(tab, mud_ml, "1000")
   expect tab.is_disabled("Undo")
 
-  set_figure(tab, mud_times, "6")
+  enter(tab, mud_times, "6")
   is_changed_back = each(false, true)
-  if is_changed_back { set_figure(tab, mud_times, "5") }
+  if is_changed_back { enter(tab, mud_times, "5") }
   tab.click("New")
   tab.click("An empty building")
   expect tab.is_visible("Replace Harbor House Hotel?") != is_changed_back
