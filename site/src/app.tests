@@ -76,7 +76,7 @@ test "a plan that an earlier version saved is carried on from" {
   tab.click("Remove room")
   tab.reload()
   expect tab.value("Building's name") == "The Inn"
-  expect tab.texts(css("button.room")) == ["Hall 2 jobs"]
+  expect helpers.room_list(tab) == ["Hall 2 jobs"]
 }
 
 // The shelf's gray bottles are left out, since the catalog says the same of them.

@@ -168,3 +168,5 @@ pub fn open_file(tab: BrowserTab, body: [u8]) {
 pub fn order_in(tab: BrowserTab) -> List<Text> {
   tab.texts(css("td :is(strong, .needed, .price), .total")).chunks(4).map(row => row.join(", "))
 }
+
+pub fn room_list(tab: BrowserTab) -> List<Text> { tab.texts(css("button.room")) }

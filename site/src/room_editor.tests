@@ -15,7 +15,7 @@ test "a room's count is shown, copied, saved and undone" {
 
   tab.click("Undo")
   tab.reload()
-  expect tab.texts(css("button.room"))
+  expect helpers.room_list(tab)
     == ["Bathroom × 40 200 jobs", "Hall 2 jobs", "Bathroom 2 × 40 200 jobs"]
 }
 

@@ -1,6 +1,6 @@
 // No claim says what a view draws, so these read the screens back for random buildings.
 import random { Rng }
-import test_tabs { BrowserTab, css, role }
+import test_tabs { BrowserTab, css }
 import ./catalog { Product }
 import ./helpers
 import ./model { Model, ModelJob, ModelOffer, ModelRoom, ModelSpot, written_out }
@@ -432,102 +432,4 @@ test "after a room is edited and reloaded, its marks and the cards agree with th
   tab.reload()
   tab.click("Cards")
   check_cards(tab, plan)
-}
-
-// Some are what a new room or surface would be called, apart from their capitals, their spacing or
-// characters that don't show.
-const similar_names: List<Text> = [
-  "Taps", "taps", "Ta\u{200b}ps", "TAPS  2", "Taps\u{a0}2", "Gym", "gym", "Gym\u{ad}", "Gym  2",
-  "Gym\u{2009}2", "Hall",
-]
-
-fn loosely(name: Str) -> Text {
-  var seen = name.lower_ascii()
-  for unseen in [" ", "\t", "\u{a0}", "\u{ad}", "\u{2009}", "\u{200b}", "\u{200e}", "\u{3000}"] {
-    seen = seen.replace(unseen, "")
-  }
-
-  seen
-}
-
-fn are_all_different(names: [Text]) -> Bool { Set.of(names.map(loosely)).size == names.size }
-
-test "however rooms and surfaces come by their names, no two on the cards read alike" {
-  set_time_limit(120s)
-  var rng = random.new(each(0..buildings / 2))
-  var plan = model.random_model(edit rng)
-  var site = plan.building()
-  for edit room in site.rooms {
-    if rng.chance(0.5) { room.name = similar_names[rng.below(similar_names.size)] }
-    for edit spot in room.spots {
-      if rng.chance(0.5) { spot.name = similar_names[rng.below(similar_names.size)] }
-    }
-  }
-
-  tab = helpers.open_step("rooms", site: site)
-  for _ in 0..8 {
-    name = similar_names[rng.below(similar_names.size)]
-    match rng.below(6) {
-      0 => tab.click("Duplicate")
-      1 => {
-        tab.click("Add a room")
-        tab.click(role(:menuitem, "Gym"))
-      }
-      2 => helpers.add_surface(tab, "Chrome")
-      3 => helpers.enter(tab, "Room's name", name)
-      else =>
-        helpers.enter(tab, css(".spots > li:nth-of-type({rng.between(1, 2)}) .name-field"), name)
-    }
-  }
-
-  tab.click("Cards")
-  rooms = tab.texts(css(".room-card h3"))
-  expect rooms.size >= site.rooms.size and are_all_different(rooms)
-  for at in 1..=rooms.size {
-    spots = tab.texts(css(".room-card:nth-of-type({at}) .spot strong"))
-    expect spots.size >= 2 and are_all_different(spots)
-  }
-}
-
-const blank_names: List<Text> = [
-  "",
-  " ",
-  " \t ",
-  "\u{a0}",
-  "\u{3000}",
-  "\u{200b}",
-  "\u{200e}",
-  "\u{ad} ",
-]
-
-test "whatever blanks are saved or typed, everything on the cards has a name of its own" {
-  set_time_limit(120s)
-  var rng = random.new(each(0..buildings / 2))
-  var site = model.random_model(edit rng).building()
-  choices = blank_names + ["New room", "vanity", "Floor", "Floor (2)"]
-  site.name = choices[rng.below(choices.size)]
-  for edit room in site.rooms {
-    room.name = choices[rng.below(choices.size)]
-    for edit spot in room.spots {
-      spot.name = choices[rng.below(choices.size)]
-      spot.surface = [Surface.marble, :terrazzo, :vinyl][rng.below(3)]
-    }
-  }
-
-  tab = helpers.open_step("rooms", site: site)
-  for field in [".building-name", ".room-name", ".spots > li:first-child .name-field"] {
-    helpers.enter(tab, css(field), blank_names[rng.below(blank_names.size)])
-  }
-
-  tab.click("Cards")
-  var lists = [tab.texts(css("h1")), tab.texts(css(".room-card h3"))] + List<List<Text>>()
-  for at in 1..=site.rooms.size {
-    lists.push(tab.texts(css(".room-card:nth-of-type({at}) .spot strong")))
-  }
-
-  expect lists.map(names => names.size)
-    == [1, site.rooms.size] + site.rooms.map(room => room.spots.size)
-  expect lists.all(
-    names => are_all_different(names) and not names.any(name => loosely(name).is_empty())
-  )
 }

@@ -1,0 +1,222 @@
+// How the building, its rooms and their surfaces come by their names, on the page.
+import json
+import random
+import test_tabs { css, open_tab, role }
+import ./building { Room }
+import ./examples
+import ./helpers { enter }
+import ./model
+import ./plan { Plan }
+import ./surfaces { Surface }
+
+with test_tabs
+
+test "a name that's left blank comes back" {
+  tab = open_tab("/")
+  enter(tab, "Room's name", "  ")
+  expect tab.value("Room's name") == "Marble bathroom"
+}
+
+test "a duplicate counts on from its room's number" {
+  var site = copy examples.empty_building
+  for name in ["Room 101", "Room 102", "Suite 009", "Office"] {
+    _ = site.add_room(Room { id: 0, name })
+  }
+
+  tab = helpers.open_step("rooms", site: site)
+  for (name, copied) in [
+    ("Room 101", "Room 103"), ("Suite 009", "Suite 010"), ("Office", "Office 2"),
+  ] {
+    tab.click("Open {name}")
+    tab.click("Duplicate")
+    expect tab.value("Room's name") == copied
+  }
+}
+
+test "a surface can't take the name of another in its room, or its card would contradict itself" {
+  tab = helpers.open_step("rooms", cart: [:lemon_drop])
+  enter(tab, "Name of Toilet", "Vanity")
+  tab.click("Cards")
+  expect tab.texts(css(".line:has(.dot) .spot strong")) == ["Toilet"]
+  expect tab.texts(css(".warnings li")).first()
+    == "1 Keep Lemon Drop off Vanity, and off what adjoins: Taps."
+  expect tab.is_visible("Another surface in this room is already called “Vanity”.")
+}
+
+test "a room can't take the name of another, but can change how its own is written" {
+  tab = helpers.open_step("rooms")
+  enter(tab, "Room's name", "hall")
+  expect tab.value("Room's name") == "Bathroom" and tab.is_disabled("Undo")
+  expect tab.is_visible("Another room is already called “hall”.")
+
+  enter(tab, "Room's name", "BATHROOM")
+  expect helpers.room_list(tab) == ["BATHROOM 5 jobs", "Hall 2 jobs"]
+}
+
+test "a name that only differs by an odd space or an invisible character is taken" {
+  set_time_limit(120s)
+  tab = open_tab("/")
+  for name in ["Shower\u{a0}joints", "Ta\u{200b}ps"] {
+    enter(tab, "Name of Vanity", name)
+    expect tab.count(css(".toast"), showing: "Another surface in this room is already called") == 1
+    expect tab.value("Name of Vanity") == "Vanity"
+    tab.click("Dismiss")
+  }
+
+  enter(tab, "Name of Vanity", "Showerjoints")
+  expect tab.value("Name of Showerjoints") == "Showerjoints"
+
+  tab.click("Open Kitchen")
+  enter(tab, "Room's name", "Marble\u{a0}bathroom")
+  expect tab.value("Room's name") == "Kitchen"
+  expect tab.has_text(css(".toast"), "Another room is already called")
+}
+
+test "a name that's still being typed isn't lost without a question" {
+  set_time_limit(120s)
+  field = each("Building's name", "Room's name", "Name of Taps")
+  tab = helpers.open_step("kit")
+  tab.click("Rooms")
+  tab.type(field, "West wing")
+  tab.back()
+  expect tab.browser_messages() == ["Leave without keeping the name that you're typing?"]
+  expect tab.value(field) == "West wing"
+
+  tab.reload()
+  expect tab.browser_messages()[1..] == ["Leave site?"]
+}
+
+test "there's no question once a name has been kept or refused" {
+  set_time_limit(120s)
+  tab = helpers.open_step("rooms")
+  tab.type("Room's name", "Suite")
+  tab.click("Cards")
+  expect tab.texts(css(".room-card h3")) == ["Suite", "Hall"]
+
+  tab.back()
+  for name in ["Hall", " ", "Suite"] {
+    enter(tab, "Room's name", name)
+    tab.reload()
+  }
+
+  expect tab.browser_messages() == []
+}
+
+test "names that were saved alike are numbered, and the rest are kept" {
+  var site = copy helpers.inn
+  for edit room in site.rooms { room.name = "Room 101" }
+  site.rooms[0].spots[1].name = "taps"
+  site.rooms[0].spots[2].name = "Taps (2)"
+  tab = helpers.open_step("cards", site: site)
+  expect tab.texts(css(".room-card h3")) == ["Room 101", "Room 101 (2)"]
+  expect tab.texts(css(".spot strong")) == ["Taps", "taps (3)", "Taps (2)", "Plates", "Floor"]
+}
+
+test "a file or a saved plan with such a repeat opens, and the repeat is numbered" {
+  var site = copy examples.hotel
+  site.rooms[0].spots[1].name = "Shower\u{a0}joints"
+  is_file = each(false, true)
+  tab = if is_file { open_tab("/") } else { helpers.open_step("rooms", site: site) }
+  if is_file { helpers.open_file(tab, json.encode(Plan(site)).bytes) }
+  expect tab.value(css(".spots > li:nth-of-type(2) .name-field")) == "Shower\u{a0}joints"
+  expect tab.value(css(".spots > li:nth-of-type(5) .name-field")) == "Shower joints (2)"
+}
+
+const random_buildings = 12
+
+// Some are what a new room or surface would be called, apart from their capitals, their spacing or
+// characters that don't show.
+const similar_names: List<Text> = [
+  "Taps", "taps", "Ta\u{200b}ps", "TAPS  2", "Taps\u{a0}2", "Gym", "gym", "Gym\u{ad}", "Gym  2",
+  "Gym\u{2009}2", "Hall",
+]
+
+fn loosely(name: Str) -> Text {
+  var seen = name.lower_ascii()
+  for unseen in [" ", "\t", "\u{a0}", "\u{ad}", "\u{2009}", "\u{200b}", "\u{200e}", "\u{3000}"] {
+    seen = seen.replace(unseen, "")
+  }
+
+  seen
+}
+
+fn are_all_different(names: [Text]) -> Bool { Set.of(names.map(loosely)).size == names.size }
+
+test "however rooms and surfaces come by their names, no two on the cards read alike" {
+  set_time_limit(120s)
+  var rng = random.new(each(0..random_buildings))
+  var plan = model.random_model(edit rng)
+  var site = plan.building()
+  for edit room in site.rooms {
+    if rng.chance(0.5) { room.name = similar_names[rng.below(similar_names.size)] }
+    for edit spot in room.spots {
+      if rng.chance(0.5) { spot.name = similar_names[rng.below(similar_names.size)] }
+    }
+  }
+
+  tab = helpers.open_step("rooms", site: site)
+  for _ in 0..8 {
+    name = similar_names[rng.below(similar_names.size)]
+    match rng.below(6) {
+      0 => tab.click("Duplicate")
+      1 => {
+        tab.click("Add a room")
+        tab.click(role(:menuitem, "Gym"))
+      }
+      2 => helpers.add_surface(tab, "Chrome")
+      3 => enter(tab, "Room's name", name)
+      else => enter(tab, css(".spots > li:nth-of-type({rng.between(1, 2)}) .name-field"), name)
+    }
+  }
+
+  tab.click("Cards")
+  rooms = tab.texts(css(".room-card h3"))
+  expect rooms.size >= site.rooms.size and are_all_different(rooms)
+  for at in 1..=rooms.size {
+    spots = tab.texts(css(".room-card:nth-of-type({at}) .spot strong"))
+    expect spots.size >= 2 and are_all_different(spots)
+  }
+}
+
+const blank_names: List<Text> = [
+  "",
+  " ",
+  " \t ",
+  "\u{a0}",
+  "\u{3000}",
+  "\u{200b}",
+  "\u{200e}",
+  "\u{ad} ",
+]
+
+test "whatever blanks are saved or typed, everything on the cards has a name of its own" {
+  set_time_limit(120s)
+  var rng = random.new(each(0..random_buildings))
+  var site = model.random_model(edit rng).building()
+  choices = blank_names + ["New room", "vanity", "Floor", "Floor (2)"]
+  site.name = choices[rng.below(choices.size)]
+  for edit room in site.rooms {
+    room.name = choices[rng.below(choices.size)]
+    for edit spot in room.spots {
+      spot.name = choices[rng.below(choices.size)]
+      spot.surface = [Surface.marble, :terrazzo, :vinyl][rng.below(3)]
+    }
+  }
+
+  tab = helpers.open_step("rooms", site: site)
+  for field in [".building-name", ".room-name", ".spots > li:first-child .name-field"] {
+    enter(tab, css(field), blank_names[rng.below(blank_names.size)])
+  }
+
+  tab.click("Cards")
+  var lists = [tab.texts(css("h1")), tab.texts(css(".room-card h3"))] + List<List<Text>>()
+  for at in 1..=site.rooms.size {
+    lists.push(tab.texts(css(".room-card:nth-of-type({at}) .spot strong")))
+  }
+
+  expect lists.map(names => names.size)
+    == [1, site.rooms.size] + site.rooms.map(room => room.spots.size)
+  expect lists.all(
+    names => are_all_different(names) and not names.any(name => loosely(name).is_empty())
+  )
+}
