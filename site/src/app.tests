@@ -20,6 +20,29 @@ test "the first screen picks the example's six bottles out of the catalog" {
   expect tab.count(css(".place")) == 32 and tab.count(css(".place.needed")) == 6
 }
 
+test "the example school goes from the first screen to an order for its nine bottles" {
+  set_time_limit(120s)
+  tab = open_tab("/")
+  tab.click("New")
+  tab.click("The example school")
+  expect tab.texts(css("h1 em, .caption"))
+    == ["This building needs 9.", "The bottles in color cover every job in Elm Street School."]
+
+  tab.click("Kit")
+  expect helpers.suggested_offers(tab) == [
+    "Fewest possible: 9 bottles, $7.46 a week, Daybreak, Suds & Co, Rinse Cycle, Slow Soak, Cold Snap, Red Herring, Beeline, Deep Pile, Clean Slate",
+  ]
+  expect tab.texts(css("dialog article p")) == ["$149.70 for one of each."]
+  tab.click("Load this kit: Fewest possible")
+  expect tab.texts(css("h1")) == ["9 bottles, 38 of 38 jobs covered"]
+
+  tab.click("Order")
+  rows = helpers.order_in(tab)
+  expect tab.value("Weeks") == "4" and rows[6] == "Beeline, 1,000 ml, 2 bottles, $12.40"
+  expect tab.texts(css(".to-order")).count(text => text == "1 bottle") == 8
+  expect rows[9..] == ["Total: $155.90"]
+}
+
 test "the shelf picks out the smallest kit of what's on offer, whatever is on the cart" {
   tab = helpers.open_step("rooms", cart: [:saddler], ruled_out: [:soft_tide])
   expect tab.count(css(".place.needed")) == 2

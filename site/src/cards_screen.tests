@@ -87,3 +87,18 @@ test "the hotel's cards keep bleach off what it would harm, and off what adjoins
     "3 Keep White Flag off Worktops, Range, Hood and Sink.",
   ]
 }
+
+test "when a bottle is put back, the rest are numbered from 1 on the order and on the cards" {
+  set_time_limit(120s)
+  tab = helpers.open_hotel("kit")
+  tab.click("Put back Rinse Cycle")
+  tab.click("Order")
+  numbered: List<Text> = ["1 Soft Tide", "2 Quarry", "3 Night Watch", "4 Slow Soak", "5 Deep Pile"]
+  expect tab.texts(css(".product :is(svg, strong)")).chunks(2).map(row => row.join(" ")) == numbered
+
+  tab.click("Cards")
+  expect tab.texts(css("h2"))[..2]
+    == ["The kit: 5 bottles, $125.00 for one of each", "2 jobs uncovered"]
+  headings = tab.texts(css(".room-card header"))
+  expect headings[1] == "Lobby 2 3" and headings[3] == "Lounge 2 3 5"
+}

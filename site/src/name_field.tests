@@ -1,10 +1,10 @@
 // How the building, its rooms and their surfaces come by their names, on the page.
 import json
 import random
-import test_tabs { css, open_tab, role }
-import ./building { Room }
+import test_tabs { BrowserTab, css, open_tab, role }
+import ./building { Building, Room, Spot }
 import ./examples
-import ./helpers { enter }
+import ./helpers { enter, notices, open_hotel }
 import ./model
 import ./plan { Plan }
 import ./surfaces { Surface }
@@ -15,6 +15,59 @@ test "a name that's left blank comes back" {
   tab = open_tab("/")
   enter(tab, "Room's name", "  ")
   expect tab.value("Room's name") == "Marble bathroom"
+}
+
+test "a building's name that's emptied comes back, with no notice and no step to undo" {
+  tab = open_hotel("rooms")
+  enter(tab, "Building's name", "")
+  expect tab.value("Building's name") == "Harbor House Hotel"
+  expect notices(tab) == [] and tab.is_disabled("Undo")
+}
+
+test "a building's name is trimmed, and may be that of one of its rooms" {
+  tab = open_hotel("rooms")
+  enter(tab, "Building's name", "  Lobby ")
+  expect tab.value("Building's name") == "Lobby"
+  tab.click("Order")
+  expect tab.texts(css("h1")) == ["Order for Lobby"]
+  expect tab.title() == "Order · Fewest Bottles on the Cart"
+}
+
+test "a field takes sixty letters, and a room's copy has all of those and its number" {
+  set_time_limit(120s)
+  sixty = "abcdefghij".repeat(6)
+  tab = open_hotel("rooms")
+  tab.type("Room's name", "")
+  tab.paste("Room's name", "{sixty}klmnopqrst")
+  tab.press("enter")
+  expect tab.value("Room's name") == sixty
+  tab.click("Duplicate")
+  expect tab.value("Room's name") == "{sixty} 2"
+}
+
+fn surface_names(tab: BrowserTab) -> List<Text> {
+  List.filled_by(
+    Size(tab.count(css(".spots > li"))),
+    at => tab.value(css(".spots > li:nth-of-type({at + 1}) .name-field")),
+  )
+}
+
+test "a new surface or room takes the lowest number that's free, and is listed last" {
+  set_time_limit(120s)
+  tab = open_hotel("rooms")
+  tab.click("Open Kitchen")
+  for material in ["Vinyl", "Terrazzo"] { helpers.add_surface(tab, material) }
+  expect surface_names(tab)[4..] == ["Floor", "Floor 2", "Floor 3"]
+  tab.click("Remove the surface Floor 2")
+  helpers.add_surface(tab, "Linoleum")
+  expect surface_names(tab)[4..] == ["Floor", "Floor 3", "Floor 2"]
+
+  for kind in ["Kitchen", "An empty room", "An empty room"] {
+    tab.click("Add a room")
+    tab.click(role(:menuitem, kind))
+  }
+
+  expect tab.texts(css("button.room strong"))[4..] == ["Kitchen 2", "New room", "New room 2"]
 }
 
 test "a duplicate counts on from its room's number" {
@@ -72,6 +125,16 @@ test "a name that only differs by an odd space or an invisible character is take
   expect tab.has_text(css(".toast"), "Another room is already called")
 }
 
+test "a file or a saved plan with such a repeat opens, and the repeat is numbered" {
+  var site = copy examples.hotel
+  site.rooms[0].spots[1].name = "Shower\u{a0}joints"
+  is_file = each(false, true)
+  tab = if is_file { open_tab("/") } else { helpers.open_step("rooms", site: site) }
+  if is_file { helpers.open_file(tab, json.encode(Plan(site)).bytes) }
+  expect tab.value(css(".spots > li:nth-of-type(2) .name-field")) == "Shower\u{a0}joints"
+  expect tab.value(css(".spots > li:nth-of-type(5) .name-field")) == "Shower joints (2)"
+}
+
 test "a name that's still being typed isn't lost without a question" {
   set_time_limit(120s)
   field = each("Building's name", "Room's name", "Name of Taps")
@@ -112,14 +175,26 @@ test "names that were saved alike are numbered, and the rest are kept" {
   expect tab.texts(css(".spot strong")) == ["Taps", "taps (3)", "Taps (2)", "Plates", "Floor"]
 }
 
-test "a file or a saved plan with such a repeat opens, and the repeat is numbered" {
-  var site = copy examples.hotel
-  site.rooms[0].spots[1].name = "Shower\u{a0}joints"
-  is_file = each(false, true)
-  tab = if is_file { open_tab("/") } else { helpers.open_step("rooms", site: site) }
-  if is_file { helpers.open_file(tab, json.encode(Plan(site)).bytes) }
-  expect tab.value(css(".spots > li:nth-of-type(2) .name-field")) == "Shower\u{a0}joints"
-  expect tab.value(css(".spots > li:nth-of-type(5) .name-field")) == "Shower joints (2)"
+test "a saved plan's repeats and blanks are numbered in parentheses, but a copy counts on" {
+  set_time_limit(120s)
+  floors: List<Spot> = [
+    Spot { id: 1, name: "Floor", surface: :vinyl },
+    Spot { id: 2, name: "FLOOR", surface: :tile },
+    Spot { id: 3, name: " ", surface: :terrazzo },
+  ]
+  rooms: List<Room> = [
+    Room { id: 1, name: "Room 7", spots: floors },
+    Room { id: 2, name: "room 7" },
+    Room { id: 3, name: "" },
+  ]
+  tab = helpers.open_step("cards", cart: [:lemon_drop], site: Building { name: "Annex", rooms })
+  expect tab.texts(css(".room-card h3")) == ["Room 7", "room 7 (2)", "New room"]
+  expect tab.texts(css(".spot strong")) == ["Floor", "FLOOR (2)", "Floor (3)"]
+  expect tab.texts(css(".warnings li")) == ["1 Keep Lemon Drop off Floor (3)."]
+
+  tab.click("Rooms")
+  tab.click("Duplicate")
+  expect tab.value("Room's name") == "Room 8"
 }
 
 const random_buildings = 12

@@ -48,6 +48,23 @@ test "the hotel's order for twelve weeks, with forty marble bathrooms" {
   expect tab.texts(css(".left-out")) == ["This order leaves out 2 jobs."]
 }
 
+test "a row has its bottle's number and label, and the word for what's on the shelf" {
+  set_time_limit(120s)
+  row = "tr:has([aria-label='{quarry_shelf}'])"
+  tab = helpers.open_hotel("order")
+  expect tab.texts(css("{row} :is(.product, .needed)"))
+    == ["3 Quarry Stone soap, 1 L for $15.00", "808 ml"]
+
+  for (stock, unit, to_order, total) in [
+    ("1", "bottle", "0 bottles", "Total: $144.00"),
+    ("1.5", "bottles", "0 bottles", "Total: $144.00"),
+    ("0.5", "bottles", "1 bottle", "Total: $159.00"),
+  ] {
+    enter(tab, quarry_shelf, stock)
+    expect tab.texts(css("{row} :is(.unit, .to-order), .total")) == [unit, to_order, total]
+  }
+}
+
 test "the least and the most that one job can take" {
   (site, weeks, weekly, row) = each(
     (dusty_basin(Use { ml: 1, times: 1 }), "1", "$0.00 a week", "Daybreak, 1 ml, 1 bottle, $18.00"),

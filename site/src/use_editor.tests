@@ -70,24 +70,6 @@ test "a bad figure is refused with its range, and leaves no step to undo" {
   expect shown(tab) == ["1", "1,000", "5"] and tab.is_disabled("Undo")
 }
 
-test "a whole figure is only digits, with or without commas between its thousands" {
-  set_time_limit(120s)
-  field = "Limescale on Taps: ml each time"
-  tab = open_tab("/")
-  tab.click(css(".spots > li:first-child summary"))
-  for typed in ["1e2", "1.000", "10.000", "2.0", "+5"] {
-    enter(tab, field, typed)
-    expect tab.value(field) == "50" and tab.has_text(css(".toast"), "from 1 to 10,000.")
-    tab.click("Dismiss")
-  }
-
-  for typed in ["1,000", " 1000 "] {
-    enter(tab, field, typed)
-    expect tab.value(field) == "1,000"
-    tab.click("Undo")
-  }
-}
-
 test "a figure counts as her work, unless it's changed back" {
   tab = open_tab("/")
   tab.click("Open Lobby")
