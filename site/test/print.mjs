@@ -3,7 +3,7 @@
 import assert from "node:assert/strict";
 import { after, test } from "node:test";
 import { openBrowser } from "./paper/browser.mjs";
-import { classroom, hotelWith, kitchen, lobby, lounge, office, planOf, products, spot } from "./paper/plans.mjs";
+import { hotelKit, hotelWith, planOf, products, spot, typical } from "./paper/plans.mjs";
 import { proofread } from "./paper/proofread.mjs";
 
 const browser = await openBrowser(process.env.SITE);
@@ -24,7 +24,7 @@ function warningsOf(sheets, plan, room) {
   return lines.slice(starts[at], starts[at + 1]).flatMap((line) => line.match(/Keep .*/) ?? []);
 }
 
-const hotel = hotelWith(["rinse_cycle", "soft_tide", "quarry", "night_watch", "slow_soak", "deep_pile"]);
+const hotel = hotelWith(hotelKit);
 
 test("the hotel's cards take three sheets, two to a sheet after the kit's", async () => {
   const sheets = await print("cards", hotel, "A4");
@@ -60,7 +60,12 @@ test("a line that's hidden, cut off, covered or overprinted isn't taken for read
 test("a long card's last warnings can be read, before the next card begins", async () => {
   const plan = planOf(
     "Annex",
-    { Lounge: lounge, Classroom: classroom, Suite: [...office, ...kitchen, ...lobby("Floor 2")], Kitchen: kitchen },
+    {
+      Lounge: typical("Lounge"),
+      Classroom: typical("Classroom"),
+      Suite: [...typical("Office"), ...typical("Kitchen"), ...typical("Lobby", { Floor: "Floor 2" })],
+      Kitchen: typical("Kitchen"),
+    },
     ["suds", "lemon_drop", "night_watch", "slow_soak", "cold_snap", "beeline", "deep_pile", "clean_slate"],
   );
   assert.deepEqual(warningsOf(await print("cards", plan, "A4"), plan, "Suite").slice(-2), [

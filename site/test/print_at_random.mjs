@@ -3,16 +3,10 @@
 // buildings, pass their number.
 import { after, test } from "node:test";
 import { openBrowser } from "./paper/browser.mjs";
-import { planOf, products, spot } from "./paper/plans.mjs";
+import { dirt, planOf, products, spot, surfaces } from "./paper/plans.mjs";
 import { proofreadOnEachPaper } from "./paper/proofread.mjs";
 
 const buildings = Number(process.argv[2] ?? 8);
-
-const surfaces = `chrome steel brass aluminum glass screen porcelain tile grout marble granite terrazzo
-  wood laminate acrylic vinyl linoleum rubber paint carpet upholstery leather`.split(/\s+/);
-
-const dirt = `dust fingerprints mud scuffs drinks grease burnt_food limescale soap_scum mold germs rust
-  tarnish gum`.split(/\s+/);
 
 function randomPlan(seed) {
   const below = (limit) => Math.floor(((seed = (Math.imul(seed, 1664525) + 1013904223) >>> 0) / 2 ** 32) * limit);

@@ -1,9 +1,13 @@
 // Plans to print, as the page saves them.
+import { readFileSync } from "node:fs";
 
-export const products = `daybreak long_haul odd_job suds skylark pixel_mist lemon_drop scale_hammer
-  rinse_cycle soft_tide quarry old_master white_flag night_watch fizz quick_dry spore_war short_order
-  blast_furnace elbow_grease slow_soak orange_peel cold_snap brass_band mirror_finish red_herring
-  heartwood beeline deep_pile spot_check saddler clean_slate`.split(/\s+/);
+// A script can't import the page's tables, so it reads this copy. site/src/examples.tests fails if
+// the two differ.
+const page = JSON.parse(readFileSync(new URL("from_the_page.json", import.meta.url), "utf8"));
+
+export const { products, surfaces, dirt, hotel_kit: hotelKit } = page;
+
+export const hotelWith = (cart) => ({ site: page.hotel, cart });
 
 // `beside` names other surfaces in the room.
 export const spot = (name, surface, dirt = [], beside = []) => ({ name, surface, dirt, beside });
@@ -22,49 +26,9 @@ export function planOf(name, rooms, cart) {
   return { site: { name, rooms: saved }, cart };
 }
 
-const marbleBathroom = [
-  spot("Taps", "chrome", ["limescale", "fingerprints"], ["Vanity"]),
-  spot("Vanity", "marble", ["soap_scum"]),
-  spot("Mirror", "glass", ["fingerprints"], ["Vanity"]),
-  spot("Toilet", "porcelain", ["limescale", "germs"]),
-  spot("Shower joints", "grout", ["mold"]),
-];
-
-export const lobby = (floor = "Floor") => [
-  spot(floor, "terrazzo", ["dust", "mud", "scuffs"]),
-  spot("Front doors", "glass", ["fingerprints"], [floor, "Kick plates"]),
-  spot("Kick plates", "brass", ["tarnish"], [floor]),
-  spot("Front desk", "wood", ["dust", "fingerprints"]),
-];
-
-export const kitchen = [
-  spot("Worktops", "steel", ["grease", "germs"], ["Range"]),
-  spot("Range", "steel", ["grease", "burnt_food"], ["Hood"]),
-  spot("Hood", "aluminum", ["grease"]),
-  spot("Sink", "steel", ["limescale"], ["Worktops"]),
-  spot("Floor", "tile", ["mud", "grease"]),
-];
-
-export const lounge = [
-  spot("Carpet", "carpet", ["mud", "drinks"]),
-  spot("Sofas", "upholstery", ["drinks"], ["Carpet"]),
-  spot("Bar top", "granite", ["drinks", "germs"], ["Paneling"]),
-  spot("Paneling", "wood", ["dust"]),
-];
-
-export const office = [
-  spot("Desks", "laminate", ["dust", "drinks", "germs"], ["Monitors"]),
-  spot("Monitors", "screen", ["dust", "fingerprints"]),
-  spot("Chairs", "leather", ["dust"]),
-  spot("Carpet", "carpet", ["mud", "drinks"]),
-];
-
-export const classroom = [
-  spot("Desks", "laminate", ["germs", "gum"]),
-  spot("Floor", "linoleum", ["mud", "scuffs", "gum"], ["Walls"]),
-  spot("Walls", "paint", ["fingerprints", "scuffs"]),
-  spot("Smartboard", "screen", ["fingerprints"], ["Walls"]),
-];
-
-export const hotelWith = (cart) =>
-  planOf("Harbor House Hotel", { "Marble bathroom": marbleBathroom, Lobby: lobby(), Kitchen: kitchen, Lounge: lounge }, cart);
+// A typical room's surfaces, for `planOf`. `newNames` can rename some, under their usual names.
+export function typical(room, newNames = {}) {
+  const { spots } = [...page.hotel.rooms, ...page.other_rooms].find(({ name }) => name === room);
+  const names = new Map(spots.map(({ id, name }) => [id, newNames[name] ?? name]));
+  return spots.map((each) => spot(names.get(each.id), each.surface, each.dirt, each.adjoins?.map((id) => names.get(id))));
+}
