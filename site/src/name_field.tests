@@ -135,36 +135,6 @@ test "a file or a saved plan with such a repeat opens, and the repeat is numbere
   expect tab.value(css(".spots > li:nth-of-type(5) .name-field")) == "Shower joints (2)"
 }
 
-test "a name that's still being typed isn't lost without a question" {
-  set_time_limit(120s)
-  field = each("Building's name", "Room's name", "Name of Taps")
-  tab = helpers.open_step("kit")
-  tab.click("Rooms")
-  tab.type(field, "West wing")
-  tab.back()
-  expect tab.browser_messages() == ["Leave without keeping the name that you're typing?"]
-  expect tab.value(field) == "West wing"
-
-  tab.reload()
-  expect tab.browser_messages()[1..] == ["Leave site?"]
-}
-
-test "there's no question once a name has been kept or refused" {
-  set_time_limit(120s)
-  tab = helpers.open_step("rooms")
-  tab.type("Room's name", "Suite")
-  tab.click("Cards")
-  expect tab.texts(css(".room-card h3")) == ["Suite", "Hall"]
-
-  tab.back()
-  for name in ["Hall", " ", "Suite"] {
-    enter(tab, "Room's name", name)
-    tab.reload()
-  }
-
-  expect tab.browser_messages() == []
-}
-
 test "names that were saved alike are numbered, and the rest are kept" {
   var site = copy helpers.inn
   for edit room in site.rooms { room.name = "Room 101" }

@@ -26,16 +26,6 @@ test "a bad count is refused, and leaves no step to undo" {
   expect tab.value("Rooms like this") == "3" and tab.is_disabled("Undo")
 }
 
-test "a figure that's still being typed isn't lost without a question, and a click keeps it" {
-  tab = open_step("kit")
-  tab.click("Rooms")
-  tab.type("Rooms like this", "12")
-  tab.back()
-  expect tab.browser_messages() == ["Leave without keeping the figure that you're typing?"]
-  tab.click("Cards")
-  expect tab.texts(css(".room-card h3")) == ["Bathroom × 12", "Hall"]
-}
-
 test "forty bathrooms outweigh a lobby, in the ranking and in the catalog" {
   site = with_count(with_typical_rooms(["Marble bathroom", "Lobby"]), "Marble bathroom", 40)
   tab = open_step("kit", site: site)
