@@ -3,15 +3,21 @@ import json { Json }
 import unicode
 import ./surfaces { Dirt }
 
-pub type RoomCount = Int where 1 <= it <= 999
-pub type Ml = Int where 1 <= it <= 10_000
-pub type Times = Int where 1 <= it <= 21
-pub type Weeks = Int where 1 <= it <= 52
+const most_rooms = 999
+const most_ml = 10_000
+const most_times = 21
+const most_weeks = 52
+const most_stock: Tenths = 999.9
+
+pub type RoomCount = Int where 1 <= it <= most_rooms
+pub type Ml = Int where 1 <= it <= most_ml
+pub type Times = Int where 1 <= it <= most_times
+pub type Weeks = Int where 1 <= it <= most_weeks
 
 pub type Tenths = Decimal(1)
 
 // How many bottles of a product are on the shelf.
-pub type Stock = Tenths where 0.0 <= it <= 999.9
+pub type Stock = Tenths where 0.0 <= it <= most_stock
 
 // How much mix a job takes each time, and how many times a week it's done.
 pub data Use { ml: Ml, times: Times }
@@ -30,15 +36,41 @@ pub table starting_use(dirt: Dirt) -> Use {
   else                                        => Use { ml: 50, times: 1 }
 }
 
+// Each `accept_` function takes what she typed, and fails with this if it isn't a figure in range.
+pub data Refusal { notice: Text }
+
+pub fn accept_count(typed: Str) -> RoomCount {
+  accept_whole(typed, "“Rooms like this”", most_rooms)
+}
+
+pub fn accept_ml(typed: Str) -> Ml { accept_whole(typed, "The ml of mix each time", most_ml) }
+
+pub fn accept_times(typed: Str) -> Times { accept_whole(typed, "The times a week", most_times) }
+
+pub fn accept_weeks(typed: Str) -> Weeks { accept_whole(typed, "“Weeks”", most_weeks) }
+
+pub fn accept_stock(typed: Str) -> Stock {
+  read_stock(typed) else fail Refusal {
+    notice: "“On the shelf” must be from 0 to {most_stock} bottles, in tenths.",
+  }
+}
+
+fn accept_whole(typed: Str, subject: Str, most: Int) -> Int {
+  claim if succeeds { 1 <= result <= most }
+
+  if read_whole(typed) is some(number) and 1 <= number <= most { return number }
+  fail Refusal { notice: "{subject} must be a whole number from 1 to {most.with_commas()}." }
+}
+
 // Commas may only part thousands, as they do in the notices, so that "2,5" isn't taken for 25.
-pub fn read_whole(typed: Str) -> Int? {
+fn read_whole(typed: Str) -> Int? {
   text = unicode.trim(typed)
   number = try text.replace(",", "").parse_digits(10)
   if text.has(',') and text != number.with_commas() { none } else { number }
 }
 
 // Some phones have only a comma for a decimal mark.
-pub fn read_stock(typed: Str) -> Stock? {
+fn read_stock(typed: Str) -> Stock? {
   text = unicode.trim(typed)
   if text.chars.any(unicode.is_letter) { return none }
   (whole, tenths) = text.cut(',')

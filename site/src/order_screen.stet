@@ -3,8 +3,8 @@ import icons { Icon }
 import extra/data_table { column }
 import ./bottle { Bottle }
 import ./catalog { Product }
-import ./figure_field { FigureField, refuse }
-import ./figures { Stock, Weeks, read_stock, read_whole }
+import ./figure_field { FigureField }
+import ./figures { Stock, accept_stock, accept_weeks }
 import ./order { order_for }
 import ./store
 import ./wording { bottle_count, dollars, job_count }
@@ -26,7 +26,11 @@ pub view OrderScreen() {
     </header>
     <label class="weeks">
       "Weeks"
-      <FigureField figure="{store.whole_plan.weeks}" on.enter={set_weeks(value)}/>
+      <FigureField
+        figure="{store.whole_plan.weeks}"
+        accept={accept_weeks}
+        on.enter={store.change(it => it.weeks = value)}
+      />
     </label>
     <OrderTable/>
     if store.uncovered_total > 0 {
@@ -34,14 +38,6 @@ pub view OrderScreen() {
         "This order leaves out {job_count(store.uncovered_total)}."
       </p>
     }
-  }
-}
-
-fn set_weeks(typed: Str) {
-  if read_whole(typed) is some(number) and Weeks.of(number) is some(weeks) {
-    store.change(it => it.weeks = weeks)
-  } else {
-    refuse("“Weeks” must be a whole number from 1 to 52.")
   }
 }
 
@@ -91,18 +87,11 @@ view OnTheShelf(product: Product, stock: Stock) {
       inputmode="decimal"
       aria-label="On the shelf: {product.title}"
       figure={stock.text().without_trailing_zeros()}
-      on.enter={set_stock(product, value)}
+      accept={accept_stock}
+      on.enter={store.change(it => it.set_stock(product, value))}
     />
     <span class="unit">
       if stock == 1.0 { "bottle" } else { "bottles" }
     </span>
   </label>
-}
-
-fn set_stock(product: Product, typed: Str) {
-  if read_stock(typed) is some(stock) {
-    store.change(it => it.set_stock(product, stock))
-  } else {
-    refuse("“On the shelf” must be from 0 to 999.9 bottles, in tenths.")
-  }
 }

@@ -2,8 +2,8 @@ import icons { Icon }
 import widgets/menus
 import widgets/toasts
 import ./building { Room }
-import ./figure_field { FigureField, refuse }
-import ./figures { RoomCount, read_whole }
+import ./figure_field { FigureField }
+import ./figures { accept_count }
 import ./name_field { NameField }
 import ./spot_editor { SpotEditor }
 import ./store
@@ -14,14 +14,6 @@ pub view RoomEditor(room: Room, on.duplicate) {
   fn rename(name: Str) {
     if not store.rename_room(room.id, name) {
       toasts.show("Another room is already called “{name}”.", kind: :error)
-    }
-  }
-
-  fn set_count(typed: Str) {
-    if read_whole(typed) is some(number) and RoomCount.of(number) is some(count) {
-      store.change_room(room.id, it => it.count = count)
-    } else {
-      refuse("“Rooms like this” must be a whole number from 1 to 999.")
     }
   }
 
@@ -43,7 +35,11 @@ pub view RoomEditor(room: Room, on.duplicate) {
     <div class="figures">
       <label>
         "Rooms like this"
-        <FigureField figure="{room.count}" on.enter={set_count(value)}/>
+        <FigureField
+          figure="{room.count}"
+          accept={accept_count}
+          on.enter={store.change_room(room.id, it => it.count = value)}
+        />
       </label>
       if room.spots.any(spot => not spot.dirt.is_empty()) {
         <small class="muted">

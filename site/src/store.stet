@@ -3,9 +3,11 @@ import storage
 import extra/undo
 import ./building { Room, Spot }
 import ./examples
+import ./figures { Use }
 import ./jobs
 import ./plan { Plan, read_plan }
 import ./suggest { suggest }
+import ./surfaces { Dirt }
 import ./usage { Demand }
 
 const key = "plan"
@@ -87,4 +89,12 @@ pub fn rename_spot(room_id: Int, id: Int, name: Str) -> Bool {
 
 pub fn change_spot(room_id: Int, id: Int, make_change: pure fn(edit Spot)) {
   change_room(room_id, room => if edit room.spot(id) is some(spot) { make_change(edit spot) })
+}
+
+pub fn change_use(room_id: Int, spot_id: Int, dirt: Dirt, make_change: pure fn(edit Use)) {
+  change_spot(room_id, spot_id, spot => {
+    var given = spot.use_for(dirt)
+    make_change(edit given)
+    spot.set_use(dirt, given)
+  })
 }

@@ -1,8 +1,8 @@
 // How much mix each of a spot's jobs takes. It's folded to one line, so a room is easy to scan.
 import unicode
 import ./building { Spot }
-import ./figure_field { FigureField, refuse }
-import ./figures { Ml, Times, Use, read_whole }
+import ./figure_field { FigureField }
+import ./figures { Use, accept_ml, accept_times }
 import ./store
 import ./surfaces { Dirt }
 
@@ -26,31 +26,14 @@ fn in_brief(dirt: Dirt, given: Use) -> Text {
 }
 
 view JobUse(room_id: Int, spot: Spot, dirt: Dirt) {
-  fn set_ml(typed: Str) {
-    job = dirt
-    if read_whole(typed) is some(number) and Ml.of(number) is some(ml) {
-      store.change_spot(room_id, spot.id, it => it.set_use(job, Use { ..it.use_for(job), ml }))
-    } else {
-      refuse("The ml of mix each time must be a whole number from 1 to 10,000.")
-    }
-  }
-
-  fn set_times(typed: Str) {
-    job = dirt
-    if read_whole(typed) is some(number) and Times.of(number) is some(times) {
-      store.change_spot(room_id, spot.id, it => it.set_use(job, Use { ..it.use_for(job), times }))
-    } else {
-      refuse("The times a week must be a whole number from 1 to 21.")
-    }
-  }
-
   <div class="job-use">
     <strong>{dirt.label}</strong>
     <label>
       <FigureField
         aria-label="{dirt.label} on {spot.name}: ml each time"
         figure={spot.use_for(dirt).ml.with_commas()}
-        on.enter={set_ml(value)}
+        accept={accept_ml}
+        on.enter={store.change_use(room_id, spot.id, dirt, it => it.ml = value)}
       />
       "ml each time"
     </label>
@@ -59,7 +42,8 @@ view JobUse(room_id: Int, spot: Spot, dirt: Dirt) {
         class="times"
         aria-label="{dirt.label} on {spot.name}: times a week"
         figure="{spot.use_for(dirt).times}"
-        on.enter={set_times(value)}
+        accept={accept_times}
+        on.enter={store.change_use(room_id, spot.id, dirt, it => it.times = value)}
       />
       "times a week"
     </label>
