@@ -22,7 +22,7 @@ pub view JobDialog(place: Place, on.close) {
   }
 
   fn choose(choice: Product?) {
-    dirt = place.dirt
+    dirt = place.dirt  // The change can't read a parameter itself, as `store.change` explains.
     store.change_spot(place.room_id, place.spot_id, it => it.set_choice(dirt, choice))
     on.close()
   }

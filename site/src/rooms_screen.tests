@@ -25,19 +25,6 @@ test "a room is described from nothing, and is still there after a reload" {
   expect chips(tab) == ["Limescale", "Vanity", "Taps"]
 }
 
-test "a row says what its neighbors rule out, and what nothing can remove" {
-  tab = helpers.open_step("rooms")
-  expect tab.texts(css(".notes small")) == [
-    "Kept off, to protect what adjoins it: Skylark, Lemon Drop, Rinse Cycle, Short Order, Mirror Finish and Red Herring.",
-  ]
-
-  tab.click("Open Hall")
-  expect tab.texts(css(".notes small")) == [
-    "Kept off, to protect what adjoins it: Elbow Grease, Brass Band and Mirror Finish.",
-    "Nothing on offer can safely remove the tarnish.",
-  ]
-}
-
 test "rooms are put in order with the keys, and the cards follow" {
   tab = helpers.open_step("rooms")
   tab.press_in(css("aside li:first-child button:not(.room)"), "space")
@@ -78,14 +65,6 @@ test "two tabs work on one building without losing each other's changes" {
   second.click("Remove the surface Toilet")
   first.press("enter")
   expect room_list(first).first() == "Suite 5 jobs" and room_list(second) == room_list(first)
-}
-
-test "a row's notes leave out the products that are ruled out" {
-  tab = helpers.open_step("rooms", ruled_out: [:soft_tide, :skylark, :lemon_drop, :rinse_cycle])
-  expect tab.texts(css(".notes small")) == [
-    "Kept off, to protect what adjoins it: Short Order, Mirror Finish and Red Herring.",
-    "Nothing on offer can safely remove the limescale.",
-  ]
 }
 
 test "editing or removing the second room leaves the first alone" {

@@ -8,9 +8,8 @@ li {
   border-top: 1px solid var(--border);
 }
 
-.what, .picker { display: grid; grid-template-columns: minmax(0, 1fr); gap: .15rem }
-.picker { align-self: end; gap: .35rem }
-.picker :global(input) { min-width: 3rem; width: 3rem; flex: 1 }
+.what { display: grid; grid-template-columns: minmax(0, 1fr); gap: .15rem }
+li > :global(.picker) { align-self: end }
 
 li > :global(details), .notes { grid-column: 2 / -1 }
 .notes { display: grid; gap: .15rem }
@@ -21,6 +20,6 @@ li > :global(details), .notes { grid-column: 2 / -1 }
 
 @container (max-width: 42rem) {
   li { grid-template-columns: auto minmax(0, 1fr) auto }
-  .picker, li > :global(details), .notes { grid-column: 1 / -1 }
+  li > :global(.picker), li > :global(details), .notes { grid-column: 1 / -1 }
   li > button { grid-area: 1 / 3 }
 }

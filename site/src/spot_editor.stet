@@ -1,15 +1,12 @@
 // One row of a room: what a spot is made of, what gets on it, and what it adjoins.
-import browser
 import icons { Icon }
-import router
-import text_search
 import unicode
-import widgets/combobox { MultiSelect, Option }
+import widgets/combobox { Option }
 import widgets/toasts
 import ./building { Room, Spot }
 import ./jobs
 import ./name_field { NameField }
-import ./names { as_read, is_blank }
+import ./picker { Picker }
 import ./store
 import ./surfaces { Dirt, Surface }
 import ./swatch { Swatch }
@@ -30,7 +27,7 @@ pub view SpotEditor(room: Room, spot: Spot) {
 
   fn set_neighbors(chosen: [Option]) {
     ids = Set.of(chosen.filter_map(option => option.value.to_int()))
-    id = spot.id
+    id = spot.id  // The change can't read a parameter itself, as `store.change` explains.
     store.change_room(room.id, it => it.set_neighbors(id, ids))
   }
 
@@ -97,63 +94,3 @@ view Notes(room: Room, spot: Spot) {
 fn dirt_option(dirt: Dirt) -> Option { Option { value: dirt.name, label: dirt.label } }
 
 fn spot_option(spot: Spot) -> Option { Option { value: "{spot.id}", label: spot.name } }
-
-view Picker(
-  caption: Str,
-  label: Str,
-  chosen: [Option],
-  options: [Option],
-  on.change: List<Option>,
-) {
-  var typed = ""
-
-  // MultiSelect keeps its own text, so it's cleared by drawing a new one.
-  var times_cleared = 0
-
-  // Back, a reload or a change in another tab takes the field away without a blur. She may not be
-  // looking then, so that notice stays until it's dismissed.
-  task guard_typed {
-    run while not is_blank(@typed)
-
-    on_exit(() => say_not_added(@typed, duration: 0s))
-    await router.ask_before_leaving("Leave without adding what you're typing?")
-  }
-
-  fn say_not_added(text: Str, duration: Duration = 5s) {
-    if is_blank(text) { return }
-    toasts.show(
-      "“{unicode.trim(text)}” wasn't added to “{caption}”.",
-      kind: :error,
-      duration: duration,
-    )
-  }
-
-  fn settle() {
-    if @typed.is_empty() { return }
-
-    // A look at another window is a blur too, but the focus stays here, and she'd miss a notice.
-    if document.active_element?.get_attribute("aria-label") == label { return }
-
-    text = replace(edit @typed, "")
-    @times_cleared += 1
-    match options.first_where(option => as_read(option.label) == as_read(text)) {
-      some(named) => if not chosen.has(named) { on.change(chosen + [named]) }
-      none => say_not_added(text)
-    }
-  }
-
-  <div class="picker">
-    <small class="muted">{caption}</small>
-    <MultiSelect
-      key={@times_cleared}
-      aria-label={label}
-      placeholder="Add…"
-      no_options="There's nothing more to add."
-      chosen={chosen}
-      options={options.filter(option => text_search.contains(option.label, @typed))}
-      on.search={@typed = value}
-      on.change={on.change(value)}
-      on.blur={settle()}
-    />
-  </div>
-}
