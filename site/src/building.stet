@@ -1,13 +1,12 @@
 // A building, as its supervisor describes it: rooms, the spots in each that need cleaning, and
-// which of those adjoin.
+// which of those adjoin. What they're called is in building_names.stet.
 import json { Json }
 import ./catalog { Product }
 import ./figures { RoomCount, Use, starting_use }
-import ./names { as_read, is_blank }
+import ./names { as_read, shows_nothing }
 import ./surfaces { Dirt, Surface }
 
-pub const new_building_name = "New building"
-pub const new_room_name = "New room"
+part building_names
 
 // One thing to clean, such as the taps. `adjoins` has the ids of other spots in the same room.
 // `uses` has the figures that she's changed from their starting values, and `choices` has the
@@ -121,33 +120,6 @@ spec fn is_same_spot(now: Spot, was: Spot) -> Bool {
     and identical(now.choices, was.choices)
 }
 
-fn Room.has_distinct_names(self) -> Bool {
-  claim result == @spots.all_distinct(spot => as_read(spot.name))
-
-  names.are_distinct(@spots.map(spot => spot.name))
-}
-
-// No card could be taken for another room's, nor a row for another surface's.
-pub fn Building.has_distinct_names(self) -> Bool {
-  claim result
-    == (@rooms.all_distinct(room => as_read(room.name))
-      and every room in @rooms { room.has_distinct_names() })
-
-  names.are_distinct(@rooms.map(room => room.name))
-    and @rooms.all(room => room.has_distinct_names())
-}
-
-// Whatever a card mentions, it has something to call it by.
-pub fn Building.is_all_named(self) -> Bool {
-  claim result
-    == (not is_blank(@name)
-      and every room in @rooms { not is_blank(room.name) and room.is_all_named() })
-
-  not is_blank(@name) and @rooms.all(room => not is_blank(room.name) and room.is_all_named())
-}
-
-fn Room.is_all_named(self) -> Bool { @spots.all(spot => not is_blank(spot.name)) }
-
 // Returns the new spot's id.
 pub fn Room.add_spot(edit self, name: Str, surface: Surface) -> Int {
   claim every spot in old @spots { spot.id != result }
@@ -165,7 +137,12 @@ pub fn Room.add_spot(edit self, name: Str, surface: Surface) -> Int {
   claim if old @has_distinct_names() { @has_distinct_names() }
 
   id = unused_id(@spots.map(spot => spot.id))
-  @spots.push(Spot { id, name: names.unused(name, @spots.map(spot => spot.name)), surface })
+  @spots.push(Spot {
+    id,
+    name: names.free_by_counting_on(name, @spots.map(spot => spot.name)),
+    surface,
+  })
+
   prove every spot in old @spots { as_read(spot.name) != as_read(@spots[@spots.size - 1].name) }
   id
 }
@@ -252,7 +229,12 @@ pub fn Building.add_room(edit self, model: Room) -> Int {
   claim if old @has_distinct_names() and model.has_distinct_names() { @has_distinct_names() }
 
   id = unused_id(@rooms.map(room => room.id))
-  @rooms.push(Room { ..model, id, name: names.unused(model.name, @rooms.map(room => room.name)) })
+  @rooms.push(Room {
+    ..model,
+    id,
+    name: names.free_by_counting_on(model.name, @rooms.map(room => room.name)),
+  })
+
   prove every room in old @rooms { as_read(room.name) != as_read(@rooms[@rooms.size - 1].name) }
   id
 }
@@ -261,99 +243,6 @@ pub fn Building.remove_room(edit self, id: Int) {
   claim @name == old @name and identical(@rooms, old @rooms.filter(room => room.id != id))
 
   @rooms.retain(room => room.id != id)
-}
-
-// Returns false, and changes nothing, if another room's name reads the same.
-pub fn Building.rename_room(edit self, id: Int, name: Str) -> Bool {
-  claim result == every room in old @rooms { room.id == id or as_read(room.name) != as_read(name) }
-  claim @name == old @name
-    and identical(@rooms, old @rooms.map(room => if result and room.id == id {
-      Room { ..room, name }
-    } else {
-      room
-    }))
-
-  claim if old @is_well_formed() and old @has_distinct_names() { @has_distinct_names() }
-
-  if names.is_taken(name, @rooms.filter(room => room.id != id).map(room => room.name)) {
-    return false
-  }
-
-  for edit room in @rooms {
-    if room.id == id { room.name = name }
-  }
-
-  true
-}
-
-// Returns false, and changes nothing, if another spot's name reads the same.
-pub fn Room.rename_spot(edit self, id: Int, name: Str) -> Bool {
-  claim result == every spot in old @spots { spot.id == id or as_read(spot.name) != as_read(name) }
-  claim @id == old @id
-    and @name == old @name
-    and @count == old @count
-    and identical(@spots, old @spots.map(spot => if result and spot.id == id {
-      Spot { ..spot, name }
-    } else {
-      spot
-    }))
-
-  claim if has_sound_ids(old self) and old @has_distinct_names() { @has_distinct_names() }
-
-  if names.is_taken(name, @spots.filter(spot => spot.id != id).map(spot => spot.name)) {
-    return false
-  }
-
-  for edit spot in @spots {
-    if spot.id == id { spot.name = name }
-  }
-
-  true
-}
-
-// For a building that comes from a file or from the browser's storage, where names may be blank or
-// may repeat.
-pub fn Building.mend_names(edit self) {
-  claim @has_distinct_names()
-  claim @is_all_named()
-  claim if old @has_distinct_names() and old @is_all_named() { identical(self, old self) }
-  claim is_renaming_of(self, old self)
-
-  if is_blank(@name) { @name = new_building_name }
-  told = names.mended(@rooms.map(room => room.name), @rooms.map(_ => Text(new_room_name)))
-  for at, edit room in @rooms {
-    room.name = told[at]
-    room.mend_names()
-  }
-}
-
-fn Room.mend_names(edit self) {
-  claim @has_distinct_names()
-  claim @is_all_named()
-  claim if old @has_distinct_names() and old @is_all_named() { identical(self, old self) }
-  claim @id == old @id and @name == old @name and @count == old @count
-  claim differ_only_in_names(@spots, old @spots)
-
-  told =
-    names.mended(@spots.map(spot => spot.name), @spots.map(spot => Text(spot.surface.usual_name)))
-  for at, edit spot in @spots { spot.name = told[at] }
-}
-
-// Whether all that differs is what the rooms and the spots are called, and the building too if its
-// name was blank.
-pub spec fn is_renaming_of(now: Building, was: Building) -> Bool {
-  now.name == (if is_blank(was.name) { new_building_name } else { was.name })
-    and now.rooms.size == was.rooms.size
-    and every at, room in now.rooms {
-      room.id == was.rooms[at].id
-        and room.count == was.rooms[at].count
-        and differ_only_in_names(room.spots, was.rooms[at].spots)
-    }
-}
-
-spec fn differ_only_in_names(now: [Spot], was: [Spot]) -> Bool {
-  now.size == was.size
-    and every at, spot in now { identical(spot, Spot { ..was[at], name: spot.name }) }
 }
 
 // A mark names a spot by its id, so it must lead to exactly one other spot.
@@ -370,14 +259,14 @@ pub fn Building.is_well_formed(self) -> Bool {
   claim result
     == (@rooms.all_distinct(room => room.id) and every room in @rooms { has_sound_ids(room) })
 
-  are_distinct(@rooms.map(room => room.id)) and @rooms.all(room => {
+  all_ids_differ(@rooms.map(room => room.id)) and @rooms.all(room => {
     ids = room.spots.map(spot => spot.id)
-    are_distinct(ids)
+    all_ids_differ(ids)
       and room.spots.all(spot => spot.adjoins.all(id => id != spot.id and ids.has(id)))
   })
 }
 
-fn are_distinct(ids: [Int]) -> Bool {
+fn all_ids_differ(ids: [Int]) -> Bool {
   claim result == ids.all_distinct(id => id)
 
   Set.of(ids).size == ids.size

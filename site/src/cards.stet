@@ -248,7 +248,7 @@ pub fn off_limits(bottle: Product, room: Room) -> List<Text> {
     any spot in room.spots { spot.name == name and not is_harmless(bottle, spot.surface) }
   }
 
-  // Two spots may have one name.
+  // It has as many names as there are such spots.
   claim result.size == room.spots.count(spot => not is_harmless(bottle, spot.surface))
 
   room.spots.filter(spot => bottle.harms(spot.surface)).map(spot => spot.name)

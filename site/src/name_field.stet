@@ -9,7 +9,7 @@ pub view NameField(name: Str, on.rename: Text, ...DraftField) {
     maxlength="60"
     noun="name"
     text={name}
-    on.enter={if not names.is_blank(value) { on.rename(unicode.trim(value)) }}
+    on.enter={if not names.shows_nothing(value) { on.rename(unicode.trim(value)) }}
     ...
   />
 }

@@ -1,4 +1,8 @@
 // A card knows a room or a surface only by its name, so each needs one, and no two may read alike.
+//
+// A name that's taken is numbered in one of two ways. Something that's added on the page is one
+// more of its kind, so it counts on, from "Room 101" to "Room 102". A repeat in a file or a saved
+// plan gets parentheses, as in "Room 101 (2)", since there "Room 102" would be some other room.
 import unicode
 
 // The blank Braille pattern is drawn as a space, though Unicode doesn't count it as one.
@@ -25,12 +29,13 @@ pub fn as_read(name: Str) -> Text {
   unicode.name_key(seen.words().list().join(" "))
 }
 
-// Whether there's nothing in it to see.
-pub fn is_blank(name: Str) -> Bool {
+// Whether a name is blank. The built-in `is_blank` isn't enough, since it lets an invisible one
+// through.
+pub fn shows_nothing(name: Str) -> Bool {
   name.chars.all(letter => is_space(letter) or is_invisible(letter))
 }
 
-pub fn are_distinct(names: [Text]) -> Bool {
+pub fn all_read_differently(names: [Text]) -> Bool {
   claim result == names.all_distinct(name => as_read(name))
 
   Set.of(names.map(name => as_read(name))).size == names.size
@@ -44,7 +49,7 @@ pub fn is_taken(name: Str, names: [Text]) -> Bool {
 }
 
 // After "Office" come "Office 2" and "Office 3", and after "Suite 009" comes "Suite 010".
-pub fn unused(wanted: Str, taken: [Text]) -> Text {
+pub fn free_by_counting_on(wanted: Str, taken: [Text]) -> Text {
   claim not is_taken(result, taken)
 
   series = series_of(wanted)
@@ -72,72 +77,80 @@ fn series_of(name: Str) -> Series {
   Series { prefix: "{name} " }
 }
 
-// Numbers the repeats, and then gives each blank its usual name. The blanks come last so that they
+// Renames the repeats, and then gives each blank its usual name. The blanks come last so that they
 // never take a name from something that had one.
-pub fn mended(names: [Text], usual: [Text]) -> List<Text> {
-  require usual.size == names.size and usual.all(name => not is_blank(name))
-  claim result.size == names.size and are_distinct(result)
-  claim every name in result { not is_blank(name) }
+pub fn mended_by_parentheses(names: [Text], usual: [Text]) -> List<Text> {
+  require usual.size == names.size and usual.all(name => not shows_nothing(name))
+  claim result.size == names.size and all_read_differently(result)
+  claim every name in result { not shows_nothing(name) }
   claim every at, name in names {
-    is_blank(name) or is_taken(name, names[..at]) or result[at] == name
+    shows_nothing(name) or is_taken(name, names[..at]) or result[at] == name
   }
 
-  claim if are_distinct(names) and names.all(name => not is_blank(name)) { result == names }
-
-  var told = told_apart(names)
-  if not names.any(name => is_blank(name)) { return told }
-
-  var taken = Set.of(told.map(name => as_read(name)))
-  for at, name in names {
-    invariant told.size == names.size and told.all_distinct(own => as_read(own))
-    invariant told.all(own => taken.has(as_read(own)))
-    invariant every place, own in told {
-      not is_blank(own) or (place >= at and is_blank(names[place]))
-    }
-
-    if not is_blank(name) { continue }
-    told[at] = if taken.has(as_read(usual[at])) {
-      numbered(usual[at], taken)
-    } else {
-      copy usual[at]
-    }
-
-    taken.add(as_read(told[at]))
+  claim if all_read_differently(names) and names.all(name => not shows_nothing(name)) {
+    result == names
   }
-
-  told
-}
-
-// A second "Room 101" becomes "Room 101 (2)", since "Room 102" would be some other room.
-fn told_apart(names: [Text]) -> List<Text> {
-  claim result.size == names.size and are_distinct(result)
-  claim every at, name in names { is_taken(name, names[..at]) or result[at] == name }
-  claim every at, name in names { is_blank(name) or not is_blank(result[at]) }
-  claim if are_distinct(names) { result == names }
 
   keys = names.map(name => as_read(name))
-  var told = List<Text>(), taken = Set.of(keys)
-  for at, name in names {
-    invariant told.size == at and told.all_distinct(own => as_read(own))
-    invariant keys.all(key => taken.has(key)) and told.all(own => taken.has(as_read(own)))
-    invariant every done, own in told {
-      if keys[..done].has(keys[done]) { not keys.has(as_read(own)) } else { own == names[done] }
-    }
-
-    own = if keys[..at].has(keys[at]) { numbered(name, taken) } else { copy name }
-    taken.add(as_read(own))
-    told.push(own)
-  }
-
-  told
+  told_apart = renamed_by_parentheses(names, names, at => keys[..at].has(keys[at]))
+  if not names.any(name => shows_nothing(name)) { return told_apart }
+  renamed_by_parentheses(told_apart, usual, at => shows_nothing(names[at]))
 }
 
-fn numbered(name: Str, taken: Set<Text>) -> Text {
-  claim not taken.has(as_read(result)) and not is_blank(result)
+// Replaces some of the names, in order, each with a free form of the one that's wanted in its
+// place.
+fn renamed_by_parentheses(
+  names: [Text],
+  wanted: [Text],
+  is_renamed: pure fn(Size) -> Bool,
+) -> List<Text> {
+  require wanted.size == names.size
+  claim result.size == names.size
+  claim every at, name in names {
+    if is_renamed(at) {
+      is_alone(at, result) and (shows_nothing(wanted[at]) or not shows_nothing(result[at]))
+    } else {
+      result[at] == name
+    }
+  }
 
-  var number = 2
-  while taken.has(as_read("{name} ({number})")) { number += 1 }
-  "{name} ({number})"
+  var renamed: List<Text> = names, taken = Set.of(names.map(name => as_read(name)))
+  for at in 0..names.size {
+    invariant renamed.size == names.size and renamed.all(name => taken.has(as_read(name)))
+    invariant every place, name in renamed {
+      if place < at and is_renamed(place) {
+        is_alone(place, renamed) and (shows_nothing(wanted[place]) or not shows_nothing(name))
+      } else {
+        name == names[place]
+      }
+    }
+
+    if not is_renamed(at) { continue }
+    renamed[at] = free_by_parentheses(wanted[at], taken)
+    taken.add(as_read(renamed[at]))
+  }
+
+  renamed
+}
+
+// Whether no other name in the list reads like this one.
+spec fn is_alone(at: Size, names: [Text]) -> Bool {
+  at < names.size
+    and every place, other in names { place == at or as_read(other) != as_read(names[at]) }
+}
+
+// After "Floor" come "Floor (2)" and "Floor (3)". `taken` has the other names as they're read.
+fn free_by_parentheses(wanted: Str, taken: Set<Text>) -> Text {
+  claim not taken.has(as_read(result))
+  claim shows_nothing(wanted) or not shows_nothing(result)
+
+  var name: Text = wanted, number = 1
+  while taken.has(as_read(name)) {
+    number += 1
+    name = "{wanted} ({number})"
+  }
+
+  name
 }
 
 expect as_read(" Café  FLOOR") == as_read("cafe\u{301} floor")

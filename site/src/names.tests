@@ -1,4 +1,6 @@
-fn as_marble(names: [Text]) -> List<Text> { mended(names, names.map(_ => Text("Vanity"))) }
+fn as_marble(names: [Text]) -> List<Text> {
+  mended_by_parentheses(names, names.map(_ => Text("Vanity")))
+}
 
 test "a blank is numbered if its usual name is taken, and the others are named as without it" {
   expect as_marble(["", "Taps"]) == ["Vanity", "Taps"]
@@ -7,7 +9,9 @@ test "a blank is numbered if its usual name is taken, and the others are named a
   expect as_marble(["", "Vanity", "Vanity"]) == ["Vanity (3)", "Vanity", "Vanity (2)"]
 }
 
-fn copy_of(name: Str, others: [Text] = []) -> Text { unused(name, [Text(name)] + others) }
+fn copy_of(name: Str, others: [Text] = []) -> Text {
+  free_by_counting_on(name, [Text(name)] + others)
+}
 
 test "a copy takes the next higher number that's free, at the same width" {
   expect copy_of("Room 101", others: ["room  102", "Room 104"]) == "Room 103"
@@ -40,7 +44,9 @@ test "a copy keeps its whole name, but for a last word of one to nine digits" {
   }
 }
 
-test "a name that's free is kept" { expect unused("Room 101", ["Room 102"]) == "Room 101" }
+test "a name that's free is kept" {
+  expect free_by_counting_on("Room 101", ["Room 102"]) == "Room 101"
+}
 
 fn having(property: Str) -> List<Char> {
   ranges = unicode.property_ranges(property) else panic("no such property")
@@ -78,7 +84,7 @@ test "a name with nothing to see is given its usual one" {
 }
 
 test "names that a reader could tell apart, or that are in different alphabets, stay different" {
-  expect are_distinct([
+  expect all_read_differently([
     "Taps", "T\u{430}ps", "\u{3a4}aps", "Táps", "Ta ps", "Ta-ps", "Taps.", "Taps 2", "Taps²",
     "Taps 🚰", "水栓",
   ])

@@ -11,7 +11,7 @@ import text_search
 import unicode
 import widgets/combobox { MultiSelect, Option }
 import widgets/toasts
-import ./names { as_read, is_blank }
+import ./names { as_read, shows_nothing }
 
 // `caption` is shown above the field. `label` is its name for a screen reader, and has to be unique
 // on the page, since that's how it knows whether it has the focus.
@@ -31,14 +31,14 @@ pub view Picker(
   // Back, a reload or a change in another tab takes the field away without a blur. She may not be
   // looking then, so that notice stays until it's dismissed.
   task guard_typed {
-    run while not is_blank(@typed)
+    run while not shows_nothing(@typed)
 
     on_exit(() => say_not_added(@typed, duration: 0s))
     await router.ask_before_leaving("Leave without adding what you're typing?")
   }
 
   fn say_not_added(text: Str, duration: Duration = 5s) {
-    if is_blank(text) { return }
+    if shows_nothing(text) { return }
     toasts.show(
       "“{unicode.trim(text)}” wasn't added to “{caption}”.",
       kind: :error,

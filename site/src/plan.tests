@@ -41,7 +41,7 @@ test "whatever can be saved to a file opens again" (
   for product in ruled_out { plan.rule_out(product) }
   _ = plan.site.rename_room(1, name)
   opened = read_plan_file(json.encode(plan))
-  if names.is_blank(name) { plan.site.rooms[0].name = "New room" }
+  if names.shows_nothing(name) { plan.site.rooms[0].name = "New room" }
   expect opened == plan
 }
 
