@@ -21,7 +21,7 @@ pub view CardsScreen() {
     <KitList/>
     <div class="cautions">
       <UncoveredList/>
-      <Clashes/>
+      <ReactionList/>
     </div>
   </div>
   <section class="room-cards" aria-label="Room cards">
@@ -88,13 +88,13 @@ view UncoveredList() {
   </section>
 }
 
-view Clashes() {
-  pairs = mixing.clashes(store.cart)
+view ReactionList() {
+  reactions = mixing.reactions(store.cart)
 
-  <section class="panel" class.alarming={not pairs.is_empty()}>
+  <section class="panel" class.alarming={not reactions.is_empty()}>
     <h2><Icon name={icons.flask_conical_off}/>"Never mix bottles"</h2>
-    <ul class="clashes">
-      for at, (first, second) in pairs key at { <li>{wording.reaction(first, second)}</li> }
+    <ul class="reaction-list">
+      for at, (first, second) in reactions key at { <li>{wording.reaction(first, second)}</li> }
     </ul>
     <p class="muted">"Rinse a surface before you use a second product on it."</p>
   </section>

@@ -23,7 +23,7 @@ test "each card says what to use where, and what to keep away" {
     "2 Keep Lemon Drop off Plates and Floor.",
     "4 Keep White Flag off Plates and Floor.",
   ]
-  expect tab.texts(css(".clashes li"))
+  expect tab.texts(css(".reaction-list li"))
     == ["Lemon Drop and White Flag react dangerously.", "Odd Job and White Flag react dangerously."]
 }
 
@@ -68,7 +68,7 @@ test "it only says that every job is covered when there are some, and they are" 
 
 test "a card only warns against mixing the bottles that it calls for" {
   tab = open_step("cards", cart: [:white_flag, :skylark])
-  expect tab.texts(css(".clashes li")) == ["White Flag and Skylark react dangerously."]
+  expect tab.texts(css(".reaction-list li")) == ["White Flag and Skylark react dangerously."]
   expect tab.texts(css(".warnings li")).all(warning => not warning.starts_with("Never mix"))
 }
 

@@ -42,7 +42,7 @@ fn verdict() -> Text {
     "{job_count(@coverable)} to go. The smallest kit has {bottle_count(fewest)} in all."
   } else if store.cart.size <= fewest {
     "No smaller kit covers as much."
-  } else if suggest.is_smallest_compatible(store.cart, store.offered, store.work) {
+  } else if suggest.is_smallest_without_reaction(store.cart, store.offered, store.work) {
     "Any smaller kit that covers as much has bottles that react."
   } else {
     "That covers all that can be covered, but {bottle_count(fewest)} would do."

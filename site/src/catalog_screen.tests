@@ -31,12 +31,12 @@ test "unticking a product takes it off the cart, and ticking it offers it again"
   tab.click("Daybreak is on offer")
   tab.click("Kit")
   expect tab.texts(css(".loaded strong")) == ["Soft Tide"]
-  expect tab.texts(css(".offer .title")).first() == "Night Watch"
+  expect tab.texts(css(".candidate .title")).first() == "Night Watch"
 
   tab.back()
   tab.click("Daybreak is on offer")
   tab.click("Kit")
-  expect tab.texts(css(".offer .title")).first() == "Daybreak"
+  expect tab.texts(css(".candidate .title")).first() == "Daybreak"
 }
 
 test "Clear filters brings back the whole catalog" {

@@ -1,7 +1,7 @@
 // Chooses among the smallest kits, by what they cost to run. A bottle's cost depends on which
 // others are there, and one more may even raise it, so every smallest kit is listed first.
 import ./catalog { Product }
-import ./mixing { is_compatible }
+import ./mixing { has_no_reaction }
 import ./search { Need, meets }
 import ./usage { Demand }
 
@@ -46,37 +46,39 @@ pub proof fn like_costs_the_same(
   usage.order_is_ignored(demand, together(picks, kit), together(picks, other))
 }
 
-pub type Pairs = allowed | barred
+pub type ReactionRule = allowed | barred
 
-pub spec fn will_do(kit: [Product], needs: [Need], pairs: Pairs) -> Bool {
-  meets(kit, needs) and (pairs == :allowed or is_compatible(kit))
+pub spec fn will_do(kit: [Product], needs: [Need], reactions: ReactionRule) -> Bool {
+  meets(kit, needs) and (reactions == :allowed or has_no_reaction(kit))
 }
 
 // The cheapest of the kits that are as small as this one.
 pub fn cheapest_like(
   smallest: [Product],
   needs: [Need],
-  pairs: Pairs,
+  reactions: ReactionRule,
   picks: [Product],
   demand: Demand,
 ) -> List<Product> {
-  proved require will_do(smallest, needs, pairs)
+  proved require will_do(smallest, needs, reactions)
   proved require every kit: List<Product> {
-    if will_do(kit, needs, pairs) and is_from(kit, needs) { smallest.size <= kit.size }
+    if will_do(kit, needs, reactions) and is_from(kit, needs) { smallest.size <= kit.size }
   }
 
-  claim will_do(result, needs, pairs) and result.size == smallest.size and is_from(result, needs)
+  claim will_do(result, needs, reactions)
+    and result.size == smallest.size
+    and is_from(result, needs)
   claim every kit: List<Product> {
-    if will_do(kit, needs, pairs) and kit.size == smallest.size {
+    if will_do(kit, needs, reactions) and kit.size == smallest.size {
       is_as_cheap(result, kit, picks, demand)
     }
   }
 
-  kits = kits_within(smallest.size, search.narrowest(needs), pairs)
-  prove every kit in kits { will_do(kit, needs, pairs) and is_from(kit, needs) }
+  kits = kits_within(smallest.size, search.narrowest(needs), reactions)
+  prove every kit in kits { will_do(kit, needs, reactions) and is_from(kit, needs) }
   best = cheapest_of(kits, kits.first() else panic("the smallest kit is among them"), picks, demand)
   prove every kit: List<Product> {
-    if will_do(kit, needs, pairs) and kit.size == smallest.size {
+    if will_do(kit, needs, reactions) and kit.size == smallest.size {
       is_as_cheap(best, kit, picks, demand)
     }
   } by {
@@ -194,13 +196,13 @@ spec fn is_matched(kit: [Product], kits: [List<Product>]) -> Bool {
 }
 
 // Every kit of at most this size that will do, apart from some that have a spare bottle.
-fn kits_within(size: Size, needs: [Need], pairs: Pairs) -> List<List<Product>> {
+fn kits_within(size: Size, needs: [Need], reactions: ReactionRule) -> List<List<Product>> {
   claim every kit in result {
-    will_do(kit, needs, pairs) and kit.size <= size and is_from(kit, needs)
+    will_do(kit, needs, reactions) and kit.size <= size and is_from(kit, needs)
   }
 
   claim every kit: List<Product> {
-    if will_do(kit, needs, pairs) and kit.size <= size { is_matched(kit, result) }
+    if will_do(kit, needs, reactions) and kit.size <= size { is_matched(kit, result) }
   }
 
   claim terminates
@@ -212,7 +214,7 @@ fn kits_within(size: Size, needs: [Need], pairs: Pairs) -> List<List<Product>> {
   var kits = List<List<Product>>()
   for at, product in first {
     invariant every kit: List<Product> {
-      if will_do(kit, needs, pairs)
+      if will_do(kit, needs, reactions)
           and kit.size <= size
           and first[..at].any(tried => kit.has(tried)) {
         is_matched(kit, kits)
@@ -220,11 +222,11 @@ fn kits_within(size: Size, needs: [Need], pairs: Pairs) -> List<List<Product>> {
     }
 
     // The kits that have an earlier product are already listed.
-    left = left_by(product, needs, first[..at], pairs)
-    rests = kits_within(size - 1, left, pairs)
+    left = left_by(product, needs, first[..at], reactions)
+    rests = kits_within(size - 1, left, reactions)
     more = rests.map(rest => rest + [product])
     prove every kit: List<Product> {
-      if will_do(kit, needs, pairs)
+      if will_do(kit, needs, reactions)
           and kit.size <= size
           and kit.has(product)
           and not first[..at].any(tried => kit.has(tried)) {
@@ -251,15 +253,22 @@ proof fn match_grows(kit: [Product], at: Size, rests: [List<Product>]) {
 }
 
 // What the rest of a kit has to meet, if it has this product and none of those that are passed.
-fn left_by(product: Product, needs: [Need], passed: [Product], pairs: Pairs) -> List<Need> {
+fn left_by(
+  product: Product,
+  needs: [Need],
+  passed: [Product],
+  reactions: ReactionRule,
+) -> List<Need> {
   claim every rest: List<Product> {
-    if will_do(rest, result, pairs) and is_from(rest, result) {
-      will_do(rest + [product], needs, pairs) and is_from(rest, needs)
+    if will_do(rest, result, reactions) and is_from(rest, result) {
+      will_do(rest + [product], needs, reactions) and is_from(rest, needs)
     }
   }
 
   claim every kit: List<Product> {
-    if will_do(kit, needs, pairs) and kit.has(product) and not passed.any(other => kit.has(other)) {
+    if will_do(kit, needs, reactions)
+        and kit.has(product)
+        and not passed.any(other => kit.has(other)) {
       meets(kit, result)
     }
   }
@@ -267,35 +276,37 @@ fn left_by(product: Product, needs: [Need], passed: [Product], pairs: Pairs) -> 
   claim every need in result { not need.has(product) }
 
   unmet = needs.filter(need => not need.has(product))
-  left = unmet.map(need => partners_of(product, need, passed, pairs))
+  left = unmet.map(need => partners_of(product, need, passed, reactions))
   prove every kit: List<Product> {
-    if will_do(kit, needs, pairs) and kit.has(product) and not passed.any(other => kit.has(other)) {
+    if will_do(kit, needs, reactions)
+        and kit.has(product)
+        and not passed.any(other => kit.has(other)) {
       meets(kit, left)
     }
   }
 
   prove every rest: List<Product> {
-    if will_do(rest, left, pairs) and is_from(rest, left) {
-      will_do(rest + [product], needs, pairs)
+    if will_do(rest, left, reactions) and is_from(rest, left) {
+      will_do(rest + [product], needs, reactions)
     }
   } by {
     prove meets(rest, unmet)
     prove meets(rest + [product], needs)
-    if pairs == :barred { mixing.stays_compatible(rest, product) }
+    if reactions == :barred { mixing.still_has_no_reaction(rest, product) }
   }
 
   search.narrowest(left)
 }
 
-fn partners_of(product: Product, need: Need, passed: [Product], pairs: Pairs) -> Need {
+fn partners_of(product: Product, need: Need, passed: [Product], reactions: ReactionRule) -> Need {
   claim every other: Product {
     result.has(other)
       == (need.has(other)
         and not passed.has(other)
-        and (pairs == :allowed or not other.reacts_with(product)))
+        and (reactions == :allowed or not other.reacts_with(product)))
   }
 
   need.filter(
-    other => not passed.has(other) and (pairs == :allowed or not other.reacts_with(product))
+    other => not passed.has(other) and (reactions == :allowed or not other.reacts_with(product))
   )
 }

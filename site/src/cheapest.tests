@@ -11,7 +11,7 @@ test "passing over whole groups finds as cheap a kit as pricing every one" {
     == kits.map(kit => plan.weekly_cost(plan.cart + kit)).min()
 }
 
-test "each kit is listed once, and one with a pair only if that's allowed" {
+test "each kit is listed once, and one with a reaction only if that's allowed" {
   needs: List<Need> = [[:lemon_drop, :white_flag], [:lemon_drop, :suds], [:white_flag, :suds]]
   expect kits_within(2, needs, :allowed).size == 3
   expect kits_within(2, needs, :barred) == [[:suds, :lemon_drop], [:suds, :white_flag]]

@@ -6,23 +6,23 @@ with test_tabs
 
 test "products are ranked by uncovered jobs, and then by cost once diluted" {
   tab = open_step("kit")
-  expect tab.count(css(".offer")) == 6
+  expect tab.count(css(".candidate")) == 6
   tab.click("Show 11 more")
-  expect tab.texts(css(".offer .title")) == [
+  expect tab.texts(css(".candidate .title")) == [
     "Soft Tide", "Odd Job", "Daybreak", "Night Watch", "Quarry", "Rinse Cycle", "Scale Hammer",
     "Quick Dry", "White Flag", "Suds & Co", "Short Order", "Lemon Drop", "Fizz", "Clean Slate",
     "Red Herring", "Elbow Grease", "Spore War",
   ]
-  expect tab.texts(css(".offer .figures"))[..3]
+  expect tab.texts(css(".candidate .figures"))[..3]
     == ["+3 jobs $1.90 a liter", "+3 jobs $5.20 a liter", "+2 jobs 3.6¢ a liter"]
-  expect tab.texts(css(".offer .barred"))[..2] == ["Unsafe for 2 more", "Unsafe for 1 more"]
+  expect tab.texts(css(".candidate .barred"))[..2] == ["Unsafe for 2 more", "Unsafe for 1 more"]
   expect tab.texts(css("summary")) == ["Would do damage (4)", "Nothing left for them to clean (11)"]
 }
 
 test "each pick ranks the rest again" {
   tab = open_step("kit")
   tab.click("Pick Soft Tide")
-  expect tab.texts(css(".offer .title"))[..5]
+  expect tab.texts(css(".candidate .title"))[..5]
     == ["Daybreak", "Night Watch", "Odd Job", "Quick Dry", "White Flag"]
   expect tab.texts(css("h1")) == ["1 bottle, 3 of 7 jobs covered"]
   expect tab.texts(css(".verdict")) == [
@@ -80,7 +80,7 @@ test "the keyboard can find out what Spare means" {
     == ["You could put this one back without losing a job."]
 }
 
-test "a pair that reacts is named for as long as both are on the cart" {
+test "a reaction is named for as long as both bottles are on the cart" {
   tab = open_step("kit", cart: [:white_flag], site: helpers.basin)
   expect tab.texts(css(".reaction")) == []
   tab.click("Pick Lemon Drop")
@@ -89,7 +89,7 @@ test "a pair that reacts is named for as long as both are on the cart" {
   expect tab.texts(css(".reaction")) == []
 }
 
-test "fewer bottles are said to do, unless the cart has no pair and every smaller kit has one" {
+test "fewer bottles are said to do, unless the cart has no reaction and every smaller kit has one" {
   site = helpers.with_typical_rooms(["Lobby", "Washroom", "Office"])
   shared: List<Product> = [:daybreak, :quarry, :red_herring, :beeline, :deep_pile]
   fewer = "That covers all that can be covered, but 6 bottles would do."

@@ -1,4 +1,4 @@
-test "each pair that clashes is listed once" {
-  expect clashes([:lemon_drop, :daybreak, :white_flag, :skylark])
+test "each reaction is listed once" {
+  expect reactions([:lemon_drop, :daybreak, :white_flag, :skylark])
     == [(:lemon_drop, :white_flag), (:white_flag, :skylark)]
 }

@@ -121,7 +121,7 @@ pub fn Model.weekly_cost(self, kit: [Product]) -> Int {
   @weekly_mixes(kit).map((bottle, ml) => ml * ((cost(bottle) + 750) / 1500)).sum()
 }
 
-pub fn bad_pairs(kit: [Product]) -> List<(Product, Product)> {
+pub fn reactions(kit: [Product]) -> List<(Product, Product)> {
   var pairs = List<(Product, Product)>()
   for at, first in kit {
     for second in kit[at + 1..] {
@@ -174,7 +174,7 @@ fn Model.best_of(self, ways: [List<Product>], picks: [Product]) -> List<List<Pro
 
 fn Model.score(self, added: [Product], picks: [Product]) -> (Bool, Int, Int) {
   (
-    bad_pairs(picks + added).size > bad_pairs(picks).size,
+    reactions(picks + added).size > reactions(picks).size,
     @weekly_cost(picks + added),
     added.sum(cost),
   )
@@ -195,15 +195,15 @@ pub data ModelOffer { title: Text, kit: List<Product> }
 pub fn Model.right_offers(self) -> List<List<ModelOffer>> {
   ways = @ways_to_finish([])
   smallest = @best_of(ways, [])
-  safest = @best_of(ways.filter(way => bad_pairs(way).is_empty()), [])
+  unreactive = @best_of(ways.filter(way => reactions(way).is_empty()), [])
   var fresh = List<List<ModelOffer>>()
   for kit in smallest {
     fewest = ModelOffer { title: "Fewest possible", kit }
-    if bad_pairs(kit).is_empty() or safest.is_empty() {
+    if reactions(kit).is_empty() or unreactive.is_empty() {
       fresh.push([fewest])
     } else {
-      for safe in safest {
-        fresh.push([fewest, ModelOffer { title: "Nothing that reacts", kit: safe }])
+      for other in unreactive {
+        fresh.push([fewest, ModelOffer { title: "Nothing that reacts", kit: other }])
       }
     }
   }

@@ -238,12 +238,12 @@ test "whatever blanks are saved or typed, everything on the cards has a name of 
   set_time_limit(120s)
   var rng = random.new(each(0..random_buildings))
   var site = model.random_model(edit rng).building()
-  choices = blank_names + ["New room", "vanity", "Floor", "Floor (2)"]
-  site.name = choices[rng.below(choices.size)]
+  saved_names = blank_names + ["New room", "vanity", "Floor", "Floor (2)"]
+  site.name = saved_names[rng.below(saved_names.size)]
   for edit room in site.rooms {
-    room.name = choices[rng.below(choices.size)]
+    room.name = saved_names[rng.below(saved_names.size)]
     for edit spot in room.spots {
-      spot.name = choices[rng.below(choices.size)]
+      spot.name = saved_names[rng.below(saved_names.size)]
       spot.surface = [Surface.marble, :terrazzo, :vinyl][rng.below(3)]
     }
   }

@@ -1,17 +1,17 @@
 // The kits that "Suggest a kit" offers.
 import ./catalog { Product }
 import ./jobs { Job }
-import ./mixing { is_compatible }
+import ./mixing { has_no_reaction }
 import ./suggest {
-  compatible_kit, costs_least, fresh_kit_costs_least, has_no_spare, is_complete,
-  is_safe_and_complete, suggest,
+  costs_least, fresh_kit_costs_least, has_no_spare, is_complete, is_complete_without_reaction,
+  kit_without_reaction, suggest,
 }
 import ./usage { Demand }
 
 pub table Aim | title: Str {
   finish      | "Finish my cart"
   fewest      | "Fewest possible"
-  compatible  | "Nothing that reacts"
+  no_reaction | "Nothing that reacts"
 }
 
 pub data Offer { key aim: Aim, kit: List<Product> }
@@ -25,8 +25,8 @@ pub fn offers_for(cart: [Product], offered: [Product], work: [Job], demand: Dema
 
   // She's never left to choose among kits that react, if there's one that doesn't.
   claim every kit: List<Product> {
-    if is_safe_and_complete(kit, offered, work) {
-      any offer in result { is_compatible(offer.kit) }
+    if is_complete_without_reaction(kit, offered, work) {
+      any offer in result { has_no_reaction(offer.kit) }
     }
   }
 
@@ -35,21 +35,22 @@ pub fn offers_for(cart: [Product], offered: [Product], work: [Job], demand: Dema
     match offer.aim {
       :finish => offer.kit == suggest(cart, offered, work, demand)
       :fewest => have_same_bottles(offer.kit, suggest([], offered, work, demand))
-      :compatible =>
-        compatible_kit(offered, work, demand) is some(kit) and have_same_bottles(offer.kit, kit)
+      :no_reaction => kit_without_reaction(offered, work, demand) is some(kit)
+        and have_same_bottles(offer.kit, kit)
     }
   }
 
   claim any offer in result { offer.aim == :fewest }
-  claim (any offer in result { offer.aim == :compatible })
-    == (not is_compatible(suggest([], offered, work, demand))
-      and compatible_kit(offered, work, demand) is not none)
+  claim (any offer in result { offer.aim == :no_reaction })
+    == (not has_no_reaction(suggest([], offered, work, demand))
+      and kit_without_reaction(offered, work, demand) is not none)
   claim any offer in result { offer.kit == suggest(cart, offered, work, demand) }
 
   fewest = suggest([], offered, work, demand)
   var offers: List<Offer> = [Offer { aim: :fewest, kit: fewest }]
-  if not mixing.clashes(fewest).is_empty() and compatible_kit(offered, work, demand) is some(kit) {
-    offers.push(Offer { aim: :compatible, kit })
+  if not mixing.reactions(fewest).is_empty()
+      and kit_without_reaction(offered, work, demand) is some(kit) {
+    offers.push(Offer { aim: :no_reaction, kit })
   }
 
   // If finishing the cart comes to one of those, the picks keep their places in it.
@@ -62,7 +63,7 @@ pub fn offers_for(cart: [Product], offered: [Product], work: [Job], demand: Dema
   offers
 }
 
-// No kit as small as "Fewest possible", and as free of pairs, covers as much for less a week.
+// No kit as small as "Fewest possible", and as free of reactions, covers as much for less a week.
 pub proof fn fewest_costs_least(
   offer: Offer,
   cart: [Product],
@@ -75,7 +76,7 @@ pub proof fn fewest_costs_least(
 
   spec fewest = suggest([], offered, work, demand)
   prove have_same_bottles(offer.kit, fewest)
-  prove is_compatible(fewest) == is_compatible(offer.kit)
+  prove has_no_reaction(fewest) == has_no_reaction(offer.kit)
   usage.order_is_ignored(demand, offer.kit, fewest)
   fresh_kit_costs_least(offered, work, demand)
 }

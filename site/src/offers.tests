@@ -8,7 +8,7 @@ fn offers_for_site(site: Building, cart: [Product], offered: [Product]) -> List<
   offers_for(cart, offered, jobs.all_jobs(site), Demand(site.rooms))
 }
 
-test "each of the 255 mixes of the typical rooms is offered a kit with no pair" {
+test "each of the 255 mixes of the typical rooms is offered a kit with no reaction" {
   set_time_limit(120s)
   for mix in 1..256 {
     var site = copy examples.empty_building
@@ -17,7 +17,7 @@ test "each of the 255 mixes of the typical rooms is offered a kit with no pair" 
     }
 
     expect offers_for_site(site, [], Product.all)
-      .any(offer => model.bad_pairs(offer.kit).is_empty())
+      .any(offer => model.reactions(offer.kit).is_empty())
   }
 }
 

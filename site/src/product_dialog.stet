@@ -32,7 +32,7 @@ pub view ProductDialog() {
       </div>
     </div>
     <Back product={product}/>
-    <footer><Choices product={product}/></footer>
+    <footer><Buttons product={product}/></footer>
   </dialog.Dialog>
 }
 
@@ -74,7 +74,7 @@ view Damages(product: Product) {
   </ul>
 }
 
-view Choices(product: Product) {
+view Buttons(product: Product) {
   <button class="ghost" autofocus on.click={close()}>"Close"</button>
   if store.ruled_out.has(product) {
     <button on.click={store.change(it => it.allow(product))}>"Put it on offer again"</button>

@@ -27,7 +27,7 @@ test "a product that's ruled out leaves the cart, the ranking and the suggestion
   tab.click("Kit")
   expect tab.texts(css("h1")) == ["0 bottles, 0 of 7 jobs covered"]
   expect tab.has_text(css(".verdict"), "Nothing on offer can safely do 2 jobs.")
-  expect not tab.texts(css(".offer .title")).has("Soft Tide")
+  expect not tab.texts(css(".candidate .title")).has("Soft Tide")
 
   tab.click("Suggest a kit")
   expect tab.texts(css("dialog li strong")) == ["Odd Job", "Rinse Cycle"]
@@ -37,7 +37,7 @@ test "a product that's ruled out leaves the cart, the ranking and the suggestion
   tab.click("Soft Tide")
   tab.click("Put it on offer again")
   tab.click("Close")
-  expect tab.texts(css(".offer .title")).first() == "Soft Tide"
+  expect tab.texts(css(".candidate .title")).first() == "Soft Tide"
 }
 
 test "a bottle is put back from its label, and stays on offer" {
@@ -46,5 +46,5 @@ test "a bottle is put back from its label, and stays on offer" {
   tab.click("Put it back")
   tab.click("Kit")
   expect tab.texts(css(".loaded strong")) == ["Daybreak"]
-  expect tab.texts(css(".offer .title")).first() == "Soft Tide"
+  expect tab.texts(css(".candidate .title")).first() == "Soft Tide"
 }

@@ -1,7 +1,7 @@
 section { display: grid; gap: .6rem; outline: none }
 .helpful { display: grid; gap: .4rem; margin: 0; padding: 0; list-style: none }
 
-.offer {
+.candidate {
   display: grid;
   grid-template-columns: 2.2rem minmax(0, 1fr) auto auto;
   gap: .7rem;
@@ -12,7 +12,7 @@ section { display: grid; gap: .6rem; outline: none }
   background: var(--card);
 }
 
-.offer:hover, .offer:focus-within { border-color: var(--primary); background: var(--tint) }
+.candidate:hover, .candidate:focus-within { border-color: var(--primary); background: var(--tint) }
 .picture { display: flex; justify-content: center }
 .about, .figures { display: grid; justify-items: start; line-height: 1.3 }
 .figures { justify-items: end; font-variant-numeric: tabular-nums }

@@ -33,7 +33,7 @@ pub view RankedList(edit preview: Product?) {
       for at, candidate in @ranked.helpful
           if @shows_all or at < shown_at_first
           key candidate.product {
-        <Offer
+        <CandidateRow
           candidate={candidate}
           on.pointerenter={@preview = candidate.product}
           on.focusin={@preview = candidate.product}
@@ -56,10 +56,10 @@ pub view RankedList(edit preview: Product?) {
   </section>
 }
 
-view Offer(candidate: Candidate, ...li) {
+view CandidateRow(candidate: Candidate, ...li) {
   product = candidate.product
 
-  <li class="offer" ...>
+  <li class="candidate" ...>
     <span class="picture"><Bottle product={product}/></span>
     <div class="about">
       <button class="plain title" on.click={product_dialog.show(product)}>{product.title}</button>

@@ -79,7 +79,7 @@ view Warnings(room: Room, kit: [Product], used: [Product]) {
         </span>
       </li>
     }
-    for at, (first, second) in mixing.clashes(used) key at {
+    for at, (first, second) in mixing.reactions(used) key at {
       <li>
         <Icon name={icons.flask_conical_off}/>
         "Never mix {first.title} with {second.title}. Rinse between them."

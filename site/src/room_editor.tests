@@ -29,7 +29,7 @@ test "a bad count is refused, and leaves no step to undo" {
 test "forty bathrooms outweigh a lobby, in the ranking and in the catalog" {
   site = with_count(with_typical_rooms(["Marble bathroom", "Lobby"]), "Marble bathroom", 40)
   tab = open_step("kit", site: site)
-  expect tab.texts(css(".offer :is(.title, .gain)"))[..6]
+  expect tab.texts(css(".candidate :is(.title, .gain)"))[..6]
     == ["Night Watch", "+124 jobs", "Odd Job", "+123 jobs", "Quick Dry", "+121 jobs"]
 
   tab.click("Catalog")

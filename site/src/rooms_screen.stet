@@ -12,13 +12,13 @@ import ./store
 import ./swatch { Swatch }
 import ./wording
 
-var chosen_id = 0
+var opened_id = 0
 
-live open_room: Room? = store.site.room(@chosen_id) else store.site.rooms.first()
+live open_room: Room? = store.site.room(@opened_id) else store.site.rooms.first()
 
 // On a phone, or far down a long list, the room that's opened would be out of sight.
 fn open(id: Int) {
-  @chosen_id = id
+  @opened_id = id
   Window.scroll_into_view("room-heading")
 }
 

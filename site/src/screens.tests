@@ -74,12 +74,12 @@ fn warnings_for(room: ModelRoom, cart: [Product]) -> List<Text> {
   used = cart.filter(
     bottle => room.spots.any(spot => room.jobs_on(spot).any(job => job.bottle(cart) == bottle))
   )
-  warnings + model.bad_pairs(used)
+  warnings + model.reactions(used)
     .map(((a, b)) => "Never mix {a.title} with {b.title}. Rinse between them.")
 }
 
 fn reactions_in(kit: [Product]) -> List<Text> {
-  model.bad_pairs(kit).map(((a, b)) => "{a.title} and {b.title} react dangerously.")
+  model.reactions(kit).map(((a, b)) => "{a.title} and {b.title} react dangerously.")
 }
 
 fn check_cards(tab: BrowserTab, plan: Model) {
@@ -107,7 +107,7 @@ fn check_cards(tab: BrowserTab, plan: Model) {
   })
 
   expect left.is_empty() or tab.is_visible("{jobs(written_out(left).size)} uncovered")
-  expect tab.texts(css(".clashes li")) == reactions_in(plan.cart)
+  expect tab.texts(css(".reaction-list li")) == reactions_in(plan.cart)
 }
 
 test "the cards agree with the model" {
@@ -178,10 +178,10 @@ fn check_ranking(tab: BrowserTab, plan: Model) -> List<Product> {
     .filter(product => left.any(job => job.allows(product)))
     .sorted_by(product => (-left.count(job => job.allows(product)), model.cost(product)))
   if helpful.size > 6 { tab.click("Show {helpful.size - 6} more") }
-  expect tab.texts(css(".offer .title")) == helpful.map(product => Text(product.title))
-  expect tab.texts(css(".offer .gain"))
+  expect tab.texts(css(".candidate .title")) == helpful.map(product => Text(product.title))
+  expect tab.texts(css(".candidate .gain"))
     == helpful.map(product => "+{jobs(left.count(job => job.allows(product)))}")
-  expect tab.texts(css(".offer .barred"))
+  expect tab.texts(css(".candidate .barred"))
     == helpful
       .map(product => left.count(job => job.is_shifted_by(product) and not job.allows(product)))
       .filter(count => count > 0)
@@ -241,7 +241,7 @@ test "each kit in the dialog does all that can be done, needs every bottle, and 
   expect plan.right_offers()
     .has(List.filled_by(kits.size, at => ModelOffer { title: titles[at], kit: kits[at] }))
   expect tab.is_visible("Every kit that covers as much has bottles that react.")
-    == plan.ways_to_finish([]).all(kit => not model.bad_pairs(kit).is_empty())
+    == plan.ways_to_finish([]).all(kit => not model.reactions(kit).is_empty())
 
   fewest = kits[titles.find("Fewest possible") else panic("it's always offered")]
   expect kits.all(kit => fewest.size <= kit.size)
@@ -251,9 +251,9 @@ test "each kit in the dialog does all that can be done, needs every bottle, and 
     plan.offered(),
   )
 
-  chosen = rng.below(kits.size)
-  tab.click(css("dialog article:nth-of-type({chosen + 1}) button"))
-  plan.cart = kits[chosen]
+  loaded = rng.below(kits.size)
+  tab.click(css("dialog article:nth-of-type({loaded + 1}) button"))
+  plan.cart = kits[loaded]
   check_cart_and_board(tab, plan)
 }
 
@@ -287,7 +287,7 @@ test "the order agrees with buying a bottle at a time, until there's enough" {
 
 fn figures_shown(plan: Model) -> List<Text> {
   tab = open_model("kit", plan)
-  on_kit = tab.texts(css(".cart-panel, .offer"))
+  on_kit = tab.texts(css(".cart-panel, .candidate"))
   tab.click("Order")
   on_kit + tab.texts(css("main"))
 }

@@ -1,7 +1,7 @@
 // Finds a smallest kit, exactly, by branch and bound. Always taking the bottle that does the most
 // jobs would be simpler, but it often ends with one too many.
 import ./catalog { Product }
-import ./mixing { is_compatible }
+import ./mixing { has_no_reaction }
 
 // The products that could do some job. A kit meets the need by having any one of them.
 pub type Need = List<Product>
@@ -131,42 +131,51 @@ pub fn smallest_kit(needs: [Need]) -> List<Product> {
   smallest_under(narrow, Product.all.size + 1) else panic("the whole catalog meets every need")
 }
 
-// Whether the kit meets the needs, with just the allowed products and no pair that reacts.
-pub spec fn meets_safely(kit: [Product], needs: [Need], allowed: [Product]) -> Bool {
-  meets(kit, needs) and kit.all(bottle => allowed.has(bottle)) and is_compatible(kit)
+// Whether the kit meets the needs, with just the allowed products and no reaction.
+pub spec fn meets_without_reaction(kit: [Product], needs: [Need], allowed: [Product]) -> Bool {
+  meets(kit, needs) and kit.all(bottle => allowed.has(bottle)) and has_no_reaction(kit)
 }
 
-// Whether it's a smallest of the kits that meet the needs safely, or none if there aren't any.
-spec fn is_smallest_safe_kit(found: List<Product>?, needs: [Need], allowed: [Product]) -> Bool {
-  (if found is some(best) { meets_safely(best, needs, allowed) }) and every kit: List<Product> {
-    if meets_safely(kit, needs, allowed) { found is some(best) and best.size <= kit.size }
-  }
+// Whether it's a smallest of the kits that meet the needs with no reaction, or none if there aren't
+// any.
+spec fn is_smallest_kit_without_reaction(
+  found: List<Product>?,
+  needs: [Need],
+  allowed: [Product],
+) -> Bool {
+  (if found is some(best) { meets_without_reaction(best, needs, allowed) })
+    and every kit: List<Product> {
+      if meets_without_reaction(kit, needs, allowed) {
+        found is some(best) and best.size <= kit.size
+      }
+    }
 }
 
-// Finds the smallest kit, and if that has a pair, looks again without one side or the other. Few
-// kinds of ingredient react, so it never has to look many times.
-pub fn smallest_compatible_kit(needs: [Need], allowed: [Product]) -> List<Product>? {
-  claim is_smallest_safe_kit(result, needs, allowed)
+// Finds the smallest kit, and if that has a reaction, looks again without one side or the other.
+// Few kinds of ingredient react, so it never has to look many times.
+pub fn smallest_kit_without_reaction(needs: [Need], allowed: [Product]) -> List<Product>? {
+  claim is_smallest_kit_without_reaction(result, needs, allowed)
   claim terminates
   decreases allowed.size
 
   left = limited_to(allowed, needs)
   if left.any(need => need.is_empty()) { return none }
   smallest = smallest_kit(left)
-  (suspect, partner) = mixing.clashes(smallest).first() else return smallest
+  (suspect, partner) = mixing.reactions(smallest).first() else return smallest
 
-  // A kit with no pair either lacks this bottle, or lacks all that react with it.
+  // A kit with no reaction either lacks this bottle, or lacks all that react with it.
   without_suspect = allowed.filter(product => product != suspect)
   without_partners = allowed.filter(product => not product.reacts_with(suspect))
   prove allowed.has(suspect) and allowed.has(partner) and partner.reacts_with(suspect)
   prove every kit: List<Product> {
-    meets_safely(kit, needs, allowed)
-      == (meets_safely(kit, left, without_suspect) or meets_safely(kit, left, without_partners))
+    meets_without_reaction(kit, needs, allowed)
+      == (meets_without_reaction(kit, left, without_suspect)
+        or meets_without_reaction(kit, left, without_partners))
   }
 
   smaller_of(
-    smallest_compatible_kit(left, without_suspect),
-    smallest_compatible_kit(left, without_partners),
+    smallest_kit_without_reaction(left, without_suspect),
+    smallest_kit_without_reaction(left, without_partners),
   )
 }
 

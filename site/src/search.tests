@@ -9,8 +9,8 @@ fn best_kit(needs: [Need]) -> List<Product> {
   cheapest_like(smallest_kit(needs), needs, :allowed, [], Demand([]))
 }
 
-fn best_compatible_kit(needs: [Need], allowed: [Product]) -> List<Product>? {
-  smallest = try smallest_compatible_kit(needs, allowed)
+fn best_kit_without_reaction(needs: [Need], allowed: [Product]) -> List<Product>? {
+  smallest = try smallest_kit_without_reaction(needs, allowed)
   cheapest_like(smallest, limited_to(allowed, needs), :barred, [], Demand([]))
 }
 
@@ -40,12 +40,12 @@ test "it agrees with trying every kit" (masks: List<u8>) {
   expect size_and_cost(best_kit(needs)) == best
 }
 
-test "a kit with no pair may be larger, or there may be none" {
+test "a kit with no reaction may be larger, or there may be none" {
   needs: List<Need> = [[:lemon_drop], [:white_flag, :suds], [:white_flag, :quarry]]
-  expect best_compatible_kit(needs, Product.all).map(kit => Set.of(kit))
+  expect best_kit_without_reaction(needs, Product.all).map(kit => Set.of(kit))
     == Set.of([Product.lemon_drop, :suds, :quarry])
-  expect best_compatible_kit(needs, [:lemon_drop, :white_flag, :suds]) is none
-  expect best_compatible_kit([], []) == some([])
+  expect best_kit_without_reaction(needs, [:lemon_drop, :white_flag, :suds]) is none
+  expect best_kit_without_reaction([], []) == some([])
 }
 
 // One of each kind that reacts, and one that doesn't.
@@ -53,15 +53,15 @@ const lively: List<Product> = [
   :white_flag, :lemon_drop, :scale_hammer, :fizz, :skylark, :quick_dry, :long_haul, :saddler,
 ]
 
-test "the best kit with no pair agrees with trying every kit" (masks: List<u8>, banned: u8) {
+test "the best kit with no reaction agrees with trying every kit" (masks: List<u8>, banned: u8) {
   needs = masks.filter(mask => mask != 0).map(mask => chosen_by(mask, lively))
   best = List
     .filled_by(256, mask => chosen_by(u8(mask) & ~banned, lively))
     .filter(kit => needs.all(need => need.any(product => kit.has(product))))
-    .filter(kit => model.bad_pairs(kit).is_empty())
+    .filter(kit => model.reactions(kit).is_empty())
     .map(size_and_cost)
     .min()
-  expect best_compatible_kit(needs, chosen_by(~banned, lively)).map(kit => size_and_cost(kit))
+  expect best_kit_without_reaction(needs, chosen_by(~banned, lively)).map(kit => size_and_cost(kit))
     == best
 }
 

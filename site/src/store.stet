@@ -55,9 +55,9 @@ pub live impossible_total = jobs.tally(@impossible)
 tested claim @site.has_distinct_names()
 tested claim @site.is_all_named()
 
-// Every edit goes through here, and is one step to undo if it changes anything. `make_change` has to
-// be pure, and in a view's `fn`, a parameter is live state that a pure function can't read. So such
-// a caller first gives the value a name, as in `id = spot.id`. A handler in markup needn't.
+// Every edit goes through here, and is one step to undo if it changes anything. `make_change` has
+// to be pure, and in a view's `fn`, a parameter is live state that a pure function can't read. So
+// such a caller first gives the value a name, as in `id = spot.id`. A handler in markup needn't.
 pub fn change<R: Owned>(make_change: pure fn(edit Plan) -> R) -> R {
   (before, answer) = @saved.change(it => (copy it, make_change(edit it)))
   if before != @saved.value { @history.record(before) }

@@ -2,7 +2,7 @@
 import ./catalog { Product }
 import ./cheapest { cheapest_like, is_as_cheap, is_like, liter_costs }
 import ./jobs { Job, can_do, covers }
-import ./mixing { is_compatible, is_safe_beside }
+import ./mixing { has_no_reaction, has_no_reaction_with }
 import ./search { Need, meets }
 import ./usage { Demand }
 
@@ -20,9 +20,11 @@ pub spec fn has_no_spare(kit: [Product], work: [Job]) -> Bool {
   }
 }
 
-// Whether it's on offer, covers all that can be covered, and has no pair that reacts.
-pub spec fn is_safe_and_complete(kit: [Product], offered: [Product], work: [Job]) -> Bool {
-  kit.all(bottle => offered.has(bottle)) and is_complete(kit, offered, work) and is_compatible(kit)
+// Whether it's on offer, covers all that can be covered, and has no reaction.
+pub spec fn is_complete_without_reaction(kit: [Product], offered: [Product], work: [Job]) -> Bool {
+  kit.all(bottle => offered.has(bottle))
+    and is_complete(kit, offered, work)
+    and has_no_reaction(kit)
 }
 
 // The bottles in the kit that she hasn't picked.
@@ -30,16 +32,16 @@ spec fn additions(kit: [Product], picks: [Product]) -> [Product] {
   kit.filter(bottle => not picks.has(bottle))
 }
 
-spec fn adds_no_pair(added: [Product], picks: [Product]) -> Bool {
-  is_compatible(added) and is_safe_beside(added, picks)
+spec fn adds_no_reaction(added: [Product], picks: [Product]) -> Bool {
+  has_no_reaction(added) and has_no_reaction_with(added, picks)
 }
 
-// It's better to add fewer bottles, then to add no pair that reacts, and then to spend less.
+// It's better to add fewer bottles, then to add no reaction, and then to spend less.
 spec fn is_preferred(added: [Product], other: [Product], picks: [Product], demand: Demand) -> Bool {
   if added.size != other.size {
     added.size < other.size
-  } else if adds_no_pair(added, picks) != adds_no_pair(other, picks) {
-    adds_no_pair(added, picks)
+  } else if adds_no_reaction(added, picks) != adds_no_reaction(other, picks) {
+    adds_no_reaction(added, picks)
   } else {
     is_as_cheap(added, other, picks, demand)
   }
@@ -93,7 +95,7 @@ pub spec fn costs_least(kit: [Product], offered: [Product], work: [Job], demand:
     if rival.all(bottle => offered.has(bottle))
         and is_complete(rival, offered, work)
         and rival.size <= kit.size
-        and (is_compatible(rival) or not is_compatible(kit)) {
+        and (has_no_reaction(rival) or not has_no_reaction(kit)) {
       demand.cost(kit) <= demand.cost(rival)
     }
   }
@@ -112,10 +114,10 @@ pub proof fn fresh_kit_costs_least(offered: [Product], work: [Job], demand: Dema
 }
 
 // The best complete kit in which nothing reacts, however large, or none if there isn't one.
-pub fn compatible_kit(offered: [Product], work: [Job], demand: Demand) -> List<Product>? {
-  claim if result is some(best) { is_safe_and_complete(best, offered, work) }
+pub fn kit_without_reaction(offered: [Product], work: [Job], demand: Demand) -> List<Product>? {
+  claim if result is some(best) { is_complete_without_reaction(best, offered, work) }
   claim every kit: List<Product> {
-    if is_safe_and_complete(kit, offered, work) {
+    if is_complete_without_reaction(kit, offered, work) {
       result is some(best) and is_preferred(best, kit, [], demand)
     }
   }
@@ -125,10 +127,10 @@ pub fn compatible_kit(offered: [Product], work: [Job], demand: Demand) -> List<P
   claim never panics except ["deep recursion"]
 
   needs = needs_of(work, offered)
-  smallest = try search.smallest_compatible_kit(needs, offered)
+  smallest = try search.smallest_kit_without_reaction(needs, offered)
   found = cheapest_like(smallest, needs, :barred, [], demand)
   prove every kit: List<Product> {
-    if is_safe_and_complete(kit, offered, work) {
+    if is_complete_without_reaction(kit, offered, work) {
       found.size <= kit.size and is_preferred(found, kit, [], demand)
     }
   }
@@ -136,27 +138,26 @@ pub fn compatible_kit(offered: [Product], work: [Job], demand: Demand) -> List<P
   best = in_catalog_order(found)
   proof like_is_preferred(best, found, [], demand)
 
-  // Without one of its bottles it would still have no pair, so it can't still be complete.
+  // Without one of its bottles it would still have no reaction, so it can't still be complete.
   prove every at in 0..best.size { not is_complete(best.without(at), offered, work) } by {
     prove best.without(at).all(bottle => best.has(bottle))
-    prove is_compatible(best.without(at))
+    prove has_no_reaction(best.without(at))
   }
 
   best
 }
 
-// Whether a complete cart has no pair that reacts, though every smaller kit that's complete has
-// one.
-pub fn is_smallest_compatible(cart: [Product], offered: [Product], work: [Job]) -> Bool {
+// Whether a complete cart has no reaction, though every smaller kit that's complete has one.
+pub fn is_smallest_without_reaction(cart: [Product], offered: [Product], work: [Job]) -> Bool {
   claim if cart.all(bottle => offered.has(bottle)) and is_complete(cart, offered, work) {
     result
-      == (is_compatible(cart) and every kit: List<Product> {
-        if is_safe_and_complete(kit, offered, work) { cart.size <= kit.size }
+      == (has_no_reaction(cart) and every kit: List<Product> {
+        if is_complete_without_reaction(kit, offered, work) { cart.size <= kit.size }
       })
   }
 
-  mixing.clashes(cart).is_empty()
-    and search.smallest_compatible_kit(needs_of(work, offered), offered)?.size == cart.size
+  mixing.reactions(cart).is_empty()
+    and search.smallest_kit_without_reaction(needs_of(work, offered), offered)?.size == cart.size
 }
 
 // The best bottles to add to the picks for these jobs alone, in the catalog's order.
@@ -192,14 +193,15 @@ fn preferred_for(
   }
 
   smallest = search.smallest_kit(needs)
-  allowed = mixing.safe_beside(picks, offered)
+  allowed = mixing.not_reacting_with(picks, offered)
   prove every kit: List<Product> {
-    (kit.all(bottle => offered.has(bottle)) and meets(kit, needs) and adds_no_pair(kit, picks))
-      == search.meets_safely(kit, needs, allowed)
+    (kit.all(bottle => offered.has(bottle)) and meets(kit, needs) and adds_no_reaction(kit, picks))
+      == search.meets_without_reaction(kit, needs, allowed)
   }
 
-  if search.smallest_compatible_kit(needs, allowed) is some(safer) and safer.size == smallest.size {
-    cheapest_like(safer, search.limited_to(allowed, needs), :barred, picks, demand)
+  if search.smallest_kit_without_reaction(needs, allowed) is some(unreactive)
+      and unreactive.size == smallest.size {
+    cheapest_like(unreactive, search.limited_to(allowed, needs), :barred, picks, demand)
   } else {
     cheapest_like(smallest, needs, :allowed, picks, demand)
   }
@@ -222,7 +224,7 @@ proof fn like_is_preferred(kit: [Product], like: [Product], picks: [Product], de
   }
 
   cheapest.like_costs_the_same(kit, like, picks, demand)
-  prove adds_no_pair(kit, picks) == adds_no_pair(like, picks)
+  prove adds_no_reaction(kit, picks) == adds_no_reaction(like, picks)
 }
 
 // A job that nothing on offer can do isn't a need. It stays uncovered.

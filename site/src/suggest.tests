@@ -40,7 +40,7 @@ const basin = [
   Job { dirt: :drinks, surface: :porcelain, beside: [] },
 ]
 
-test "a dearer kit with no pair beats one as small that has one" {
+test "a dearer kit with no reaction beats one as small that has one" {
   expect on_a_tie([], Product.all, basin) == [:suds, :lemon_drop]
   expect on_a_tie([], [:lemon_drop, :white_flag, :fizz], basin) == [:lemon_drop, :white_flag]
 }
@@ -50,17 +50,17 @@ test "what's added avoids the picks, even one that's then put back" {
   expect on_a_tie([:white_flag], Product.all, [taps]) == [:soft_tide]
 }
 
-test "a pair among the picks doesn't excuse another" {
+test "a reaction among the picks doesn't excuse another" {
   expect on_a_tie([:white_flag, :skylark], Product.all, [mirror] + basin)
     == [:white_flag, :skylark, :soft_tide]
 }
 
-test "no bottle is added just to avoid a pair" {
+test "no bottle is added just to avoid a reaction" {
   expect on_a_tie([:white_flag], Product.all, [taps, mirror]) == [:rinse_cycle]
 }
 
 // Lemon Drop reacts with both picks, and Odd Job, which is dearer, with one.
-test "two pairs count the same as one" {
+test "two reactions count the same as one" {
   scum = Job { dirt: :soap_scum, surface: :porcelain, beside: [] }
   expect on_a_tie([:white_flag, :fizz], [:odd_job, :lemon_drop], [scum]) == [:lemon_drop]
 }

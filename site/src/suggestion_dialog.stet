@@ -12,7 +12,7 @@ import ./store
 import ./wording { bottle_count, job_count }
 
 pub view SuggestionDialog(on.close) {
-  live choices = offers_for(store.cart, store.offered, store.work, store.demand)
+  live suggested = offers_for(store.cart, store.offered, store.work, store.demand)
   live covered = store.job_total - store.impossible_total
 
   fn load(kit: [Product]) {
@@ -29,11 +29,11 @@ pub view SuggestionDialog(on.close) {
       </p>
     </hgroup>
     <div class="options">
-      for offer in @choices {
+      for offer in @suggested {
         <Suggestion title={offer.aim.title} kit={offer.kit} on.load={load(copy offer.kit)}/>
       }
     </div>
-    if @choices.all(offer => not mixing.clashes(offer.kit).is_empty()) {
+    if @suggested.all(offer => not mixing.reactions(offer.kit).is_empty()) {
       <p class="unavoidable">"Every kit that covers as much has bottles that react."</p>
     }
     <footer><button class="ghost" on.click={on.close()}>"Keep my cart as it is"</button></footer>

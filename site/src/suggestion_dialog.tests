@@ -72,7 +72,7 @@ test "a basin isn't given acid and bleach, even if the bleach has been picked" {
     == ["Finish my cart: 2 bottles, $0.10 a week, White Flag, Soft Tide", fewest]
 }
 
-test "a lobby and a washroom get a smallest kit that has no pair" {
+test "a lobby and a washroom get a smallest kit that has no reaction" {
   tab = open_step("kit", site: with_typical_rooms(["Lobby", "Washroom"]))
   expect suggested_offers(tab)
     == ["Fewest possible: 4 bottles, $0.77 a week, Daybreak, Rinse Cycle, Quarry, Red Herring"]
@@ -81,7 +81,7 @@ test "a lobby and a washroom get a smallest kit that has no pair" {
 
 const unavoidable = "Every kit that covers as much has bottles that react."
 
-test "if every smallest kit has a pair, a larger one with none is offered too" {
+test "if every smallest kit has a reaction, a larger one with none is offered too" {
   tab = open_step("kit", site: with_typical_rooms(["Lobby", "Washroom", "Office"]))
   expected: List<Text> = [
     "Fewest possible: 6 bottles, $5.66 a week, Daybreak, Quarry, Fizz, Red Herring, Beeline, Deep Pile, Fizz and Red Herring react dangerously.",
@@ -99,14 +99,14 @@ test "if every smallest kit has a pair, a larger one with none is offered too" {
   expect suggested_offers(tab) == expected
 }
 
-test "picks that lead to the kit with no pair keep their numbers" {
+test "picks that lead to the kit with no reaction keep their numbers" {
   site = with_typical_rooms(["Lobby", "Washroom", "Office"])
   expect suggested_offers(open_step("kit", cart: [:rinse_cycle, :suds], site: site))[1..] == [
     "Nothing that reacts: 7 bottles, $4.94 a week, Rinse Cycle, Suds & Co, Daybreak, Quarry, Red Herring, Beeline, Deep Pile",
   ]
 }
 
-test "no job is given up to avoid a pair, and the dialog says that there's no way round it" {
+test "no job is given up to avoid a reaction, and the dialog says that there's no way round it" {
   tab = open_step("kit", site: helpers.chair)
   expect suggested_offers(tab) == [
     "Fewest possible: 2 bottles, $0.15 a week, Fizz, Red Herring, Fizz and Red Herring react dangerously.",
