@@ -133,10 +133,14 @@ pub fn Product.reacts_with(self, other: Product) -> Bool {
 
 pub fn Product.is_ready_to_use(self) -> Bool { @dose_ml == liter_ml }
 
+// No product costs more than $50 a liter once it's diluted. Any round figure above the dearest
+// would do, since it's only here to prove that adding up a kit's weekly cost can't overflow.
+pub const most_mills_per_liter = 50_000
+
 // The cost of a liter once it's diluted, to the nearest mill, which is a tenth of a cent.
 pub fn Product.mills_per_liter(self) -> Int {
   claim 2 * (result * @size_ml - 10 * @cents * @dose_ml).abs() <= @size_ml
-  claim 0 < result <= 50_000
+  claim 0 < result <= most_mills_per_liter
 
   (10 * @cents * @dose_ml + @size_ml / 2) / @size_ml
 }

@@ -2,8 +2,8 @@
 // others are there, and one more may even raise it, so every smallest kit is listed first.
 import ./catalog { Product }
 import ./mixing { has_no_reaction }
+import ./pricing { Demand }
 import ./search { Need, meets }
-import ./usage { Demand }
 
 pub spec fn liter_costs(kit: [Product]) -> Int { kit.sum(bottle => bottle.mills_per_liter()) }
 
@@ -43,7 +43,7 @@ pub proof fn like_costs_the_same(
   require is_like(kit, other)
   claim demand.cost(together(picks, kit)) == demand.cost(together(picks, other))
 
-  usage.order_is_ignored(demand, together(picks, kit), together(picks, other))
+  pricing.order_is_ignored(demand, together(picks, kit), together(picks, other))
 }
 
 pub type ReactionRule = allowed | barred
@@ -159,7 +159,7 @@ fn least_cost(in_all: [Product], in_some: [Product], picks: [Product], demand: D
       result <= demand.cost(together(picks, kit))
     }
   } by {
-    usage.rivals_lower_the_cost(
+    pricing.rivals_lower_the_cost(
       demand,
       together(picks, in_all),
       together(picks, kit),

@@ -2,11 +2,11 @@
 import ./catalog { Product }
 import ./jobs { Job }
 import ./mixing { has_no_reaction }
+import ./pricing { Demand }
 import ./suggest {
   costs_least, fresh_kit_costs_least, has_no_spare, is_complete, is_complete_without_reaction,
   kit_without_reaction, suggest,
 }
-import ./usage { Demand }
 
 pub table Aim | title: Str {
   finish      | "Finish my cart"
@@ -77,7 +77,7 @@ pub proof fn fewest_costs_least(
   spec fewest = suggest([], offered, work, demand)
   prove have_same_bottles(offer.kit, fewest)
   prove has_no_reaction(fewest) == has_no_reaction(offer.kit)
-  usage.order_is_ignored(demand, offer.kit, fewest)
+  pricing.order_is_ignored(demand, offer.kit, fewest)
   fresh_kit_costs_least(offered, work, demand)
 }
 

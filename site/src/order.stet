@@ -4,7 +4,8 @@ import fields
 import ./catalog { Product }
 import ./figures { Stock }
 import ./plan { Plan }
-import ./usage { Demand, weekly_mix }
+import ./pricing { Demand }
+import ./usage { weekly_mix }
 
 pub data OrderLine { key product: Product, needed_ml: Int, stock: Stock, bottles: Int, cents: Int }
 pub data Order { lines: List<OrderLine>, cents: Int }

@@ -1,6 +1,6 @@
 import ./cheapest { cheapest_like }
 import ./model
-import ./usage { Demand }
+import ./pricing { Demand }
 
 // These go on to the cheapest kit of that size. With no mix in use, that goes by cost per liter.
 fn best_kit(needs: [Need]) -> List<Product> {

@@ -6,9 +6,9 @@ import ./examples
 import ./figures { Use }
 import ./jobs
 import ./plan { Plan, read_plan }
+import ./pricing { Demand }
 import ./suggest { suggest }
 import ./surfaces { Dirt }
-import ./usage { Demand }
 
 const key = "plan"
 

@@ -3,8 +3,8 @@ import ./catalog { Product }
 import ./cheapest { cheapest_like, is_as_cheap, is_like, liter_costs }
 import ./jobs { Job, can_do, covers }
 import ./mixing { has_no_reaction, has_no_reaction_with }
+import ./pricing { Demand }
 import ./search { Need, meets }
-import ./usage { Demand }
 
 // Whether the kit does every job that something on offer could do.
 pub spec fn is_complete(kit: [Product], offered: [Product], work: [Job]) -> Bool {
@@ -109,7 +109,7 @@ pub proof fn fresh_kit_costs_least(offered: [Product], work: [Job], demand: Dema
   prove every kit: List<Product> {
     demand.cost(cheapest.together([], kit)) == demand.cost(kit)
   } by {
-    usage.order_is_ignored(demand, kit, cheapest.together([], kit))
+    pricing.order_is_ignored(demand, kit, cheapest.together([], kit))
   }
 }
 
