@@ -52,6 +52,9 @@ table shape_for(size_ml: Int) -> Shape {
   else => :tall
 }
 
+// A bottle's number is its place in the kit, counting from 1.
+pub fn number_in(kit: [Product], product: Product) -> Int? { kit.find(product).map(at => at + 1) }
+
 // The label has the bottle's number on the cart, or else the first letter of its name.
 pub view Bottle(product: Product, number: Int? = none) {
   shape = shape_for(product.size_ml)
@@ -76,6 +79,6 @@ pub view Bottle(product: Product, number: Int? = none) {
 // A dot in the bottle's color, with its number in the kit.
 pub view Number(product: Product, kit: [Product]) {
   <span class="dot" style.background-color={color(product)}>
-    if kit.find(product) is some(at) { "{at + 1}" }
+    if number_in(kit, product) is some(number) { "{number}" }
   </span>
 }

@@ -1,6 +1,3 @@
-header { display: flex; gap: 1rem; justify-content: space-between; align-items: center; overflow-wrap: anywhere }
-header button { flex: none }
-h1 { font-weight: 800 }
 h2 { display: flex; gap: .45rem; align-items: center; margin: 0; font-size: 1rem }
 .overview { display: grid; grid-template-columns: minmax(0, 2fr) minmax(0, 1fr); gap: 1rem }
 .cautions { display: grid; gap: 1rem; overflow-wrap: anywhere }
@@ -30,7 +27,7 @@ ul small { display: block }
 }
 
 @media print {
-  header button, .button { display: none }
+  .button { display: none }
   .overview, .cautions, .kit, .room-cards { display: block }
   .cautions .panel { margin-top: 1rem }
   .kit li { display: inline-grid; width: min(18.5rem, 100%); padding: 0 .5rem .6rem 0; vertical-align: top }

@@ -1,22 +1,17 @@
 // The third step: the kit, whatever it leaves uncovered, and a card for each room.
 import icons { Icon }
-import ./bottle { Bottle }
+import ./bottle { Bottle, number_in }
 import ./cards
 import ./catalog { Product }
 import ./jobs
 import ./mixing
+import ./print_heading { PrintHeading }
 import ./room_card { RoomCard }
 import ./store
-import ./wording { bottle_count, dollars, job_count }
+import ./wording { bottle_count, job_count }
 
 pub view CardsScreen() {
-  <header>
-    <hgroup>
-      <h1>{store.site.name}</h1>
-      <p>"What to use where. Doses are topped up with water."</p>
-    </hgroup>
-    <button class="primary" on.click={Window.print()}><Icon name={icons.printer}/>"Print"</button>
-  </header>
+  <PrintHeading title={store.site.name} about="What to use where. Doses are topped up with water."/>
   <div class="overview">
     <KitList/>
     <div class="cautions">
@@ -38,25 +33,20 @@ view KitList() {
         <a class="button" href="?step=kit">"Load the cart"</a>
       </div>
     } else {
-      <h2>
-        "The kit: {bottle_count(store.cart.size)}, "
-        "{dollars(store.cart.sum(product => product.cents))} for one of each"
-      </h2>
+      <h2>"The kit: {bottle_count(store.cart.size)}, {wording.one_of_each(store.cart)}"</h2>
       <ol class="kit">
-        for at, product in store.cart key product { <KitItem product={product} number={at + 1}/> }
+        for product in store.cart { <KitItem product={product}/> }
       </ol>
     }
   </section>
 }
 
-view KitItem(product: Product, number: Int) {
+view KitItem(product: Product) {
   <li>
-    <Bottle product={product} number={number}/>
+    <Bottle product={product} number={number_in(store.cart, product)}/>
     <div>
       <strong>{product.title}</strong>
-      <small>
-        "{product.kind}, {wording.volume(product.size_ml)} for {dollars(product.cents)}"
-      </small>
+      <small>{wording.kind_size_and_price(product)}</small>
       <small class="muted">"{wording.dose(product)} · {wording.liter_cost(product)} a liter"</small>
     </div>
   </li>

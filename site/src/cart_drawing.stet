@@ -1,5 +1,5 @@
 // The cart itself, with a mop, a bucket and the bottles that are on it.
-import ./bottle { Bottle }
+import ./bottle { Bottle, number_in }
 import ./catalog { Product }
 
 const bottles_on_top = 5
@@ -25,12 +25,12 @@ pub view CartDrawing(kit: [Product]) {
     </svg>
     <div class="deck top">
       for at, product in kit if at < on_top key product {
-        <Bottle product={product} number={at + 1}/>
+        <Bottle product={product} number={number_in(kit, product)}/>
       }
     </div>
     <div class="deck bottom">
       for at, product in kit if at >= on_top key product {
-        <Bottle product={product} number={at + 1}/>
+        <Bottle product={product} number={number_in(kit, product)}/>
       }
     </div>
   </div>

@@ -110,7 +110,7 @@ view Title(product: Product) {
   >
     <Bottle product={product}/>
     <strong>{product.title}</strong>
-    <small class="muted">"{product.kind}, {wording.volume(product.size_ml)}"</small>
+    <small class="muted">{wording.kind_and_size(product)}</small>
   </button>
 }
 

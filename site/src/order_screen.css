@@ -1,6 +1,4 @@
-header { display: flex; gap: 1rem; justify-content: space-between; align-items: center; overflow-wrap: anywhere }
-header button { flex: none }
-h1 { font-weight: 800 }
+.empty h1 { font-weight: 800 }
 .weeks { display: flex; gap: .6rem; align-items: center; justify-self: start }
 .stock { display: inline-flex; gap: .4rem; align-items: center; font-weight: 400 }
 .stock > :global(input) { max-width: 4.25rem }
@@ -21,5 +19,5 @@ h1 { font-weight: 800 }
 }
 
 @media print {
-  header button, .button { display: none }
+  .button { display: none }
 }

@@ -1,11 +1,11 @@
 // The last step: how many of each bottle to buy.
-import icons { Icon }
 import extra/data_table { column }
-import ./bottle { Bottle }
+import ./bottle { Bottle, number_in }
 import ./catalog { Product }
 import ./figure_field { FigureField }
 import ./figures { Stock, accept_stock, accept_weeks }
 import ./order { order_for }
+import ./print_heading { PrintHeading }
 import ./store
 import ./wording { bottle_count, dollars, job_count }
 
@@ -17,13 +17,10 @@ pub view OrderScreen() {
       <a class="button primary" href="?step=kit">"Load the cart"</a>
     </div>
   } else {
-    <header>
-      <hgroup>
-        <h1>"Order for {store.site.name}"</h1>
-        <p>"The fewest whole bottles that, with the shelf, meet what the cards call for."</p>
-      </hgroup>
-      <button class="primary" on.click={Window.print()}><Icon name={icons.printer}/>"Print"</button>
-    </header>
+    <PrintHeading
+      title="Order for {store.site.name}"
+      about="The fewest whole bottles that, with the shelf, meet what the cards call for."
+    />
     <label class="weeks">
       "Weeks"
       <FigureField
@@ -73,11 +70,9 @@ view OrderTable() {
 
 view Title(product: Product) {
   <div class="product">
-    <Bottle product={product} number={store.cart.find(product).map(at => at + 1)}/>
+    <Bottle product={product} number={number_in(store.cart, product)}/>
     <strong>{product.title}</strong>
-    <small class="muted">
-      "{product.kind}, {wording.volume(product.size_ml)} for {dollars(product.cents)}"
-    </small>
+    <small class="muted">{wording.kind_size_and_price(product)}</small>
   </div>
 }
 

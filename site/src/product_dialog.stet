@@ -23,9 +23,7 @@ pub view ProductDialog() {
       <Bottle product={product}/>
       <div>
         <h2>{product.title}</h2>
-        <p>
-          "{product.kind}, {wording.volume(product.size_ml)} for {wording.dollars(product.cents)}"
-        </p>
+        <p>{wording.kind_size_and_price(product)}</p>
         <p>
           "{wording.dose(product)}, so " <strong>"{wording.liter_cost(product)} a liter"</strong>
         </p>

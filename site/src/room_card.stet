@@ -1,7 +1,7 @@
 // The card for one room's door: what to use where, and what to keep away.
 import icons { Icon }
 import unicode
-import ./bottle { Bottle, Number }
+import ./bottle { Bottle, Number, number_in }
 import ./building { Room }
 import ./cards { Line }
 import ./catalog { Product }
@@ -19,7 +19,7 @@ pub view RoomCard(room: Room, kit: [Product]) {
       <h3>{wording.room_title(room)}</h3>
       <div class="bring">
         for product in @used {
-          <Bottle product={product} number={kit.find(product).map(at => at + 1)}/>
+          <Bottle product={product} number={number_in(kit, product)}/>
         }
       </div>
     </header>

@@ -60,7 +60,7 @@ view Suggestion(title: Str, kit: [Product], on.load) {
     </ul>
     <Reactions kit={kit}/>
     <p class="muted">
-      "{wording.dollars(kit.sum(bottle => bottle.cents))} for one of each."
+      "{wording.one_of_each(kit)}."
       if not dropped.is_empty() { " Puts back {wording.listing(dropped)}." }
     </p>
     <button class="primary" aria-label="Load this kit: {title}" on.click={on.load()}>

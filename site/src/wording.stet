@@ -19,8 +19,20 @@ pub fn dose(product: Product) -> Text {
   if product.is_ready_to_use() { "Ready to use" } else { "{product.dose_ml} ml per liter" }
 }
 
-pub fn volume(ml: Int) -> Text {
+fn volume(ml: Int) -> Text {
   if ml % catalog.liter_ml == 0 { "{ml / catalog.liter_ml} L" } else { "{ml} ml" }
+}
+
+// As in "Stone soap, 1 L".
+pub fn kind_and_size(product: Product) -> Text { "{product.kind}, {volume(product.size_ml)}" }
+
+// As in "Stone soap, 1 L for $15.00".
+pub fn kind_size_and_price(product: Product) -> Text {
+  "{kind_and_size(product)} for {dollars(product.cents)}"
+}
+
+pub fn one_of_each(kit: [Product]) -> Text {
+  "{dollars(kit.sum(bottle => bottle.cents))} for one of each"
 }
 
 // As in "Washroom × 40", for a room that stands for forty.
