@@ -20,6 +20,37 @@ test "the first screen picks the example's six bottles out of the catalog" {
   expect tab.count(css(".place")) == 32 and tab.count(css(".place.needed")) == 6
 }
 
+test "the example in README.md runs as shown" {
+  set_time_limit(120s)
+  tab = open_tab("/")
+  expect tab.is_visible("This building needs 6.") and tab.is_visible("Start my own building")
+  expect helpers.chips(tab, field: "What adjoins Taps") == ["Vanity"]
+
+  tab.click("Kit")
+  expect helpers.suggested_offers(tab) == [
+    "Fewest possible: 6 bottles, $5.62 a week, Rinse Cycle, Soft Tide, Quarry, Night Watch, Slow Soak, Deep Pile",
+  ]
+  tab.click("Load this kit: Fewest possible")
+  expect tab.texts(css("h1")) == ["6 bottles, 27 of 28 jobs covered"]
+
+  tab.click("Cards")
+  bathroom = ".room-card:nth-of-type(1)"
+  expect tab.texts(css("{bathroom} .line", showing: "Limescale")) == [
+    "Taps Chrome, beside marble 2 Limescale Soft Tide, 100 ml per liter 4 Fingerprints Night Watch, 25 ml per liter",
+    "Toilet Porcelain 1 Limescale Rinse Cycle, 50 ml per liter 4 Germs Night Watch, 25 ml per liter",
+  ]
+  expect tab.texts(css("{bathroom} .warnings li"))
+    == ["1 Keep Rinse Cycle off Vanity, and off what adjoins: Taps and Mirror."]
+  expect tab.texts(css(".uncovered-jobs li"))
+    == ["Lobby: Tarnish on Kick plates Nothing on offer can do it safely."]
+
+  tab.click("Order")
+  expect tab.value("Weeks") == "4" and tab.is_visible("Total: $159.00")
+  expect tab.texts(css(".to-order")) == List.filled(6, Text("1 bottle"))
+  helpers.enter(tab, "On the shelf: Quarry", "1")
+  expect tab.is_visible("Total: $144.00")
+}
+
 test "the example school goes from the first screen to an order for its nine bottles" {
   set_time_limit(120s)
   tab = open_tab("/")
