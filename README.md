@@ -128,7 +128,7 @@ Rooms and surfaces have distinct ids, and every mark leads to another surface in
 - **Printing.** The scripts in site/test print 8 random buildings and the hotel's order of every size to PDFs, on all four papers with margins of 1 cm, and compare the sheets with the screen. Only Chromium has been tried, and no real printer.
 - **Saving,** undo, files, that a choice outlasts a change of material, the questions before work is replaced or a typed name is left, two tabs at once, and fitting a phone.
 
-Three things were only tried by hand, in Chromium. The print was right for 150 random buildings. Killing the browser lost no changes. With 600 rooms and about 3,500 jobs listed, each step opened in under a second and the cards printed in 16, while the hardest building found took up to 1.8 seconds on the Kit step.
+Three things were only tried by hand, in Chromium. The print was right for 150 random buildings. Killing the browser lost no changes. With 600 rooms and about 3,500 jobs listed, each step opened in under a second, and the cards took 16 seconds to print. The hardest building that was found took up to 1.8 seconds on the Kit step.
 
 ## The code
 
